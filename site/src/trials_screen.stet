@@ -1,0 +1,40 @@
+// The first screen, which lists the trials.
+import icons { Icon }
+import ../../src/account
+import ../../src/trials { Overview }
+import ./layout { Shell }
+import ./wording { day_count, short_date }
+
+view TrialsScreen() at "/" in Shell {
+  live all_trials = await Server.trials.list()
+  live is_breeder = await Server.account.is_breeder()
+
+  <header>
+    <h1>"Trials"</h1>
+    if @is_breeder {
+      <a class="button ghost" href="/people"><Icon name={icons.users}/>"People"</a>
+      <a class="button primary" href="/new-trial"><Icon name={icons.plus}/>"New trial"</a>
+    }
+  </header>
+  if @all_trials.is_empty() {
+    <p class="empty">
+      if @is_breeder {
+        "There are no trials yet. Start one, lay out its plots, and invite your scouts."
+      } else {
+        "There are no trials yet. They'll be here when a breeder has set one up."
+      }
+    </p>
+  }
+  <ul class="trial-cards">
+    for trial in @all_trials { <TrialCard trial={trial}/> }
+  </ul>
+}
+
+view TrialCard(trial: Overview) {
+  <li class="card stack">
+    <hgroup>
+      <h2><a href="/trials/{trial.id}">{trial.name}</a></h2>
+      <p>"Scouting from {short_date(trial.first_day)} · limit {day_count(trial.limit)}"</p>
+    </hgroup>
+  </li>
+}
