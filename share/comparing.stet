@@ -1,0 +1,50 @@
+// When one variety is called earlier than another. A variety is given as its plots' spans, with
+// none for each plot that's in dispute.
+import ./days { Day }
+import ./flowering { Span, span_of, Visit }
+
+pub fn is_earlier(ours: [Span?], theirs: [Span?]) -> Bool {
+  claim result
+    == ((any plot in ours { plot is not none })
+      and (any plot in theirs { plot is not none })
+      and (every our_plot in ours {
+        every their_plot in theirs {
+          if our_plot is some(our) and their_plot is some(their) {
+            our.first_with is some(end)
+              and their.last_without is some(beginning)
+              and end < beginning
+          }
+        }
+      }))
+
+  ours.any(plot => plot is not none)
+    and theirs.any(plot => plot is not none)
+    and ours.all(plot => ends_before_all(plot else return true, theirs))
+}
+
+// A shared day isn't enough, since nobody knows which plot was seen first that day.
+fn ends_before_all(span: Span, plots: [Span?]) -> Bool {
+  end = span.first_with else return false
+  plots.all(plot => plot is none or (plot?.last_without is some(beginning) and end < beginning))
+}
+
+// ## What must never happen
+
+spec fn agree_with(visits: [Visit], flowering_day: Day) -> Bool {
+  every visit in visits { visit.saw_flowers() == (visit.day >= flowering_day) }
+}
+
+// Take any plot of each variety, and any flowering days that its visits allow. If ours is called
+// earlier, then our plot really did flower first.
+pub proof fn earlier_means_earlier(
+  ours: [Span?],
+  theirs: [Span?],
+  our_visits: [Visit],
+  their_visits: [Visit],
+  our_day: Day,
+  their_day: Day,
+) {
+  require ours.has(span_of(our_visits)) and agree_with(our_visits, our_day)
+  require theirs.has(span_of(their_visits)) and agree_with(their_visits, their_day)
+  claim if is_earlier(ours, theirs) { our_day < their_day }
+}
