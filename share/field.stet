@@ -1,0 +1,67 @@
+// Where plots are in the field, and the plan that a breeder pastes to lay them out.
+import calls
+import unicode
+
+pub const max_rows = 50
+pub const max_plots_in_row = 40
+
+pub type Row = Int where 1 <= it <= max_rows, "Choose a row from 1 to 50."
+
+// As on the stakes in a trial, plot 203 is the third in row 2.
+pub type PlotNumber = Int where 1 <= it / 100 <= max_rows and 1 <= it % 100 <= max_plots_in_row
+
+pub type VarietyName = Text
+  where not it.is_blank() and it.char_count() <= 40, "Enter a variety of up to 40 characters."
+
+pub fn row_of(number: PlotNumber) -> Int { number / 100 }
+pub fn position_of(number: PlotNumber) -> Int { number % 100 }
+
+// Goes up one row and back down the next that has anything to see.
+pub fn in_walking_order<T: Copy + Owned>(plots: [T], number_of: fn(T) -> PlotNumber) -> List<T> {
+  var walk = List<T>(), is_coming_back = false
+  for row in 1..=max_rows {
+    var stops = plots.filter(plot => row_of(number_of(plot)) == row).sorted_by(number_of)
+    if stops.is_empty() { continue }
+    if is_coming_back { stops.reverse() }
+    walk.append(stops)
+    is_coming_back = not is_coming_back
+  }
+
+  walk
+}
+
+pub data Sowing { key number: PlotNumber, variety: VarietyName }
+
+// A plan has a line for each row, with its varieties in order. A blank cell or line is a gap.
+pub fn read_plan(plan: Str, first_row: Row) -> List<Sowing> {
+  // Cells that are copied from a spreadsheet come with tabs, and their names may have commas.
+  separator: u8 = if plan.has('\t') { '\t' } else { ',' }
+  var sowings = List<Sowing>()
+  for line_index, line in plan.lines() {
+    for cell_index, cell in line.split(separator).list() {
+      name = unicode.trim(cell)
+      if not name.is_empty() {
+        sowings.push(read_cell(name, first_row + line_index, cell_index + 1))
+      }
+    }
+  }
+
+  if sowings.is_empty() { fail refusal("Enter at least one variety.") }
+  sowings
+}
+
+fn read_cell(name: Str, row: Int, position: Int) -> Sowing {
+  require row >= 1 and position >= 1
+
+  if row > max_rows { fail refusal("A field can have up to {max_rows} rows.") }
+  if position > max_plots_in_row {
+    fail refusal("Row {row} has more than {max_plots_in_row} plots.")
+  }
+
+  number = row * 100 + position
+  variety = VarietyName.of(name)
+    else fail refusal("The variety in plot {number} has more than 40 characters.")
+  Sowing { number, variety }
+}
+
+fn refusal(message: Str) -> calls.CallError { calls.invalid(message, field: "plan") }

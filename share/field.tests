@@ -1,0 +1,22 @@
+fn laid_out(plan: Str, first_row: Row = 1) -> List<Text> {
+  read_plan(plan, first_row).map(sowing => "{sowing.number} {sowing.variety}")
+}
+
+test "a plan numbers its plots by row and position, and keeps its gaps" {
+  expect laid_out("Ada, Bix\r\n\n,Cleo,\n") == ["101 Ada", "102 Bix", "302 Cleo"]
+  expect laid_out("Ada, tall\tBix", first_row: 12) == ["1201 Ada, tall", "1202 Bix"]
+}
+
+test "a plan that doesn't fit says why" {
+  expect laid_out(" ,\n") fails e and e.message == "Enter at least one variety."
+  expect laid_out("a,".repeat(40), first_row: 50).last() == "5040 a"
+  expect laid_out("a\nb", first_row: 50) fails e and e.message == "A field can have up to 50 rows."
+  expect laid_out("a,".repeat(41)) fails e and e.message == "Row 1 has more than 40 plots."
+  expect laid_out("a," + "b".repeat(41)) fails e
+    and e.message == "The variety in plot 102 has more than 40 characters."
+}
+
+test "a walk turns at the end of each row that it goes into" {
+  numbers: List<PlotNumber> = [401, 101, 305, 103, 302, 404]
+  expect in_walking_order(numbers, number => number) == [101, 103, 305, 302, 401, 404]
+}
