@@ -2,10 +2,13 @@
 // see and do what.
 import tzdata
 import server/members
+import server/private_rows { Private }
 import server/saved_state
 import server/store
 import ../share/days { Day }
+import ../share/field { PlotNumber, VarietyName }
 import ../share/trial_settings { Limit, TrialName }
+import ./history { History, Report }
 import ./roles { Role }
 
 pub type UserName = Text
@@ -16,6 +19,7 @@ pub data Trial {
   limit: Limit,
   first_day: Day,  // when scouting starts
   zone: Text,      // the field's time zone, such as "Europe/Berlin"
+  is_closed: Bool = false,
 }
 
 // The day that it is in the field, wherever the server or the reader may be.
@@ -24,9 +28,16 @@ pub fn Trial.today(self, now: Moment) -> Day {
   zone.to_local(now).date.day_number()
 }
 
+// A trial's id, and a plot's number in it.
+pub type PlotKey = (Text, PlotNumber)
+
 pub type State {
   pub names: store.Table<Text, UserName> = store.Table(),  // by user id
   pub trials: store.Table<Text, Trial> = store.Table(),
+  pub plots: store.Table<PlotKey, History> = store.Table(),
+
+  // What grows in each plot. Only `access.variety` can look inside these.
+  pub varieties: store.Table<PlotKey, Private<VarietyName>> = store.Table(),
 }
 
 pub State is store.Tables
@@ -49,14 +60,95 @@ pub State is saved_state.Stored {
 
   // These are checked after every change, and proved for every mutation.
   fn rules(before: State, after: State, edit tx: saved_state.Tx) {
-    State { names, trials } = after
+    State { names, trials, plots, varieties } = after
     is_breeder = roles.is_breeder(tx.role)
 
     only_own_name = names.all_changes(before.names, (member_id, _, _) => member_id == tx.user_id)
     tx.guard_rule("only a breeder can set someone else's name", only_own_name or is_breeder)
 
     is_same_setup = trials.all_changes(before.trials, (_, _, _) => false)
+      and varieties.all_changes(before.varieties, (_, _, _) => false)
+      and plots.all_changes(before.plots, (_, was, new) => was is not none and new is not none)
     kept_setup = tx.keeps_rule("only a breeder sets up a trial", is_breeder or is_same_setup)
     proved require kept_setup
+
+    are_kept = plots.all_changes(before.plots, (_, was, new) => {
+      keeps_reports(was else History {}, new else History {})
+    })
+
+    kept_reports = tx.keeps_rule("no report is rewritten or deleted", are_kept)
+    proved require kept_reports
+
+    are_honest = plots.all_changes(before.plots, (key, was, new) => {
+      all_new_reports(was else History {}, new else History {}, report => {
+        trials.get(key.0) is some(trial) and may_be_filed(report, trial, tx.user_id, tx.now)
+      })
+    })
+
+    kept_honest =
+      tx.keeps_rule("a report is its scout's own, from a day of an open trial", are_honest)
+    proved require kept_honest
+
+    are_unjudged = plots.all_changes(before.plots, (_, was, new) => {
+      only_withdraws_own(was else History {}, new else History {}, tx.user_id)
+    })
+
+    kept_choices =
+      tx.keeps_rule("only a breeder chooses between reports", is_breeder or are_unjudged)
+    proved require kept_choices
+  }
+
+  fn invariants(before: State, after: State, edit checks: saved_state.Checks) {
+    State { trials, plots, varieties, .. } = after
+
+    are_in_trials = plots.all_changes(
+      before.plots,
+      (key, _, new) => new is none or trials.has(key.0),
+    )
+      and trials.all_changes(
+        before.trials,
+        (id, _, new) => new is not none or plots.count_under(id) == 0,
+      )
+    checks.guard_rule("every plot is in a trial", are_in_trials)
+
+    are_sown = plots.all_changes(before.plots, (key, _, _) => plots.has(key) == varieties.has(key))
+      and varieties.all_changes(
+        before.varieties,
+        (key, _, _) => plots.has(key) == varieties.has(key),
+      )
+    checks.guard_rule("every plot has one variety", are_sown)
+  }
+}
+
+// Each report is where it was, and nothing but its standing has changed.
+fn keeps_reports(was: History, new: History) -> Bool {
+  was.reports.size <= new.reports.size
+    and every i in 0..was.reports.size { says_the_same(was.reports[i], new.reports[i]) }
+}
+
+fn says_the_same(was: Report, new: Report) -> Bool {
+  was == Report { ..new, standing: was.standing, breeder_id: was.breeder_id }
+}
+
+fn all_new_reports(was: History, new: History, rule: fn(Report) -> Bool) -> Bool {
+  new.reports[min(was.reports.size, new.reports.size)..].all(rule)
+}
+
+fn may_be_filed(report: Report, trial: Trial, user_id: Str, now: Moment) -> Bool {
+  report.scout_id == user_id
+    and report.standing == :filed
+    and not trial.is_closed
+    and trial.first_day <= report.visit.day <= trial.today(now)
+}
+
+// All that a scout can do to a report is withdraw it, if it's theirs and isn't part of a dispute.
+fn only_withdraws_own(was: History, new: History, user_id: Str) -> Bool {
+  every i in 0..min(was.reports.size, new.reports.size) {
+    report = was.reports[i]
+    new.reports[i] == report
+      or (new.reports[i] == Report { ..report, standing: :withdrawn }
+        and report.scout_id == user_id
+        and report.standing == :filed
+        and not was.is_contested(report))
   }
 }

@@ -1,22 +1,44 @@
 // These tests break each rule on purpose. The mutations never do, so nothing else would notice if
 // one were weakened.
+import ../share/flowering { close, in_flower, not_yet }
+import ./history { report_by }
 
 // It's day 10, in a trial that started on day 2.
-const now = Moment.epoch() + 250h
+const day_ten = Moment.epoch() + 250h
 
 fn peas() -> Trial { Trial { name: "Peas", limit: 3, first_day: 2, zone: "UTC" } }
 
+// Plot 101 has an undisputed report of Ann's, and then two that contradict each other. Plot 102 has
+// one of hers that was upheld.
 fn sample_state() -> State {
   var sample = State {}
   sample.trials.insert("peas", peas())
+  sow(edit sample, ("peas", 101))
+  file(edit sample, report_by("ann", not_yet(2)))
+  file(edit sample, report_by("ann", in_flower(4)))
+  file(edit sample, report_by("bo", close(5)))
+  sow(edit sample, ("peas", 102), [Report { ..report_by("ann", close(3)), standing: :upheld }])
   sample
+}
+
+fn sow(edit db: State, key: PlotKey, reports: [Report] = []) {
+  db.plots.put(key, History { reports })
+  db.varieties.put(key, Private(key.0, "Ada"))
+}
+
+fn file(edit db: State, report: Report) {
+  _ = db.plots.update(("peas", 101), it => it.file(report))
+}
+
+fn may_change(user_id: Str, number: PlotNumber, make_edit: fn(edit History)) -> Bool {
+  is_allowed(user_id, db => { _ = db.plots.update(("peas", number), make_edit) })
 }
 
 // Bea is a breeder, and everyone else is a scout.
 fn is_allowed(user_id: Str, make_edit: fn(edit State)) -> Bool {
   before = sample_state()
   role: Role = if user_id == "bea" { :breeder } else { :scout }
-  var after = copy before, tx = saved_state.fake_tx(user_id, now, role.rank())
+  var after = copy before, tx = saved_state.fake_tx(user_id, day_ten, role.rank())
   make_edit(edit after)
   saved_state.run_rules(before, after, edit tx)
   tx.broken_rule is none
@@ -32,4 +54,52 @@ test "only a breeder sets up a trial" {
   expect is_allowed(user, db => db.trials.put("beans", peas())) == (user == "bea")
   expect is_allowed(user, db => db.trials.put("peas", Trial { ..peas(), limit: 9 }))
     == (user == "bea")
+}
+
+test "only a breeder lays out plots" {
+  user = each("ann", "bea")
+  expect is_allowed(user, db => sow(edit db, ("peas", 103))) == (user == "bea")
+  expect is_allowed(user, db => db.varieties.put(("peas", 101), Private("peas", "Bix")))
+    == (user == "bea")
+}
+
+test "not even a breeder can rewrite or delete a report" {
+  expect not may_change("bea", 101, history => history.reports.truncate(2))
+  expect not may_change("bea", 101, history => { history.reports[0].visit.day = 3 })
+  expect not may_change("bea", 101, history => { history.reports[0].scout_id = "bea" })
+  expect not is_allowed("bea", db => {
+    db.plots.remove(("peas", 101))
+    db.varieties.remove(("peas", 101))
+  })
+}
+
+test "a report is its scout's own, from a day of an open trial" {
+  expect is_allowed("bo", db => file(edit db, report_by("bo", close(each(2, 10)))))
+  expect not is_allowed("bo", db => file(edit db, report_by("bo", close(each(1, 11)))))
+  expect not is_allowed("bea", db => file(edit db, report_by("bo", close(10))))
+  expect not is_allowed("bo", db => file(edit db, Report {
+    ..report_by("bo", close(10)),
+    standing: :upheld,
+  }))
+
+  expect not is_allowed("bea", db => {
+    db.trials.put("peas", Trial { ..peas(), is_closed: true })
+    file(edit db, report_by("bea", close(10)))
+  })
+}
+
+test "only a breeder chooses between reports" {
+  expect may_change("ann", 101, history => history.withdraw(0))
+  expect not may_change("bo", 101, history => history.withdraw(0))
+  expect not may_change("ann", 101, history => history.withdraw(1))
+  expect not may_change("ann", 102, history => history.withdraw(0))
+  expect not may_change("ann", 101, history => history.uphold(each(0, 1), "ann"))
+  expect may_change("bea", 101, history => history.uphold(1, "bea"))
+}
+
+test "every plot is in a trial, and has a variety" {
+  expect not is_allowed("bea", db => sow(edit db, ("beans", 101)))
+  expect not is_allowed("bea", db => db.trials.remove("peas"))
+  expect not is_allowed("bea", db => db.varieties.remove(("peas", 101)))
+  expect not is_allowed("bea", db => db.plots.put(("peas", 103), History {}))
 }
