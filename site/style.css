@@ -4,9 +4,31 @@
 
 :root {
   --font-heading: "Iowan Old Style", "Palatino Linotype", Palatino, Georgia, serif;
+
+  /* A plot goes from leaf to bud to blossom. --ink is the text on the first two. */
+  --not-yet: light-dark(#cfe5b8, #36502a);
+  --close: light-dark(#f7d977, #6f5912);
+  --blossom: light-dark(#b02f72, #e887b8);
+  --faded: light-dark(#f3d0e2, #5d3048);
+  --ink: light-dark(#23281c, #f4f2ea);
+}
+
+.is-unvisited { --fill: var(--muted) }
+.is-not_yet { --fill: var(--not-yet) }
+.is-close { --fill: var(--close) }
+.is-flowering, .is-pinned { --fill: var(--blossom); --ink: light-dark(#fff, #2b0a1b) }
+.is-too_wide { --fill: var(--faded) }
+.is-disputed { --fill: repeating-linear-gradient(135deg, light-dark(#ffb48f, #8c3a14) 0 4px, light-dark(#fff0e6, #4a2210) 4px 8px) }
+.swatch { flex: none; width: .85rem; height: .85rem; border-radius: 4px; background: var(--fill); box-shadow: inset 0 0 0 1px #8884 }
+
+/* A phone has a trial's links along its bottom edge. */
+@media (max-width: 40rem) {
+  .shell > main { padding-bottom: 6rem }
+  .toasts { --toasts-inset: auto 1rem 4.5rem 1rem }
 }
 
 .hint { display: block; margin-top: .25rem; color: var(--muted-foreground) }
+.short-field { max-width: 6rem }
 .short-form { max-width: 34rem }
 .trial-cards { display: grid; gap: 1rem; grid-template-columns: repeat(auto-fill, minmax(min(22rem, 100%), 1fr)); padding: 0; list-style: none }
 

@@ -4,6 +4,7 @@ import server/two_worlds
 import ./account { joined, signed_in }
 import ./main { play }
 import ./people { invited }
+import ./plots
 import ./trials { peas }
 
 // Everyone works on the same trials, so this is about roles. It finds each export by itself, and
@@ -36,7 +37,7 @@ const only_for_admins = """
 
 const not_for_scouts = """
   /_calls/* except /_calls/account/* /_calls/reset/* /_calls/session /_calls/sign_out
-  /_calls/trials/list /_calls/trials/zones
+  /_calls/trials/list /_calls/trials/overview /_calls/trials/zones /_calls/plots/list
   """
 
 // This is called for each of two users, on one server. If the test can't make an export work, it
@@ -46,7 +47,8 @@ fn set_up_users(name: Str) -> Customer {
   expect signed_out.post("/_calls/sign_out", "").status() == 204
   ((breeder, _), (leaver, leaver_id)) =
     (invited("breeder-{name}", :breeder), invited("left-{name}", :breeder))
-  _ = admin.send(Server.trials.add(peas()))
+  trial = admin.send(Server.trials.add(peas()))
+  admin.send(Server.plots.lay_out(trial, "Avola, Bingo, Cosmo", 1))
   Customer {
     people: [copy user],
     staff: [copy admin, copy breeder],  // They may see every user's data.

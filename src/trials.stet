@@ -14,13 +14,21 @@ pub data Details { name: TrialName, limit: Limit = 3, starts_on: time.Date, zone
 pub data Overview { key id: Text, name: Text, limit: Limit, first_day: Day, today: Day }
 
 export query list(user: User, db: State, now: Now) -> List<Overview> {
-  access.trials(db, user).map(((id, trial)) => Overview {
+  access.trials(db, user).map(((id, trial)) => overview_of(id, trial, now))
+}
+
+export query overview(user: User, db: State, now: Now, id: Text) -> Overview {
+  overview_of(id, access.trial(db, user, id), now)
+}
+
+fn overview_of(id: Str, trial: Trial, now: Moment) -> Overview {
+  Overview {
     id,
     name: trial.name,
     limit: trial.limit,
     first_day: trial.first_day,
     today: trial.today(now),
-  })
+  }
 }
 
 export query zones(_user: User) -> List<Text> { tzdata.names() }

@@ -3,7 +3,9 @@ import calls { CallError }
 import site
 import ./layout { Porch }
 import ./account_screen
+import ./lay_out_screen
 import ./people_screen
+import ./plots_screen
 import ./reset_screens
 import ./sign_in { SignInForm }
 import ./trial_form

@@ -18,8 +18,8 @@ view NewTrialScreen() at "/new-trial" in Shell {
     edits={edit @draft}
     key={1}
     on.submit={
-      _ = await Server.trials.add(form)
-      router.push("/")
+      id = await Server.trials.add(form)
+      router.push("/trials/{id}/lay-out")
     }
   >
     <TrialFields details={edit @draft}/>

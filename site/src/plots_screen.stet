@@ -1,0 +1,66 @@
+// Every plot of a trial, in a table.
+import fields
+import icons { Icon }
+import time
+import extra/data_table { DataTable, FilterOption }
+import ../../share/days { date_of }
+import ../../share/flowering { Status }
+import ../../src/account
+import ../../src/plots { ListedPlot }
+import ./trial_frame { StatusLabel, TrialFrame }
+
+data PlotRow {
+  plot: Text,
+  variety: Text?,
+  status: Status,
+  last_without: time.Date?,
+  first_with: time.Date?,
+  width: Int?,
+}
+
+PlotRow is fields.Fields
+
+fn PlotRow.new(plot: ListedPlot) -> PlotRow {
+  PlotRow {
+    plot: "{plot.number}",
+    variety: plot.variety,
+    status: plot.status,
+    last_without: (plot.span?.last_without).map(date_of),
+    first_with: (plot.span?.first_with).map(date_of),
+    width: plot.span?.width(),
+  }
+}
+
+fn columns(shows_varieties: Bool) -> List<data_table.Column> {
+  statuses = Status.all.map(status => FilterOption { value: status.name, label: status.label })
+  all = [
+    data_table.column("plot", "Plot"),
+    data_table.column("variety", "Variety", filter: true),
+    data_table.column("status", "Status", options: statuses, cell_class: "card-top"),
+    data_table.column("last_without", "Last without flowers"),
+    data_table.column("first_with", "First with flowers"),
+    data_table.column("width", "Span in days"),
+  ]
+  all.filter(column => shows_varieties or column.field != "variety")
+}
+
+view PlotsScreen(trial_id: Text) at "/trials/{trial_id}/plots" in TrialFrame {
+  live listed = await Server.plots.list(trial_id)
+  live is_breeder = await Server.account.is_breeder()
+  live rows = @listed.map(plot => PlotRow(plot))
+  live table = data_table.table(@rows, row => row.plot, columns(@is_breeder))
+
+  <DataTable table={@table} label="Plots" empty="No plots have been laid out yet.">
+    view cell(row, field) {
+      match field {
+        "status" => <StatusLabel status={row.status}/>
+        else => "{@table.cell_text(row, field)}"
+      }
+    }
+    view buttons() {
+      if @is_breeder {
+        <a class="button" href="/trials/{trial_id}/lay-out"><Icon name={icons.plus}/>"Add plots"</a>
+      }
+    }
+  </DataTable>
+}

@@ -1,0 +1,36 @@
+// Goes around each of a trial's screens.
+import icons { Icon }
+import router
+import ../../share/flowering { Status }
+import ../../src/account
+import ../../src/trials
+import ./layout { Shell }
+import ./wording { day_count, long_date }
+
+pub view TrialFrame(trial_id: Text, children: view()) at "/trials/{trial_id}" in Shell {
+  live trial = await Server.trials.overview(trial_id)
+
+  <title>{@trial.name}</title>
+  <header class="trial-header">
+    <hgroup>
+      <h1>{@trial.name}</h1>
+      <p>"{long_date(@trial.today)} · limit {day_count(@trial.limit)}"</p>
+    </hgroup>
+    <nav class="trial-nav" aria-label="This trial">
+      <SectionLink href="/trials/{trial_id}/plots" section="plots">
+        <Icon name={icons.layout_grid}/>"Plots"
+      </SectionLink>
+    </nav>
+  </header>
+  children()
+}
+
+view SectionLink(section: Str, children: view(), ...a) {
+  <a aria-current={if (router.segments().get(2) else "") == section { "page" }} ...>
+    children()
+  </a>
+}
+
+pub view StatusLabel(status: Status) {
+  <span class="status-label"><span class="swatch is-{status.name}"></span>{status.label}</span>
+}

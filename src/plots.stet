@@ -1,0 +1,46 @@
+// A trial's plots: listing them, and laying them out.
+import calls
+import server/backend { User }
+import server/private_rows { Private }
+import ../share/field { PlotNumber, read_plan, Row, row_of }
+import ../share/flowering { Span, span_of, Status, status_of }
+import ./access
+import ./history { History }
+import ./state { State }
+
+// `variety` is none for a scout, and `span` is none in a dispute.
+pub data ListedPlot { key number: PlotNumber, variety: Text?, status: Status, span: Span? }
+
+export query list(user: User, db: State, trial_id: Text) -> List<ListedPlot> {
+  trial = access.trial(db, user, trial_id)
+  access.plots(db, user, trial_id).map(((key, history)) => {
+    visits = history.visits()
+    ListedPlot {
+      number: key.1,
+      variety: access.variety(db, user, key),
+      status: status_of(visits, trial.limit),
+      span: span_of(visits),
+    }
+  })
+}
+
+// The row after the last one that has plots, if the field has room for it.
+export query next_free_row(user: User, db: State, trial_id: Text) -> Row? {
+  _ = access.trial_to_manage(db, user, trial_id)
+  last_row = access.plots(db, user, trial_id).map(((key, _)) => row_of(key.1)).max() else 0
+  Row.of(last_row + 1)
+}
+
+// Adds all of the plan's plots, or none of them.
+export mutation lay_out(user: User, edit db: State, trial_id: Text, plan: Text, first_row: Row) {
+  _ = access.trial_to_manage(db, user, trial_id)
+  for sowing in read_plan(plan, first_row) {
+    key = (trial_id, sowing.number)
+    if db.plots.has(key) {
+      fail calls.invalid("Plot {sowing.number} is already laid out, so nothing was added.")
+    }
+
+    db.plots.insert(key, History {})
+    db.varieties.put(key, Private(trial_id, sowing.variety))
+  }
+}

@@ -1,0 +1,41 @@
+import test_tabs { css }
+import server/scenarios
+import ./team { with_team }
+
+with scenarios
+
+test "a breeder checks a plan, and adds it after the last row" with test_tabs {
+  with_team(team => {
+    tab = team.bea.open_tab("/trials/{team.trial}/plots")
+    tab.click("Add plots")
+    tab.type("Field plan", "Dido, , Elf\ndido")
+    expect tab.texts(css(".plan li")) == ["301 Dido", "303 Elf", "401 dido"]
+    expect tab.is_visible("3 plots of 2 varieties")
+    tab.click("Add these plots")
+    expect tab.texts(css("tbody td:nth-child(1)")).join(" ")
+      == "101 102 103 201 202 203 301 303 401"
+    expect tab.texts(css("tbody td:nth-child(2)")).join(" ")
+      == "Avola Bingo Cosmo Cosmo Avola Bingo Dido Elf dido"
+  })
+}
+
+test "a plan that overlaps a plot adds nothing" with test_tabs {
+  with_team(team => {
+    tab = team.bea.open_tab("/trials/{team.trial}/lay-out")
+    tab.type("Field plan", ",,,Dido\nElf")
+    tab.type("First row", "1")
+    tab.click("Add these plots")
+    expect tab.is_visible("Plot 201 is already laid out, so nothing was added.")
+    expect team.bea.send(Server.plots.list(team.trial)).size == 6
+  })
+}
+
+test "a scout sees the plots without their varieties, and can't add any" with test_tabs {
+  with_team(team => {
+    tab = team.ann.open_tab("/trials/{team.trial}/plots")
+    expect tab.count(css("tbody tr")) == 6 and not tab.received_text().contains("Avola")
+    expect not tab.is_visible("Add plots") and not tab.is_visible("Variety")
+    expect team.ann.send(Server.plots.lay_out(team.trial, "Dido", 3)) fails e
+      and e.kind is :forbidden
+  })
+}
