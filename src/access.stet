@@ -4,7 +4,7 @@ import calls
 import server/backend { User }
 import server/private_rows
 import ../share/field { VarietyName }
-import ./history { History }
+import ./history { History, Report }
 import ./roles
 import ./state { PlotKey, State, Trial }
 
@@ -40,4 +40,22 @@ pub fn variety(db: State, user: User, key: PlotKey) -> VarietyName? {
   if not is_breeder(user) { return none }
   stored = try db.varieties.get(key)
   stored.read(private_rows.read_as(stored.owner))
+}
+
+pub fn plot(db: State, _user: User, key: PlotKey) -> History {
+  db.plots.get(key) else fail calls.not_found("This trial has no plot {key.1}.")
+}
+
+// Returns why the user may not withdraw this report, or none if they may. Queries ask this too, so
+// the page offers only what the server would allow.
+pub fn withdrawal_refusal(user: User, trial: Trial, history: History, report: Report) -> Text? {
+  if report.scout_id != user.id { return "You can only withdraw your own reports." }
+  if report.standing == :withdrawn { return "You've already withdrawn that report." }
+  if report.standing != :filed { return "A breeder has ruled on that report, so it stays." }
+  if history.is_contested(report) {
+    return "That report is in dispute, so it stays until a breeder chooses."
+  }
+
+  if trial.is_closed { return "This trial is closed." }
+  none
 }

@@ -5,6 +5,7 @@ import ./account
 import ./account_mail
 import ./people
 import ./plots
+import ./reports
 import ./reset
 import ./state { database }
 import ./trials
@@ -21,6 +22,7 @@ pub fn add(edit router: backend.Router) {
   account.add_routes(edit router)
   people.add_routes(edit router)
   plots.add_routes(edit router)
+  reports.add_routes(edit router)
   reset.add_routes(edit router)
   trials.add_routes(edit router)
   backend.add_sign_out(edit router, database)

@@ -1,0 +1,124 @@
+// Checking in on a plot, and reading what has been reported there.
+import calls
+import time
+import server/backend { Now, Tx, User }
+import ../share/days { date_of, Day }
+import ../share/field { PlotNumber }
+import ../share/flowering { Span, span_of, Stage, Status, status_of, Visit }
+import ./access
+import ./account
+import ./history { History, Report }
+import ./state { PlotKey, State, Trial }
+
+pub type Note = history.Note
+pub type Standing = history.Standing
+
+pub data ShownReport {
+  key index: Int,
+  visit: Visit,
+  scout: Text,
+  note: Text,
+  standing: Standing,
+  breeder: Text?,
+  is_contested: Bool,
+  may_withdraw: Bool,
+}
+
+// The reports are in the order of their visits.
+pub data PlotRecord {
+  key number: PlotNumber,
+  variety: Text?,
+  status: Status,
+  span: Span?,
+  reports: List<ShownReport>,
+  revision: Int,
+}
+
+export query of_plot(user: User, db: State, trial_id: Text, number: PlotNumber) -> PlotRecord {
+  key = (trial_id, number)
+  record_of(db, user, access.trial(db, user, trial_id), key, access.plot(db, user, key))
+}
+
+pub fn record_of(db: State, user: User, trial: Trial, key: PlotKey, plot: History) -> PlotRecord {
+  visits = plot.visits()
+  reports = List.filled_by(plot.reports.size, index => shown(db, user, trial, plot, index))
+  PlotRecord {
+    number: key.1,
+    variety: access.variety(db, user, key),
+    status: status_of(visits, trial.limit),
+    span: span_of(visits),
+    reports: reports.sorted_by(report => report.visit.day),
+    revision: plot.revision,
+  }
+}
+
+pub fn shown(db: State, user: User, trial: Trial, plot: History, index: Int) -> ShownReport {
+  report = plot.reports[index]
+  ShownReport {
+    index,
+    visit: report.visit,
+    scout: account.name_of(db, report.scout_id),
+    note: report.note,
+    standing: report.standing,
+    breeder: report.breeder_id.map(id => account.name_of(db, id)),
+    is_contested: plot.is_contested(report),
+    may_withdraw: access.withdrawal_refusal(user, trial, plot, report) is none,
+  }
+}
+
+// With no date, the visit is today's by the server's clock, so that a page which was left open
+// overnight can't backdate it.
+export mutation check_in(
+  user: User,
+  edit db: State,
+  now: Now,
+  trial_id: Text,
+  number: PlotNumber,
+  stage: Stage,
+  date: time.Date?,
+  note: Note,
+) {
+  trial = access.trial(db, user, trial_id)
+  var plot = access.plot(db, user, (trial_id, number))
+  today = trial.today(now)
+  visit = Visit { day: date?.day_number() else today, stage }
+  check_day(trial, visit.day, today)
+  plot.file(Report { visit, scout_id: user.id, note, filed_at: now })
+  db.plots.put((trial_id, number), plot)
+}
+
+fn check_day(trial: Trial, day: Day, today: Day) {
+  claim succeeds == (not trial.is_closed and trial.first_day <= day <= today)
+
+  if trial.is_closed {
+    fail calls.invalid("This trial is closed, so it takes no more reports.")
+  }
+
+  if day > today {
+    fail calls.invalid("That day hasn't come yet in the field.", field: "date")
+  }
+
+  if day < trial.first_day {
+    fail calls.invalid(
+      "That's before the first day of scouting, {date_of(trial.first_day)}.",
+      field: "date",
+    )
+  }
+}
+
+export mutation withdraw(
+  user: User,
+  edit db: State,
+  trial_id: Text,
+  number: PlotNumber,
+  index: Int,
+) {
+  trial = access.trial(db, user, trial_id)
+  var plot = access.plot(db, user, (trial_id, number))
+  if access.withdrawal_refusal(user, trial, plot, plot.report(index)) is some(reason) {
+    fail calls.forbidden(reason)
+  }
+
+  plot.withdraw(index)
+  db.plots.put((trial_id, number), plot)
+}

@@ -1,0 +1,81 @@
+import tasks
+import server/scenarios { anonymous, kill, start }
+import ./team { with_team }
+
+with scenarios
+
+test "a report that's entered late narrows the span" {
+  with_team(team => {
+    team.catch_flowering(101, 18, 24)
+    expect team.plot(101).status == :too_wide
+    team.report(team.bo, 101, :close, 22)
+    plot = team.plot(101)
+    expect plot.status == :pinned and plot.span?.width() == 2
+    expect plot.reports.map(report => report.scout) == ["ann", "bo", "ann"]
+  })
+}
+
+test "a report has to be of a real plot, on a day of the trial, by someone who's signed in" {
+  with_team(team => {
+    tomorrow = Server.reports.check_in(team.trial, 101, :close, time.Date.of(2027, 3, 2), "")
+    expect team.ann.send(tomorrow) fails e and e.message == "That day hasn't come yet in the field."
+    expect team.report(team.ann, 101, :close, 14) fails e
+      and e.message == "That's before the first day of scouting, 2027-02-15."
+    expect team.report(team.ann, 104, :close, 20) fails e
+      and e.message == "This trial has no plot 104."
+    expect anonymous().send(Server.reports.check_in(team.trial, 101, :close, none, "")) fails e
+      and e.kind is :signed_out
+    expect team.plot(101).reports.is_empty()
+  })
+}
+
+test "only its scout can withdraw a report, which then stays but doesn't count" {
+  with_team(team => {
+    team.catch_flowering(101, 18, 20)
+    withdrawing = Server.reports.withdraw(team.trial, 101, 1)
+    for other in [copy team.bo, copy team.bea] {
+      expect other.send(withdrawing) fails e
+        and e.message == "You can only withdraw your own reports."
+    }
+
+    team.ann.send(withdrawing)
+    expect team.ann.send(withdrawing) fails e
+      and e.message == "You've already withdrawn that report."
+    expect team.plot(101).status == :close and team.plot(101).reports.size == 2
+  })
+}
+
+test "a scout can't end a dispute by withdrawing their side of it" {
+  with_team(team => {
+    team.disagree_on(101)
+    expect team.bo.send(Server.reports.withdraw(team.trial, 101, 2)) fails e
+      and e.message == "That report is in dispute, so it stays until a breeder chooses."
+    expect team.plot(101).status == :disputed
+  })
+}
+
+test "two scouts who disagree at the same moment both have their reports kept" {
+  with_team(team => {
+    simulate(only: [], () => {
+      scouts = [(copy team.ann, Stage.flowering), (copy team.bo, Stage.close)]
+      _ = tasks.map_index(2, i => {
+        scouts[i].0.post_call(Server.reports.check_in(team.trial, 101, scouts[i].1, none, ""))
+      })
+
+      expect team.plot(101).reports.map(report => report.is_contested) == [true, true]
+    })
+  })
+}
+
+test "a report is saved once, even if the server crashes or its disk fails" {
+  set_time_limit(2m)
+  with_team(team => {
+    same_call = team.ann.with_header("idempotency-key", "first-report")
+    checking_in = Server.reports.check_in(team.trial, 101, :close, none, "")
+    _ = simulate(() => same_call.post_call(checking_in))
+    same_call.send(checking_in)
+    kill()
+    start([])
+    expect team.plot(101).reports.size == 1
+  })
+}
