@@ -27,6 +27,12 @@
   .toasts { --toasts-inset: auto 1rem 4.5rem 1rem }
 }
 
+.with-aside { display: grid; gap: 2rem; grid-template-columns: minmax(0, 1fr); align-items: start }
+@media (min-width: 60rem) { .with-aside { grid-template-columns: minmax(0, 3fr) minmax(0, 2fr) } }
+
+.headline { font: 600 1.5rem var(--font-heading) }
+.report-text { overflow-wrap: anywhere }
+.report-text small { display: block; color: var(--muted-foreground) }
 .hint { display: block; margin-top: .25rem; color: var(--muted-foreground) }
 .short-field { max-width: 6rem }
 .short-form { max-width: 34rem }

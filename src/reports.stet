@@ -20,6 +20,7 @@ pub data ShownReport {
   note: Text,
   standing: Standing,
   breeder: Text?,
+  counts: Bool,
   is_contested: Bool,
   may_withdraw: Bool,
 }
@@ -61,6 +62,7 @@ pub fn shown(db: State, user: User, trial: Trial, plot: History, index: Int) -> 
     note: report.note,
     standing: report.standing,
     breeder: report.breeder_id.map(id => account.name_of(db, id)),
+    counts: report.counts(),
     is_contested: plot.is_contested(report),
     may_withdraw: access.withdrawal_refusal(user, trial, plot, report) is none,
   }

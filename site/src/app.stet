@@ -5,6 +5,7 @@ import ./layout { Porch }
 import ./account_screen
 import ./lay_out_screen
 import ./people_screen
+import ./plot_screen
 import ./plots_screen
 import ./reset_screens
 import ./sign_in { SignInForm }

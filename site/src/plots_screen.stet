@@ -1,6 +1,7 @@
 // Every plot of a trial, in a table.
 import fields
 import icons { Icon }
+import locale
 import time
 import extra/data_table { DataTable, FilterOption }
 import ../../share/days { date_of }
@@ -53,7 +54,10 @@ view PlotsScreen(trial_id: Text) at "/trials/{trial_id}/plots" in TrialFrame {
   <DataTable table={@table} label="Plots" empty="No plots have been laid out yet.">
     view cell(row, field) {
       match field {
+        "plot" => <a class="row-link" href="/trials/{trial_id}/plots/{row.plot}">{row.plot}</a>
         "status" => <StatusLabel status={row.status}/>
+        "last_without" => <DateCell date={row.last_without}/>
+        "first_with" => <DateCell date={row.first_with}/>
         else => "{@table.cell_text(row, field)}"
       }
     }
@@ -63,4 +67,8 @@ view PlotsScreen(trial_id: Text) at "/trials/{trial_id}/plots" in TrialFrame {
       }
     }
   </DataTable>
+}
+
+view DateCell(date: time.Date?) {
+  if date is some(known) { {locale.date(known)} }
 }

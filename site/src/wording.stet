@@ -1,9 +1,21 @@
 // How the screens put days and spans into words.
 import locale
 import ../../share/days { date_of, Day }
+import ../../share/flowering { Span, Visit }
 
 pub fn day_count(count: Int) -> Text { count.with_noun("day", "days") }
 
 pub fn short_date(day: Day) -> Text { locale.date(date_of(day), :month_and_day) }
 
 pub fn long_date(day: Day) -> Text { "{locale.date(date_of(day), :weekday)}, {short_date(day)}" }
+
+pub fn span_text(span: Span) -> Text {
+  match (span.last_without, span.first_with) {
+    (some(from), some(to)) => "{short_date(from)} to {short_date(to)} ({day_count(to - from)})"
+    (some(from), none) => "No flowers as of {short_date(from)}"
+    (none, some(to)) => "Already in flower on {short_date(to)}"
+    (none, none) => "No visits yet"
+  }
+}
+
+pub fn visit_text(visit: Visit) -> Text { "{visit.stage.label} on {short_date(visit.day)}" }

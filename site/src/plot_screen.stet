@@ -1,0 +1,59 @@
+// One plot: its span, every report that it has had, and a form for another.
+import ../../share/field { PlotNumber, position_of, row_of }
+import ../../src/reports { PlotRecord }
+import ../../src/trials
+import ./check_in_form { CheckInForm }
+import ./report_list { ReportList }
+import ./timeline { Axis, Bar, Dates, Track, VisitDot }
+import ./trial_frame { StatusLabel, TrialFrame }
+import ./wording { span_text }
+
+view PlotScreen(
+  trial_id: Text,
+  number: PlotNumber,
+) at "/trials/{trial_id}/plots/{number}" in TrialFrame {
+  live trial = await Server.trials.overview(trial_id)
+  live plot = await Server.reports.of_plot(trial_id, number)
+
+  <title>"Plot {number} · {@trial.name}"</title>
+  <div class="with-aside">
+    <div class="stack">
+      <SpanCard plot={@plot}/>
+      <ReportList trial_id={trial_id} plot={@plot}/>
+    </div>
+    <aside class="stack"><CheckInForm trial={@trial} plot={@plot}/></aside>
+  </div>
+}
+
+view SpanCard(plot: PlotRecord) {
+  live visits = plot.reports.filter(report => report.counts).map(report => report.visit)
+
+  <div class="card stack">
+    <div class="row">
+      <hgroup>
+        <h2>
+          "Plot {plot.number}"
+          if plot.variety is some(variety) { " · {variety}" }
+        </h2>
+        <p>"Row {row_of(plot.number)}, position {position_of(plot.number)}"</p>
+      </hgroup>
+      <span class="end"><StatusLabel status={plot.status}/></span>
+    </div>
+    if plot.span is some(span) {
+      <p class="headline">{span_text(span)}</p>
+    } else {
+      <p class="alert warning">
+        "The reports contradict each other. This plot is left out of comparisons until a breeder chooses."
+      </p>
+    }
+    if Axis.covering(@visits.map(visit => visit.day)) is some(axis) {
+      <div>
+        <Track axis={axis} aria-hidden="true">
+          if plot.span is some(span) { <Bar axis={axis} span={span} status={plot.status}/> }
+          for i, visit in @visits key i { <VisitDot axis={axis} visit={visit}/> }
+        </Track>
+        <Dates axis={axis}/>
+      </div>
+    }
+  </div>
+}

@@ -1,0 +1,62 @@
+// A plot's reports, including those that no longer count.
+import widgets/dialog
+import ../../src/reports { PlotRecord, ShownReport }
+import ./wording { visit_text }
+
+pub view ReportList(trial_id: Text, plot: PlotRecord) {
+  <h3>"Reports"</h3>
+  if plot.reports.is_empty() {
+    <p class="empty">"Nobody has checked in on this plot yet."</p>
+  }
+  <ul class="list reports">
+    for report in plot.reports.reversed() {
+      <ReportRow trial_id={trial_id} plot={plot} report={report}/>
+    }
+  </ul>
+}
+
+view ReportRow(trial_id: Text, plot: PlotRecord, report: ShownReport) {
+  live title = visit_text(report.visit)
+
+  fn withdraw() {
+    detail = "It stays in the plot's history, but no longer counts."
+    if await dialog.confirm("Withdraw “{@title}”?", detail, accept: "Withdraw it") {
+      await Server.reports.withdraw(trial_id, plot.number, report.index)
+    }
+  }
+
+  <li>
+    <span class="swatch is-{report.visit.stage.name}"></span>
+    <ReportText report={report}/>
+    if report.is_contested { <span class="badge warning">"Contradicted"</span> }
+    if standing_text(report) is some(text) { <span class="badge">{text}</span> }
+    if report.may_withdraw {
+      <button class="ghost small" aria-label="Withdraw {@title}" on.click={await withdraw()}>
+        "Withdraw"
+      </button>
+    }
+  </li>
+}
+
+pub view ReportText(report: ShownReport) {
+  <div class="report-text">
+    if report.counts {
+      <b>{visit_text(report.visit)}</b>
+    } else {
+      <s>{visit_text(report.visit)}</s>
+    }
+    <small>
+      {report.scout}
+      if not report.note.is_blank() { ": “{report.note}”" }
+    </small>
+  </div>
+}
+
+fn standing_text(report: ShownReport) -> Text? {
+  match report.standing {
+    :filed => none
+    :withdrawn => "Withdrawn"
+    :upheld => "Chosen by {try report.breeder}"
+    :set_aside => "Set aside by {try report.breeder}"
+  }
+}

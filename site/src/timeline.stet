@@ -1,0 +1,54 @@
+// Draws spans and visits along a line of days.
+import ../../share/days { Day }
+import ../../share/flowering { Span, Status, Visit }
+import ./wording { short_date }
+
+const max_ticks = 6
+
+// It has a day to spare at each end, which an open span runs into.
+pub data Axis { first: Day, last: Day }
+
+pub fn Axis.covering(days: [Day]) -> Axis? { Axis { first: try days.min(), last: try days.max() } }
+
+pub fn Axis.percent(self, day: Day) -> F64 {
+  (F64(day - @first + 1) * 1000.0 / F64(@last - @first + 2)).round() / 10.0
+}
+
+fn Axis.ticks(self) -> List<Day> {
+  step = (Int(@last) - @first + 1).ceil_div(max_ticks)
+  List.filled_by((@last - @first) / step + 1, i => @first + i * step)
+}
+
+pub view Dates(axis: Axis) {
+  <div class="dates" aria-hidden="true">
+    for day in axis.ticks() {
+      <span style.left="{axis.percent(day)}%">{short_date(day)}</span>
+    }
+  </div>
+}
+
+pub view Track(axis: Axis, children: view(), ...div) {
+  <div class="track" ...>
+    for day in axis.ticks() { <span class="rule" style.left="{axis.percent(day)}%"></span> }
+    children()
+  </div>
+}
+
+pub view Bar(axis: Axis, span: Span, status: Status, ...a) {
+  live left = span.last_without.map(day => axis.percent(day)) else 0.0
+  live right = span.first_with.map(day => axis.percent(day)) else 100.0
+
+  <a
+    class="bar is-{status.name}"
+    class.no-beginning={span.last_without is none}
+    class.no-end={span.first_with is none}
+    style.left="{@left}%"
+    style.width="{@right - @left}%"
+    ...
+  ></a>
+}
+
+// Visits with flowers are above the line and the others below it, so that a dispute shows.
+pub view VisitDot(axis: Axis, visit: Visit) {
+  <span class="dot is-{visit.stage.name}" style.left="{axis.percent(visit.day)}%"></span>
+}

@@ -1,0 +1,68 @@
+// A plot's own screen.
+import test_tabs { css }
+import server/scenarios { wait }
+import ./team { with_team }
+
+with scenarios, test_tabs
+
+test "a scout enters an earlier visit, and sees the span and its drawing change" {
+  with_team(team => {
+    team.catch_flowering(203, 18, 26)
+    tab = team.bo.open_tab("/trials/{team.trial}/plots")
+    tab.click("203")
+    expect tab.is_visible("Row 2, position 3")
+    expect tab.is_visible("Feb 18 to Feb 26 (8 days)") and tab.is_visible("Too wide")
+
+    tab.click("Not yet")
+    tab.type("Day of the visit", "2027-02-23")
+    tab.type("Note", "From my notebook")
+    tab.click("Save report")
+    expect tab.is_visible("Feb 23 to Feb 26 (3 days)") and tab.is_visible("Pinned down")
+    expect tab.texts(css(".reports b"))
+      == ["Flowering on Feb 26", "Not yet on Feb 23", "Close on Feb 18"]
+    expect tab.texts(css(".reports small")) == ["ann", "bo: “From my notebook”", "ann"]
+
+    // The line runs from February 17 to 27, so each day is a tenth of it.
+    expect tab.attribute(css(".bar"), "style") == "left: 60%; width: 30%;"
+    expect tab.attribute(css(".dot.is-close"), "style") == "left: 10%;"
+    expect tab.texts(css(".dates span")) == ["Feb 18", "Feb 20", "Feb 22", "Feb 24", "Feb 26"]
+
+    tab.click("Plots")
+    expect tab.texts(css("tbody tr:nth-child(6) td"))
+      == ["203", "Pinned down", "Feb 23, 2027", "Feb 26, 2027", "3"]
+  })
+}
+
+test "a scout is asked before contradicting a report, and then both are shown" {
+  with_team(team => {
+    team.catch_flowering(101, 18, 20)
+    tab = team.bo.open_tab("/trials/{team.trial}/plots/101")
+    tab.click("Close")
+    tab.click("Save report")
+    expect tab.is_visible("This contradicts “Flowering on Feb 20” by ann")
+    tab.click("Cancel")
+    expect team.plot(101).reports.size == 2
+
+    wait(1s)
+    tab.click("Save report")
+    tab.click("Report it anyway")
+    expect tab.is_visible("In dispute") and tab.count(css(".badge", text: "Contradicted")) == 2
+    expect tab.count(css(".bar")) == 0 and tab.count(css(".reports button")) == 0
+  })
+}
+
+test "a date in the future is explained, and a scout's own report can be withdrawn" {
+  with_team(team => {
+    team.catch_flowering(101, 18, 20)
+    tab = team.ann.open_tab("/trials/{team.trial}/plots/101")
+    tab.click("Flowering")
+    tab.type("Day of the visit", "2027-03-02")
+    tab.click("Save report")
+    expect tab.is_visible("That day hasn't come yet in the field.")
+
+    tab.click("Withdraw Flowering on Feb 20")
+    tab.click("Withdraw it")
+    expect tab.is_visible("No flowers as of Feb 18") and tab.is_visible("Withdrawn")
+    expect tab.count(css(".dot")) == 1
+  })
+}
