@@ -38,7 +38,7 @@ const only_for_admins = """
 const not_for_scouts = """
   /_calls/* except /_calls/account/* /_calls/reset/* /_calls/session /_calls/sign_out
   /_calls/trials/list /_calls/trials/overview /_calls/trials/zones /_calls/plots/list
-  /_calls/reports/*
+  /_calls/reports/* /_calls/walk/board
   """
 
 // This is called for each of two users, on one server. If the test can't make an export work, it

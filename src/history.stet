@@ -36,6 +36,12 @@ pub fn History.visits(self) -> List<Visit> {
   @reports.filter(report => report.counts()).map(report => report.visit)
 }
 
+// Where the reports that count are, in the order of their visits.
+pub fn History.counted_indexes(self) -> List<Int> {
+  indexes: List<Int> = List.filled_by(@reports.size, index => index)
+  indexes.filter(i => @reports[i].counts()).sorted_by(i => @reports[i].visit.day)
+}
+
 pub fn History.contradicts(self, visit: Visit) -> Bool {
   @reports.any(report => report.counts() and report.visit.contradicts(visit))
 }

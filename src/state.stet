@@ -28,6 +28,8 @@ pub fn Trial.today(self, now: Moment) -> Day {
   zone.to_local(now).date.day_number()
 }
 
+pub fn Trial.is_walked_on(self, day: Day) -> Bool { not @is_closed and @first_day <= day }
+
 // A trial's id, and a plot's number in it.
 pub type PlotKey = (Text, PlotNumber)
 

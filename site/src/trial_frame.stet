@@ -17,6 +17,9 @@ pub view TrialFrame(trial_id: Text, children: view()) at "/trials/{trial_id}" in
       <p>"{long_date(@trial.today)} · limit {day_count(@trial.limit)}"</p>
     </hgroup>
     <nav class="trial-nav" aria-label="This trial">
+      <SectionLink href="/trials/{trial_id}" section="">
+        <Icon name={icons.footprints}/>"Walk"
+      </SectionLink>
       <SectionLink href="/trials/{trial_id}/plots" section="plots">
         <Icon name={icons.layout_grid}/>"Plots"
       </SectionLink>

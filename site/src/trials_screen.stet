@@ -33,7 +33,7 @@ view TrialsScreen() at "/" in Shell {
 view TrialCard(trial: Overview) {
   <li class="card stack">
     <hgroup>
-      <h2><a href="/trials/{trial.id}/plots">{trial.name}</a></h2>
+      <h2><a href="/trials/{trial.id}">{trial.name}</a></h2>
       <p>"Scouting from {short_date(trial.first_day)} · limit {day_count(trial.limit)}"</p>
     </hgroup>
   </li>
