@@ -36,7 +36,6 @@
 .hint { display: block; margin-top: .25rem; color: var(--muted-foreground) }
 .short-field { max-width: 6rem }
 .short-form { max-width: 34rem }
-.trial-cards { display: grid; gap: 1rem; grid-template-columns: repeat(auto-fill, minmax(min(22rem, 100%), 1fr)); padding: 0; list-style: none }
 
 /* Signing in */
 .porch { max-width: 28rem; padding-top: 10vh }

@@ -1,5 +1,6 @@
 import test_tabs { BrowserTab, css }
 import server/scenarios { becomes_true, wait }
+import ./reports
 import ./team { Team, with_team }
 
 with scenarios, test_tabs
@@ -32,6 +33,23 @@ test "the walk has the plots that can't wait, in walking order, and says why" {
     expect stops(tab) == "101 102 103 203 201"
     tab.click("From the far end")
     expect stops(tab) == "201 203 103 102 101"
+  })
+}
+
+test "the map and the trial's card show each plot's status, and which need a look" {
+  with_team(team => {
+    scout_february(team)
+    team.ann.send(Server.reports.check_in(team.trial, 101, :close, none, ""))
+    tab = team.ann.open_tab("/")
+    counts: List<Text> = ["Not visited 1", "Not yet 1", "Close 3", "Pinned down 1"]
+    expect tab.is_visible("2 plots to check today") and tab.texts(css(".legend li")) == counts
+    expect tab.attribute(css(".strip .is-close"), "style") == "flex-grow: 3;"
+
+    tab.click("Peas")
+    expect tab.texts(css(".legend li")) == counts
+    expect tab.texts(css(".field .ringed")) == ["201", "203"]
+    expect tab.texts(css(".field .is-close")) == ["101", "103", "201"]
+    expect tab.attribute("Plot 203: Not visited, needs a look", "style") == "grid-area: 2 / 3;"
   })
 }
 

@@ -2,6 +2,7 @@
 import icons { Icon }
 import ../../src/account
 import ../../src/trials { Overview }
+import ./field_map { Legend, StatusStrip }
 import ./layout { Shell }
 import ./wording { day_count, short_date }
 
@@ -26,7 +27,7 @@ view TrialsScreen() at "/" in Shell {
     </p>
   }
   <ul class="trial-cards">
-    for trial in @all_trials { <TrialCard trial={trial}/> }
+    for trial in @all_trials.sorted_by(it => it.is_closed) { <TrialCard trial={trial}/> }
   </ul>
 }
 
@@ -36,5 +37,17 @@ view TrialCard(trial: Overview) {
       <h2><a href="/trials/{trial.id}">{trial.name}</a></h2>
       <p>"Scouting from {short_date(trial.first_day)} · limit {day_count(trial.limit)}"</p>
     </hgroup>
+    <p class="today">
+      if trial.is_closed {
+        <span class="badge">"Closed"</span>
+      } else if trial.plots_to_check > 0 {
+        <Icon name={icons.footprints}/>
+        <b>"{trial.plots_to_check.with_noun("plot", "plots")} to check today"</b>
+      } else {
+        "Nothing to check today"
+      }
+    </p>
+    <StatusStrip statuses={trial.statuses}/>
+    <Legend statuses={trial.statuses}/>
   </li>
 }

@@ -3,6 +3,7 @@ import ../../share/field { in_walking_order }
 import ../../share/trial_settings { Limit }
 import ../../src/trials { Overview }
 import ../../src/walk { BoardPlot }
+import ./field_map { FieldMap }
 import ./trial_frame { TrialFrame }
 import ./walk_stop { Stop }
 import ./wording { day_count, long_date }
@@ -40,6 +41,7 @@ view WalkScreen(
         </ol>
       }
     </div>
+    if not @plots.is_empty() { <aside><FieldMap trial={@trial} plots={@plots}/></aside> }
   </div>
 }
 
