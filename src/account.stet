@@ -5,11 +5,13 @@ import ../share/joining { anyone_may_join }
 import ./access
 import ./account_mail
 import ./roles { Role }
-import ./state { database, State }
+import ./state { database, MadeUpScout, State }
 
 pub type UserName = state.UserName
 
-pub fn name_of(db: State, user_id: Str) -> Text { db.names.get(user_id) else "" }
+pub fn name_of(db: State, user_id: Str) -> Text {
+  db.names.get(user_id) else MadeUpScout.all.first_where(it => it.id == user_id)?.full_name else ""
+}
 
 export query my_name(user: User, db: State) -> Text { name_of(db, user.id) }
 

@@ -7,6 +7,7 @@ import ./people
 import ./plots
 import ./reports
 import ./reset
+import ./sample
 import ./state { database }
 import ./trials
 import ./walk
@@ -25,6 +26,7 @@ pub fn add(edit router: backend.Router) {
   plots.add_routes(edit router)
   reports.add_routes(edit router)
   reset.add_routes(edit router)
+  sample.add_routes(edit router)
   trials.add_routes(edit router)
   walk.add_routes(edit router)
   backend.add_sign_out(edit router, database)

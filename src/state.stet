@@ -14,6 +14,13 @@ import ./roles { Role }
 pub type UserName = Text
   where not it.is_blank() and it.char_count() <= 100, "Enter a name of up to 100 characters."
 
+// The sample trial's reports are in these names, and never in a real person's.
+pub table MadeUpScout | id: Str          | full_name: Str {
+  ines                | "sample:ines"    | "Inês Prado"
+  tomas               | "sample:tomas"   | "Tomas Berg"
+  wanjiru             | "sample:wanjiru" | "Wanjiru Kamau"
+}
+
 pub data Trial {
   name: TrialName,
   limit: Limit,
@@ -83,7 +90,10 @@ pub State is saved_state.Stored {
 
     are_honest = plots.all_changes(before.plots, (key, was, new) => {
       all_new_reports(was else History {}, new else History {}, report => {
-        trials.get(key.0) is some(trial) and may_be_filed(report, trial, tx.user_id, tx.now)
+        is_sample =
+          not before.trials.has(key.0) and MadeUpScout.all.any(it => it.id == report.scout_id)
+        is_sample
+          or (trials.get(key.0) is some(trial) and may_be_filed(report, trial, tx.user_id, tx.now))
       })
     })
 

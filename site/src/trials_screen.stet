@@ -1,6 +1,9 @@
 // The first screen, which lists the trials.
 import icons { Icon }
+import locale
+import router
 import ../../src/account
+import ../../src/sample
 import ../../src/trials { Overview }
 import ./field_map { Legend, StatusStrip }
 import ./layout { Shell }
@@ -18,17 +21,24 @@ view TrialsScreen() at "/" in Shell {
     }
   </header>
   if @all_trials.is_empty() {
-    <p class="empty">
+    <div class="empty">
+      <Icon name={icons.sprout}/>
       if @is_breeder {
-        "There are no trials yet. Start one, lay out its plots, and invite your scouts."
+        <p>"There are no trials yet. Start one, lay out its plots, and invite your scouts."</p>
+        <button on.click={await load_sample()}>"Load a sample trial"</button>
       } else {
-        "There are no trials yet. They'll be here when a breeder has set one up."
+        <p>"There are no trials yet. They'll be here when a breeder has set one up."</p>
       }
-    </p>
+    </div>
   }
   <ul class="trial-cards">
     for trial in @all_trials.sorted_by(it => it.is_closed) { <TrialCard trial={trial}/> }
   </ul>
+}
+
+fn load_sample() {
+  id = await Server.sample.load(locale.zone_name() else "UTC")
+  router.push("/trials/{id}")
 }
 
 view TrialCard(trial: Overview) {
