@@ -59,3 +59,8 @@ pub fn withdrawal_refusal(user: User, trial: Trial, history: History, report: Re
   if trial.is_closed { return "This trial is closed." }
   none
 }
+
+pub fn plot_to_manage(db: State, user: User, key: PlotKey) -> History {
+  check_breeder(user)
+  plot(db, user, key)
+}

@@ -37,10 +37,8 @@ pub data PlotRecord {
 
 export query of_plot(user: User, db: State, trial_id: Text, number: PlotNumber) -> PlotRecord {
   key = (trial_id, number)
-  record_of(db, user, access.trial(db, user, trial_id), key, access.plot(db, user, key))
-}
-
-pub fn record_of(db: State, user: User, trial: Trial, key: PlotKey, plot: History) -> PlotRecord {
+  trial = access.trial(db, user, trial_id)
+  plot = access.plot(db, user, key)
   visits = plot.visits()
   reports = List.filled_by(plot.reports.size, index => shown(db, user, trial, plot, index))
   PlotRecord {

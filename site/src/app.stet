@@ -3,6 +3,7 @@ import calls { CallError }
 import site
 import ./layout { Porch }
 import ./account_screen
+import ./disputes_screen
 import ./lay_out_screen
 import ./people_screen
 import ./plot_screen

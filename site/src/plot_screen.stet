@@ -1,12 +1,13 @@
 // One plot: its span, every report that it has had, and a form for another.
 import ../../share/field { PlotNumber, position_of, row_of }
+import ../../src/account
 import ../../src/reports { PlotRecord }
 import ../../src/trials
 import ./check_in_form { CheckInForm }
 import ./report_list { ReportList }
 import ./timeline { Axis, Bar, Dates, Track, VisitDot }
 import ./trial_frame { StatusLabel, TrialFrame }
-import ./wording { span_text }
+import ./wording { plot_title, span_text }
 
 view PlotScreen(
   trial_id: Text,
@@ -14,12 +15,13 @@ view PlotScreen(
 ) at "/trials/{trial_id}/plots/{number}" in TrialFrame {
   live trial = await Server.trials.overview(trial_id)
   live plot = await Server.reports.of_plot(trial_id, number)
+  live is_breeder = await Server.account.is_breeder()
 
   <title>"Plot {number} · {@trial.name}"</title>
   <div class="with-aside">
     <div class="stack">
       <SpanCard plot={@plot}/>
-      <ReportList trial_id={trial_id} plot={@plot}/>
+      <ReportList trial_id={trial_id} plot={@plot} may_rule={@is_breeder}/>
     </div>
     <aside class="stack"><CheckInForm trial={@trial} plot={@plot}/></aside>
   </div>
@@ -31,10 +33,7 @@ view SpanCard(plot: PlotRecord) {
   <div class="card stack">
     <div class="row">
       <hgroup>
-        <h2>
-          "Plot {plot.number}"
-          if plot.variety is some(variety) { " · {variety}" }
-        </h2>
+        <h2>{plot_title(plot.number, plot.variety)}</h2>
         <p>"Row {row_of(plot.number)}, position {position_of(plot.number)}"</p>
       </hgroup>
       <span class="end"><StatusLabel status={plot.status}/></span>

@@ -1,21 +1,23 @@
 // A plot's reports, including those that no longer count.
+import calls
 import widgets/dialog
+import ../../src/disputes
 import ../../src/reports { PlotRecord, ShownReport }
 import ./wording { visit_text }
 
-pub view ReportList(trial_id: Text, plot: PlotRecord) {
+pub view ReportList(trial_id: Text, plot: PlotRecord, may_rule: Bool) {
   <h3>"Reports"</h3>
   if plot.reports.is_empty() {
     <p class="empty">"Nobody has checked in on this plot yet."</p>
   }
   <ul class="list reports">
     for report in plot.reports.reversed() {
-      <ReportRow trial_id={trial_id} plot={plot} report={report}/>
+      <ReportRow trial_id={trial_id} plot={plot} report={report} may_rule={may_rule}/>
     }
   </ul>
 }
 
-view ReportRow(trial_id: Text, plot: PlotRecord, report: ShownReport) {
+view ReportRow(trial_id: Text, plot: PlotRecord, report: ShownReport, may_rule: Bool) {
   live title = visit_text(report.visit)
 
   fn withdraw() {
@@ -35,7 +37,38 @@ view ReportRow(trial_id: Text, plot: PlotRecord, report: ShownReport) {
         "Withdraw"
       </button>
     }
+    if may_rule {
+      <RulingButtons trial_id={trial_id} plot={plot} report={report}/>
+    }
   </li>
+}
+
+view RulingButtons(trial_id: Text, plot: PlotRecord, report: ShownReport) {
+  live title = visit_text(report.visit)
+  live decision = calls.deciding_on(plot.revision)
+
+  fn choose() {
+    detail = "It will count, and any report that contradicts it will be set aside."
+    if await dialog.confirm("Choose “{@title}”?", detail, accept: "Choose it") {
+      await Server.disputes.choose(trial_id, plot.number, report.index, @decision.seen)
+    }
+  }
+
+  fn set_aside() {
+    detail = "It stays in the plot's history, but no longer counts."
+    if await dialog.confirm("Set aside “{@title}”?", detail, accept: "Set it aside") {
+      await Server.disputes.set_aside(trial_id, plot.number, report.index, @decision.seen)
+    }
+  }
+
+  if report.is_contested or report.standing == :set_aside {
+    <button class="small" aria-label="Choose {@title}" on.click={await choose()}>"Choose"</button>
+  }
+  if report.counts {
+    <button class="ghost small" aria-label="Set aside {@title}" on.click={await set_aside()}>
+      "Set aside"
+    </button>
+  }
 }
 
 pub view ReportText(report: ShownReport) {

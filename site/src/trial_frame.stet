@@ -9,6 +9,8 @@ import ./wording { day_count, long_date }
 
 pub view TrialFrame(trial_id: Text, children: view()) at "/trials/{trial_id}" in Shell {
   live trial = await Server.trials.overview(trial_id)
+  live is_breeder = await Server.account.is_breeder()
+  live dispute_count = @trial.statuses.count(status => status == :disputed)
 
   <title>{@trial.name}</title>
   <header class="trial-header">
@@ -23,6 +25,12 @@ pub view TrialFrame(trial_id: Text, children: view()) at "/trials/{trial_id}" in
       <SectionLink href="/trials/{trial_id}/plots" section="plots">
         <Icon name={icons.layout_grid}/>"Plots"
       </SectionLink>
+      if @is_breeder {
+        <SectionLink href="/trials/{trial_id}/disputes" section="disputes">
+          <Icon name={icons.scale}/>"Disputes"
+          if @dispute_count > 0 { <span class="count">"{@dispute_count}"</span> }
+        </SectionLink>
+      }
     </nav>
   </header>
   children()

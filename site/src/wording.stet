@@ -1,6 +1,7 @@
 // How the screens put days and spans into words.
 import locale
 import ../../share/days { date_of, Day }
+import ../../share/field { PlotNumber }
 import ../../share/flowering { Span, Visit }
 
 pub fn day_count(count: Int) -> Text { count.with_noun("day", "days") }
@@ -19,3 +20,7 @@ pub fn span_text(span: Span) -> Text {
 }
 
 pub fn visit_text(visit: Visit) -> Text { "{visit.stage.label} on {short_date(visit.day)}" }
+
+pub fn plot_title(number: PlotNumber, variety: Text?) -> Text {
+  if variety is some(name) { "Plot {number} · {name}" } else { "Plot {number}" }
+}

@@ -1,0 +1,75 @@
+// The plots whose reports contradict each other, and a breeder's choices between those.
+import calls { Seen }
+import server/backend { User }
+import ../share/field { PlotNumber }
+import ../share/flowering { Span, span_of }
+import ./access
+import ./history { History }
+import ./reports { ShownReport }
+import ./state { PlotKey, State, Trial }
+
+// A contradicted report, and what choosing it would do. `span` is none if other reports would still
+// contradict each other.
+pub data Choice { report: ShownReport, sets_aside: Int, span: Span? }
+
+pub data Dispute { key number: PlotNumber, variety: Text?, choices: List<Choice>, revision: Int }
+
+const changed =
+  "This plot's reports have changed since you looked. Read them again before you choose."
+
+export query list(user: User, db: State, trial_id: Text) -> List<Dispute> {
+  trial = access.trial_to_manage(db, user, trial_id)
+  access.plots(db, user, trial_id)
+    .filter(((_, plot)) => span_of(plot.visits()) is none)
+    .map(((key, plot)) => dispute_of(db, user, trial, key, plot))
+}
+
+fn dispute_of(db: State, user: User, trial: Trial, key: PlotKey, plot: History) -> Dispute {
+  contested = plot.counted_indexes().filter(index => plot.is_contested(plot.reports[index]))
+  choices = contested.map(index => {
+    var settled = copy plot
+    settled.uphold(index, user.id)
+    Choice {
+      report: reports.shown(db, user, trial, plot, index),
+      sets_aside: plot.visits().size - settled.visits().size,
+      span: span_of(settled.visits()),
+    }
+  })
+
+  Dispute {
+    number: key.1,
+    variety: access.variety(db, user, key),
+    choices,
+    revision: plot.revision,
+  }
+}
+
+// Keeps this report, and sets aside those that contradict it.
+export mutation choose(
+  user: User,
+  edit db: State,
+  trial_id: Text,
+  number: PlotNumber,
+  index: Int,
+  revision: Seen<Int>,
+) {
+  var plot = access.plot_to_manage(db, user, (trial_id, number))
+  revision.check_unchanged(plot.revision, changed)
+  plot.uphold(index, user.id)
+  db.plots.put((trial_id, number), plot)
+}
+
+// For a report that's known to be wrong, even if nothing contradicts it.
+export mutation set_aside(
+  user: User,
+  edit db: State,
+  trial_id: Text,
+  number: PlotNumber,
+  index: Int,
+  revision: Seen<Int>,
+) {
+  var plot = access.plot_to_manage(db, user, (trial_id, number))
+  revision.check_unchanged(plot.revision, changed)
+  plot.set_aside(index, user.id)
+  db.plots.put((trial_id, number), plot)
+}
