@@ -3,6 +3,24 @@
 import ./days { Day }
 import ./flowering { Span, span_of, Visit }
 
+pub type Verdict = earlier | later | unclear | not_compared
+
+pub fn verdict_on(ours: [Span?], theirs: [Span?]) -> Verdict {
+  claim (result == :earlier) == is_earlier(ours, theirs)
+  claim if result == :later { is_earlier(theirs, ours) }
+
+  if not is_compared(ours) or not is_compared(theirs) { return :not_compared }
+  if is_earlier(ours, theirs) {
+    :earlier
+  } else if is_earlier(theirs, ours) {
+    :later
+  } else {
+    :unclear
+  }
+}
+
+pub fn is_compared(plots: [Span?]) -> Bool { plots.any(plot => plot is not none) }
+
 pub fn is_earlier(ours: [Span?], theirs: [Span?]) -> Bool {
   claim result
     == ((any plot in ours { plot is not none })
@@ -17,8 +35,8 @@ pub fn is_earlier(ours: [Span?], theirs: [Span?]) -> Bool {
         }
       }))
 
-  ours.any(plot => plot is not none)
-    and theirs.any(plot => plot is not none)
+  is_compared(ours)
+    and is_compared(theirs)
     and ours.all(plot => ends_before_all(plot else return true, theirs))
 }
 

@@ -12,6 +12,10 @@ import ./state { State }
 pub data ListedPlot { key number: PlotNumber, variety: Text?, status: Status, span: Span? }
 
 export query list(user: User, db: State, trial_id: Text) -> List<ListedPlot> {
+  listed(db, user, trial_id)
+}
+
+pub fn listed(db: State, user: User, trial_id: Str) -> List<ListedPlot> {
   trial = access.trial(db, user, trial_id)
   access.plots(db, user, trial_id).map(((key, history)) => {
     visits = history.visits()

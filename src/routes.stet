@@ -11,6 +11,7 @@ import ./reset
 import ./sample
 import ./state { database }
 import ./trials
+import ./varieties
 import ./walk
 
 // To keep one user from filling the server, add `calls_per_tenant` (`stet doc OVERLOAD`).
@@ -30,6 +31,7 @@ pub fn add(edit router: backend.Router) {
   reset.add_routes(edit router)
   sample.add_routes(edit router)
   trials.add_routes(edit router)
+  varieties.add_routes(edit router)
   walk.add_routes(edit router)
   backend.add_sign_out(edit router, database)
   router.background(() => account_mail.send_codes(database))

@@ -12,6 +12,7 @@ import ./reset_screens
 import ./sign_in { SignInForm }
 import ./trial_form
 import ./trials_screen
+import ./varieties_screen
 import ./walk_screen
 
 const config = site.Config {}

@@ -26,6 +26,9 @@ pub view TrialFrame(trial_id: Text, children: view()) at "/trials/{trial_id}" in
         <Icon name={icons.layout_grid}/>"Plots"
       </SectionLink>
       if @is_breeder {
+        <SectionLink href="/trials/{trial_id}/varieties" section="varieties">
+          <Icon name={icons.chart_gantt}/>"Varieties"
+        </SectionLink>
         <SectionLink href="/trials/{trial_id}/disputes" section="disputes">
           <Icon name={icons.scale}/>"Disputes"
           if @dispute_count > 0 { <span class="count">"{@dispute_count}"</span> }

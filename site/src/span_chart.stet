@@ -1,0 +1,84 @@
+// A row for each variety, with a bar for each of its plots' spans.
+import ../../share/comparing { Verdict }
+import ../../share/days { Day }
+import ../../src/varieties { Variety }
+import ./field_map { Legend }
+import ./timeline { Axis, Bar, Dates, Track }
+import ./varieties_screen { compare }
+import ./wording { span_text }
+
+pub view SpanChart(trial_id: Text, all: List<Variety>, chosen: Variety, on.choose: Text) {
+  <div class="stack">
+    <hgroup>
+      <h2 class="headline">"When each variety flowered"</h2>
+      <p>"Each bar is one plot's span. Pick a variety to set the others against it."</p>
+    </hgroup>
+    if Axis.covering(span_ends(all)) is some(axis) {
+      <Legend statuses={all.flat_map(variety => variety.plots.map(plot => plot.status))}/>
+      <div class="chart">
+        <div class="line axis"><span></span><Dates axis={axis}/></div>
+        for variety in all {
+          is_chosen = variety.name == chosen.name
+          <div class="line" class.chosen={is_chosen}>
+            <button
+              class="plain"
+              aria-label={variety.name}
+              aria-pressed={is_chosen}
+              on.click={on.choose(variety.name)}
+            >
+              <b>{variety.name}</b><small>{summary(variety)}</small>
+            </button>
+            <PlotBars trial_id={trial_id} axis={axis} variety={variety}/>
+            if not is_chosen { <VerdictBadge verdict={compare(variety, chosen)}/> }
+          </div>
+        }
+      </div>
+    } else {
+      <p class="empty">"There are no spans to draw yet."</p>
+    }
+  </div>
+}
+
+view PlotBars(trial_id: Text, axis: Axis, variety: Variety) {
+  <Track axis={axis} class="bars">
+    for plot in variety.plots {
+      span = plot.span else continue
+      description = "Plot {plot.number}: {span_text(span)}"
+      <Bar
+        axis={axis}
+        span={span}
+        status={plot.status}
+        href="/trials/{trial_id}/plots/{plot.number}"
+        aria-label={description}
+        data-tip={description}
+      />
+    }
+  </Track>
+}
+
+view VerdictBadge(verdict: Verdict) {
+  <span class="verdict">
+    match verdict {
+      :earlier => <span class="badge success">"Earlier"</span>
+      :later => <span class="badge">"Later"</span>
+      :unclear => "Can't tell"
+      :not_compared => "Not compared"
+    }
+  </span>
+}
+
+fn summary(variety: Variety) -> Text {
+  lead = if variety.earlier_than == 0 {
+    "Earlier than none"
+  } else {
+    "Earlier than {variety.earlier_than}"
+  }
+
+  left_out = variety.plots.count(plot => plot.span is none)
+  if left_out == 0 { lead } else { "{lead} · {left_out.with_noun("plot", "plots")} left out" }
+}
+
+fn span_ends(all: [Variety]) -> List<Day> {
+  spans = all.flat_map(variety => variety.plots.filter_map(plot => plot.span))
+  spans.filter_map(span => span.last_without) + spans.filter_map(span => span.first_with)
+}

@@ -1,0 +1,77 @@
+import calls { Seen }
+import test_tabs { BrowserTab, css }
+import server/scenarios { becomes_true }
+import ./disputes
+import ./team { Team, with_team }
+
+with scenarios, test_tabs
+
+const plan = "Cosmo, Bingo, Avola\navola, Bingo, Cosmo"
+
+// Avola's spans end on the very day that Bingo's begin, and before Cosmo's do. One plot of Cosmo
+// hasn't flowered.
+fn scout_february(team: Team) {
+  team.catch_flowering(103, 17, 19)
+  team.catch_flowering(201, 18, 20)
+  team.catch_flowering(102, 20, 22)
+  team.catch_flowering(202, 21, 25)
+  team.catch_flowering(101, 23, 25)
+  team.report(team.ann, 203, :close, 24)
+}
+
+fn findings(tab: BrowserTab) -> Text { tab.texts(css(".findings > *")).join(" ") }
+
+test "a breeder sees which varieties are definitely earlier" {
+  with_team(plan: plan, team => {
+    scout_february(team)
+    tab = team.bea.open_tab("/trials/{team.trial}")
+    tab.click("Varieties")
+    expect tab.texts(css(".line b")) == ["Avola", "Bingo", "Cosmo"]
+    expect tab.texts(css(".line small"))
+      == ["Earlier than 1", "Earlier than none", "Earlier than none"]
+    expect findings(tab) == "Definitely earlier than Cosmo Can't be told apart from Bingo"
+    expect tab.texts(css(".verdict")) == ["Can't tell", "Later"]
+
+    tab.click("Cosmo")
+    expect findings(tab) == "Definitely later than Avola Can't be told apart from Bingo"
+    expect tab.texts(css(".verdict")) == ["Earlier", "Can't tell"]
+
+    // The chart runs from February 16 to 26, so each day is a tenth of it.
+    expect tab.attribute("Plot 202: Feb 21 to Feb 25 (4 days)", "style") == "left: 50%; width: 40%;"
+    expect tab.attribute("Plot 203: No flowers as of Feb 24", "style") == "left: 80%; width: 20%;"
+  })
+}
+
+test "a plot in dispute is left out until the breeder chooses" {
+  with_team(plan: plan, team => {
+    scout_february(team)
+    team.report(team.bo, 202, :close, 26)
+    tab = team.bea.open_tab("/trials/{team.trial}/varieties?variety=Bingo")
+    expect findings(tab) == "Definitely earlier than Cosmo Can't be told apart from Avola"
+    expect tab.is_visible("This leaves out plot 202, in dispute. It may change when you choose.")
+    expect tab.is_visible("Earlier than 1 · 1 plot left out") and tab.count(css(".bar")) == 5
+
+    team.bea.send(Server.disputes.choose(team.trial, 202, 1, Seen.of(3)))
+    expect becomes_true(5s, () => findings(tab) == "Can't be told apart from Avola and Cosmo")
+  })
+}
+
+test "a variety whose plots are all in dispute isn't compared" {
+  with_team(plan: plan, team => {
+    scout_february(team)
+    for number in [103, 201] { team.report(team.bo, number, :close, 26) }
+    tab = team.bea.open_tab("/trials/{team.trial}/varieties?variety=Avola")
+    expect findings(tab) == "Not compared with Bingo and Cosmo"
+    expect tab.texts(css(".line b")).last() == "Avola"
+  })
+}
+
+test "nothing is earlier before the first visits, and a scout isn't shown even that" {
+  with_team(team => {
+    tab = team.bea.open_tab("/trials/{team.trial}/varieties")
+    expect findings(tab) == "Can't be told apart from Bingo and Cosmo"
+    expect tab.is_visible("There are no spans to draw yet.")
+    expect team.ann.open_tab("/trials/{team.trial}/varieties")
+      .is_visible("That's only for breeders.")
+  })
+}
