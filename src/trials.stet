@@ -1,9 +1,9 @@
 // Listing trials, and setting one up.
-import calls
+import calls { Edit, Seen }
 import time
 import tzdata
 import server/backend { Now, Tx, User }
-import ../share/days { Day }
+import ../share/days { date_of, Day }
 import ../share/flowering { Status, status_of }
 import ../share/trial_settings { Limit, TrialName }
 import ../share/walking { needs_look, Schedule }
@@ -20,6 +20,7 @@ pub data Overview {
   first_day: Day,
   today: Day,
   is_closed: Bool,
+  has_reports: Bool,
   statuses: List<Status>,  // one for each plot
   plots_to_check: Int,
 }
@@ -35,30 +36,76 @@ export query overview(user: User, db: State, now: Now, id: Text) -> Overview {
 
 fn overview_of(db: State, user: User, id: Str, trial: Trial, today: Day) -> Overview {
   Trial { name, limit, first_day, is_closed, .. } = trial
-  plots = access.plots(db, user, id).map(((_, plot)) => plot.visits())
+  histories = access.plots(db, user, id)
+  has_reports = histories.any(((_, history)) => not history.reports.is_empty())
+  plots = histories.map(((_, history)) => history.visits())
   statuses = plots.map(visits => status_of(visits, limit))
   plots_to_check = plots.count(
     visits => trial.is_walked_on(today) and needs_look(visits, Schedule { today, limit })
   )
-  Overview { id, name, limit, first_day, today, is_closed, statuses, plots_to_check }
+  Overview { id, name, limit, first_day, today, is_closed, has_reports, statuses, plots_to_check }
 }
 
 export query zones(_user: User) -> List<Text> { tzdata.names() }
 
+export query details(user: User, db: State, id: Text) -> Details {
+  details_of(access.trial_to_manage(db, user, id))
+}
+
 export mutation add(user: User, edit db: State, edit tx: Tx, details: Details) -> Text {
   access.check_breeder(user)
   id = tx.new_id()
-  db.trials.insert(id, Trial {
-    name: details.name,
-    limit: details.limit,
-    first_day: details.starts_on.day_number(),
-    zone: known_zone(details),
-  })
-
+  db.trials.insert(id, trial_from(details))
   id
 }
 
-fn known_zone(details: Details) -> Text {
-  if details.zone is some(zone) and tzdata.load(zone) is not none { return zone }
-  fail calls.invalid("Choose the field's time zone from the list.", field: "details.zone")
+export mutation update(user: User, edit db: State, id: Text, details: Edit<Details>) -> Details {
+  saved = access.trial_to_manage(db, user, id)
+  trial = Trial { ..trial_from(details.over(details_of(saved))), is_closed: saved.is_closed }
+  db.trials.put(id, trial)
+  details_of(trial)
+}
+
+export mutation set_closed(user: User, edit db: State, id: Text, is_closed: Bool) {
+  saved = access.trial_to_manage(db, user, id)
+  db.trials.put(id, Trial { ..saved, is_closed })
+}
+
+export mutation delete(user: User, edit db: State, id: Text, plot_count: Seen<Int>) {
+  _ = access.trial_to_manage(db, user, id)
+  keys = db.plots.all().under(id).keys()
+  plot_count.check_unchanged(keys.size)
+  for key in keys {
+    if not access.plot(db, user, key).reports.is_empty() {
+      fail calls.invalid("This trial has reports, which are always kept. You can close it instead.")
+    }
+
+    db.plots.remove(key)
+    db.varieties.remove(key)
+  }
+
+  db.trials.remove(id)
+}
+
+fn details_of(trial: Trial) -> Details {
+  Details {
+    name: trial.name,
+    limit: trial.limit,
+    starts_on: date_of(trial.first_day),
+    zone: trial.zone,
+  }
+}
+
+fn trial_from(details: Details) -> Trial {
+  zone = details.zone else ""
+  if tzdata.load(zone) is none {
+    fail calls.invalid("Choose the field's time zone from the list.", field: "details.zone")
+  }
+
+  Trial {
+    name: details.name,
+    limit: details.limit,
+    first_day: details.starts_on.day_number(),
+    zone,
+  }
 }

@@ -9,6 +9,7 @@ import ./people_screen
 import ./plot_screen
 import ./plots_screen
 import ./reset_screens
+import ./settings_screen
 import ./sign_in { SignInForm }
 import ./trial_form
 import ./trials_screen

@@ -23,7 +23,9 @@ view PlotScreen(
       <SpanCard plot={@plot}/>
       <ReportList trial_id={trial_id} plot={@plot} may_rule={@is_breeder}/>
     </div>
-    <aside class="stack"><CheckInForm trial={@trial} plot={@plot}/></aside>
+    <aside class="stack">
+      if not @trial.is_closed { <CheckInForm trial={@trial} plot={@plot}/> }
+    </aside>
   </div>
 }
 

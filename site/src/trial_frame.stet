@@ -33,6 +33,9 @@ pub view TrialFrame(trial_id: Text, children: view()) at "/trials/{trial_id}" in
           <Icon name={icons.scale}/>"Disputes"
           if @dispute_count > 0 { <span class="count">"{@dispute_count}"</span> }
         </SectionLink>
+        <SectionLink href="/trials/{trial_id}/settings" section="settings">
+          <Icon name={icons.settings_2}/>"Settings"
+        </SectionLink>
       }
     </nav>
   </header>
