@@ -64,3 +64,8 @@ pub fn plot_to_manage(db: State, user: User, key: PlotKey) -> History {
   check_breeder(user)
   plot(db, user, key)
 }
+
+pub fn variety_to_manage(db: State, user: User, key: PlotKey) -> VarietyName {
+  _ = plot_to_manage(db, user, key)
+  variety(db, user, key) else panic("every plot has a variety")
+}

@@ -1,8 +1,8 @@
 // A trial's plots: listing them, and laying them out.
-import calls
+import calls { Edit, Seen }
 import server/backend { User }
 import server/private_rows { Private }
-import ../share/field { PlotNumber, read_plan, Row, row_of }
+import ../share/field { PlotNumber, read_plan, Row, row_of, VarietyName }
 import ../share/flowering { Span, span_of, Status, status_of }
 import ./access
 import ./history { History }
@@ -47,4 +47,34 @@ export mutation lay_out(user: User, edit db: State, trial_id: Text, plan: Text, 
     db.plots.insert(key, History {})
     db.varieties.put(key, Private(trial_id, sowing.variety))
   }
+}
+
+export mutation correct_variety(
+  user: User,
+  edit db: State,
+  trial_id: Text,
+  number: PlotNumber,
+  variety: Edit<VarietyName>,
+) -> VarietyName {
+  key = (trial_id, number)
+  corrected = variety.over(access.variety_to_manage(db, user, key))
+  db.varieties.put(key, Private(trial_id, corrected))
+  corrected
+}
+
+export mutation remove(
+  user: User,
+  edit db: State,
+  trial_id: Text,
+  number: PlotNumber,
+  variety: Seen<VarietyName>,
+) {
+  key = (trial_id, number)
+  variety.check_unchanged(access.variety_to_manage(db, user, key))
+  if not access.plot(db, user, key).reports.is_empty() {
+    fail calls.invalid("Plot {number} has reports, which are always kept.")
+  }
+
+  db.plots.remove(key)
+  db.varieties.remove(key)
 }

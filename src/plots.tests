@@ -39,3 +39,28 @@ test "a scout sees the plots without their varieties, and can't add any" with te
       and e.kind is :forbidden
   })
 }
+
+test "a breeder corrects a plot's variety, and removes a plot" with test_tabs {
+  with_team(plan: "Avola, Bnigo", team => {
+    tab = team.bea.open_tab("/trials/{team.trial}/plots/102")
+    tab.type("Variety", "Bingo")
+    tab.click("Correct the variety")
+    expect tab.is_visible("Plot 102 · Bingo")
+    expect team.bea.send(Server.plots.remove(team.trial, 102, Seen.of("Bnigo"))) fails e
+      and e.code == "changed_elsewhere"
+
+    tab.visit("/trials/{team.trial}/plots/101")
+    tab.click("Remove the plot")
+    tab.click("Remove it")
+    expect tab.texts(css("tbody td:nth-child(2)")) == ["Bingo"]
+  })
+}
+
+test "a plot that has a report can't be removed" with test_tabs {
+  with_team(team => {
+    team.report(team.ann, 101, :close, 20)
+    expect not team.bea.open_tab("/trials/{team.trial}/plots/101").is_visible("Remove the plot")
+    expect team.bea.send(Server.plots.remove(team.trial, 101, Seen.of("Avola"))) fails e
+      and e.message == "Plot 101 has reports, which are always kept."
+  })
+}

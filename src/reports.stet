@@ -3,7 +3,7 @@ import calls
 import time
 import server/backend { Now, Tx, User }
 import ../share/days { date_of, Day }
-import ../share/field { PlotNumber }
+import ../share/field { PlotNumber, VarietyName }
 import ../share/flowering { Span, span_of, Stage, Status, status_of, Visit }
 import ./access
 import ./account
@@ -28,7 +28,7 @@ pub data ShownReport {
 // The reports are in the order of their visits.
 pub data PlotRecord {
   key number: PlotNumber,
-  variety: Text?,
+  variety: VarietyName?,  // none for a scout
   status: Status,
   span: Span?,
   reports: List<ShownReport>,

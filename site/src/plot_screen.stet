@@ -8,6 +8,7 @@ import ./report_list { ReportList }
 import ./timeline { Axis, Bar, Dates, Track, VisitDot }
 import ./trial_frame { StatusLabel, TrialFrame }
 import ./wording { plot_title, span_text }
+import ./variety_form
 
 view PlotScreen(
   trial_id: Text,
@@ -25,6 +26,14 @@ view PlotScreen(
     </div>
     <aside class="stack">
       if not @trial.is_closed { <CheckInForm trial={@trial} plot={@plot}/> }
+      if @plot.variety is some(variety) {
+        <variety_form.VarietyForm
+          trial_id={trial_id}
+          number={number}
+          variety={variety}
+          may_remove={@plot.reports.is_empty()}
+        />
+      }
     </aside>
   </div>
 }
