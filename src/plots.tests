@@ -64,3 +64,20 @@ test "a plot that has a report can't be removed" with test_tabs {
       and e.message == "Plot 101 has reports, which are always kept."
   })
 }
+
+test "the table is downloaded as a spreadsheet, with no dates for a dispute" with test_tabs {
+  with_team(plan: "Avola, Bingo, Cosmo", team => {
+    team.catch_flowering(101, 18, 22)
+    team.disagree_on(102)
+    team.report(team.ann, 103, :close, 27)
+    tab = team.bea.open_tab("/trials/{team.trial}/plots")
+    tab.click("Download")
+    expect tab.downloads()[0].body.starts_with("\u{feff}")  // Excel needs this to read accents.
+    expect tab.downloads()[0].text().lines() == [
+      "Plot,Variety,Status,Last without flowers,First with flowers,Span in days",
+      "101,Avola,Too wide,2027-02-18,2027-02-22,4",
+      "102,Bingo,In dispute,,,",
+      "103,Cosmo,Close,2027-02-27,,",
+    ]
+  })
+}

@@ -8,7 +8,7 @@ import ./report_list { ReportList }
 import ./timeline { Axis, Bar, Dates, Track, VisitDot }
 import ./trial_frame { StatusLabel, TrialFrame }
 import ./wording { plot_title, span_text }
-import ./variety_form
+import ./variety_form { VarietyForm }
 
 view PlotScreen(
   trial_id: Text,
@@ -27,7 +27,7 @@ view PlotScreen(
     <aside class="stack">
       if not @trial.is_closed { <CheckInForm trial={@trial} plot={@plot}/> }
       if @plot.variety is some(variety) {
-        <variety_form.VarietyForm
+        <VarietyForm
           trial_id={trial_id}
           number={number}
           variety={variety}

@@ -1,4 +1,6 @@
 // Every plot of a trial, in a table.
+import browser
+import csv
 import fields
 import icons { Icon }
 import locale
@@ -51,6 +53,17 @@ view PlotsScreen(trial_id: Text) at "/trials/{trial_id}/plots" in TrialFrame {
   live rows = @listed.map(plot => PlotRow(plot))
   live table = data_table.table(@rows, row => row.plot, columns(@is_breeder))
 
+  // Saves every row that the search and the filters leave, from all of the table's pages.
+  fn download() {
+    var sheet = csv.Writer.for_people(',')
+    sheet.write_row(@table.visible_columns.map(column => column.label))
+    for row in @table.matching_rows() {
+      sheet.write_row(@table.cell_texts(row, @table.visible_columns))
+    }
+
+    Files.download(File(["\u{feff}{sheet.take_text()}"], "flowering-spans.csv"))
+  }
+
   <DataTable table={@table} label="Plots" empty="No plots have been laid out yet.">
     view cell(row, field) {
       match field {
@@ -62,6 +75,7 @@ view PlotsScreen(trial_id: Text) at "/trials/{trial_id}/plots" in TrialFrame {
       }
     }
     view buttons() {
+      <button on.click={download()}><Icon name={icons.download}/>"Download"</button>
       if @is_breeder {
         <a class="button" href="/trials/{trial_id}/lay-out"><Icon name={icons.plus}/>"Add plots"</a>
       }
