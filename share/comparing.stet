@@ -19,7 +19,7 @@ pub fn verdict_on(ours: [Span?], theirs: [Span?]) -> Verdict {
   }
 }
 
-pub fn is_compared(plots: [Span?]) -> Bool { plots.any(plot => plot is not none) }
+fn is_compared(plots: [Span?]) -> Bool { plots.any(plot => plot is not none) }
 
 pub fn is_earlier(ours: [Span?], theirs: [Span?]) -> Bool {
   claim result

@@ -31,16 +31,18 @@
 @media (min-width: 60rem) { .with-aside { grid-template-columns: minmax(0, 3fr) minmax(0, 2fr) } }
 
 .headline { font: 600 1.5rem var(--font-heading) }
+.reports > li { align-items: center }
 .report-text { overflow-wrap: anywhere }
-.report-text small { display: block; color: var(--muted-foreground) }
+.report-text small { display: block; white-space: normal; color: var(--muted-foreground) }
 .hint { display: block; margin-top: .25rem; color: var(--muted-foreground) }
 .short-field { max-width: 6rem }
 .short-form { max-width: 34rem }
 
 /* Signing in */
 .porch { max-width: 28rem; padding-top: 10vh }
-.porch > .brand { display: flex; gap: .5rem; align-items: center; justify-content: center; font: 600 1.75rem var(--font-heading); text-decoration: none }
-.sign-in { width: 100%; max-width: 24rem; margin-inline: auto }
+.sign-in .brand { display: flex; gap: .6rem; align-items: center; font: inherit }
+.sign-in { width: 100%; max-width: 24rem; margin: 12vh auto 0; border-top: 4px solid var(--blossom) }
+.sign-in-again .sign-in { margin-top: 0 }
 .signed-out { visibility: hidden }
 .sign-in-again { width: 26rem; border: 0; background: none; box-shadow: none }
 .sign-in-again[open] { display: grid; gap: 1rem }

@@ -6,7 +6,7 @@ import ../share/field { PlotNumber, read_plan, Row, row_of, VarietyName }
 import ../share/flowering { Span, span_of, Status, status_of }
 import ./access
 import ./history { History }
-import ./state { State }
+import ./state { PlotKey, State }
 
 // `variety` is none for a scout, and `span` is none in a dispute.
 pub data ListedPlot { key number: PlotNumber, variety: Text?, status: Status, span: Span? }
@@ -39,6 +39,11 @@ export query next_free_row(user: User, db: State, trial_id: Text) -> Row? {
 export mutation lay_out(user: User, edit db: State, trial_id: Text, plan: Text, first_row: Row) {
   _ = access.trial_to_manage(db, user, trial_id)
   for sowing in read_plan(plan, first_row) {
+    invariant every other: PlotKey {
+      identical(db.plots.row(other), (old db).plots.row(other))
+        or ((old db).plots.row(other) is none and db.plots.row(other)?.reports.size == 0)
+    }
+
     key = (trial_id, sowing.number)
     if db.plots.has(key) {
       fail calls.invalid("Plot {sowing.number} is already laid out, so nothing was added.")

@@ -8,7 +8,7 @@ import ../share/flowering { Stage, Visit }
 import ../share/walking { needs_look, Schedule }
 import ./access
 import ./history { History, Note, Report }
-import ./state { MadeUpScout, State, Trial }
+import ./state { is_made_up, MadeUpScout, PlotKey, State, Trial }
 
 const days_so_far = 17
 const plots_in_row = 8
@@ -44,8 +44,15 @@ export mutation load(user: User, edit db: State, edit tx: Tx, zone: Text) -> Tex
   trial.first_day = trial.today(tx.now) - days_so_far
 
   id = tx.new_id()
-  if db.plots.count_under(id) > 0 { panic("a new id has no plots") }
   for index in 0..Pea.all.size * block_strides.size {
+    invariant every other: PlotKey {
+      identical(db.plots.row(other), (old db).plots.row(other))
+        or ((old db).plots.row(other) is none
+          and other.0 == id
+          and db.plots.row(other) is some(plot)
+          and plot.reports.all(is_made_up))
+    }
+
     key = (id, (index / plots_in_row + 1) * 100 + index % plots_in_row + 1)
     db.plots.insert(key, history_of(index, trial, tx.now))
     db.varieties.put(key, Private(id, pea_in(index).title))
@@ -62,6 +69,8 @@ fn pea_in(index: Int) -> Pea {
 
 // The scouts follow the board, but now and then they pass a plot by, or look at it early.
 fn history_of(index: Int, trial: Trial, now: Moment) -> History {
+  claim every report in result.reports { is_made_up(report) }
+
   flowering_day = trial.first_day + pea_in(index).flowers_after + index % 5 / 2 - 1
   var plot = History {}
   for elapsed in 0..days_so_far {

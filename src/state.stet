@@ -9,6 +9,7 @@ import ../share/days { Day }
 import ../share/field { PlotNumber, VarietyName }
 import ../share/trial_settings { Limit, TrialName }
 import ./history { History, Report }
+import ./report_rules { all_new_reports, keeps_reports, only_withdraws_own }
 import ./roles { Role }
 
 pub type UserName = Text
@@ -20,6 +21,8 @@ pub table MadeUpScout | id: Str          | full_name: Str {
   tomas               | "sample:tomas"   | "Tomas Berg"
   wanjiru             | "sample:wanjiru" | "Wanjiru Kamau"
 }
+
+pub fn is_made_up(report: Report) -> Bool { MadeUpScout.all.any(it => it.id == report.scout_id) }
 
 pub data Trial {
   name: TrialName,
@@ -67,7 +70,7 @@ pub State is saved_state.Stored {
   keeps_jobs = true
   staff_role = Role.breeder.rank()
 
-  // These are checked after every change, and proved for every mutation.
+  // These are checked after every change. Each `proved require` is proved for every mutation too.
   fn rules(before: State, after: State, edit tx: saved_state.Tx) {
     State { names, trials, plots, varieties } = after
     is_breeder = roles.is_breeder(tx.role)
@@ -82,16 +85,16 @@ pub State is saved_state.Stored {
     proved require kept_setup
 
     are_kept = plots.all_changes(before.plots, (_, was, new) => {
-      keeps_reports(was else History {}, new else History {})
+      plot = was else return true
+      if new is some(changed) { keeps_reports(plot, changed) } else { plot.reports.is_empty() }
     })
 
     kept_reports = tx.keeps_rule("no report is rewritten or deleted", are_kept)
     proved require kept_reports
 
     are_honest = plots.all_changes(before.plots, (key, was, new) => {
-      all_new_reports(was else History {}, new else History {}, report => {
-        is_sample =
-          not before.trials.has(key.0) and MadeUpScout.all.any(it => it.id == report.scout_id)
+      all_new_reports(was, new, report => {
+        is_sample = not before.trials.has(key.0) and is_made_up(report)
         is_sample
           or (trials.get(key.0) is some(trial) and may_be_filed(report, trial, tx.user_id, tx.now))
       })
@@ -102,7 +105,7 @@ pub State is saved_state.Stored {
     proved require kept_honest
 
     are_unjudged = plots.all_changes(before.plots, (_, was, new) => {
-      only_withdraws_own(was else History {}, new else History {}, tx.user_id)
+      only_withdraws_own(was else return true, new else return true, tx.user_id)
     })
 
     kept_choices =
@@ -132,35 +135,9 @@ pub State is saved_state.Stored {
   }
 }
 
-// Each report is where it was, and nothing but its standing has changed.
-fn keeps_reports(was: History, new: History) -> Bool {
-  was.reports.size <= new.reports.size
-    and every i in 0..was.reports.size { says_the_same(was.reports[i], new.reports[i]) }
-}
-
-fn says_the_same(was: Report, new: Report) -> Bool {
-  was == Report { ..new, standing: was.standing, breeder_id: was.breeder_id }
-}
-
-fn all_new_reports(was: History, new: History, rule: fn(Report) -> Bool) -> Bool {
-  new.reports[min(was.reports.size, new.reports.size)..].all(rule)
-}
-
 fn may_be_filed(report: Report, trial: Trial, user_id: Str, now: Moment) -> Bool {
   report.scout_id == user_id
     and report.standing == :filed
     and not trial.is_closed
     and trial.first_day <= report.visit.day <= trial.today(now)
-}
-
-// All that a scout can do to a report is withdraw it, if it's theirs and isn't part of a dispute.
-fn only_withdraws_own(was: History, new: History, user_id: Str) -> Bool {
-  every i in 0..min(was.reports.size, new.reports.size) {
-    report = was.reports[i]
-    new.reports[i] == report
-      or (new.reports[i] == Report { ..report, standing: :withdrawn }
-        and report.scout_id == user_id
-        and report.standing == :filed
-        and not was.is_contested(report))
-  }
 }

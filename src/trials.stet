@@ -8,7 +8,7 @@ import ../share/flowering { Status, status_of }
 import ../share/trial_settings { Limit, TrialName }
 import ../share/walking { needs_look, Schedule }
 import ./access
-import ./state { State, Trial }
+import ./state { PlotKey, State, Trial }
 
 // What a trial's form holds. `zone` is none until one has been picked.
 pub data Details { name: TrialName, limit: Limit = 3, starts_on: time.Date, zone: Text? }
@@ -76,6 +76,11 @@ export mutation delete(user: User, edit db: State, id: Text, plot_count: Seen<In
   keys = db.plots.all().under(id).keys()
   plot_count.check_unchanged(keys.size)
   for key in keys {
+    invariant every other: PlotKey {
+      identical(db.plots.row(other), (old db).plots.row(other))
+        or (db.plots.row(other) is none and (old db).plots.row(other)?.reports.size == 0)
+    }
+
     if not access.plot(db, user, key).reports.is_empty() {
       fail calls.invalid("This trial has reports, which are always kept. You can close it instead.")
     }

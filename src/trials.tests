@@ -30,7 +30,7 @@ test "a breeder starts a trial, and a scout sees it" with test_tabs {
 
     scout = invited("ann").0.open_tab("/")
     expect scout.is_visible("Spring peas")
-      and scout.is_visible("Scouting from Mar 8 · limit 4 days")
+      and scout.is_visible("Scouting from Mar 8, 2027 · limit 4 days")
     expect not scout.is_visible("New trial")
   })
 }

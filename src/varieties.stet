@@ -1,13 +1,13 @@
 // How a trial's varieties compare, which only a breeder may see.
 import unicode
 import server/backend { User }
-import ../share/comparing { is_compared, is_earlier }
+import ../share/comparing { is_earlier }
 import ./access
 import ./plots { ListedPlot }
 import ./state { State }
 
-// The two counts are of other varieties.
-pub data Variety { key name: Text, plots: List<ListedPlot>, earlier_than: Int, later_than: Int }
+// `earlier_than` counts other varieties.
+pub data Variety { key name: Text, plots: List<ListedPlot>, earlier_than: Int }
 
 // A variety comes before all those that it's earlier than, and any that can't be compared are last.
 export query list(user: User, db: State, trial_id: Text) -> List<Variety> {
@@ -18,16 +18,16 @@ export query list(user: User, db: State, trial_id: Text) -> List<Variety> {
     name: variety_of(groups[i][0]),
     plots: groups[i],
     earlier_than: spans.count(theirs => is_earlier(spans[i], theirs)),
-    later_than: spans.count(theirs => is_earlier(theirs, spans[i])),
   })
 
-  varieties.sorted_by(
-    it => (
-      not is_compared(it.plots.map(plot => plot.span)),
-      it.later_than - it.earlier_than,
-      unicode.name_key(it.name),
-    )
-  )
+  varieties.sorted_by(variety => (lateness(variety), unicode.name_key(variety.name)))
+}
+
+// This only orders the list, and decides nothing.
+fn lateness(variety: Variety) -> (Bool, Int, Int) {
+  spans = variety.plots.filter_map(plot => plot.span)
+  ends = spans.filter_map(span => span.first_with)
+  (spans.is_empty(), spans.size - ends.size, ends.max() else 0)
 }
 
 // Names that differ only in case, or in the spaces around them, are one variety.

@@ -1,5 +1,5 @@
 import calls { Seen }
-import test_tabs { BrowserTab, css }
+import test_tabs { BrowserTab, css, role }
 import server/scenarios { becomes_true }
 import ./disputes
 import ./team { Team, with_team }
@@ -21,6 +21,12 @@ fn scout_february(team: Team) {
 
 fn findings(tab: BrowserTab) -> Text { tab.texts(css(".findings > *")).join(" ") }
 
+// These are sorted, since the browser's order depends on which was last changed.
+fn styles(tab: BrowserTab, target: Str) -> List<Text> {
+  style = tab.attribute(target, "style") else ""
+  style.split(';').list().map(part => Text(part.trim())).filter(part => part != "").sorted()
+}
+
 test "a breeder sees which varieties are definitely earlier" {
   with_team(plan: plan, team => {
     scout_february(team)
@@ -37,8 +43,21 @@ test "a breeder sees which varieties are definitely earlier" {
     expect tab.texts(css(".verdict")) == ["Earlier", "Can't tell"]
 
     // The chart runs from February 16 to 26, so each day is a tenth of it.
-    expect tab.attribute("Plot 202: Feb 21 to Feb 25 (4 days)", "style") == "left: 50%; width: 40%;"
-    expect tab.attribute("Plot 203: No flowers as of Feb 24", "style") == "left: 80%; width: 20%;"
+    expect styles(tab, css(".chosen .band")) == ["left: 70%", "width: 30%"]
+    expect styles(tab, role(:img, "Plot 202: Feb 21 to Feb 25 (4 days)"))
+      == ["left: 50%", "width: 40%"]
+    expect styles(tab, role(:img, "Plot 203: No flowers as of Feb 24"))
+      == ["left: 80%", "width: 20%"]
+  })
+}
+
+test "varieties are listed as they finished flowering, and not by name" {
+  with_team(plan: "Avola, Bingo, Cosmo", team => {
+    team.report(team.ann, 101, :not_yet, 16)
+    team.catch_flowering(102, 20, 22)
+    team.catch_flowering(103, 18, 21)
+    expect team.bea.send(Server.varieties.list(team.trial)).map(it => it.name)
+      == ["Cosmo", "Bingo", "Avola"]
   })
 }
 

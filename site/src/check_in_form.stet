@@ -19,6 +19,7 @@ pub view CheckInForm(trial: Overview, plot: PlotRecord) {
     true
   }
 
+  // allow(unchecked-edit): this only adds a report, and today's date is a suggestion.
   <form class="card" on.submit={if await check_in(form) { form.reset() }}>
     <h3>"Check in"</h3>
     <fieldset>

@@ -22,10 +22,7 @@ pub view Layout(children: view()) {
 
 // Goes around the screens that a visitor can see.
 pub view Porch(children: view()) in Layout {
-  <main class="flow narrow porch">
-    <Brand/>
-    children()
-  </main>
+  <main class="flow narrow porch">children()</main>
 }
 
 // Goes around the screens that need an account.
@@ -56,7 +53,7 @@ pub view Shell(children: view()) in Layout {
   <tooltips.Tooltips/>
 }
 
-view Brand() {
+pub view Brand() {
   <a class="brand" href="/"><Icon name={icons.flower}/>"Caught in Flower"</a>
 }
 

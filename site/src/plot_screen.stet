@@ -59,7 +59,9 @@ view SpanCard(plot: PlotRecord) {
     if Axis.covering(@visits.map(visit => visit.day)) is some(axis) {
       <div>
         <Track axis={axis} aria-hidden="true">
-          if plot.span is some(span) { <Bar axis={axis} span={span} status={plot.status}/> }
+          if plot.span is some(span) {
+            <Bar axis={axis} span={span} status={plot.status} label={span_text(span)}/>
+          }
           for i, visit in @visits key i { <VisitDot axis={axis} visit={visit}/> }
         </Track>
         <Dates axis={axis}/>

@@ -5,7 +5,7 @@ import fields
 import icons { Icon }
 import locale
 import time
-import extra/data_table { DataTable, FilterOption }
+import extra/data_table { DataTable, FilterOption, Query }
 import ../../share/days { date_of }
 import ../../share/flowering { Status }
 import ../../src/account
@@ -47,11 +47,33 @@ fn columns(shows_varieties: Bool) -> List<data_table.Column> {
   all.filter(column => shows_varieties or column.field != "variety")
 }
 
-view PlotsScreen(trial_id: Text) at "/trials/{trial_id}/plots" in TrialFrame {
+// The table's state is in the address, so that Back from a plot returns to the same rows.
+view PlotsScreen(
+  trial_id: Text,
+  edit search: Text = "",
+  edit filter: Text = "",
+  edit sort: Text = "",
+  edit page: Int = 1,
+  edit page_size: Int = 50,
+) at "/trials/{trial_id}/plots" in TrialFrame {
   live listed = await Server.plots.list(trial_id)
   live is_breeder = await Server.account.is_breeder()
   live rows = @listed.map(plot => PlotRow(plot))
-  live table = data_table.table(@rows, row => row.plot, columns(@is_breeder))
+  live query = Query {
+    search: @search,
+    filter: @filter,
+    sort: @sort,
+    page: @page,
+    page_size: @page_size,
+  }
+
+  live table = data_table.table(
+    @rows,
+    row => row.plot,
+    columns(@is_breeder),
+    @query,
+    on.query: (@search, @filter, @sort, @page, @page_size) = value.parts(),
+  )
 
   // Saves every row that the search and the filters leave, from all of the table's pages.
   fn download() {

@@ -63,8 +63,7 @@ view RulingButtons(trial_id: Text, plot: PlotRecord, report: ShownReport) {
 
   if report.is_contested or report.standing == :set_aside {
     <button class="small" aria-label="Choose {@title}" on.click={await choose()}>"Choose"</button>
-  }
-  if report.counts {
+  } else if report.counts {
     <button class="ghost small" aria-label="Set aside {@title}" on.click={await set_aside()}>
       "Set aside"
     </button>

@@ -2,13 +2,13 @@
 import calls
 import ../../share/joining { anyone_may_join }
 import ../../src/account
-import ./layout { Field }
+import ./layout { Brand, Field }
 
 pub view SignInForm() {
   var is_joining = false
 
   <div class="card stack sign-in">
-    <hgroup><h1>"Welcome"</h1><p>"See which plots need another look today."</p></hgroup>
+    <hgroup><h1><Brand/></h1><p>"See which plots need another look today."</p></hgroup>
     if @is_joining {
       <JoinForm/>
     } else {
@@ -30,6 +30,8 @@ pub view SignInForm() {
       <button on.click={@is_joining = not @is_joining}>
         if @is_joining { "Back" } else { "Create an account" }
       </button>
+    } else {
+      <small class="muted">"New here? Ask your breeder for an invitation."</small>
     }
   </div>
 }

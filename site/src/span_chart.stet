@@ -3,15 +3,17 @@ import ../../share/comparing { Verdict }
 import ../../share/days { Day }
 import ../../src/varieties { Variety }
 import ./field_map { Legend }
-import ./timeline { Axis, Bar, Dates, Track }
+import ./timeline { Axis, Band, Bar, Dates, Track }
 import ./varieties_screen { compare }
 import ./wording { span_text }
 
-pub view SpanChart(trial_id: Text, all: List<Variety>, chosen: Variety, on.choose: Text) {
+pub view SpanChart(all: List<Variety>, chosen: Variety, on.choose: Text) {
   <div class="stack">
     <hgroup>
       <h2 class="headline">"When each variety flowered"</h2>
-      <p>"Each bar is one plot's span. Pick a variety to set the others against it."</p>
+      <p>
+        "Each bar is one plot's span. Pick a variety to shade its days, and see which others stay clear of them."
+      </p>
     </hgroup>
     if Axis.covering(span_ends(all)) is some(axis) {
       <Legend statuses={all.flat_map(variety => variety.plots.map(plot => plot.status))}/>
@@ -28,7 +30,7 @@ pub view SpanChart(trial_id: Text, all: List<Variety>, chosen: Variety, on.choos
             >
               <b>{variety.name}</b><small>{summary(variety)}</small>
             </button>
-            <PlotBars trial_id={trial_id} axis={axis} variety={variety}/>
+            <PlotBars axis={axis} variety={variety} chosen={chosen}/>
             if not is_chosen { <VerdictBadge verdict={compare(variety, chosen)}/> }
           </div>
         }
@@ -39,18 +41,16 @@ pub view SpanChart(trial_id: Text, all: List<Variety>, chosen: Variety, on.choos
   </div>
 }
 
-view PlotBars(trial_id: Text, axis: Axis, variety: Variety) {
+view PlotBars(axis: Axis, variety: Variety, chosen: Variety) {
   <Track axis={axis} class="bars">
+    <Band axis={axis} spans={chosen.plots.filter_map(plot => plot.span)}/>
     for plot in variety.plots {
       span = plot.span else continue
-      description = "Plot {plot.number}: {span_text(span)}"
       <Bar
         axis={axis}
         span={span}
         status={plot.status}
-        href="/trials/{trial_id}/plots/{plot.number}"
-        aria-label={description}
-        data-tip={description}
+        label="Plot {plot.number}: {span_text(span)}"
       />
     }
   </Track>

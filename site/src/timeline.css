@@ -3,10 +3,11 @@
 .track { position: relative; display: grid; gap: 3px; align-content: center; min-height: 3.75rem; padding-block: .5rem }
 .rule { position: absolute; inset-block: 0; border-left: 1px solid var(--border) }
 
+.band { position: absolute; inset-block: 0; background: color-mix(in srgb, var(--blossom) 9%, transparent) }
 .bar { position: relative; display: block; height: 9px; border-radius: 5px; background: var(--fill) }
 .bar.is-too_wide { box-shadow: inset 0 0 0 1px var(--blossom) }
-.bar.no-beginning { mask-image: linear-gradient(to right, transparent, black min(100%, 5rem)) }
-.bar.no-end { mask-image: linear-gradient(to left, transparent, black min(100%, 5rem)) }
+.bar.no-beginning { mask-image: linear-gradient(to right, transparent, black min(50%, 5rem)) }
+.bar.no-end { mask-image: linear-gradient(to left, transparent, black min(50%, 5rem)) }
 .bar.no-beginning.no-end { mask-image: none; opacity: .6 }
 
 .dot { position: absolute; bottom: .4rem; width: 14px; height: 14px; translate: -50%; border: 1px solid #8888; border-radius: 50%; background: var(--fill) }

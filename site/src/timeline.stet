@@ -10,9 +10,12 @@ pub data Axis { first: Day, last: Day }
 
 pub fn Axis.covering(days: [Day]) -> Axis? { Axis { first: try days.min(), last: try days.max() } }
 
-pub fn Axis.percent(self, day: Day) -> F64 {
+fn Axis.percent(self, day: Day) -> F64 {
   (F64(day - @first + 1) * 1000.0 / F64(@last - @first + 2)).round() / 10.0
 }
+
+fn Axis.left_of(self, span: Span) -> F64 { span.last_without.map(day => @percent(day)) else 0.0 }
+fn Axis.right_of(self, span: Span) -> F64 { span.first_with.map(day => @percent(day)) else 100.0 }
 
 fn Axis.ticks(self) -> List<Day> {
   step = (Int(@last) - @first + 1).ceil_div(max_ticks)
@@ -34,18 +37,25 @@ pub view Track(axis: Axis, children: view(), ...div) {
   </div>
 }
 
-pub view Bar(axis: Axis, span: Span, status: Status, ...a) {
-  live left = span.last_without.map(day => axis.percent(day)) else 0.0
-  live right = span.first_with.map(day => axis.percent(day)) else 100.0
-
-  <a
+pub view Bar(axis: Axis, span: Span, status: Status, label: Str) {
+  <span
     class="bar is-{status.name}"
     class.no-beginning={span.last_without is none}
     class.no-end={span.first_with is none}
-    style.left="{@left}%"
-    style.width="{@right - @left}%"
-    ...
-  ></a>
+    style.left="{axis.left_of(span)}%"
+    style.width="{axis.right_of(span) - axis.left_of(span)}%"
+    role="img"
+    aria-label={label}
+    data-tip={label}
+  ></span>
+}
+
+// Shades the days from where the first of these spans begins to where the last ends.
+pub view Band(axis: Axis, spans: List<Span>) {
+  left = spans.map(span => axis.left_of(span)).min() else return
+  right = spans.map(span => axis.right_of(span)).max() else return
+
+  <span class="band" style.left="{left}%" style.width="{right - left}%"></span>
 }
 
 // Visits with flowers are above the line and the others below it, so that a dispute shows.

@@ -5,18 +5,23 @@ import ../../share/flowering { Status }
 import ../../src/account
 import ../../src/trials
 import ./layout { Shell }
-import ./wording { day_count, long_date }
+import ./wording { day_count, full_date, weekday_date }
 
 pub view TrialFrame(trial_id: Text, children: view()) at "/trials/{trial_id}" in Shell {
   live trial = await Server.trials.overview(trial_id)
   live is_breeder = await Server.account.is_breeder()
   live dispute_count = @trial.statuses.count(status => status == :disputed)
+  live when = if @trial.is_closed {
+    "Closed · scouted from {full_date(@trial.first_day)}"
+  } else {
+    weekday_date(@trial.today)
+  }
 
   <title>{@trial.name}</title>
   <header class="trial-header">
     <hgroup>
       <h1>{@trial.name}</h1>
-      <p>"{long_date(@trial.today)} · limit {day_count(@trial.limit)}"</p>
+      <p>"{@when} · limit {day_count(@trial.limit)}"</p>
     </hgroup>
     <nav class="trial-nav" aria-label="This trial">
       <SectionLink href="/trials/{trial_id}" section="">

@@ -7,7 +7,7 @@ import ../../src/sample
 import ../../src/trials { Overview }
 import ./field_map { Legend, StatusStrip }
 import ./layout { Shell }
-import ./wording { day_count, short_date }
+import ./wording { day_count, full_date }
 
 view TrialsScreen() at "/" in Shell {
   live all_trials = await Server.trials.list()
@@ -45,7 +45,7 @@ view TrialCard(trial: Overview) {
   <li class="card stack">
     <hgroup>
       <h2><a href="/trials/{trial.id}">{trial.name}</a></h2>
-      <p>"Scouting from {short_date(trial.first_day)} · limit {day_count(trial.limit)}"</p>
+      <p>"Scouting from {full_date(trial.first_day)} · limit {day_count(trial.limit)}"</p>
     </hgroup>
     <p class="today">
       if trial.is_closed {

@@ -15,7 +15,7 @@ view VarietiesScreen(
   if @found is some(chosen) {
     <div class="comparison">
       <Findings chosen={chosen} all={@all}/>
-      <SpanChart trial_id={trial_id} all={@all} chosen={chosen} on.choose={@variety = value}/>
+      <SpanChart all={@all} chosen={chosen} on.choose={@variety = value}/>
     </div>
   } else {
     <p class="empty">"Varieties are compared here once their plots have been laid out."</p>

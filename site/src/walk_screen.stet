@@ -6,7 +6,7 @@ import ../../src/walk { BoardPlot }
 import ./field_map { FieldMap }
 import ./trial_frame { TrialFrame }
 import ./walk_stop { Stop }
-import ./wording { day_count, long_date }
+import ./wording { day_count, weekday_date }
 
 const longest_break = 7
 
@@ -48,7 +48,7 @@ view WalkScreen(
 fn reason_for_no_walk(trial: Overview) -> Text? {
   if trial.is_closed { return "This trial is closed, so there's nothing to walk." }
   if trial.statuses.is_empty() { return "No plots have been laid out yet." }
-  if trial.today < trial.first_day { return "Scouting starts on {long_date(trial.first_day)}." }
+  if trial.today < trial.first_day { return "Scouting starts on {weekday_date(trial.first_day)}." }
   none
 }
 

@@ -8,7 +8,9 @@ pub fn day_count(count: Int) -> Text { count.with_noun("day", "days") }
 
 pub fn short_date(day: Day) -> Text { locale.date(date_of(day), :month_and_day) }
 
-pub fn long_date(day: Day) -> Text { "{locale.date(date_of(day), :weekday)}, {short_date(day)}" }
+pub fn full_date(day: Day) -> Text { locale.date(date_of(day)) }
+
+pub fn weekday_date(day: Day) -> Text { "{locale.date(date_of(day), :weekday)}, {short_date(day)}" }
 
 pub fn span_text(span: Span) -> Text {
   match (span.last_without, span.first_with) {

@@ -1,0 +1,37 @@
+// How one change may alter a plot's reports. `State.rules` holds every change to these.
+import ../share/flowering { span_of }
+import ./history { History, Report }
+
+// Each report is where it was, and nothing but its standing has changed.
+pub fn keeps_reports(was: History, new: History) -> Bool {
+  was.reports.size <= new.reports.size
+    and every i in 0..was.reports.size { says_the_same(was.reports[i], new.reports[i]) }
+}
+
+fn says_the_same(was: Report, new: Report) -> Bool {
+  was == Report { ..new, standing: was.standing, breeder_id: was.breeder_id }
+}
+
+// A plot is none before it's laid out, and after it's removed.
+pub fn all_new_reports(was: History?, new: History?, rule: fn(Report) -> Bool) -> Bool {
+  plot = new else return true
+  every i in (was?.reports.size else 0)..plot.reports.size { rule(plot.reports[i]) }
+}
+
+// All that a scout can do to a report is withdraw it, if it's theirs and isn't part of a dispute.
+pub fn only_withdraws_own(was: History, new: History, user_id: Str) -> Bool {
+  every i in 0..min(was.reports.size, new.reports.size) {
+    report = was.reports[i]
+    new.reports[i] == report
+      or (new.reports[i] == Report { ..report, standing: :withdrawn }
+        and report.scout_id == user_id
+        and report.standing == :filed
+        and not was.is_contested(report))
+  }
+}
+
+// Whatever those rules let a scout do, a plot that had no span to compare still has none.
+pub proof fn a_scout_never_ends_a_dispute(was: History, new: History, user_id: Str) {
+  require keeps_reports(was, new) and only_withdraws_own(was, new, user_id)
+  claim if span_of(was.visits()) is none { span_of(new.visits()) is none }
+}
