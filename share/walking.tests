@@ -30,3 +30,18 @@ test "a plot in dispute is walked until flowers are seen that nobody contradicts
   expect needs_look([in_flower(each(5, 7)), not_yet(7)], day_ten)
   expect not needs_look([in_flower(2), not_yet(3), in_flower(4)], day_ten)
 }
+
+test "scouts who only follow the walk pin a plot down, with no visit to spare" (
+  limit: Limit,
+  wait: u8,
+) {
+  flowering_day = Int(wait) + 1
+  var visits = List<Visit>()
+  for today in 0..300 {
+    if not needs_look(visits, Schedule { today, limit }) { continue }
+    visits.push(if today < flowering_day { not_yet(today) } else { in_flower(today) })
+  }
+
+  expect span_of(visits)?.width() == Int(limit)
+  expect visits.size == flowering_day.ceil_div(limit) + 1
+}

@@ -1,11 +1,15 @@
+import calls { Edit, Seen }
 import server/access_test { Customer }
-import server/scenarios { anonymous }
+import server/scenarios { TestClient, anonymous }
 import server/two_worlds
 import ./account { joined, signed_in }
+import ./disputes
 import ./main { play }
 import ./people { invited }
 import ./plots
+import ./reports
 import ./trials { peas }
+import ./walk
 
 // Everyone works on the same trials, so this is about roles. It finds each export by itself, and
 // fails if someone can use one that isn't listed for them below.
@@ -22,11 +26,44 @@ test "only breeders can tell what a member's email address is" with scenarios {
     (admin, (bo, _)) = (signed_in("admin"), invited("bo"))
     _ = worlds.secretly_either(
       owner: admin,
-      outsiders: [bo, anonymous()],
+      outsiders: [copy bo, anonymous()],
       () => admin.post_call(Server.people.invite("Ann", "ann@example.com", :scout)),
       () => admin.post_call(Server.people.invite("Ann", "amy@example.com", :scout)),
     )
+
+    trial = admin.send(Server.trials.add(peas()))
+    admin.send(Server.plots.lay_out(trial, "Avola", 1))
+    try_calls_on_a_plot(bo, trial)
   })
+}
+
+test "nothing that a scout reads or tries tells them what grows in a plot" with scenarios {
+  set_time_limit(5m)
+  two_worlds.run(play, worlds => {
+    (admin, (ann, _)) = (signed_in("admin"), invited("ann"))
+    trial = admin.send(Server.trials.add(peas()))
+    _ = worlds.secretly_either(
+      owner: admin,
+      outsiders: [copy ann, anonymous()],
+      () => admin.post_call(Server.plots.lay_out(trial, "Avola, Bingo", 1)),
+      () => admin.post_call(Server.plots.lay_out(trial, "Cosmo, Cosmo", 1)),
+    )
+    try_calls_on_a_plot(ann, trial)
+  })
+}
+
+// two_worlds can't make up the arguments for these. Some guess that plot 101 has Avola.
+fn try_calls_on_a_plot(scout: TestClient, trial: Str) {
+  scout.send(Server.reports.check_in(trial, 101, :close, none, ""))
+  _ = scout.send(Server.reports.of_plot(trial, 101))
+  _ = scout.send(Server.walk.board(trial, 1))
+  _ = scout.post_call(Server.disputes.choose(trial, 101, 0, Seen.of(1)))
+  _ = scout.post_call(Server.disputes.set_aside(trial, 101, 0, Seen.of(1)))
+  scout.send(Server.reports.withdraw(trial, 101, 0))
+  _ = scout.post_call(Server.plots.correct_variety(trial, 101, Edit.of("Avola", "Dido")))
+  _ = scout.post_call(Server.plots.remove(trial, 101, Seen.of("Avola")))
+  _ = scout.post_call(Server.trials.update(trial, Edit.of(peas(), peas())))
+  _ = scout.post_call(Server.trials.add(peas()))
 }
 
 // List what a lower role may use after `except`, so that a route that's added later is refused too.

@@ -1,6 +1,7 @@
 import test_tabs { css }
 import server/scenarios
 import ./team { with_team }
+import ./trials { peas }
 
 with scenarios
 
@@ -79,5 +80,16 @@ test "the table is downloaded as a spreadsheet, with no dates for a dispute" wit
       "102,Bingo,In dispute,,,",
       "103,Cosmo,Close,2027-02-27,,",
     ]
+  })
+}
+
+test "one trial's plots are kept apart from another's" {
+  with_team(team => {
+    other = team.bea.send(Server.trials.add(peas()))
+    team.bea.send(Server.plots.lay_out(other, "Dido", 1))
+    team.disagree_on(101)
+    expect team.bea.send(Server.plots.list(other)).map(plot => plot.status) == [:unvisited]
+    team.bea.send(Server.trials.delete(other, Seen.of(1)))
+    expect team.bea.send(Server.plots.list(team.trial)).size == 6
   })
 }

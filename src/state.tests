@@ -88,6 +88,19 @@ test "a report is its scout's own, from a day of an open trial" {
   })
 }
 
+test "a made-up scout only reports in the change that creates a trial" {
+  made_up = report_by(MadeUpScout.ines.id, close(3))
+  expect not is_allowed("bea", db => file(edit db, made_up))
+
+  report = each(made_up, report_by("ann", close(3)))
+  is_created = is_allowed("bea", db => {
+    db.trials.put("beans", peas())
+    sow(edit db, ("beans", 101), [report])
+  })
+
+  expect is_created == (report == made_up)
+}
+
 test "only a breeder chooses between reports" {
   expect may_change("ann", 101, history => history.withdraw(0))
   expect not may_change("bo", 101, history => history.withdraw(0))
