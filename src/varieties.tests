@@ -69,6 +69,9 @@ test "a plot in dispute is left out until the breeder chooses" {
     expect findings(tab) == "Definitely earlier than Cosmo Can't be told apart from Avola"
     expect tab.is_visible("This leaves out plot 202, in dispute. It may change when you choose.")
     expect tab.is_visible("Earlier than 1 · 1 plot left out") and tab.count(css(".bar")) == 5
+    tab.click("Cosmo")
+    expect tab.has_text(css("aside"), "This leaves out plot 202")
+    tab.click("Bingo")
 
     team.bea.send(Server.disputes.choose(team.trial, 202, 1, Seen.of(3)))
     expect becomes_true(5s, () => findings(tab) == "Can't be told apart from Avola and Cosmo")

@@ -35,8 +35,11 @@ table heading_for(verdict: Verdict) -> Str {
 
 view Findings(chosen: Variety, all: List<Variety>) {
   live others = all.filter(other => other.name != chosen.name)
-  live left_out: List<Text> =
-    chosen.plots.filter(plot => plot.span is none).map(plot => "{plot.number}")
+  live decided = @others.filter(other => compare(chosen, other) is :earlier | :later)
+
+  // A dispute on either side of a verdict could overturn it.
+  live plots = chosen.plots + @decided.flat_map(other => other.plots)
+  live left_out: List<Text> = @plots.filter(plot => plot.span is none).map(plot => "{plot.number}")
 
   <aside class="card stack">
     <h2 class="headline">{chosen.name}</h2>
