@@ -33,3 +33,20 @@ Comparisons:
 - A variety whose plots are all in dispute is neither earlier nor later than any other.
 
 ## Other rules that a user would notice
+- A span's width is the days between its two visits, and may equal the limit. With a limit of 3, a plot without flowers on Monday is due on Thursday, and overdue from Friday.
+- The limit is 1 to 30 days. Changing it changes the walk, and which spans are too wide, at once.
+- A span that's too wide is still compared. A plot that was in flower at its first visit is too wide.
+- A span is open on a side that has had no visit. So a plot that hasn't flowered stops its variety from being earlier, and one that was never seen without flowers stops it from being later.
+- "Today" is the day in the trial's time zone. A tap on the walk is dated by the server, and a plot's own form takes earlier days too.
+- There's no walk before scouting starts. From then on, a plot that nobody has visited is due for a first look. Moving the start doesn't affect reports that are already saved.
+- "Close" doesn't make a plot due sooner, but a scout can add the close plots to their walk.
+- The walk assumes that the next one is tomorrow. A scout can choose a longer break, up to the limit or a week.
+- The walk goes up one row and back down the next that has a stop. A plot stays on it for the rest of the day once it's checked.
+- A plot in dispute keeps coming due until someone reports flowers after its last visit without them.
+- A scout's own reports can contradict each other, and that's a dispute like any other.
+- A scout can't withdraw a report that's contradicted, that a breeder has ruled on, or that's in a closed trial. A withdrawal is final.
+- Choosing a report sets aside those that contradict it. A breeder can also set any report aside, or choose one that was set aside. A new contradiction starts a new dispute.
+- A field has up to 50 rows of 40 plots. Plot 203 is the third in row 2. A plan that overlaps an existing plot adds nothing.
+- Variety names that differ only in case, or in the spaces around them, are one variety.
+- A plot or a trial can be deleted only until its first report. After that a trial can be closed, and reopened. Disputes can still be settled in a closed one.
+- The sample trial is offered while there are no trials. Its first reports are by three made-up scouts, and like any others they're never deleted.
