@@ -16,7 +16,12 @@ pub fn with_rank(rank: Int) -> Role {
 }
 
 // An admin is a breeder too.
-pub fn is_breeder(rank: Int) -> Bool { rank >= Role.breeder.rank() }
+pub fn is_breeder(rank: Int) -> Bool {
+  // The rules and the code both call this, so their proofs wouldn't notice a mistake in it.
+  claim every role: Role { rank != role.rank() or result == (role != :scout) }
+
+  rank >= Role.breeder.rank()
+}
 
 pub fn check_admin(rank: Int) {
   if rank < Role.admin.rank() { fail calls.forbidden("Only an admin can give out roles.") }

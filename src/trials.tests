@@ -81,6 +81,8 @@ test "a breeder moves a trial to a time zone where scouting hasn't started" with
     tab.click("Walk")
     expect tab.is_visible("Sunday, Feb 28 · limit 3 days")
     expect tab.is_visible("Scouting starts on Monday, Mar 1.") and tab.count(css(".ringed")) == 0
+    tab.visit("/")
+    expect tab.is_visible("Nothing to check today")
   })
 }
 
@@ -103,6 +105,8 @@ test "a closed trial has no walk and takes no reports, until it's reopened" with
     team.report(team.ann, 101, :close, 20)
     office = team.bea.open_tab("/trials/{team.trial}/settings")
     office.click("Close the trial")
+    office.type("Name", "Last year's peas")  // Saving its settings mustn't reopen it.
+    office.click("Save")
 
     tab = team.ann.open_tab("/trials/{team.trial}")
     expect tab.is_visible("This trial is closed, so there's nothing to walk.")
