@@ -40,7 +40,7 @@
 
 /* Signing in */
 .porch { max-width: 28rem; padding-top: 10vh }
-.sign-in .brand { display: flex; gap: .6rem; align-items: center; font: inherit }
+.sign-in .brand { display: flex; gap: .6rem; align-items: center; font: inherit; text-decoration: none }
 .sign-in { width: 100%; max-width: 24rem; margin: 12vh auto 0; border-top: 4px solid var(--blossom) }
 .sign-in-again .sign-in { margin-top: 0 }
 .signed-out { visibility: hidden }

@@ -58,7 +58,7 @@ view Findings(chosen: Variety, all: List<Variety>) {
       </p>
     }
     <small class="muted">
-      "A variety is called earlier only when all its plots' spans end before any of the other's begin."
+      "A variety is called earlier only when all its plots' spans end before any of the other's begin. Spans that share a day don't settle it."
     </small>
   </aside>
 }
