@@ -38,6 +38,14 @@ pub fn History.visits(self) -> List<Visit> {
 
 // Where the reports that count are, in the order of their visits.
 pub fn History.counted_indexes(self) -> List<Int> {
+  claim every i: Int {
+    result.has(i) == (0 <= i < @reports.size and @reports[i].counts())
+  }
+
+  claim every at in 1..result.size {
+    @reports[result[at - 1]].visit.day <= @reports[result[at]].visit.day
+  }
+
   indexes: List<Int> = List.filled_by(@reports.size, index => index)
   indexes.filter(i => @reports[i].counts()).sorted_by(i => @reports[i].visit.day)
 }
@@ -47,6 +55,9 @@ pub fn History.contradicts(self, visit: Visit) -> Bool {
 }
 
 pub fn History.is_contested(self, report: Report) -> Bool {
+  // The rules and the code both call this, so their proofs wouldn't notice a mistake in it.
+  claim result == (report.counts() and (any visit in @visits() { visit.contradicts(report.visit) }))
+
   report.counts() and @contradicts(report.visit)
 }
 
@@ -56,17 +67,26 @@ pub fn History.report(self, index: Int) -> Report {
 
 // A report is taken even if it contradicts the others.
 pub fn History.file(edit self, take report: Report) {
+  claim @reports == old @reports + [report] and @revision > old @revision
+
   @reports.push(report)
   @revision += 1
 }
 
+// `access.withdrawal_refusal` says who may do this, and when.
 pub fn History.withdraw(edit self, index: Int) {
+  claim succeeds == (0 <= index < (old @reports).size)
+  claim if fails { self == old self } else { @is_withdrawal_of(old self, index) }
+
   report = @report(index)
   @reports[index] = Report { ..report, standing: :withdrawn }
   @revision += 1
 }
 
 pub fn History.set_aside(edit self, index: Int, breeder_id: Str) {
+  claim succeeds == (old self).may_rule_on(index)
+  claim if fails { self == old self } else { @is_setting_aside_of(old self, index, breeder_id) }
+
   report = @report_to_rule_on(index)
   @reports[index] = Report { ..report, standing: :set_aside, breeder_id }
   @revision += 1
@@ -74,6 +94,8 @@ pub fn History.set_aside(edit self, index: Int, breeder_id: Str) {
 
 // A breeder can uphold a report that was set aside, which reverses that choice.
 pub fn History.uphold(edit self, index: Int, breeder_id: Str) {
+  claim succeeds == (old self).may_rule_on(index)
+  claim if fails { self == old self } else { @is_choice_of(old self, index, breeder_id) }
   claim if succeeds {
     @reports[index].counts() and not @contradicts(@reports[index].visit)
   }
@@ -102,4 +124,48 @@ fn History.report_to_rule_on(self, index: Int) -> Report {
   report = @report(index)
   if report.standing == :withdrawn { fail calls.invalid("Its scout has withdrawn that report.") }
   report
+}
+
+// ## What each change does, for the claims here and on the mutations
+
+pub spec fn History.may_rule_on(self, index: Int) -> Bool {
+  0 <= index < @reports.size and @reports[index].standing != :withdrawn
+}
+
+spec fn History.is_revision_of(self, was: History) -> Bool {
+  @reports.size == was.reports.size and @revision > was.revision
+}
+
+pub spec fn History.is_withdrawal_of(self, was: History, index: Int) -> Bool {
+  @is_revision_of(was) and every i, report in was.reports {
+    @reports[i] == if i == index { Report { ..report, standing: :withdrawn } } else { report }
+  }
+}
+
+pub spec fn History.is_setting_aside_of(self, was: History, index: Int, breeder_id: Str) -> Bool {
+  @is_revision_of(was) and every i, report in was.reports {
+    if i == index {
+      is_ruled(@reports[i], report, :set_aside, breeder_id)
+    } else {
+      @reports[i] == report
+    }
+  }
+}
+
+pub spec fn History.is_choice_of(self, was: History, index: Int, breeder_id: Str) -> Bool {
+  @is_revision_of(was) and 0 <= index < was.reports.size and every i, report in was.reports {
+    if i == index {
+      is_ruled(@reports[i], report, :upheld, breeder_id)
+    } else if report.counts() and report.visit.contradicts(was.reports[index].visit) {
+      is_ruled(@reports[i], report, :set_aside, breeder_id)
+    } else {
+      @reports[i] == report
+    }
+  }
+}
+
+spec fn is_ruled(new: Report, was: Report, standing: Standing, breeder_id: Str) -> Bool {
+  new.standing == standing
+    and new.breeder_id == breeder_id
+    and was == Report { ..new, standing: was.standing, breeder_id: was.breeder_id }
 }
