@@ -18,16 +18,37 @@ pub fn all_new_reports(was: History?, new: History?, rule: fn(Report) -> Bool) -
   every i in (was?.reports.size else 0)..plot.reports.size { rule(plot.reports[i]) }
 }
 
+// Tests each report that was already saved and has changed, as it was and as it is now.
+pub fn all_changed_reports(was: History, new: History, rule: fn(Report, Report) -> Bool) -> Bool {
+  every i in 0..min(was.reports.size, new.reports.size) {
+    was.reports[i] == new.reports[i] or rule(was.reports[i], new.reports[i])
+  }
+}
+
+// Whether this change to one of `plot`'s reports is a withdrawal that the user may make.
+pub fn is_own_withdrawal(plot: History, was: Report, new: Report, user_id: Str) -> Bool {
+  new == Report { ..was, standing: :withdrawn }
+    and was.scout_id == user_id
+    and was.standing == :filed
+    and not plot.is_contested(was)
+}
+
+pub fn is_own_ruling(new: Report, user_id: Str) -> Bool {
+  new.standing is :upheld | :set_aside and new.breeder_id == user_id
+}
+
+// So a breeder who saw this revision has seen these very reports.
+pub fn counts_revisions(was: History, new: History) -> Bool {
+  new.revision > was.revision or new == was
+}
+
 // All that a scout can do to a report is withdraw it, if it's theirs and isn't part of a dispute.
 pub fn only_withdraws_own(was: History, new: History, user_id: Str) -> Bool {
-  every i in 0..min(was.reports.size, new.reports.size) {
-    report = was.reports[i]
-    new.reports[i] == report
-      or (new.reports[i] == Report { ..report, standing: :withdrawn }
-        and report.scout_id == user_id
-        and report.standing == :filed
-        and not was.is_contested(report))
-  }
+  all_changed_reports(
+    was,
+    new,
+    (report, changed) => is_own_withdrawal(was, report, changed, user_id),
+  )
 }
 
 // Whatever those rules let a scout do, a plot that had no span to compare still has none.

@@ -9,7 +9,10 @@ import ../share/days { Day }
 import ../share/field { PlotNumber, VarietyName }
 import ../share/trial_settings { Limit, TrialName }
 import ./history { History, Report }
-import ./report_rules { all_new_reports, keeps_reports, only_withdraws_own }
+import ./report_rules {
+  all_changed_reports, all_new_reports, counts_revisions, is_own_ruling, is_own_withdrawal,
+  keeps_reports, only_withdraws_own,
+}
 import ./roles { Role }
 
 pub type UserName = Text
@@ -111,6 +114,36 @@ pub State is saved_state.Stored {
     kept_choices =
       tx.keeps_rule("only a breeder chooses between reports", is_breeder or are_unjudged)
     proved require kept_choices
+
+    // The rest bind breeders too.
+    are_own_withdrawals = all_standing_changes(before, after, (key, plot, was, new) => {
+      new.standing != :withdrawn
+        or (is_own_withdrawal(plot, was, new, tx.user_id) and trials.get(key.0)?.is_closed == false)
+    })
+
+    kept_withdrawals = tx.keeps_rule(
+      "only its scout withdraws a report, while it's undisputed and the trial is open",
+      are_own_withdrawals,
+    )
+    proved require kept_withdrawals
+
+    are_final = all_standing_changes(before, after, (_, _, was, _) => was.standing != :withdrawn)
+    kept_final = tx.keeps_rule("a withdrawal is final", are_final)
+    proved require kept_final
+
+    are_own_rulings = all_standing_changes(before, after, (_, _, _, new) => {
+      new.standing == :withdrawn or is_own_ruling(new, tx.user_id)
+    })
+
+    kept_rulings = tx.keeps_rule("a ruling is in the name of whoever made it", are_own_rulings)
+    proved require kept_rulings
+
+    are_counted = plots.all_changes(before.plots, (_, was, new) => {
+      counts_revisions(was else return true, new else return true)
+    })
+
+    kept_revisions = tx.keeps_rule("a plot's revision goes up with each change", are_counted)
+    proved require kept_revisions
   }
 
   fn invariants(before: State, after: State, edit checks: saved_state.Checks) {
@@ -133,6 +166,22 @@ pub State is saved_state.Stored {
       )
     checks.guard_rule("every plot has one variety", are_sown)
   }
+}
+
+// Tests each saved report that a change has altered. The rule is given its plot as that was before.
+fn all_standing_changes(
+  before: State,
+  after: State,
+  rule: fn(PlotKey, History, Report, Report) -> Bool,
+) -> Bool {
+  after.plots.all_changes(before.plots, (key, was, new) => {
+    plot = was else return true
+    all_changed_reports(
+      plot,
+      new else return true,
+      (report, changed) => rule(key, plot, report, changed),
+    )
+  })
 }
 
 fn may_be_filed(report: Report, trial: Trial, user_id: Str, now: Moment) -> Bool {

@@ -1,7 +1,8 @@
 // These tests break each rule on purpose. The mutations never do, so nothing else would notice if
 // one were weakened.
+import error
 import ../share/flowering { close, in_flower, not_yet }
-import ./history { report_by }
+import ./history { report_by, Standing }
 
 // It's day 10, in a trial that started on day 2.
 const day_ten = Moment.epoch() + 250h
@@ -9,7 +10,8 @@ const day_ten = Moment.epoch() + 250h
 fn peas() -> Trial { Trial { name: "Peas", limit: 3, first_day: 2, zone: "UTC" } }
 
 // Plot 101 has an undisputed report of Ann's, and then two that contradict each other. Plot 102 has
-// one of hers that was upheld.
+// one of hers that was upheld, and one that she withdrew. Plot 104 has three of Bea's, and the last
+// two contradict each other.
 fn sample_state() -> State {
   var sample = State {}
   sample.trials.insert("peas", peas())
@@ -17,7 +19,14 @@ fn sample_state() -> State {
   file(edit sample, report_by("ann", not_yet(2)))
   file(edit sample, report_by("ann", in_flower(4)))
   file(edit sample, report_by("bo", close(5)))
-  sow(edit sample, ("peas", 102), [Report { ..report_by("ann", close(3)), standing: :upheld }])
+  upheld = Report { ..report_by("ann", close(3)), standing: :upheld, breeder_id: "cy" }
+  withdrawn = Report { ..report_by("ann", close(4)), standing: :withdrawn }
+  sow(edit sample, ("peas", 102), [upheld, withdrawn])
+  sow(
+    edit sample,
+    ("peas", 104),
+    [not_yet(2), in_flower(4), close(5)].map(it => report_by("bea", it)),
+  )
   sample
 }
 
@@ -34,14 +43,24 @@ fn may_change(user_id: Str, number: PlotNumber, make_edit: fn(edit History)) -> 
   is_allowed(user_id, db => { _ = db.plots.update(("peas", number), make_edit) })
 }
 
-// Bea is a breeder, and everyone else is a scout.
+// Writes a standing without History's methods, as a careless new mutation might.
+fn set_standing(edit history: History, index: Int, standing: Standing, breeder_id: Text?) {
+  history.reports[index] = Report { ..history.reports[index], standing, breeder_id }
+  history.revision += 1
+}
+
 fn is_allowed(user_id: Str, make_edit: fn(edit State)) -> Bool {
+  rule_broken_by(user_id, make_edit) is none
+}
+
+// Bea is a breeder, and everyone else is a scout.
+fn rule_broken_by(user_id: Str, make_edit: fn(edit State)) -> error.Error? {
   before = sample_state()
   role: Role = if user_id == "bea" { :breeder } else { :scout }
   var after = copy before, tx = saved_state.fake_tx(user_id, day_ten, role.rank())
   make_edit(edit after)
   saved_state.run_rules(before, after, edit tx)
-  tx.broken_rule is none
+  tx.broken_rule
 }
 
 test "only a breeder can set someone else's name" {
@@ -108,6 +127,48 @@ test "only a breeder chooses between reports" {
   expect not may_change("ann", 102, history => history.withdraw(0))
   expect not may_change("ann", 101, history => history.uphold(each(0, 1), "ann"))
   expect may_change("bea", 101, history => history.uphold(1, "bea"))
+}
+
+test "not even a breeder can withdraw another's report, or their own from a dispute" {
+  expect may_change("bea", 104, history => history.withdraw(0))
+  expect not may_change("bea", 101, history => history.withdraw(0))
+  expect not may_change("bea", 104, history => history.withdraw(1))
+  expect not may_change("bea", 104, history => set_standing(edit history, 0, :withdrawn, "bea"))
+}
+
+test "nobody withdraws a report from a closed trial" {
+  broken = rule_broken_by("bea", db => {
+    db.trials.put("peas", Trial { ..peas(), is_closed: true })
+    _ = db.plots.update(("peas", 104), history => history.withdraw(0))
+  })
+
+  expect broken?.text()
+    == "only its scout withdraws a report, while it's undisputed and the trial is open"
+}
+
+test "a withdrawal is final" {
+  (user, standing) = (each("ann", "bea"), each(Standing.filed, :upheld, :set_aside))
+  expect not may_change(user, 102, history => set_standing(edit history, 1, standing, user))
+  expect not may_change(user, 102, history => set_standing(edit history, 1, standing, none))
+}
+
+test "a ruling is in the name of the breeder who made it, and is never wiped" {
+  standing = each(Standing.upheld, :set_aside)
+  expect may_change("bea", 102, history => set_standing(edit history, 0, standing, "bea"))
+  expect not may_change("bea", 101, history => set_standing(edit history, 0, standing, "cy"))
+  expect not may_change("bea", 101, history => set_standing(edit history, 0, standing, none))
+  expect not may_change("bea", 102, history => set_standing(edit history, 0, :set_aside, "cy"))
+  expect not may_change("bea", 102, history => set_standing(edit history, 0, :filed, "bea"))
+}
+
+test "a plot's revision goes up with each change to its reports, and never goes back" {
+  expect not may_change("bo", 101, history => history.reports.push(report_by("bo", close(10))))
+  expect not may_change("ann", 101, history => { history.reports[0].standing = :withdrawn })
+  expect not may_change("bea", 101, history => { history.revision -= 1 })
+  expect not may_change("bea", 101, history => {
+    history.uphold(1, "bea")
+    history.revision = each(2, 3)
+  })
 }
 
 test "every plot is in a trial, and has a variety" {
