@@ -3,6 +3,7 @@ import calls
 import tzdata
 import server/backend { Tx, User }
 import server/private_rows { Private }
+import ../share/days { Day }
 import ../share/field { VarietyName }
 import ../share/flowering { Stage, Visit }
 import ../share/walking { needs_look, Schedule }
@@ -50,7 +51,7 @@ export mutation load(user: User, edit db: State, edit tx: Tx, zone: Text) -> Tex
         or ((old db).plots.row(other) is none
           and other.0 == id
           and db.plots.row(other) is some(plot)
-          and plot.reports.all(is_made_up))
+          and plot.reports.all(report => is_sample_report(report, trial.first_day)))
     }
 
     key = (id, (index / plots_in_row + 1) * 100 + index % plots_in_row + 1)
@@ -69,7 +70,7 @@ fn pea_in(index: Int) -> Pea {
 
 // The scouts follow the board, but now and then they pass a plot by, or look at it early.
 fn history_of(index: Int, trial: Trial, now: Moment) -> History {
-  claim every report in result.reports { is_made_up(report) }
+  claim every report in result.reports { is_sample_report(report, trial.first_day) }
 
   flowering_day = trial.first_day + pea_in(index).flowers_after + index % 5 / 2 - 1
   var plot = History {}
@@ -89,6 +90,14 @@ fn history_of(index: Int, trial: Trial, now: Moment) -> History {
   }
 
   plot
+}
+
+// What `State.rules` needs to know of the sample's reports.
+spec fn is_sample_report(report: Report, first_day: Day) -> Bool {
+  is_made_up(report)
+    and report.standing == :filed
+    and report.breeder_id is none
+    and first_day <= report.visit.day <= first_day + days_so_far
 }
 
 fn stage_at(days_to_flowering: Int) -> Stage {

@@ -98,8 +98,9 @@ pub State is saved_state.Stored {
     are_honest = plots.all_changes(before.plots, (key, was, new) => {
       all_new_reports(was, new, report => {
         is_sample = not before.trials.has(key.0) and is_made_up(report)
-        is_sample
-          or (trials.get(key.0) is some(trial) and may_be_filed(report, trial, tx.user_id, tx.now))
+        (report.scout_id == tx.user_id or is_sample)
+          and trials.get(key.0) is some(trial)
+          and may_be_filed(report, trial, tx.now)
       })
     })
 
@@ -184,9 +185,9 @@ fn all_standing_changes(
   })
 }
 
-fn may_be_filed(report: Report, trial: Trial, user_id: Str, now: Moment) -> Bool {
-  report.scout_id == user_id
-    and report.standing == :filed
+fn may_be_filed(report: Report, trial: Trial, now: Moment) -> Bool {
+  report.standing == :filed
+    and report.breeder_id is none
     and not trial.is_closed
     and trial.first_day <= report.visit.day <= trial.today(now)
 }

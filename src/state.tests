@@ -120,6 +120,25 @@ test "a made-up scout only reports in the change that creates a trial" {
   expect is_created == (report == made_up)
 }
 
+test "a new report can't come with a ruling" {
+  ruled = Report { ..report_by("bo", close(10)), breeder_id: "bea" }
+  expect not is_allowed("bo", db => file(edit db, ruled))
+}
+
+test "a made-up scout's report follows every rule but the one about its name" {
+  made_up = report_by(MadeUpScout.ines.id, close(3))
+  report = each(
+    Report { ..made_up, visit: close(1) },
+    Report { ..made_up, visit: close(11) },
+    Report { ..made_up, standing: :upheld, breeder_id: "cy" },
+  )
+
+  expect not is_allowed("bea", db => {
+    db.trials.put("beans", peas())
+    sow(edit db, ("beans", 101), [report])
+  })
+}
+
 test "only a breeder chooses between reports" {
   expect may_change("ann", 101, history => history.withdraw(0))
   expect not may_change("bo", 101, history => history.withdraw(0))
