@@ -49,6 +49,8 @@ pub fn plot(db: State, _user: User, key: PlotKey) -> History {
 // Returns why the user may not withdraw this report, or none if they may. Queries ask this too, so
 // the page offers only what the server would allow.
 pub fn withdrawal_refusal(user: User, trial: Trial, history: History, report: Report) -> Text? {
+  claim (result is none) == may_withdraw(user, trial, history, report)
+
   if report.scout_id != user.id { return "You can only withdraw your own reports." }
   if report.standing == :withdrawn { return "You've already withdrawn that report." }
   if report.standing != :filed { return "A breeder has ruled on that report, so it stays." }
@@ -58,6 +60,13 @@ pub fn withdrawal_refusal(user: User, trial: Trial, history: History, report: Re
 
   if trial.is_closed { return "This trial is closed." }
   none
+}
+
+pub spec fn may_withdraw(user: User, trial: Trial, history: History, report: Report) -> Bool {
+  report.scout_id == user.id
+    and report.standing == :filed
+    and not trial.is_closed
+    and every visit in history.visits() { not visit.contradicts(report.visit) }
 }
 
 pub fn plot_to_manage(db: State, user: User, key: PlotKey) -> History {

@@ -53,6 +53,15 @@ export mutation choose(
   index: Int,
   revision: Seen<Int>,
 ) {
+  spec key = (trial_id, number)
+  claim succeeds == may_rule(user, (old db).plots.row(key), index, revision.value)
+  claim if succeeds {
+    db.plots.differs_only_at((old db).plots, key)
+      and (old db).plots.row(key) is some(was)
+      and db.plots.row(key) is some(new)
+      and new.is_choice_of(was, index, user.id)
+  }
+
   var plot = access.plot_to_manage(db, user, (trial_id, number))
   revision.check_unchanged(plot.revision, changed)
   plot.uphold(index, user.id)
@@ -68,8 +77,26 @@ export mutation set_aside(
   index: Int,
   revision: Seen<Int>,
 ) {
+  spec key = (trial_id, number)
+  claim succeeds == may_rule(user, (old db).plots.row(key), index, revision.value)
+  claim if succeeds {
+    db.plots.differs_only_at((old db).plots, key)
+      and (old db).plots.row(key) is some(was)
+      and db.plots.row(key) is some(new)
+      and new.is_setting_aside_of(was, index, user.id)
+  }
+
   var plot = access.plot_to_manage(db, user, (trial_id, number))
   revision.check_unchanged(plot.revision, changed)
   plot.set_aside(index, user.id)
   db.plots.put((trial_id, number), plot)
+}
+
+// Every change to a plot raises its revision (`State.rules`), so a ruling is only ever made on the
+// reports that the breeder saw.
+spec fn may_rule(user: User, plot: History?, index: Int, seen_revision: Int) -> Bool {
+  access.is_breeder(user)
+    and plot is some(history)
+    and history.revision == seen_revision
+    and history.may_rule_on(index)
 }

@@ -72,6 +72,24 @@ test "a choice is stopped if a report has come in since the breeder looked" with
   })
 }
 
+test "a ruling is stopped if the reports change while its dialog is open" with test_tabs {
+  with_team(team => {
+    team.disagree_on(101)
+    tab = team.bea.open_tab("/trials/{team.trial}/plots/101")
+    (button, accept) = each(
+      ("Choose Flowering on Feb 20", "Choose it"),
+      ("Set aside Close on Feb 18", "Set it aside"),
+    )
+
+    tab.click(button)
+    team.report(team.bo, 101, :close, 25)
+    wait(5s)
+    tab.click(accept)
+    expect tab.has_text(css("body"), "changed since")
+    expect team.plot(101).reports.all(report => report.standing == :filed)
+  })
+}
+
 test "of two breeders who choose differently at once, just one succeeds" {
   with_team(team => {
     team.disagree_on(101)

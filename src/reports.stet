@@ -78,6 +78,27 @@ export mutation check_in(
   date: time.Date?,
   note: Note,
 ) {
+  spec key = (trial_id, number)
+  spec found = ((old db).trials.row(trial_id), (old db).plots.row(key))
+
+  // It's taken on any day of an open trial, whatever has been reported before.
+  claim succeeds
+    == (found is (some(its_trial), some(_))
+      and not its_trial.is_closed
+      and its_trial.first_day <= day_meant(date, its_trial, now) <= its_trial.today(now))
+
+  // What's saved is what was sent.
+  claim if succeeds {
+    db.plots.differs_only_at((old db).plots, key)
+      and found is (some(its_trial), some(was))
+      and db.plots.row(key) is some(new)
+      and new.reports.size == was.reports.size + 1
+      and new.reports.last() is some(added)
+      and added.visit.day == day_meant(date, its_trial, now)
+      and added.visit.stage == stage
+      and added.note == note
+  }
+
   trial = access.trial(db, user, trial_id)
   var plot = access.plot(db, user, (trial_id, number))
   today = trial.today(now)
@@ -85,6 +106,10 @@ export mutation check_in(
   check_day(trial, visit.day, today)
   plot.file(Report { visit, scout_id: user.id, note, filed_at: now })
   db.plots.put((trial_id, number), plot)
+}
+
+spec fn day_meant(date: time.Date?, trial: Trial, now: Moment) -> Int {
+  if date is some(given) { given.day_number() } else { trial.today(now) }
 }
 
 fn check_day(trial: Trial, day: Day, today: Day) {
@@ -113,6 +138,20 @@ export mutation withdraw(
   number: PlotNumber,
   index: Int,
 ) {
+  spec key = (trial_id, number)
+  claim succeeds
+    == ((old db).trials.row(trial_id) is some(its_trial)
+      and (old db).plots.row(key) is some(was)
+      and was.reports.get(index) is some(report)
+      and access.may_withdraw(user, its_trial, was, report))
+
+  claim if succeeds {
+    db.plots.differs_only_at((old db).plots, key)
+      and (old db).plots.row(key) is some(was)
+      and db.plots.row(key) is some(new)
+      and new.is_withdrawal_of(was, index)
+  }
+
   trial = access.trial(db, user, trial_id)
   var plot = access.plot(db, user, (trial_id, number))
   if access.withdrawal_refusal(user, trial, plot, plot.report(index)) is some(reason) {
