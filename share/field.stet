@@ -18,8 +18,15 @@ pub fn position_of(number: PlotNumber) -> Int { number % 100 }
 
 // Goes up one row and back down the next that has anything to see.
 pub fn in_walking_order<T: Copy + Owned>(plots: [T], number_of: fn(T) -> PlotNumber) -> List<T> {
+  claim is_permutation(result, plots)
+  claim is_serpentine(result.map(number_of), plots.map(number_of))
+
   var walk = List<T>(), is_coming_back = false
   for row in 1..=max_rows {
+    invariant is_permutation(walk, plots.filter(plot => row_of(number_of(plot)) < row))
+    invariant is_coming_back == is_walked_back(row, plots.map(number_of))
+    invariant is_serpentine(walk.map(number_of), plots.map(number_of))
+
     var stops = plots.filter(plot => row_of(number_of(plot)) == row).sorted_by(number_of)
     if stops.is_empty() { continue }
     if is_coming_back { stops.reverse() }
@@ -28,6 +35,25 @@ pub fn in_walking_order<T: Copy + Owned>(plots: [T], number_of: fn(T) -> PlotNum
   }
 
   walk
+}
+
+spec fn is_serpentine(walk: [PlotNumber], stops: [PlotNumber]) -> Bool {
+  every later in 0..walk.size {
+    every earlier in 0..later {
+      (from, to) = (walk[earlier], walk[later])
+      if row_of(from) != row_of(to) {
+        row_of(from) < row_of(to)
+      } else if is_walked_back(row_of(from), stops) {
+        from >= to
+      } else {
+        from <= to
+      }
+    }
+  }
+}
+
+spec fn is_walked_back(row: Int, stops: [PlotNumber]) -> Bool {
+  range_list(0, row).count(earlier => stops.any(stop => row_of(stop) == earlier)) % 2 == 1
 }
 
 pub data Sowing { key number: PlotNumber, variety: VarietyName }
