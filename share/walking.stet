@@ -98,6 +98,12 @@ pub fn needs_look(visits: [Visit], schedule: Schedule) -> Bool {
         and schedule.today + schedule.days_to_next_walk - last > schedule.limit)
   }
 
+  // The walk screen lists plots by their need, and this is what ties its list to the claims above.
+  claim result
+    == (need_of(visits, schedule) is some(why)
+      and why != :close
+      and every visit in visits { visit.day < schedule.today })
+
   need = need_of(visits, schedule) else return false
   need != :close and not is_checked(visits, schedule.today)
 }

@@ -30,6 +30,13 @@ pub fn trial_to_manage(db: State, user: User, id: Str) -> Trial {
 
 // A trial's plots, in the order of their numbers.
 pub fn plots(db: State, _user: User, trial_id: Str) -> List<(PlotKey, History)> {
+  claim every (key, plot) in result { key.0 == trial_id and db.plots.row(key) == plot }
+  claim every key: PlotKey {
+    if key.0 == trial_id and db.plots.row(key) is some(plot) { result.has((key, plot)) }
+  }
+
+  claim every later in 1..result.size { result[later - 1].0.1 < result[later].0.1 }
+
   db.plots.all().under(trial_id).to_list()
 }
 

@@ -35,6 +35,15 @@ export query overview(user: User, db: State, now: Now, id: Text) -> Overview {
 }
 
 fn overview_of(db: State, user: User, id: Str, trial: Trial, today: Day) -> Overview {
+  // A trial's card counts the same plots as its walk does by default.
+  claim result.plots_to_check
+    == if trial.is_closed or today < trial.first_day {
+      0
+    } else {
+      access.plots(db, user, id)
+        .count(((_, plot)) => needs_look(plot.visits(), Schedule { today, limit: trial.limit }))
+    }
+
   Trial { name, limit, first_day, is_closed, .. } = trial
   histories = access.plots(db, user, id)
   has_reports = histories.any(((_, history)) => not history.reports.is_empty())

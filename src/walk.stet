@@ -1,12 +1,13 @@
 // The walking board.
 import server/backend { Now, User }
 import ../share/field { PlotNumber }
-import ../share/flowering { Status, status_of }
+import ../share/flowering { Status, status_of, Visit }
 import ../share/trial_settings { Limit }
 import ../share/walking { Need, need_of, needs_look, Schedule }
 import ./access
+import ./history { History }
 import ./reports { ShownReport }
-import ./state { State }
+import ./state { State, Trial }
 
 pub data BoardPlot {
   key number: PlotNumber,
@@ -16,6 +17,8 @@ pub data BoardPlot {
   last_report: ShownReport?,  // from before today
   todays_reports: List<ShownReport>,
 }
+  // The screen's list goes by `need` and `todays_reports`, and its map by `needs_look`.
+  where needs_look == (need is some(why) and why != :close and todays_reports.is_empty())
 
 // Has every plot, since the board has a map of the field too.
 export query board(
@@ -25,25 +28,53 @@ export query board(
   trial_id: Text,
   days_to_next_walk: Limit,
 ) -> List<BoardPlot> {
-  trial = access.trial(db, user, trial_id)
-  today = trial.today(now)
-  schedule = Schedule { today, limit: trial.limit, days_to_next_walk }
-  is_walked = trial.is_walked_on(today)
-
-  access.plots(db, user, trial_id).map(((key, plot)) => {
-    visits = plot.visits()
-    counted = plot.counted_indexes()
-    BoardPlot {
-      number: key.1,
-      status: status_of(visits, trial.limit),
-      need: if is_walked { need_of(visits, schedule) } else { none },
-      needs_look: is_walked and needs_look(visits, schedule),
-      last_report: counted
-        .last_where(i => plot.reports[i].visit.day < today)
-        .map(i => reports.shown(db, user, trial, plot, i)),
-      todays_reports: counted
-        .filter(i => plot.reports[i].visit.day >= today)
-        .map(i => reports.shown(db, user, trial, plot, i)),
+  spec saved = access.plots(db, user, trial_id)
+  claim succeeds == (db.trials.row(trial_id) is not none)
+  claim if succeeds and db.trials.row(trial_id) is some(its_trial) {
+    schedule = Schedule { today: its_trial.today(now), limit: its_trial.limit, days_to_next_walk }
+    result.size == saved.size and every i, (key, plot) in saved {
+      result[i].number == key.1 and shows(result[i], plot.visits(), its_trial, schedule)
     }
-  })
+  }
+
+  trial = access.trial(db, user, trial_id)
+  schedule = Schedule { today: trial.today(now), limit: trial.limit, days_to_next_walk }
+  access.plots(db, user, trial_id)
+    .map(((key, plot)) => on_board(db, user, trial, key.1, plot, schedule))
+}
+
+fn on_board(
+  db: State,
+  user: User,
+  trial: Trial,
+  number: PlotNumber,
+  plot: History,
+  schedule: Schedule,
+) -> BoardPlot {
+  claim result.number == number and shows(result, plot.visits(), trial, schedule)
+
+  today = schedule.today
+  is_walked = trial.is_walked_on(today)
+  visits = plot.visits()
+  counted = plot.counted_indexes()
+  BoardPlot {
+    number,
+    status: status_of(visits, trial.limit),
+    need: if is_walked { need_of(visits, schedule) } else { none },
+    needs_look: is_walked and needs_look(visits, schedule),
+    last_report: counted
+      .last_where(i => plot.reports[i].visit.day < today)
+      .map(i => reports.shown(db, user, trial, plot, i)),
+    todays_reports: counted
+      .filter(i => plot.reports[i].visit.day >= today)
+      .map(i => reports.shown(db, user, trial, plot, i)),
+  }
+}
+
+spec fn shows(plot: BoardPlot, visits: [Visit], trial: Trial, schedule: Schedule) -> Bool {
+  has_walk = not trial.is_closed and trial.first_day <= schedule.today
+  plot.status == status_of(visits, trial.limit)
+    and plot.need == (if has_walk { need_of(visits, schedule) } else { none })
+    and plot.needs_look == (has_walk and needs_look(visits, schedule))
+    and plot.todays_reports.is_empty() == (every visit in visits { visit.day < schedule.today })
 }

@@ -1,9 +1,9 @@
 // Today's walk, which is a trial's first screen.
-import ../../share/field { in_walking_order }
 import ../../share/trial_settings { Limit }
 import ../../src/trials { Overview }
 import ../../src/walk { BoardPlot }
 import ./field_map { FieldMap }
+import ./route { count_left, stops_of }
 import ./trial_frame { TrialFrame }
 import ./walk_stop { Stop }
 import ./wording { day_count, weekday_date }
@@ -19,9 +19,7 @@ view WalkScreen(
   live trial = await Server.trials.overview(trial_id)
   live plots = await Server.walk.board(trial_id, @next_walk)
   live close_count = @plots.count(plot => plot.need == :close)
-  live wanted = @plots.filter(plot => plot.need is some(need) and (need != :close or @with_close))
-  live route = in_walking_order(@wanted, plot => plot.number)
-  live stops = if @from_far_end { @route.reversed() } else { @route }
+  live stops = stops_of(@plots, @with_close, @from_far_end)
 
   <div class="with-aside">
     <div class="stack">
@@ -53,7 +51,7 @@ fn reason_for_no_walk(trial: Overview) -> Text? {
 }
 
 view Progress(stops: List<BoardPlot>) {
-  live left = stops.count(plot => plot.todays_reports.is_empty())
+  live left = count_left(stops)
   live done = stops.size - @left
 
   <div class="row">

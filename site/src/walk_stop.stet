@@ -5,9 +5,10 @@ import ../../share/flowering { Stage }
 import ../../src/reports { ShownReport }
 import ../../src/trials { Overview }
 import ../../src/walk { BoardPlot }
+import ./route
 
 pub view Stop(trial: Overview, plot: BoardPlot) {
-  live is_checked = not plot.todays_reports.is_empty()
+  live is_checked = route.is_checked(plot)
 
   <li class="stop" class.checked={@is_checked} tabindex="-1">
     <a class="stake is-{plot.status.name}" href="/trials/{trial.id}/plots/{plot.number}">
