@@ -7,7 +7,11 @@ pub type Verdict = earlier | later | unclear | not_compared
 
 pub fn verdict_on(ours: [Span?], theirs: [Span?]) -> Verdict {
   claim (result == :earlier) == is_earlier(ours, theirs)
-  claim if result == :later { is_earlier(theirs, ours) }
+  claim (result == :later) == is_earlier(theirs, ours)
+
+  // So "can't tell" is left for varieties that both have a plot to compare.
+  claim (result == :not_compared)
+    == ((every plot in ours { plot is none }) or (every plot in theirs { plot is none }))
 
   if not is_compared(ours) or not is_compared(theirs) { return :not_compared }
   if is_earlier(ours, theirs) {
@@ -65,4 +69,10 @@ pub proof fn earlier_means_earlier(
   require ours.has(span_of(our_visits)) and agree_with(our_visits, our_day)
   require theirs.has(span_of(their_visits)) and agree_with(their_visits, their_day)
   claim if is_earlier(ours, theirs) { our_day < their_day }
+}
+
+// So the verdicts never go round in a circle.
+pub proof fn verdicts_agree(first: [Span?], second: [Span?], third: [Span?]) {
+  claim not is_earlier(first, first)
+  claim if is_earlier(first, second) and is_earlier(second, third) { is_earlier(first, third) }
 }

@@ -32,3 +32,12 @@ test "a plot in dispute is left out, and a variety with no other plot isn't comp
   expect not is_earlier([none], [span(7, 9)]) and not is_earlier([span(1, 3)], [none])
   expect not is_earlier([], [])
 }
+
+test "two varieties that can't be told apart aren't mixed up with two that aren't compared" {
+  expect verdict_on([span(1, 3)], [span(4, 5)]) == :earlier
+  expect verdict_on([span(4, 5)], [span(1, 3)]) == :later
+  expect verdict_on([span(1, 3), none], [span(each(2, 3), 5)]) == :unclear
+  expect verdict_on([span(none, none)], [span(1, 3)]) == :unclear
+  expect verdict_on([none], [span(1, 3)]) == :not_compared
+  expect verdict_on([span(1, 3)], [none]) == :not_compared
+}

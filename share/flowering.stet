@@ -28,8 +28,21 @@ pub fn Visit.contradicts(self, other: Visit) -> Bool {
 
 // An end is none until there has been such a visit, and the span is open on that side.
 pub data Span { last_without: Day? = none, first_with: Day? = none }
+  where are_in_order(last_without, first_with)
 
-pub fn Span.width(self) -> Int? { Int(try @first_with) - (try @last_without) }
+fn are_in_order(last_without: Day?, first_with: Day?) -> Bool {
+  (last_without else return true) < (first_with else return true)
+}
+
+pub fn Span.width(self) -> Int? {
+  claim if @last_without is some(from) and @first_with is some(to) {
+    result == some(to - from)
+  } else {
+    result is none
+  }
+
+  Int(try @first_with) - (try @last_without)
+}
 
 pub fn last_without_flowers(visits: [Visit]) -> Day? {
   claim every visit in visits {
@@ -77,8 +90,8 @@ pub fn span_of(visits: [Visit]) -> Span? {
       and span.first_with == first_with_flowers(visits)
   }
 
-  span = Span { last_without: last_without_flowers(visits), first_with: first_with_flowers(visits) }
-  if span.width() is some(width) and width <= 0 { none } else { span }
+  (last_without, first_with) = (last_without_flowers(visits), first_with_flowers(visits))
+  if are_in_order(last_without, first_with) { Span { last_without, first_with } } else { none }
 }
 
 pub table Status | label: Str {
@@ -94,6 +107,12 @@ pub fn status_of(visits: [Visit], limit: Limit) -> Status {
   claim (result == :disputed) == (span_of(visits) is none)
   claim (result == :pinned)
     == (span_of(visits) is some(found) and found.width() is some(days) and days <= limit)
+  claim (result == :unvisited) == visits.is_empty()
+  claim (result is :pinned | :too_wide) == (span_of(visits)?.first_with is not none)
+  claim (result == :close) == (any visit in visits {
+    visit.stage == :close
+      and every other in visits { not other.saw_flowers() and other.day <= visit.day }
+  })
 
   span = span_of(visits) else return :disputed
   match (span.last_without, span.first_with) {

@@ -57,6 +57,12 @@ fn on_board(
   is_walked = trial.is_walked_on(today)
   visits = plot.visits()
   counted = plot.counted_indexes()
+  todays = counted.filter(i => plot.reports[i].visit.day >= today)
+
+  // Both of those lists come from the reports that count.
+  prove todays.is_empty()
+    == (every report in plot.reports { not report.counts() or report.visit.day < today })
+
   BoardPlot {
     number,
     status: status_of(visits, trial.limit),
@@ -65,9 +71,7 @@ fn on_board(
     last_report: counted
       .last_where(i => plot.reports[i].visit.day < today)
       .map(i => reports.shown(db, user, trial, plot, i)),
-    todays_reports: counted
-      .filter(i => plot.reports[i].visit.day >= today)
-      .map(i => reports.shown(db, user, trial, plot, i)),
+    todays_reports: todays.map(i => reports.shown(db, user, trial, plot, i)),
   }
 }
 
