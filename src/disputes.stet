@@ -18,13 +18,31 @@ const changed =
   "This plot's reports have changed since you looked. Read them again before you choose."
 
 export query list(user: User, db: State, trial_id: Text) -> List<Dispute> {
+  // Every plot that's left out of comparisons is put before the breeder, and no other is.
+  claim succeeds == (access.is_breeder(user) and db.trials.row(trial_id) is not none)
+  claim if succeeds {
+    disputed =
+      access.plots(db, user, trial_id).filter(((_, plot)) => span_of(plot.visits()) is none)
+    result.size == disputed.size
+      and every i, (key, plot) in disputed { result[i].number == key.1 and offers(result[i], plot) }
+  }
+
   trial = access.trial_to_manage(db, user, trial_id)
   access.plots(db, user, trial_id)
     .filter(((_, plot)) => span_of(plot.visits()) is none)
     .map(((key, plot)) => dispute_of(db, user, trial, key, plot))
 }
 
+// The choices are the reports that are contradicted at this revision.
+spec fn offers(dispute: Dispute, plot: History) -> Bool {
+  dispute.revision == plot.revision and every index, report in plot.reports {
+    plot.is_contested(report) == (any choice in dispute.choices { choice.report.index == index })
+  }
+}
+
 fn dispute_of(db: State, user: User, trial: Trial, key: PlotKey, plot: History) -> Dispute {
+  claim succeeds and result.number == key.1 and offers(result, plot)
+
   contested = plot.counted_indexes().filter(index => plot.is_contested(plot.reports[index]))
   choices = contested.map(index => {
     var settled = copy plot

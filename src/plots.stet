@@ -16,6 +16,17 @@ export query list(user: User, db: State, trial_id: Text) -> List<ListedPlot> {
 }
 
 pub fn listed(db: State, user: User, trial_id: Str) -> List<ListedPlot> {
+  spec saved = access.plots(db, user, trial_id)
+  claim succeeds == (db.trials.row(trial_id) is not none)
+  claim if succeeds and db.trials.row(trial_id) is some(its_trial) {
+    result.size == saved.size and every i, (key, plot) in saved {
+      result[i].number == key.1
+        and result[i].variety == access.variety(db, user, key)
+        and result[i].status == status_of(plot.visits(), its_trial.limit)
+        and result[i].span == span_of(plot.visits())
+    }
+  }
+
   trial = access.trial(db, user, trial_id)
   access.plots(db, user, trial_id).map(((key, history)) => {
     visits = history.visits()

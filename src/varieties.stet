@@ -11,8 +11,18 @@ pub data Variety { key name: Text, plots: List<ListedPlot>, earlier_than: Int }
 
 // A variety comes before all those that it's earlier than, and any that can't be compared are last.
 export query list(user: User, db: State, trial_id: Text) -> List<Variety> {
+  claim if succeeds {
+    access.is_breeder(user) and are_varieties_of(result, plots.listed(db, user, trial_id))
+  }
+
   access.check_breeder(user)
-  groups = by_variety(plots.listed(db, user, trial_id))
+  compared(plots.listed(db, user, trial_id))
+}
+
+fn compared(listed: [ListedPlot]) -> List<Variety> {
+  claim are_varieties_of(result, listed)
+
+  groups = by_variety(listed)
   spans = groups.map(group => group.map(plot => plot.span))
   varieties = List.filled_by(groups.size, i => Variety {
     name: variety_of(groups[i][0]),
@@ -23,6 +33,16 @@ export query list(user: User, db: State, trial_id: Text) -> List<Variety> {
   varieties.sorted_by(variety => (lateness(variety), unicode.name_key(variety.name)))
 }
 
+// A verdict is about all of a variety's plots, so none may be left out or put with another's.
+spec fn are_varieties_of(varieties: [Variety], listed: [ListedPlot]) -> Bool {
+  (every plot in listed {
+    any variety in varieties { variety.plots.has(plot) }
+  })
+    and every variety in varieties {
+      variety.plots == listed.filter(plot => key_of(plot) == unicode.name_key(variety.name))
+    }
+}
+
 // This only orders the list, and decides nothing.
 fn lateness(variety: Variety) -> (Bool, Int, Int) {
   spans = variety.plots.filter_map(plot => plot.span)
@@ -30,15 +50,20 @@ fn lateness(variety: Variety) -> (Bool, Int, Int) {
   (spans.is_empty(), spans.size - ends.size, ends.max() else 0)
 }
 
-// Names that differ only in case, or in the spaces around them, are one variety.
 fn by_variety(listed: [ListedPlot]) -> List<List<ListedPlot>> {
-  var groups = Map<Text, List<ListedPlot>>()
-  for plot in listed {
-    groups.get_or_insert(unicode.name_key(variety_of(plot)), []).push(plot)
+  claim every plot in listed {
+    any group in result { group.has(plot) }
   }
 
-  groups.values()
+  claim every group in result {
+    not group.is_empty() and group == listed.filter(plot => key_of(plot) == key_of(group[0]))
+  }
+
+  listed.group_by(key_of).values()
 }
+
+// Names that differ only in case, or in the spaces around them, are one variety.
+fn key_of(plot: ListedPlot) -> Text { unicode.name_key(variety_of(plot)) }
 
 fn variety_of(plot: ListedPlot) -> Text {
   plot.variety else panic("a breeder sees every plot's variety")
