@@ -1,0 +1,139 @@
+// A slow, plain model of a trial, written from SPEC.md and NOTES.md. It borrows the app's names for
+// things, but none of its code, and it works a span out by trying every day that the plot might
+// have flowered on. Days are counted from March 1, when a scene begins.
+import ../share/comparing { Verdict }
+import ../share/field { PlotNumber }
+import ../share/flowering { Stage, Status }
+import ../share/trial_settings { Limit }
+import ../share/walking { Need }
+import ./history { Standing }
+
+// No visit is anywhere near these, so a span that reaches one is open on that side.
+const long_ago = -40
+const far_ahead = 40
+
+pub type Person = ann | bo | bea | cy
+
+pub fn Person.is_breeder(self) -> Bool { self is :bea | :cy }
+
+pub data PlainReport {
+  by: Person,
+  day: Int,
+  stage: Stage,
+  standing: Standing = :filed,
+  ruled_by: Person? = none,
+}
+
+fn PlainReport.counts(self) -> Bool { @standing == :filed or @standing == :upheld }
+
+// The days that the plot may have come into flower on, if all of these reports are right.
+fn possible_days(reports: [PlainReport]) -> List<Int> {
+  List.filled_by(far_ahead - long_ago + 1, i => long_ago + i).filter(day => {
+    reports.all(report => (report.stage == :flowering) == (day <= report.day))
+  })
+}
+
+fn clash(one: PlainReport, other: PlainReport) -> Bool { possible_days([one, other]).is_empty() }
+
+pub data PlainPlot { number: PlotNumber, variety: Text, reports: List<PlainReport> = [] }
+
+pub fn PlainPlot.counted(self) -> List<PlainReport> { @reports.filter(it => it.counts()) }
+
+pub fn PlainPlot.is_contested(self, index: Int) -> Bool {
+  @reports[index].counts() and @counted().any(other => clash(@reports[index], other))
+}
+
+// The last day without flowers and the first with them, or none in a dispute.
+pub fn PlainPlot.span(self) -> (Int?, Int?)? {
+  days = possible_days(@counted())
+  (first, last) = (try days.first(), try days.last())
+  (if first == long_ago { none } else { first - 1 }, if last == far_ahead { none } else { last })
+}
+
+pub fn PlainPlot.status(self, limit: Limit) -> Status {
+  days = possible_days(@counted())
+  if days.is_empty() { return :disputed }
+  if @counted().is_empty() { return :unvisited }
+  if not days.has(far_ahead) {
+    return if days.has(long_ago) or days.size > limit { :too_wide } else { :pinned }
+  }
+
+  was_close = @counted().any(report => report.stage == :close and report.day == days[0] - 1)
+  if was_close { :close } else { :not_yet }
+}
+
+pub fn PlainPlot.rule(edit self, breeder: Person, index: Int, standing: Standing) {
+  chosen = copy @reports[index]
+  for i, edit report in @reports {
+    if i == index {
+      (report.standing, report.ruled_by) = (standing, breeder)
+    } else if standing == :upheld and report.counts() and clash(report, chosen) {
+      (report.standing, report.ruled_by) = (:set_aside, breeder)
+    }
+  }
+}
+
+pub data PlainTrial {
+  plots: List<PlainPlot>,
+  today: Int = 0,
+  first_day: Int,
+  limit: Limit,
+  is_closed: Bool = false,
+}
+
+pub fn PlainTrial.takes_report_on(self, day: Int) -> Bool {
+  not @is_closed and @first_day <= day and day <= @today
+}
+
+pub fn PlainTrial.may_withdraw(self, person: Person, plot: PlainPlot, index: Int) -> Bool {
+  report = plot.reports.get(index) else return false
+  report.by == person
+    and report.standing == :filed
+    and not plot.is_contested(index)
+    and not @is_closed
+}
+
+// Goes back from yesterday to the last day on which anyone visited the plot.
+pub fn PlainTrial.need(self, plot: PlainPlot, days_to_next_walk: Int) -> Need? {
+  if @is_closed or @today < @first_day { return none }
+  for day in reverse long_ago..@today {
+    stages = plot.counted().filter(report => report.day == day).map(report => report.stage)
+    if stages.is_empty() { continue }
+    if stages.all(stage => stage == :flowering) { return none }
+    if @today - day > @limit { return :overdue }
+    if @today + days_to_next_walk - day > @limit { return :due }
+    return if stages.has(:close) { :close } else { none }
+  }
+
+  :first_look
+}
+
+pub fn PlainTrial.is_checked(self, plot: PlainPlot) -> Bool {
+  plot.counted().any(report => report.day == @today)
+}
+
+pub fn PlainTrial.needs_look(self, plot: PlainPlot, days_to_next_walk: Int) -> Bool {
+  @need(plot, days_to_next_walk) is some(:first_look | :overdue | :due) and not @is_checked(plot)
+}
+
+pub fn plain_name(variety: Str) -> Text { variety.trim().lower_ascii() }
+
+pub fn PlainTrial.variety_names(self) -> List<Text> {
+  names = @plots.map(plot => plain_name(plot.variety))
+  Set.of(names).into_list().sorted()
+}
+
+pub fn PlainTrial.plots_of(self, variety: Str) -> List<PlainPlot> {
+  @plots.filter(plot => plain_name(plot.variety) == plain_name(variety))
+}
+
+// Two varieties are told apart if there's a whole day between the days that they may have flowered
+// on, since the day before a plot's first is the visit that its span begins with.
+pub fn PlainTrial.verdict(self, ours: Str, theirs: Str) -> Verdict {
+  our_days = @plots_of(ours).flat_map(plot => possible_days(plot.counted()))
+  their_days = @plots_of(theirs).flat_map(plot => possible_days(plot.counted()))
+  (some(our_first), some(our_last), some(their_first), some(their_last)) =
+    (our_days.min(), our_days.max(), their_days.min(), their_days.max()) else return :not_compared
+  if our_last + 1 < their_first { return :earlier }
+  if their_last + 1 < our_first { :later } else { :unclear }
+}

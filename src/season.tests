@@ -1,0 +1,304 @@
+// Draws a whole season at random, with two scouts and two breeders reporting, withdrawing and
+// choosing. Each step is taken on the real server and on plain_trial.tests, which then have to
+// agree.
+import calls { Edit, ExportCall, Seen }
+import random
+import server/scenarios { TestClient, kill, move_clock, start }
+import ../share/comparing { Verdict, verdict_on }
+import ../share/days { date_of, Day }
+import ../share/field { VarietyName }
+import ../share/flowering { Span, Stage, Status }
+import ../share/trial_settings { Limit }
+import ../share/walking { Need }
+import ./disputes
+import ./history { Standing }
+import ./people { invited }
+import ./plain_trial { Person, plain_name, PlainPlot, PlainReport, PlainTrial }
+import ./plots
+import ./reports { ShownReport }
+import ./team { with_team }
+import ./trials { Details, february, peas }
+import ./varieties
+import ./walk
+
+with scenarios
+
+const days_in_season = 10
+const steps_in_day = 10
+
+// It has a gap in a row, an empty row, and a variety that's spelled in two ways.
+const plan = "Avola, Bingo, , Cosmo\n\navola\nCosmo, Bingo"
+
+fn planned_plots() -> List<PlainPlot> {
+  [
+    PlainPlot { number: 101, variety: "Avola" },
+    PlainPlot { number: 102, variety: "Bingo" },
+    PlainPlot { number: 104, variety: "Cosmo" },
+    PlainPlot { number: 301, variety: "avola" },
+    PlainPlot { number: 401, variety: "Cosmo" },
+    PlainPlot { number: 402, variety: "Bingo" },
+  ]
+}
+
+// When each of those really flowers. Most reports are true, so that verdicts do come about.
+const flowering_days = [1, 4, 7, 0, 8, 4]
+
+fn real_day(day: Int) -> Day { february(28).day_number() + 1 + day }
+
+pub data Season {
+  id: Text,
+  clients: List<TestClient>,  // one for each Person
+  model: PlainTrial,
+  chance: random.Rng,
+  revisions: List<List<Int>>,  // every one that each plot has been shown with, the oldest first
+}
+
+pub fn Season.client(self, person: Person) -> TestClient { @clients[Int(person)] }
+
+fn Season.one_of<T: Copy>(edit self, choices: [T]) -> T { choices[@chance.below(choices.size)] }
+
+// `look` is called after each step, with whether it was the day's last.
+pub fn play_season(seed: Int, look: fn(Season, Bool)) {
+  with_team(plan: plan, team => {
+    var season = Season {
+      id: team.trial,
+      clients: [team.ann, team.bo, team.bea, invited("cy", :breeder).0],
+      model: PlainTrial { plots: planned_plots(), first_day: -14, limit: 3 },
+      chance: random.new(seed),
+      revisions: planned_plots().map(plot => [team.plot(plot.number).revision]),
+    }
+
+    for _ in 0..days_in_season {
+      for step in 1..=steps_in_day {
+        season.take_step()
+        look(season, step == steps_in_day)
+      }
+
+      move_clock(24h)
+      season.model.today += 1
+    }
+  })
+}
+
+// ## The steps. Anyone may try any of them, so many are refused.
+
+fn Season.take_step(edit self) {
+  (person, at) = (@one_of(Person.all), @chance.below(@model.plots.size))
+  index = @chance.below(@model.plots[at].reports.size + 1)
+  roll = if @model.is_closed and @chance.below(3) == 0 { 38 } else { @chance.below(40) }
+  match roll {
+    0..=19 => @check_in(person, at)
+    20..=24 => @withdraw(@model.plots[at].reports.get(index)?.by else person, at, index)
+    25 => @withdraw(person, at, index)
+    26..=31 => @rule(person, at, index, :upheld)
+    32..=34 => @rule(person, at, index, :set_aside)
+    35 | 36 => @change_settings(person)
+    37 => @correct_variety(person, at)
+    38 => @open_or_close(person)
+    else => {
+      kill()
+      start([])
+    }
+  }
+}
+
+// Sends the call, and expects the server to take it just if the model does.
+fn Season.attempt<T: Owned>(self, person: Person, call: ExportCall<T>, is_allowed: Bool) -> Bool {
+  status = @client(person).post_call(call).status()
+  expect if is_allowed { status == 200 } else { 400 <= status < 500 }
+  is_allowed
+}
+
+fn Season.note_revision(edit self, at: Int) {
+  plot = @client(:bea).send(Server.reports.of_plot(@id, @model.plots[at].number))
+  @revisions[at].push(plot.revision)
+}
+
+fn Season.check_in(edit self, person: Person, at: Int) {
+  days_ago =
+    @one_of([0, 0, 0, 0, 1, 1, 2, 4, -1, @model.today - @model.first_day + @chance.below(2)])
+  day = @model.today - days_ago
+  truth: Stage = if day >= flowering_days[at] {
+    :flowering
+  } else {
+    @one_of([Stage.not_yet, :close])
+  }
+
+  stage = if @chance.below(4) == 0 { @one_of(Stage.all) } else { truth }
+  date = if days_ago == 0 and @chance.below(2) == 0 { none } else { some(date_of(real_day(day))) }
+  call = Server.reports.check_in(@id, @model.plots[at].number, stage, date, "")
+  if @attempt(person, call, @model.takes_report_on(day)) {
+    @model.plots[at].reports.push(PlainReport { by: person, day, stage })
+    @note_revision(at)
+  }
+}
+
+fn Season.withdraw(edit self, person: Person, at: Int, index: Int) {
+  call = Server.reports.withdraw(@id, @model.plots[at].number, index)
+  if @attempt(person, call, @model.may_withdraw(person, @model.plots[at], index)) {
+    @model.plots[at].reports[index].standing = :withdrawn
+    @note_revision(at)
+  }
+}
+
+// Now and then, the ruling comes from a screen that's some changes behind.
+fn Season.rule(edit self, person: Person, at: Int, index: Int, standing: Standing) {
+  changes_behind = min(@one_of([0, 0, 0, 0, 1, 2]), @revisions[at].size - 1)
+  seen = Seen.of(@revisions[at].reversed()[changes_behind])
+  number = @model.plots[at].number
+  call = if standing == :upheld {
+    Server.disputes.choose(@id, number, index, seen)
+  } else {
+    Server.disputes.set_aside(@id, number, index, seen)
+  }
+
+  is_there = @model.plots[at].reports.get(index) is some(report) and report.standing != :withdrawn
+  if @attempt(person, call, person.is_breeder() and changes_behind == 0 and is_there) {
+    @model.plots[at].rule(person, index, standing)
+    @note_revision(at)
+  }
+}
+
+fn Season.details(self, limit: Limit, first_day: Int) -> Details {
+  Details { ..peas(), limit, starts_on: date_of(real_day(first_day)) }
+}
+
+fn Season.change_settings(edit self, person: Person) {
+  (limit, first_day) = (@chance.below(4) + 1, @one_of([-14, -3, @model.today, @model.today + 1]))
+  change = Edit.of(@details(@model.limit, @model.first_day), @details(limit, first_day))
+  if @attempt(person, Server.trials.update(@id, change), person.is_breeder()) {
+    (@model.limit, @model.first_day) = (limit, first_day)
+  }
+}
+
+fn Season.correct_variety(edit self, person: Person, at: Int) {
+  names: List<VarietyName> = ["Avola", " BINGO ", "cosmo", "Dido"]
+  variety = @one_of(names)
+  change = Edit<VarietyName>.of(@model.plots[at].variety, variety)
+  call = Server.plots.correct_variety(@id, @model.plots[at].number, change)
+  if @attempt(person, call, person.is_breeder()) { @model.plots[at].variety = variety }
+}
+
+fn Season.open_or_close(edit self, person: Person) {
+  if @attempt(person, Server.trials.set_closed(@id, not @model.is_closed), person.is_breeder()) {
+    @model.is_closed = not @model.is_closed
+  }
+}
+
+// ## What the queries have to say
+
+fn plain_span(span: Span?) -> (Int?, Int?)? {
+  known = try span
+  (known.last_without.map(day => day - real_day(0)), known.first_with.map(day => day - real_day(0)))
+}
+
+fn plain_report(shown: ShownReport) -> PlainReport {
+  PlainReport {
+    by: Person.from_name(shown.scout) else panic("nobody has that name"),
+    day: shown.visit.day - real_day(0),
+    stage: shown.visit.stage,
+    standing: shown.standing,
+    ruled_by: Person.from_name(shown.breeder else ""),
+  }
+}
+
+fn Season.expect_walk(self, days_to_next_walk: Limit) {
+  board = @client(:ann).send(Server.walk.board(@id, days_to_next_walk))
+  expect board.map(it => it.number) == @model.plots.map(it => it.number)
+  for at, plot in @model.plots {
+    expect board[at].status == plot.status(@model.limit)
+    expect board[at].need == @model.need(plot, days_to_next_walk)
+    expect board[at].needs_look == @model.needs_look(plot, days_to_next_walk)
+    expect board[at].todays_reports.map(plain_report)
+      == plot.counted().filter(it => it.day == @model.today)
+    earlier = plot.counted().filter(it => it.day < @model.today).sorted_by(it => it.day)
+    expect board[at].last_report.map(plain_report) == earlier.last()
+  }
+}
+
+fn Season.expect_card(self) {
+  card = @client(:bo).send(Server.trials.overview(@id))
+  expect card.today == real_day(@model.today)
+  expect card.statuses == @model.plots.map(plot => plot.status(@model.limit))
+  expect card.plots_to_check == @model.plots.count(plot => @model.needs_look(plot, 1))
+}
+
+fn Season.expect_records(self, reader: Person) {
+  for plot in @model.plots {
+    record = @client(reader).send(Server.reports.of_plot(@id, plot.number))
+    expect record.variety == if reader.is_breeder() { some(plot.variety) } else { none }
+    expect record.status == plot.status(@model.limit) and plain_span(record.span) == plot.span()
+    expect record.reports.map(plain_report) == plot.reports.sorted_by(it => it.day)
+    for shown in record.reports {
+      expect shown.is_contested == plot.is_contested(shown.index)
+      expect shown.may_withdraw == @model.may_withdraw(reader, plot, shown.index)
+    }
+  }
+}
+
+// Each choice's preview has to be what making that choice would do.
+fn Season.expect_disputes(self) {
+  listed = @client(:bea).send(Server.disputes.list(@id))
+  disputed = @model.plots.filter(plot => plot.span() is none)
+  expect listed.map(it => it.number) == disputed.map(it => it.number)
+  for at, plot in disputed {
+    contested = List.filled_by(plot.reports.size, i => i).filter(i => plot.is_contested(i))
+    expect listed[at].choices.map(it => it.report.index)
+      == contested.sorted_by(i => plot.reports[i].day)
+    for choice in listed[at].choices {
+      var settled = copy plot
+      settled.rule(:bea, choice.report.index, :upheld)
+      expect plain_report(choice.report) == plot.reports[choice.report.index]
+      expect choice.sets_aside == plot.counted().size - settled.counted().size
+      expect plain_span(choice.span) == settled.span()
+    }
+  }
+}
+
+fn Season.expect_varieties(self) {
+  listed = @client(:cy).send(Server.varieties.list(@id))
+  expect listed.map(it => plain_name(it.name)).sorted() == @model.variety_names()
+  for place, ours in listed {
+    expect ours.plots.map(it => (it.number, plain_span(it.span)))
+      == @model.plots_of(ours.name).map(it => (it.number, it.span()))
+    verdicts = listed.map(theirs => @model.verdict(ours.name, theirs.name))
+    expect verdicts == listed.map(
+      theirs => verdict_on(ours.plots.map(it => it.span), theirs.plots.map(it => it.span))
+    )
+    expect ours.earlier_than == verdicts.count(verdict => verdict == :earlier)
+    expect not verdicts[..place].has(:earlier)
+  }
+}
+
+test "the walk, the disputes and the varieties agree with a plain model all season" (seed: u32) {
+  set_time_limit(5m)
+  play_season(seed, (season, is_evening) => {
+    season.expect_walk(1)
+    season.expect_disputes()
+    season.expect_varieties()
+    if is_evening {
+      for days_to_next_walk in 2..=5 { season.expect_walk(days_to_next_walk) }
+      for reader in Person.all { season.expect_records(reader) }
+      season.expect_card()
+    }
+  })
+}
+
+// Otherwise the test above could pass by never getting as far as a verdict or a ruling.
+test "a season can meet every need, status, standing and verdict" {
+  set_time_limit(5m)
+  var needs = Set<Need>(), statuses = Set<Status>()
+  var standings = Set<Standing>(), verdicts = Set<Verdict>()
+  play_season(1, (season, _) => {
+    model = season.model
+    for plot in model.plots {
+      if model.need(plot, 1) is some(need) { needs.add(need) }
+      statuses.add(plot.status(model.limit))
+      for report in plot.reports { standings.add(report.standing) }
+      for other in model.plots { verdicts.add(model.verdict(plot.variety, other.variety)) }
+    }
+  })
+
+  expect needs.size == Need.all.size and statuses.size == Status.all.size
+  expect standings.size == Standing.all.size and verdicts.size == Verdict.all.size
+}
