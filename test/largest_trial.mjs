@@ -1,0 +1,130 @@
+#!/usr/bin/env node
+// Runs the largest field on the built server: 2,000 plots, each with a variety of its own whose name
+// is as long as it can be. It reads every list back, then files 20,000 reports with the longest
+// notes, several at a time, and checks each list's answers.
+import assert from "node:assert/strict";
+import { spawn } from "node:child_process";
+import { randomUUID } from "node:crypto";
+import { once } from "node:events";
+import { openSync } from "node:fs";
+import { setTimeout as sleep } from "node:timers/promises";
+
+const url = process.env.URL;
+const admin = { email: "admin@example.com", password: "a-password" };
+const dayInMs = 86_400_000;
+
+// It's about noon in this zone, so that the field's day can't change partway through.
+const hoursPastNoon = new Date().getUTCHours() - 12;
+const zone = `Etc/GMT${hoursPastNoon < 0 ? "" : "+"}${hoursPastNoon}`;
+
+// A quarter of the plots are of each kind, and the limit is 3 days. A visit is [days ago, stage].
+const daily = (from, to, stage) => Array.from({ length: from - to + 1 }, (_, i) => [from - i, stage]);
+const kinds = [
+  { status: "pinned", need: null, earlierThan: 1000, visits: [...daily(30, 22, "not_yet"), [21, "flowering"]] },
+  { status: "disputed", need: "overdue", earlierThan: 0, visits: [...daily(30, 22, "not_yet"), [25, "flowering"]] },
+  { status: "close", need: "due", earlierThan: 0, visits: daily(12, 3, "close") },
+  { status: "not_yet", need: "overdue", earlierThan: 0, visits: daily(13, 4, "not_yet") },
+];
+
+const plots = Array.from({ length: 2000 }, (_, i) => ({
+  number: (Math.floor(i / 40) + 1) * 100 + (i % 40) + 1,
+  variety: String(i + 1).padStart(40, "0"),
+  ...kinds[i % 4],
+}));
+
+let cookie = "";
+
+async function call(name, body) {
+  const reply = await fetch(`${url}/_calls/${name}`, {
+    method: "POST",
+    headers: { origin: url, cookie, "content-type": "application/json", "idempotency-key": randomUUID() },
+    body: JSON.stringify(body),
+    signal: AbortSignal.timeout(30_000),
+  });
+
+  const text = await reply.text();
+  assert(reply.ok, `${name} got ${reply.status}: ${text}`);
+  cookie ||= reply.headers.getSetCookie()[0].split(";")[0];
+  return JSON.parse(text || "null");
+}
+
+async function timed(what, work) {
+  const start = performance.now();
+  const result = await work();
+  console.log(`${what}: ${Math.round(performance.now() - start)} ms`);
+  return result;
+}
+
+const query = (name, body) => timed(name, () => call(name, body));
+
+async function waitForServer() {
+  for (let tries = 0; tries < 300; tries++) {
+    if (await fetch(`${url}/healthz`).then(reply => reply.ok, () => false)) return;
+    await sleep(100);
+  }
+
+  assert.fail("the server didn't start");
+}
+
+async function layOut() {
+  const details = { name: "Large", limit: 3, starts_on: "2020-01-01", zone };
+  const trial_id = await call("trials/add", { details });
+  const plan = plots.map(plot => plot.variety + (plot.number % 100 < 40 ? "," : "\n")).join("");
+  await call("plots/lay_out", { trial_id, plan, first_row: 1 });
+
+  assert.equal((await call("plots/list", { trial_id })).length, 2000);
+  assert.equal((await call("varieties/list", { trial_id })).flatMap(it => it.plots).length, 2000);
+  assert.equal((await call("walk/board", { trial_id, days_to_next_walk: 1 })).length, 2000);
+  return trial_id;
+}
+
+// The senders share one queue, so several of them often report on one plot at the same moment.
+async function fileReports(trial_id) {
+  const { today } = await call("trials/overview", { id: trial_id });
+  const queue = plots.flatMap(({ number, visits }) => visits.map(visit => [number, ...visit])).values();
+  await Promise.all(Array.from({ length: 32 }, async () => {
+    for (const [number, daysAgo, stage] of queue) {
+      const date = new Date((today - daysAgo) * dayInMs).toISOString().slice(0, 10);
+      await call("reports/check_in", { trial_id, number, stage, date, note: "note ".repeat(60) });
+    }
+  }));
+}
+
+async function checkLists(trial_id) {
+  const same = (actual, field) => assert.deepEqual(actual, plots.map(plot => [plot.number, plot[field]]));
+  const listed = await query("plots/list", { trial_id });
+  same(listed.map(it => [it.number, it.status]), "status");
+  same(listed.map(it => [it.number, it.variety]), "variety");
+
+  const board = await query("walk/board", { trial_id, days_to_next_walk: 1 });
+  same(board.map(it => [it.number, it.need ?? null]), "need");
+  assert.equal((await query("trials/overview", { id: trial_id })).plots_to_check, 1500);
+
+  const varieties = await query("varieties/list", { trial_id });
+  same(varieties.map(it => [it.plots[0].number, it.earlier_than]).sort((a, b) => a[0] - b[0]), "earlierThan");
+
+  // The report of flowers is contradicted by the four visits from its day on.
+  const disputes = await query("disputes/list", { trial_id });
+  assert.deepEqual(
+    disputes.map(it => [it.number, it.choices.length, it.revision]),
+    plots.filter(plot => plot.status === "disputed").map(plot => [plot.number, 5, 10]),
+  );
+}
+
+const log = openSync("server.log", "w");
+const server = spawn(process.env.PROGRAM, {
+  env: { ...process.env, ADMIN_EMAIL: admin.email, ADMIN_PASSWORD: admin.password },
+  stdio: ["ignore", log, log],
+});
+
+const stopped = once(server, "exit");
+try {
+  await waitForServer();
+  await call("account/sign_in", admin);
+  const trial_id = await layOut();
+  await timed("20,000 reports", () => fileReports(trial_id));
+  await checkLists(trial_id);
+} finally {
+  server.kill();
+  await stopped;
+}
