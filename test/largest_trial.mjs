@@ -1,13 +1,14 @@
 #!/usr/bin/env node
-// Runs the largest field on the built server: 2,000 plots, each with a variety of its own whose name
-// is as long as it can be. It reads every list back, then files 20,000 reports with the longest
-// notes, several at a time, and checks each list's answers.
+// Runs the largest field on the built server: 2,000 plots, each with a variety of its own whose
+// name is as long as it can be. It reads every list back, files 20,000 reports with the longest
+// notes, and checks each list's answers. Last, it uses the trial's screens in Chromium.
 import assert from "node:assert/strict";
 import { spawn } from "node:child_process";
 import { randomUUID } from "node:crypto";
 import { once } from "node:events";
-import { openSync } from "node:fs";
+import { openSync, writeFileSync } from "node:fs";
 import { setTimeout as sleep } from "node:timers/promises";
+import { chromium, withTab } from "./chromium.mjs";
 
 const url = process.env.URL;
 const admin = { email: "admin@example.com", password: "a-password" };
@@ -18,10 +19,14 @@ const hoursPastNoon = new Date().getUTCHours() - 12;
 const zone = `Etc/GMT${hoursPastNoon < 0 ? "" : "+"}${hoursPastNoon}`;
 
 // A quarter of the plots are of each kind, and the limit is 3 days. A visit is [days ago, stage].
-const daily = (from, to, stage) => Array.from({ length: from - to + 1 }, (_, i) => [from - i, stage]);
+function daily(from, to, stage) {
+  return Array.from({ length: from - to + 1 }, (_, i) => [from - i, stage]);
+}
+
+const bare = daily(30, 22, "not_yet");
 const kinds = [
-  { status: "pinned", need: null, earlierThan: 1000, visits: [...daily(30, 22, "not_yet"), [21, "flowering"]] },
-  { status: "disputed", need: "overdue", earlierThan: 0, visits: [...daily(30, 22, "not_yet"), [25, "flowering"]] },
+  { status: "pinned", need: null, earlierThan: 1000, visits: [...bare, [21, "flowering"]] },
+  { status: "disputed", need: "overdue", earlierThan: 0, visits: [...bare, [25, "flowering"]] },
   { status: "close", need: "due", earlierThan: 0, visits: daily(12, 3, "close") },
   { status: "not_yet", need: "overdue", earlierThan: 0, visits: daily(13, 4, "not_yet") },
 ];
@@ -37,7 +42,12 @@ let cookie = "";
 async function call(name, body) {
   const reply = await fetch(`${url}/_calls/${name}`, {
     method: "POST",
-    headers: { origin: url, cookie, "content-type": "application/json", "idempotency-key": randomUUID() },
+    headers: {
+      origin: url,
+      cookie,
+      "content-type": "application/json",
+      "idempotency-key": randomUUID(),
+    },
     body: JSON.stringify(body),
     signal: AbortSignal.timeout(30_000),
   });
@@ -81,7 +91,8 @@ async function layOut() {
 // The senders share one queue, so several of them often report on one plot at the same moment.
 async function fileReports(trial_id) {
   const { today } = await call("trials/overview", { id: trial_id });
-  const queue = plots.flatMap(({ number, visits }) => visits.map(visit => [number, ...visit])).values();
+  const reports = plots.flatMap(({ number, visits }) => visits.map(visit => [number, ...visit]));
+  const queue = reports.values();
   await Promise.all(Array.from({ length: 32 }, async () => {
     for (const [number, daysAgo, stage] of queue) {
       const date = new Date((today - daysAgo) * dayInMs).toISOString().slice(0, 10);
@@ -91,7 +102,8 @@ async function fileReports(trial_id) {
 }
 
 async function checkLists(trial_id) {
-  const same = (actual, field) => assert.deepEqual(actual, plots.map(plot => [plot.number, plot[field]]));
+  const same = (actual, field) =>
+    assert.deepEqual(actual, plots.map(plot => [plot.number, plot[field]]));
   const listed = await query("plots/list", { trial_id });
   same(listed.map(it => [it.number, it.status]), "status");
   same(listed.map(it => [it.number, it.variety]), "variety");
@@ -101,7 +113,8 @@ async function checkLists(trial_id) {
   assert.equal((await query("trials/overview", { id: trial_id })).plots_to_check, 1500);
 
   const varieties = await query("varieties/list", { trial_id });
-  same(varieties.map(it => [it.plots[0].number, it.earlier_than]).sort((a, b) => a[0] - b[0]), "earlierThan");
+  const leads = varieties.map(it => [it.plots[0].number, it.earlier_than]);
+  same(leads.sort((a, b) => a[0] - b[0]), "earlierThan");
 
   // The report of flowers is contradicted by the four visits from its day on.
   const disputes = await query("disputes/list", { trial_id });
@@ -109,6 +122,45 @@ async function checkLists(trial_id) {
     disputes.map(it => [it.number, it.choices.length, it.revision]),
     plots.filter(plot => plot.status === "disputed").map(plot => [plot.number, 5, 10]),
   );
+}
+
+async function checkScreens(tab, trial_id) {
+  const numbersOf = some => some.map(plot => `${plot.number}`);
+  const open = (path, selector, text) => timed(`the screen at /${path}`, async () => {
+    await tab.visit(`${url}/trials/${trial_id}/${path}`.replace(/\/$/, ""));
+    await tab.waitFor(selector, text);
+  });
+
+  const press = (label, selector, text) => timed(`pressing ${label}`, async () => {
+    await tab.click(`[aria-label^="${label}"]`);
+    await tab.waitFor(selector, text);
+  });
+
+  // Every row has a stop, so the even ones are walked back.
+  await open("", "h2", "1,500 plots to check today");
+  const rows = Map.groupBy(plots.filter(plot => plot.need), plot => Math.floor(plot.number / 100));
+  const route = [...rows].flatMap(([row, stops]) => (row % 2 ? stops : stops.reverse()));
+  assert.deepEqual(await tab.texts(".stake"), numbersOf(route));
+  assert.deepEqual(await tab.texts(".field a"), numbersOf(plots));
+  await press("Close in 5040", "h2", "1,499 plots to check today");
+
+  await open("varieties", "aside h2", plots[0].variety);
+  const verdictCounts = async () => {
+    const groups = Map.groupBy(await tab.texts(".verdict"), text => text);
+    return Object.fromEntries([...groups].map(([text, all]) => [text, all.length]));
+  };
+
+  assert.deepEqual(await verdictCounts(), { "Can't tell": 499, Later: 1000, "Not compared": 500 });
+  await press(plots[2].variety, "aside h2", plots[2].variety);
+  assert.deepEqual(await verdictCounts(), { Earlier: 500, "Can't tell": 999, "Not compared": 500 });
+
+  await open("disputes", "nav .count", "500");
+  assert.equal((await tab.texts(".choices li")).length, 2500);
+  await press("Choose Flowering", "nav .count", "499");
+
+  await open("plots?page=40", "tbody td:first-child", "5040");
+  await open("plots/5040", "h2", `Plot 5040 · ${plots[1999].variety}`);
+  assert.equal((await tab.texts(".reports li")).length, 11);
 }
 
 const log = openSync("server.log", "w");
@@ -124,6 +176,14 @@ try {
   const trial_id = await layOut();
   await timed("20,000 reports", () => fileReports(trial_id));
   await checkLists(trial_id);
+  if (chromium) {
+    await withTab(async tab => {
+      await tab.setCookie(url, ...cookie.split("="));
+      await checkScreens(tab, trial_id);
+    });
+  } else {
+    writeFileSync(process.env.SKIP_FILE, "The lists passed, but the screens need Chromium.");
+  }
 } finally {
   server.kill();
   await stopped;
