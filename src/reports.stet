@@ -36,6 +36,18 @@ pub data PlotRecord {
 }
 
 export query of_plot(user: User, db: State, trial_id: Text, number: PlotNumber) -> PlotRecord {
+  // A breeder rules from this record, so it has every report that its revision stands for.
+  claim if succeeds and db.plots.row((trial_id, number)) is some(saved) {
+    result.revision == saved.revision
+      and result.span == span_of(saved.visits())
+      and result.reports.size == saved.reports.size
+      and every index, report in saved.reports {
+        any it in result.reports {
+          it.index == index and it.visit == report.visit and it.standing == report.standing
+        }
+      }
+  }
+
   key = (trial_id, number)
   trial = access.trial(db, user, trial_id)
   plot = access.plot(db, user, key)
