@@ -7,6 +7,31 @@ test "a plan numbers its plots by row and position, and keeps its gaps" {
   expect laid_out("Ada, tall\tBix", first_row: 12) == ["1201 Ada, tall", "1202 Bix"]
 }
 
+type Cell = gap | ada | bix
+
+// A plot that was dropped would never be walked, and one that slipped would count for another
+// variety.
+test "any plan reads back as the plots that it was written from" (
+  rows: List<List<Cell>>,
+  has_tabs: Bool,
+) {
+  var lines = List<Text>(), planned = List<Text>()
+  for row, cells in rows[..min(rows.size, 46)] {
+    names = cells[..min(cells.size, 40)].map(cell => if cell == :gap { "" } else { cell.name })
+    lines.push(names.join(if has_tabs { "\t" } else { " , " }))
+    for at, name in names {
+      if name != "" { planned.push("{row + 5}{(at + 1).zero_pad(2)} {name}") }
+    }
+  }
+
+  plan = lines.join("\r\n")
+  if planned.is_empty() {
+    expect laid_out(plan, first_row: 5) fails _
+  } else {
+    expect laid_out(plan, first_row: 5) == planned
+  }
+}
+
 test "a plan that doesn't fit says why" {
   expect laid_out(" ,\n") fails e and e.message == "Enter at least one variety."
   expect laid_out("a,".repeat(40), first_row: 50).last() == "5040 a"

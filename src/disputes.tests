@@ -105,6 +105,23 @@ test "of two breeders who choose differently at once, just one succeeds" {
   })
 }
 
+test "a choice that races a new report never sets that report aside unseen" {
+  with_team(team => {
+    team.disagree_on(101)
+    simulate(only: [], () => {
+      (choice, report) = tasks.all(
+        () => team.bea.post_call(Server.disputes.choose(team.trial, 101, 1, Seen.of(3))),
+        () => team.bo.post_call(Server.reports.check_in(team.trial, 101, :close, none, "")),
+      )
+
+      expect report.status() == 200 and (choice.status() == 200 or choice.contains(changed))
+      expect team.plot(101).reports.map(it => it.counts)
+        == [true, true, choice.status() != 200, true]
+      expect team.plot(101).status == :disputed
+    })
+  })
+}
+
 test "a new contradiction puts a settled plot back in dispute" {
   with_team(team => {
     team.disagree_on(101)

@@ -67,6 +67,21 @@ test "two scouts who disagree at the same moment both have their reports kept" {
   })
 }
 
+test "a withdrawal that races a contradiction either comes first or is refused" {
+  with_team(team => {
+    team.report(team.ann, 101, :flowering, 20)
+    simulate(only: [], () => {
+      (withdrawal, report) = tasks.all(
+        () => team.ann.post_call(Server.reports.withdraw(team.trial, 101, 0)),
+        () => team.bo.post_call(Server.reports.check_in(team.trial, 101, :close, none, "")),
+      )
+
+      expect report.status() == 200 and team.plot(101).reports.size == 2
+      expect (withdrawal.status(), team.plot(101).status) is (200, :close) | (403, :disputed)
+    })
+  })
+}
+
 test "a report is saved once, even if the server crashes or its disk fails" {
   set_time_limit(2m)
   with_team(team => {

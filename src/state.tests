@@ -1,6 +1,8 @@
 // These tests break each rule on purpose. The mutations never do, so nothing else would notice if
 // one were weakened.
 import error
+import time
+import ../share/days { date_of }
 import ../share/flowering { close, in_flower, not_yet }
 import ./history { report_by, Standing }
 
@@ -195,4 +197,19 @@ test "every plot is in a trial, and has a variety" {
   expect not is_allowed("bea", db => db.trials.remove("peas"))
   expect not is_allowed("bea", db => db.varieties.remove(("peas", 101)))
   expect not is_allowed("bea", db => db.plots.put(("peas", 103), History {}))
+}
+
+// The rules and the mutations share `Trial.today`, so no proof would notice a mistake in it.
+test "a field's day changes at its own midnight, in summer time too" {
+  (zone, midnight, date) = each(
+    ("Europe/Berlin", "2027-03-27T23:00:00Z", "2027-03-28"),
+    ("Europe/Berlin", "2027-03-28T22:00:00Z", "2027-03-29"),
+    ("Pacific/Kiritimati", "2027-12-31T10:00:00Z", "2028-01-01"),
+    ("America/Chicago", "2060-07-01T05:00:00Z", "2060-07-01"),
+  )
+
+  trial = Trial { ..peas(), zone }
+  moment = time.parse(midnight) else panic("that isn't a time")
+  expect "{date_of(trial.today(moment))}" == date
+  expect trial.today(moment - 1ms) == trial.today(moment) - 1
 }

@@ -1,7 +1,9 @@
+import calls { Edit }
 import test_tabs { BrowserTab, css }
 import server/scenarios { becomes_true, wait }
 import ./reports
 import ./team { Team, with_team }
+import ./trials { Details, peas }
 
 with scenarios, test_tabs
 
@@ -93,6 +95,17 @@ test "a tap that can't be sent isn't shown as done" {
     wait(1m)
     expect tab.has_text(css("body"), "The server can't be reached")
     expect tab.is_visible("0 of 6 checked") and tab.is_enabled("Close in 101")
+  })
+}
+
+test "a plot that's been checked isn't walked again when the trial moves back to yesterday" {
+  with_team(plan: "Avola, Bingo", team => {
+    team.ann.send(Server.reports.check_in(team.trial, 101, :not_yet, none, ""))
+    moved = Details { ..peas(), zone: "Pacific/Honolulu" }
+    _ = team.bea.send(Server.trials.update(team.trial, Edit.of(peas(), moved)))
+    tab = team.ann.open_tab("/trials/{team.trial}")
+    expect tab.is_visible("Sunday, Feb 28 · limit 3 days") and tab.is_visible("1 of 2 checked")
+    expect tab.texts(css(".field .ringed")) == ["102"]
   })
 }
 
