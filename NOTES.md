@@ -16,7 +16,7 @@ Who may see and do what:
 
 Reports:
 - No report is ever rewritten or deleted. One that's withdrawn or set aside stays in the plot's history, and stops counting.
-- Nobody reports in another person's name, or withdraws another person's report.
+- Nobody reports or rules in another person's name, or withdraws another person's report. A withdrawal is final.
 - No report is dated in the future or before scouting starts, and a closed trial takes none.
 
 Spans and the walk:
@@ -30,7 +30,7 @@ Disputes:
 
 Comparisons:
 - One variety is called earlier only when all its plots' spans end before any of the other's begin.
-- A variety whose plots are all in dispute is neither earlier nor later than any other.
+- A variety whose plots are all in dispute is neither earlier nor later than any other. It's "not compared", where one whose spans settle nothing is "can't tell".
 
 ## Other rules that a user would notice
 - A span's width is the days between its two visits, and may equal the limit. With a limit of 3, a plot without flowers on Monday is due on Thursday, and overdue from Friday.
@@ -44,7 +44,7 @@ Comparisons:
 - The walk goes up one row and back down the next that has a stop. A plot stays on it for the rest of the day once it's checked.
 - A plot in dispute keeps coming due until someone reports flowers after its last visit without them.
 - A scout's own reports can contradict each other, and that's a dispute like any other.
-- A scout can't withdraw a report that's contradicted, that a breeder has ruled on, or that's in a closed trial. A withdrawal is final.
+- Nobody can withdraw a report that's contradicted, that a breeder has ruled on, or that's in a closed trial. That goes for a breeder's own reports too.
 - Choosing a report sets aside those that contradict it. A breeder can also set any report aside, or choose one that was set aside. A new contradiction starts a new dispute.
 - A field has up to 50 rows of 40 plots. Plot 203 is the third in row 2. A plan that overlaps an existing plot adds nothing.
 - Variety names that differ only in case, or in the spaces around them, are one variety.

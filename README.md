@@ -7,27 +7,52 @@ A walking board for seed trials. Scouts get today's walk, which has the plots wh
 Open http://127.0.0.1:8081, sign in with those, and load the sample trial. Invite the others from People. Until mail is set up, their links are printed in the log. Any admin can demote or disable another. `stet test` runs the tests, which need Chromium and Node 22.15 or later.
 
 ## What's proved
-For any visits, of the functions that decide (share/ and src/history.stet):
-- A span runs from the last visit without flowers to the first with them. A plot has no span exactly when two reports that count contradict each other.
+For any visits, of the functions that decide (share/, src/history.stet and site/src/route.stet):
+- A span runs from the last visit without flowers to the first with them. A plot has no span exactly when two reports that count contradict each other. Its status follows from its visits and the limit.
 - A variety is earlier exactly when both have a plot that isn't in dispute, and all such spans of one end before any of the other's begin. Each of those plots then did flower first, if the reports are right.
-- An undisputed plot that hasn't flowered needs a look exactly when flowers at the next walk would come too late for the limit, as long as the break until then isn't itself longer than the limit. An unvisited plot always needs one, and one that's known to be in flower never does.
-- After a breeder chooses a report, it counts, nothing that counts contradicts it, and the reports that agreed with it are as they were.
+- One variety is later exactly when the other is earlier, and verdicts never go round in a circle. Two are "not compared" exactly when one has no plot outside a dispute, and otherwise it's "can't tell".
+- A plot is overdue exactly when flowers today would already be too late for the limit, and due when they'd be in time today but not at the next walk. That goes for a plot in dispute too, until flowers are seen after its last visit without them. One with no visit before today gets a first look.
+- Each of those needs a look until it's checked, and no other plot does. Checking it doesn't move it off the walk. A plot that needs no look today isn't overdue at the next walk, if the break is no longer than the limit.
+- The walk's list has each plot that needs a look exactly once, and shows none of them as checked. Its count of what's left is of just those, and of any close plots that the scout added and hasn't checked.
+- The walking order loses and repeats no plot, and goes up one row and back down the next that has a stop.
+- Filing, withdrawing or setting aside a report leaves every other report as it was. After a breeder chooses one, it counts, those that counted and contradicted it are set aside, and the rest are as they were.
+
+For any saved data, of what the server answers:
+- The board and the list of plots have each of the trial's plots once, judged by its own reports, the trial's limit and the field's day. A trial that's closed or hasn't started has no walk. Its card counts the plots that need a look.
+- Each variety is given all the plots that have its name, and no others.
+- A breeder is shown just the plots that are in dispute, and offered each contradicted report. A plot's own record has every report. Both come with the revision that they were read at.
+- A check-in is accepted exactly when the plot exists, the trial is open, and the day is from the start of scouting to today. It's saved with the day, stage and note that were sent.
+- A withdrawal is accepted exactly when the report is the sender's, still stands as it was filed, isn't contradicted, and is in an open trial.
+- A choice or a setting aside is accepted exactly when a breeder sends it, for a report that isn't withdrawn, with the plot's present revision. None of these four calls changes another plot.
+- Changing what grows in a plot changes no reply or refusal that a scout gets from the nine queries that read a trial. They're listed by hand in src/blind_scoring.stet. Only one function can read what grows in a plot, and it gives a scout nothing.
 
 For every mutation (src/state.stet), and also checked at each save:
 - Only a breeder changes a trial, its plots or its varieties.
 - No report is rewritten or deleted.
-- A new report is in its sender's name, in an open trial, on a day from the start of scouting to today. The sample's made-up scouts are the one exception.
+- A new report has no ruling, and is in an open trial, on a day from the start of scouting to today. It's in its sender's name, except that a trial may be created with the sample's made-up scouts.
+- Nobody, breeders included, withdraws another person's report, or one that's contradicted, ruled on or in a closed trial. A withdrawal is final.
+- Only a breeder rules on a report, and only in their own name. A ruling can be replaced, but not wiped.
 - All that a scout can do to a saved report is withdraw their own, and that never ends a dispute.
+- A plot's revision goes up with each change to its reports, and never goes back. So a choice that's accepted was made on the reports as they were read.
 
-Only one function can read what grows in a plot, and it gives a scout nothing.
+The proofs stop at these points:
+- They take the library's word for the store, for who is signed in, for the day in a time zone, and for which names are the same.
+- They say nothing of a call that panics, of how long a reply takes, or of what a view draws.
+- The rules for every mutation are about this build's changes, and not about rows that another release saved.
+
+## What's only checked at each save
+That every plot has a trial and a variety, and that only a breeder sets someone else's name.
 
 ## What's only tested
-- That the queries give those functions the right plots, limit and day, group plots by variety, and leave out the walk of a trial that's closed or hasn't started.
-- That a check-in or a choice which should be accepted is, and is saved once, through races, lost replies and crashes. That a choice from an old screen is refused.
-- That each call refuses those whom it isn't for, and that no reply or refusal gives a variety away.
-- Reading a field plan, the walking order, when a disputed plot is due, and all that the page shows or downloads.
+src/season.tests plays random seasons, in which two scouts and two breeders report, withdraw, choose and change the settings, and the server restarts. After each step it compares the walk, the disputes and the varieties with a plain model, src/plain_trial.tests. src/season_page.tests does the same for those three screens, each evening of two seasons. These rest on that, or on examples:
+- All that the page shows or downloads, including that it hands the proved functions the right plots, and sends the revision that the breeder saw.
+- Each stop's last report, the preview of each choice, the order of the varieties, that each is listed once, and its "Earlier than" count.
+- That the field's day changes at its own midnight.
+- Reading a field plan, that a plot keeps the variety which it was given, and that a valid change to a trial, its plots or its people is accepted.
+- That a report is saved once through lost replies and crashes, and that reports, withdrawals and choices which race each other end well.
+- That each call refuses those whom it isn't for, and that no mutation gives a variety away.
 
-That every plot has a trial and a variety is checked at each save.
+test/largest_trial.mjs gives the built server the largest field, with 2,000 varieties, 20,000 reports and 500 disputes. It checks each list's answers, and uses the walk, varieties, disputes and plot screens in Chromium. It prints how long each took, but only fails on time if something hangs.
 
 ## The code
 Start at share/flowering.stet, walking.stet and comparing.stet, which are the rules as plain functions. src/state.stet has the saved data, src/access.stet says who may see and do what, and the other files in src/ export what the screens in site/src/ call.
