@@ -18,7 +18,7 @@ For any visits, of the functions that decide (share/, src/history.stet and site/
 - Filing, withdrawing or setting aside a report leaves every other report as it was. After a breeder chooses one, it counts, those that counted and contradicted it are set aside, and the rest are as they were.
 
 For any saved data, of what the server answers:
-- The board and the list of plots have each of the trial's plots once, judged by its own reports, the trial's limit and the field's day. A trial that's closed or hasn't started has no walk. Its card counts the plots that need a look.
+- The board and the list of plots have each of the trial's plots once, judged by its own reports, the trial's limit and the field's day. A trial that's closed or hasn't started has no walk. Its card counts the plots that need a look, though that the card is given the right trial and day is only tested.
 - Each variety is given all the plots that have its name, and no others.
 - A breeder is shown just the plots that are in dispute, and offered each contradicted report. A plot's own record has every report. Both come with the revision that they were read at.
 - A check-in is accepted exactly when the plot exists, the trial is open, and the day is from the start of scouting to today. It's saved with the day, stage and note that were sent.
@@ -48,7 +48,7 @@ src/season.tests plays random seasons, in which two scouts and two breeders repo
 - All that the page shows or downloads, including that it hands the proved functions the right plots, and sends the revision that the breeder saw.
 - Each stop's last report, the preview of each choice, the order of the varieties, that each is listed once, and its "Earlier than" count.
 - That the field's day changes at its own midnight.
-- Reading a field plan, that a plot keeps the variety which it was given, and that a valid change to a trial, its plots or its people is accepted.
+- Reading a field plan, that a breeder is shown the variety which a plot was given, and that a valid change to a trial, its plots or its people is accepted.
 - That a report is saved once through lost replies and crashes, and that reports, withdrawals and choices which race each other end well.
 - That each call refuses those whom it isn't for, and that no mutation gives a variety away.
 
