@@ -83,6 +83,13 @@ test "the table is downloaded as a spreadsheet, with no dates for a dispute" wit
   })
 }
 
+test "the table's filter finds all of a variety's plots, however each was typed" with test_tabs {
+  with_team(plan: "Avola, Bingo, avola", team => {
+    tab = team.bea.open_tab("/trials/{team.trial}/plots?filter=variety:Avola")
+    expect tab.texts(css("tbody td:nth-child(1)")) == ["101", "103"]
+  })
+}
+
 test "one trial's plots are kept apart from another's" {
   with_team(team => {
     other = team.bea.send(Server.trials.add(peas()))

@@ -61,6 +61,16 @@ test "varieties are listed as they finished flowering, and not by name" {
   })
 }
 
+test "a variety isn't called earlier without its plot whose name has a second space" {
+  with_team(plan: "Early Onward, Bingo, Early  Onward", team => {
+    team.catch_flowering(101, 16, 18)
+    team.catch_flowering(102, 20, 22)
+    team.catch_flowering(103, 24, 26)
+    tab = team.bea.open_tab("/trials/{team.trial}/varieties?variety=Early%20Onward")
+    expect findings(tab) == "Can't be told apart from Bingo"
+  })
+}
+
 test "a plot in dispute is left out until the breeder chooses" {
   with_team(plan: plan, team => {
     scout_february(team)
