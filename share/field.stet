@@ -13,6 +13,17 @@ pub type PlotNumber = Int where 1 <= it / 100 <= max_rows and 1 <= it % 100 <= m
 pub type VarietyName = Text
   where not it.is_blank() and it.char_count() <= 40, "Enter a variety of up to 40 characters."
 
+// Names that read the same are one variety. Text that's pasted often has spaces and marks that
+// nobody can see, and a plot that one of those set apart would be missing from its variety's verdicts.
+pub fn variety_key(name: Str) -> Text {
+  var visible = ""
+  for char in name.chars {
+    if not unicode.is_default_ignorable(char) { visible.push_char(char) }
+  }
+
+  unicode.name_key(unicode.words(visible).join(" "))
+}
+
 pub fn row_of(number: PlotNumber) -> Int { number / 100 }
 pub fn position_of(number: PlotNumber) -> Int { number % 100 }
 

@@ -16,7 +16,7 @@ test "a breeder checks a plan, and adds it after the last row" with test_tabs {
     expect tab.texts(css("tbody td:nth-child(1)")).join(" ")
       == "101 102 103 201 202 203 301 303 401"
     expect tab.texts(css("tbody td:nth-child(2)")).join(" ")
-      == "Avola Bingo Cosmo Cosmo Avola Bingo Dido Elf dido"
+      == "Avola Bingo Cosmo Cosmo Avola Bingo Dido Elf Dido"
   })
 }
 

@@ -1,7 +1,7 @@
 // How a trial's varieties compare, which only a breeder may see.
-import unicode
 import server/backend { User }
 import ../share/comparing { is_earlier }
+import ../share/field { variety_key }
 import ./access
 import ./plots { ListedPlot }
 import ./state { State }
@@ -30,7 +30,7 @@ fn compared(listed: [ListedPlot]) -> List<Variety> {
     earlier_than: spans.count(theirs => is_earlier(spans[i], theirs)),
   })
 
-  varieties.sorted_by(variety => (lateness(variety), unicode.name_key(variety.name)))
+  varieties.sorted_by(variety => (lateness(variety), variety_key(variety.name)))
 }
 
 // A verdict is about all of a variety's plots, so none may be left out or put with another's.
@@ -39,7 +39,7 @@ spec fn are_varieties_of(varieties: [Variety], listed: [ListedPlot]) -> Bool {
     any variety in varieties { variety.plots.has(plot) }
   })
     and every variety in varieties {
-      variety.plots == listed.filter(plot => key_of(plot) == unicode.name_key(variety.name))
+      variety.plots == listed.filter(plot => key_of(plot) == variety_key(variety.name))
     }
 }
 
@@ -62,8 +62,7 @@ fn by_variety(listed: [ListedPlot]) -> List<List<ListedPlot>> {
   listed.group_by(key_of).values()
 }
 
-// Names that differ only in case, or in the spaces around them, are one variety.
-fn key_of(plot: ListedPlot) -> Text { unicode.name_key(variety_of(plot)) }
+fn key_of(plot: ListedPlot) -> Text { variety_key(variety_of(plot)) }
 
 fn variety_of(plot: ListedPlot) -> Text {
   plot.variety else panic("a breeder sees every plot's variety")

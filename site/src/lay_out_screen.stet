@@ -1,7 +1,6 @@
 // Where a breeder pastes a field plan, and checks it before its plots are added.
 import router
-import unicode
-import ../../share/field { position_of, read_plan, Row, row_of, Sowing }
+import ../../share/field { position_of, read_plan, Row, row_of, Sowing, variety_key }
 import ../../src/plots
 import ./layout { Field }
 import ./trial_frame { TrialFrame }
@@ -52,7 +51,7 @@ view LayOutScreen(trial_id: Text) at "/trials/{trial_id}/lay-out" in TrialFrame 
 }
 
 view Preview(sowings: List<Sowing>) {
-  live variety_count = Set.of(sowings.map(sowing => unicode.name_key(sowing.variety))).size
+  live variety_count = Set.of(sowings.map(sowing => variety_key(sowing.variety))).size
   live top_row = sowings.map(sowing => row_of(sowing.number)).min() else 1
 
   <p role="status">

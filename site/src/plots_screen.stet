@@ -7,6 +7,7 @@ import locale
 import time
 import extra/data_table { DataTable, FilterOption, Query }
 import ../../share/days { date_of }
+import ../../share/field { variety_key }
 import ../../share/flowering { Status }
 import ../../src/account
 import ../../src/plots { ListedPlot }
@@ -23,15 +24,23 @@ data PlotRow {
 
 PlotRow is fields.Fields
 
-fn PlotRow.new(plot: ListedPlot) -> PlotRow {
+fn PlotRow.new(plot: ListedPlot, variety: Text?) -> PlotRow {
   PlotRow {
     plot: "{plot.number}",
-    variety: plot.variety,
+    variety,
     status: plot.status,
     last_without: (plot.span?.last_without).map(date_of),
     first_with: (plot.span?.first_with).map(date_of),
     width: plot.span?.width(),
   }
+}
+
+// The table filters by exact text, so each variety is spelled as it is in its first plot.
+fn rows_of(listed: [ListedPlot]) -> List<PlotRow> {
+  var spellings = Map<Text, Text>()
+  listed.map(plot => {
+    PlotRow(plot, plot.variety.map(name => spellings.get_or_insert(variety_key(name), name)))
+  })
 }
 
 fn columns(shows_varieties: Bool) -> List<data_table.Column> {
@@ -58,7 +67,7 @@ view PlotsScreen(
 ) at "/trials/{trial_id}/plots" in TrialFrame {
   live listed = await Server.plots.list(trial_id)
   live is_breeder = await Server.account.is_breeder()
-  live rows = @listed.map(plot => PlotRow(plot))
+  live rows = rows_of(@listed)
   live query = Query {
     search: @search,
     filter: @filter,
