@@ -14,7 +14,8 @@ pub type VarietyName = Text
   where not it.is_blank() and it.char_count() <= 40, "Enter a variety of up to 40 characters."
 
 // Names that read the same are one variety. Text that's pasted often has spaces and marks that
-// nobody can see, and a plot that one of those set apart would be missing from its variety's verdicts.
+// nobody can see, and a plot that one of those set apart would be missing from its variety's
+// verdicts.
 pub fn variety_key(name: Str) -> Text {
   var visible = ""
   for char in name.chars {

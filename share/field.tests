@@ -7,6 +7,16 @@ test "a plan numbers its plots by row and position, and keeps its gaps" {
   expect laid_out("Ada, tall\tBix", first_row: 12) == ["1201 Ada, tall", "1202 Bix"]
 }
 
+test "a cell that a spreadsheet put in quotes is one plot" {
+  expect laid_out("\"Ada\n(check)\"\tBix\nCleo\tDido")
+    == ["101 Ada (check)", "102 Bix", "201 Cleo", "202 Dido"]
+  expect laid_out("Cleo, \"Ada, tall\", Bix") == ["101 Cleo", "102 Ada, tall", "103 Bix"]
+}
+
+test "a cell with nothing to see in it is a gap" {
+  expect laid_out("Ada,{each("\u{200e}", "\u{200b}")},Bix") == ["101 Ada", "103 Bix"]
+}
+
 type Cell = gap | ada | bix
 
 // A plot that was dropped would never be walked, and one that slipped would count for another
