@@ -1,3 +1,5 @@
+import csv
+
 fn laid_out(plan: Str, first_row: Row = 1) -> List<Text> {
   read_plan(plan, first_row).map(sowing => "{sowing.number} {sowing.variety}")
 }
@@ -40,6 +42,38 @@ test "any plan reads back as the plots that it was written from" (
   } else {
     expect laid_out(plan, first_row: 5) == planned
   }
+}
+
+table SheetCell | typed: Str          | variety: Str {
+  empty         | ""                  | ""
+  unseen        | " \u{200b}\u{200e}" | ""
+  plain         | "Ada"               | "Ada"
+  padded        | "\u{a0}Ada "        | "Ada"
+  comma         | "Ada, tall"         | "Ada, tall"
+  two_lines     | "Ada\n(check)"      | "Ada (check)"
+  last_break    | "Ada\r\n"           | "Ada"
+  inches        | "6\" pod"           | "6\" pod"
+  in_quotes     | "\"Ada\""           | "\"Ada\""
+}
+
+test "any sheet's cells keep their places, whatever is in them" (
+  rows: List<List<SheetCell>>,
+  has_tabs: Bool,
+) {
+  var sheet = csv.Writer.for_programs(if has_tabs { '\t' } else { ',' })
+  sheet.write_row(["Bix", "Cleo"])  // A sheet of one column has no separator to go by.
+  var planned: List<Text> = ["101 Bix", "102 Cleo"]
+  for row, all_cells in rows[..min(rows.size, 49)] {
+    cells = all_cells[..min(all_cells.size, 39)] + [SheetCell.empty]
+    sheet.write_row(cells.map(cell => Text(cell.typed)))
+    for at, cell in cells {
+      if cell.variety != "" {
+        planned.push("{row + 2}{(at + 1).zero_pad(2)} {cell.variety}")
+      }
+    }
+  }
+
+  expect laid_out(sheet.take_text()) == planned
 }
 
 test "a plan that doesn't fit says why" {
