@@ -12,7 +12,15 @@ test "a plan numbers its plots by row and position, and keeps its gaps" {
 test "a cell that a spreadsheet put in quotes is one plot" {
   expect laid_out("\"Ada\n(check)\"\tBix\nCleo\tDido")
     == ["101 Ada (check)", "102 Bix", "201 Cleo", "202 Dido"]
+  expect laid_out("\u{feff}\"Ada\",\"Bix\"") == ["101 Ada", "102 Bix"]
+  expect laid_out("\n\t\t\"Ada\"\t\tBix") == ["203 Ada", "205 Bix"]
   expect laid_out("Cleo, \"Ada, tall\", Bix") == ["101 Cleo", "102 Ada, tall", "103 Bix"]
+}
+
+test "a quote may be part of a name, but one that's left open is refused" {
+  expect laid_out("6\" pod, \"Ada\" tall, Bix") == ["101 6\" pod", "102 \"Ada\" tall", "103 Bix"]
+  expect laid_out("Ada\n\"Bix, Cleo", first_row: 4) fails e
+    and e.message == "Row 5 can't be read: a quote isn't closed."
 }
 
 test "a cell with nothing to see in it is a gap" {

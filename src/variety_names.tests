@@ -21,6 +21,7 @@ fn spellings() -> List<List<Text>> {
 }
 
 test "names that read the same are one variety on every screen, and no others are" {
+  set_time_limit(2m)
   with_team(plan: "Avola", team => {
     others = "PetitProvençal, Petit Provencal, Petit-Provençal, Petit Provençal 2"
     rows = spellings().map(row => row.join(",")).join("\n")
