@@ -66,3 +66,19 @@ test "a date in the future is explained, and a scout's own report can be withdra
     expect tab.count(css(".dot")) == 1
   })
 }
+
+test "a report that couldn't be sent from the field keeps its day when it's sent next morning" {
+  with_team(team => {
+    tab = team.ann.open_tab("/trials/{team.trial}/plots/101")
+    tab.set_network(:offline)
+    tab.click("Not yet")
+    tab.click("Save report")
+    tab.hide()
+    wait(22h)
+    tab.set_network(:ok)
+    tab.show()
+    wait(10s)
+    tab.click("Save report")
+    expect tab.texts(css(".reports b")) == ["Not yet on Mar 1"]
+  })
+}
