@@ -1,6 +1,6 @@
 // A plot's own screen.
 import test_tabs { css }
-import server/scenarios { wait }
+import server/scenarios { becomes_true, wait }
 import ./team { with_team }
 
 with scenarios, test_tabs
@@ -80,5 +80,44 @@ test "a report that couldn't be sent from the field keeps its day when it's sent
     wait(10s)
     tab.click("Save report")
     expect tab.texts(css(".reports b")) == ["Not yet on Mar 1"]
+  })
+}
+
+// What has been entered in the form when midnight comes.
+table Entered  | day_meant: Str {
+  nothing      | "Mar 2"
+  saved_report | "Mar 2"
+  same_stage   | "Mar 1"
+  other_stage  | "Mar 2"
+  note         | "Mar 2"
+  date         | "Feb 27"
+}
+
+test "a report is from the day when its stage was chosen, unless the scout gives another" {
+  set_time_limit(2m)
+  with_team(team => {
+    entered = each(Entered.all)
+    wait(14h + 50m)
+    tab = team.ann.open_tab("/trials/{team.trial}/plots/101")
+    match entered {
+      :nothing => {}
+      :saved_report => {
+        tab.click("Close")
+        tab.click("Save report")
+      }
+      :same_stage => tab.click("Not yet")
+      :other_stage => tab.click("Close")
+      :note => tab.type("Note", "No buds")
+      :date => tab.type("Day of the visit", "2027-02-27")
+    }
+
+    if each(false, true) { tab.hide() }
+    wait(15m)
+    tab.show()
+    expect becomes_true(5s, () => tab.is_visible("Tuesday, Mar 2 · limit 3 days"))
+    wait(1s)
+    tab.click("Not yet")
+    tab.click("Save report")
+    expect tab.texts(css(".reports b"))[0] == "Not yet on {entered.day_meant}"
   })
 }
