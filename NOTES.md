@@ -37,7 +37,7 @@ Comparisons:
 - The limit is 1 to 30 days. Changing it changes the walk, and which spans are too wide, at once.
 - A span that's too wide is still compared. A plot that was in flower at its first visit is too wide.
 - A span is open on a side that has had no visit. So a plot that hasn't flowered stops its variety from being earlier, and one that was never seen without flowers stops it from being later.
-- "Today" is the day in the trial's time zone. A tap on the walk is dated by the server, and a plot's own form takes earlier days too.
+- "Today" is the day in the trial's time zone. A tap on the walk is dated by the server, and a plot's own form takes earlier days too. It suggests the day on which the stage was chosen, even if it's sent later.
 - There's no walk before scouting starts. From then on, a plot that nobody has visited is due for a first look. Moving the start doesn't affect reports that are already saved.
 - "Close" doesn't make a plot due sooner, but a scout can add the close plots to their walk.
 - The walk assumes that the next one is tomorrow. A scout can choose a longer break, up to the limit or a week.

@@ -83,6 +83,20 @@ test "a report that couldn't be sent from the field keeps its day when it's sent
   })
 }
 
+test "a report that's begun on yesterday's screen, with no signal, is from today" {
+  with_team(team => {
+    tab = team.ann.open_tab("/trials/{team.trial}/plots/101")
+    tab.set_network(:offline)
+    tab.hide()
+    wait(22h)
+    tab.show()
+    tab.click("Flowering")
+    tab.set_network(:ok)
+    tab.click("Save report")
+    expect tab.texts(css(".reports b")) == ["Flowering on Mar 2"]
+  })
+}
+
 // What has been entered in the form when midnight comes.
 table Entered  | day_meant: Str {
   nothing      | "Mar 2"

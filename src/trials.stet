@@ -19,6 +19,7 @@ pub data Overview {
   limit: Limit,
   first_day: Day,
   today: Day,
+  zone: Text,
   is_closed: Bool,
   has_reports: Bool,
   statuses: List<Status>,  // one for each plot
@@ -44,7 +45,7 @@ fn overview_of(db: State, user: User, id: Str, trial: Trial, today: Day) -> Over
         .count(((_, plot)) => needs_look(plot.visits(), Schedule { today, limit: trial.limit }))
     }
 
-  Trial { name, limit, first_day, is_closed, .. } = trial
+  Trial { name, limit, first_day, zone, is_closed } = trial
   histories = access.plots(db, user, id)
   has_reports = histories.any(((_, history)) => not history.reports.is_empty())
   plots = histories.map(((_, history)) => history.visits())
@@ -52,7 +53,18 @@ fn overview_of(db: State, user: User, id: Str, trial: Trial, today: Day) -> Over
   plots_to_check = plots.count(
     visits => trial.is_walked_on(today) and needs_look(visits, Schedule { today, limit })
   )
-  Overview { id, name, limit, first_day, today, is_closed, has_reports, statuses, plots_to_check }
+  Overview {
+    id,
+    name,
+    limit,
+    first_day,
+    today,
+    zone,
+    is_closed,
+    has_reports,
+    statuses,
+    plots_to_check,
+  }
 }
 
 export query zones(_user: User) -> List<Text> { tzdata.names() }
