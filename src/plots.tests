@@ -1,3 +1,4 @@
+import csv
 import test_tabs { css }
 import server/scenarios
 import ./team { with_team }
@@ -80,6 +81,15 @@ test "the table is downloaded as a spreadsheet, with no dates for a dispute" wit
       "102,Bingo,In dispute,,,",
       "103,Cosmo,Close,2027-02-27,,",
     ]
+  })
+}
+
+test "a line's code is downloaded as text, and not as a date or a number" with test_tabs {
+  with_team(plan: "3-4, 007, 21E104", team => {
+    tab = team.bea.open_tab("/trials/{team.trial}/plots")
+    tab.click("Download")
+    expect csv.rows(tab.downloads()[0].text(), ',')[1..].map(row => row[..2].join(" "))
+      == ["101 '3-4", "102 '007", "103 '21E104"]
   })
 }
 
