@@ -49,5 +49,6 @@ Comparisons:
 - A field has up to 50 rows of 40 plots. Plot 203 is the third in row 2. A plan that overlaps an existing plot adds nothing.
 - A plan's cells are split at tabs if it has any, and otherwise at commas, so a single column of names with commas needs quotes. A cell in quotes is one plot, and a quote that's left open is refused.
 - Variety names are one variety if they differ only in case, in invisible characters, or in the kind or amount of space around their words. Lists and downloads spell it as its first plot does.
+- In a download, a variety that a spreadsheet would take for a number or a date, such as 3-4, has a ' before it.
 - A plot or a trial can be deleted only until its first report. After that a trial can be closed, and reopened. Disputes can still be settled in a closed one.
 - The sample trial is offered while there are no trials. Its first reports are by three made-up scouts, and like any others they're never deleted.

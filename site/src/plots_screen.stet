@@ -56,6 +56,11 @@ fn columns(shows_varieties: Bool) -> List<data_table.Column> {
   all.filter(column => shows_varieties or column.field != "variety")
 }
 
+// A spreadsheet would take a variety such as 3-4 for a date, unless it's marked as text.
+fn format_of(column: data_table.Column) -> csv.ColumnFormat {
+  if column.field == "variety" { :words } else { :general }
+}
+
 // The table's state is in the address, so that Back from a plot returns to the same rows.
 view PlotsScreen(
   trial_id: Text,
@@ -86,7 +91,7 @@ view PlotsScreen(
 
   // Saves every row that the search and the filters leave, from all of the table's pages.
   fn download() {
-    var sheet = csv.Writer.for_people(',')
+    var sheet = csv.Writer.for_people(',', @table.visible_columns.map(format_of))
     sheet.write_row(@table.visible_columns.map(column => column.label))
     for row in @table.matching_rows() {
       sheet.write_row(@table.cell_texts(row, @table.visible_columns))
