@@ -54,6 +54,22 @@ test "a scout can't end a dispute by withdrawing their side of it" {
   })
 }
 
+test "one person can't pile up reports on a plot, or keep others from reporting there" {
+  set_time_limit(3m)
+  with_team(team => {
+    // That's enough for a visit every day for a year, with a third of them corrected.
+    for _ in 0..500 { team.report(team.ann, 101, :close, 20) }
+    team.ann.send(Server.reports.withdraw(team.trial, 101, 0))
+    expect team.report(team.ann, 101, :close, 20) fails e
+      and e.message
+        == "You've made 500 reports on this plot, which is the most that one person can."
+
+    team.report(team.bo, 101, :flowering, 21)
+    team.report(team.ann, 102, :flowering, 21)
+    expect team.plot(101).status == :pinned
+  })
+}
+
 test "two scouts who disagree at the same moment both have their reports kept" {
   with_team(team => {
     simulate(only: [], () => {
