@@ -3,6 +3,10 @@
 import calls
 import ../share/flowering { Visit }
 
+// For one person on one plot. A plot's cost grows with the square of its reports, and a limit for
+// the whole plot would let one person shut the others out.
+pub const max_reports_each = 500
+
 pub type Note = Text where it.char_count() <= 300, "Keep the note to 300 characters."
 
 // A report is `withdrawn` by its scout, and `upheld` or `set_aside` by a breeder.
@@ -48,6 +52,11 @@ pub fn History.counted_indexes(self) -> List<Int> {
 
   indexes: List<Int> = List.filled_by(@reports.size, index => index)
   indexes.filter(i => @reports[i].counts()).sorted_by(i => @reports[i].visit.day)
+}
+
+// This includes reports that no longer count, since they're kept too.
+pub fn History.filed_by(self, scout_id: Str) -> Int {
+  @reports.count(report => report.scout_id == scout_id)
 }
 
 pub fn History.contradicts(self, visit: Visit) -> Bool {

@@ -8,7 +8,7 @@ import server/store
 import ../share/days { Day }
 import ../share/field { PlotNumber, VarietyName }
 import ../share/trial_settings { Limit, TrialName }
-import ./history { History, Report }
+import ./history { History, max_reports_each, Report }
 import ./report_rules {
   all_changed_reports, all_new_reports, counts_revisions, is_own_ruling, is_own_withdrawal,
   keeps_reports, only_withdraws_own,
@@ -145,6 +145,14 @@ pub State is saved_state.Stored {
 
     kept_revisions = tx.keeps_rule("a plot's revision goes up with each change", are_counted)
     proved require kept_revisions
+
+    are_few = plots.all_changes(before.plots, (_, was, new) => {
+      (some(_), some(plot)) = (was, new) else return true
+      all_new_reports(was, new, report => plot.filed_by(report.scout_id) <= max_reports_each)
+    })
+
+    kept_few = tx.keeps_rule("nobody piles up reports on a plot", are_few)
+    proved require kept_few
   }
 
   fn invariants(before: State, after: State, edit checks: saved_state.Checks) {

@@ -213,3 +213,12 @@ test "a field's day changes at its own midnight, in summer time too" {
   expect "{date_of(trial.today(moment))}" == date
   expect trial.today(moment - 1ms) == trial.today(moment) - 1
 }
+
+test "nobody piles up reports on a plot" {
+  added = each(499, 500)  // Bo has one there already.
+  is_taken = may_change("bo", 101, history => {
+    for _ in 0..added { history.file(report_by("bo", close(10))) }
+  })
+
+  expect is_taken == (added == 499)
+}
