@@ -18,6 +18,7 @@ Reports:
 - No report is ever rewritten or deleted. One that's withdrawn or set aside stays in the plot's history, and stops counting.
 - Nobody reports or rules in another person's name, or withdraws another person's report. A withdrawal is final.
 - No report is dated in the future or before scouting starts, and a closed trial takes none.
+- One person makes at most 500 reports on one plot, including any that no longer count.
 
 Spans and the walk:
 - A plot's span runs from the last visit without flowers to the first with them. "Close" is a visit without flowers.

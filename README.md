@@ -21,7 +21,7 @@ For any saved data, of what the server answers:
 - The board and the list of plots have each of the trial's plots once, judged by its own reports, the trial's limit and the field's day. A trial that's closed or hasn't started has no walk. Its card counts the plots that need a look, though that the card is given the right trial and day is only tested.
 - Each variety is given all the plots that have its name, and no others.
 - A breeder is shown just the plots that are in dispute, and offered each contradicted report. A plot's own record has every report. Both come with the revision that they were read at.
-- A check-in is accepted exactly when the plot exists, the trial is open, and the day is from the start of scouting to today. It's saved with the day, stage and note that were sent.
+- A check-in is accepted exactly when the plot exists, the trial is open, the day is from the start of scouting to today, and its sender has fewer than 500 reports there. It's saved with the day, stage and note that were sent.
 - A withdrawal is accepted exactly when the report is the sender's, still stands as it was filed, isn't contradicted, and is in an open trial.
 - A choice or a setting aside is accepted exactly when a breeder sends it, for a report that isn't withdrawn, with the plot's present revision. None of these four calls changes another plot.
 - Changing what grows in a plot changes no reply or refusal that a scout gets from the nine queries that read a trial. They're listed by hand in src/blind_scoring.stet. Only one function can read what grows in a plot, and it gives a scout nothing.
@@ -30,6 +30,7 @@ For every mutation (src/state.stet), and also checked at each save:
 - Only a breeder changes a trial, its plots or its varieties.
 - No report is rewritten or deleted.
 - A new report has no ruling, and is in an open trial, on a day from the start of scouting to today. It's in its sender's name, except that a trial may be created with the sample's made-up scouts.
+- No report is added to a plot that takes its scout past 500 there.
 - Nobody, breeders included, withdraws another person's report, or one that's contradicted, ruled on or in a closed trial. A withdrawal is final.
 - Only a breeder rules on a report, and only in their own name. A ruling can be replaced, but not wiped.
 - All that a scout can do to a saved report is withdraw their own, and that never ends a dispute.
@@ -52,7 +53,7 @@ src/season.tests plays random seasons, in which two scouts and two breeders repo
 - That a report is saved once through lost replies and crashes, and that reports, withdrawals and choices which race each other end well.
 - That each call refuses those whom it isn't for, and that no mutation gives a variety away.
 
-test/largest_trial.mjs gives the built server the largest field, with 2,000 varieties, 20,000 reports and 500 disputes. It checks each list's answers, and uses the walk, varieties, disputes and plot screens in Chromium. It prints how long each took, but only fails on time if something hangs.
+test/largest_trial.mjs gives the built server the largest field, with 2,000 varieties, 20,000 reports and 500 disputes. It checks each list's answers, and uses the walk, varieties, disputes and plot screens in Chromium. It also makes the largest dispute that one person can. It prints how long each took, but only fails on time if something hangs.
 
 ## The code
 Start at share/flowering.stet, walking.stet and comparing.stet, which are the rules as plain functions. src/state.stet has the saved data, src/access.stet says who may see and do what, and the other files in src/ export what the screens in site/src/ call.

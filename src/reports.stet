@@ -7,7 +7,7 @@ import ../share/field { PlotNumber, VarietyName }
 import ../share/flowering { Span, span_of, Stage, Status, status_of, Visit }
 import ./access
 import ./account
-import ./history { History, Report }
+import ./history { History, max_reports_each, Report }
 import ./state { PlotKey, State, Trial }
 
 pub type Note = history.Note
@@ -93,9 +93,10 @@ export mutation check_in(
   spec key = (trial_id, number)
   spec found = ((old db).trials.row(trial_id), (old db).plots.row(key))
 
-  // It's taken on any day of an open trial, whatever has been reported before.
+  // It's taken on any day of an open trial, whatever the other reports say.
   claim succeeds
-    == (found is (some(its_trial), some(_))
+    == (found is (some(its_trial), some(was))
+      and was.reports.count(report => report.scout_id == user.id) < max_reports_each
       and not its_trial.is_closed
       and its_trial.first_day <= day_meant(date, its_trial, now) <= its_trial.today(now))
 
@@ -116,6 +117,12 @@ export mutation check_in(
   today = trial.today(now)
   visit = Visit { day: date?.day_number() else today, stage }
   check_day(trial, visit.day, today)
+  if plot.filed_by(user.id) >= max_reports_each {
+    fail calls.invalid(
+      "You've made {max_reports_each} reports on this plot, which is the most that one person can."
+    )
+  }
+
   plot.file(Report { visit, scout_id: user.id, note, filed_at: now })
   db.plots.put((trial_id, number), plot)
 }

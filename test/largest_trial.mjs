@@ -2,6 +2,7 @@
 // Runs the largest field on the built server: 2,000 plots, each with a variety of its own whose
 // name is as long as it can be. It reads every list back, files 20,000 reports with the longest
 // notes, and checks each list's answers. Last, it uses the trial's screens in Chromium.
+// A second trial has the largest dispute that one person can make.
 import assert from "node:assert/strict";
 import { spawn } from "node:child_process";
 import { randomUUID } from "node:crypto";
@@ -124,6 +125,25 @@ async function checkLists(trial_id) {
   );
 }
 
+// They're sent at once, and just one of them is too many.
+async function checkLargestDispute() {
+  const details = { name: "Busy", limit: 3, starts_on: "2020-01-01", zone };
+  const trial_id = await call("trials/add", { details });
+  await call("plots/lay_out", { trial_id, plan: "Avola", first_row: 1 });
+  const queue = Array.from({ length: 501 }, (_, i) => (i % 2 ? "close" : "flowering")).values();
+  const refusals = [];
+  await Promise.all(Array.from({ length: 8 }, async () => {
+    for (const stage of queue) {
+      const report = { trial_id, number: 101, stage, date: null, note: "note ".repeat(60) };
+      await call("reports/check_in", report).catch(error => refusals.push(error.message));
+    }
+  }));
+
+  assert.equal(refusals.length, 1);
+  assert.match(refusals[0], /got 400: .*You've made 500 reports/);
+  assert.equal((await query("disputes/list", { trial_id }))[0].choices.length, 500);
+}
+
 async function checkScreens(tab, trial_id) {
   const numbersOf = some => some.map(plot => `${plot.number}`);
   const open = (path, selector, text) => timed(`the screen at /${path}`, async () => {
@@ -176,6 +196,7 @@ try {
   const trial_id = await layOut();
   await timed("20,000 reports", () => fileReports(trial_id));
   await checkLists(trial_id);
+  await checkLargestDispute();
   if (chromium) {
     await withTab(async tab => {
       await tab.setCookie(url, ...cookie.split("="));
