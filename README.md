@@ -18,10 +18,10 @@ For any visits, of the functions that decide (share/, src/history.stet and site/
 - Filing, withdrawing or setting aside a report leaves every other report as it was. After a breeder chooses one, it counts, those that counted and contradicted it are set aside, and the rest are as they were.
 
 For any saved data, of what the server answers:
-- The board and the list of plots have each of the trial's plots once, judged by its own reports, the trial's limit and the field's day. A trial that's closed or hasn't started has no walk. Its card counts the plots that need a look, though that the card is given the right trial and day is only tested.
-- Each variety is given all the plots that have its name, and no others.
-- A breeder is shown just the plots that are in dispute, and offered each contradicted report. A plot's own record has every report. Both come with the revision that they were read at.
-- A check-in is accepted exactly when the plot exists, the trial is open, the day is from the start of scouting to today, and its sender has fewer than 500 reports there. It's saved with the day, stage and note that were sent.
+- The board and the list of plots have each of the trial's plots once, judged by its own reports, the trial's limit and the field's day. A trial that's closed or hasn't started has no walk. Its card has the field's day, and counts its plots that need a look.
+- A breeder always gets a trial's varieties. Each is given all the plots that have its name, and no others, and its "Earlier than" count is of the listed varieties that it's earlier than.
+- A breeder is shown just the plots that are in dispute, and offered each contradicted report with its own day and stage. A plot's own record has its span, its status and every report. Both come with the revision that they were read at.
+- A check-in is accepted exactly when the plot exists, the trial is open, the day is from the start of scouting to today, and its sender has fewer than 500 reports there. It's saved with the day, stage and note that were sent, and changes no other report, even if a breeder sends it.
 - A withdrawal is accepted exactly when the report is the sender's, still stands as it was filed, isn't contradicted, and is in an open trial.
 - A choice or a setting aside is accepted exactly when a breeder sends it, for a report that isn't withdrawn, with the plot's present revision. None of these four calls changes another plot.
 - Changing what grows in a plot changes no reply or refusal that a scout gets from the nine queries that read a trial. They're listed by hand in src/blind_scoring.stet. Only one function can read what grows in a plot, and it gives a scout nothing.
@@ -37,7 +37,7 @@ For every mutation (src/state.stet), and also checked at each save:
 - A plot's revision goes up with each change to its reports, and never goes back. So a choice that's accepted was made on the reports as they were read.
 
 The proofs stop at these points:
-- They take the library's word for the store, for who is signed in, for the day in a time zone, and for which names are the same.
+- They take the library's word for the store, for who is signed in, and for the day in a time zone.
 - They say nothing of a call that panics, of how long a reply takes, or of what a view draws.
 - The rules for every mutation are about this build's changes, and not about rows that another release saved.
 
@@ -47,8 +47,8 @@ That every plot has a trial and a variety, and that only a breeder sets someone 
 ## What's only tested
 src/season.tests plays random seasons, in which two scouts and two breeders report, withdraw, choose and change the settings, and the server restarts. After each step it compares the walk, the disputes and the varieties with a plain model, src/plain_trial.tests. src/season_page.tests does the same for those three screens, each evening of two seasons. These rest on that, or on examples:
 - All that the page shows or downloads, including that it hands the proved functions the right plots, and sends the revision that the breeder saw.
-- Each stop's last report, the preview of each choice, the order of the varieties, that each is listed once, and its "Earlier than" count.
-- That the field's day changes at its own midnight.
+- Each stop's last report, the preview of each choice, which names are one variety, the order of the varieties, and that each is listed once.
+- That the field's day changes at its own midnight, and the day that a plot's form suggests.
 - Reading a field plan, that a breeder is shown the variety which a plot was given, and that a valid change to a trial, its plots or its people is accepted.
 - That a report is saved once through lost replies and crashes, and that reports, withdrawals and choices which race each other end well.
 - That each call refuses those whom it isn't for, and that no mutation gives a variety away.

@@ -33,9 +33,13 @@ export query list(user: User, db: State, trial_id: Text) -> List<Dispute> {
     .map(((key, plot)) => dispute_of(db, user, trial, key, plot))
 }
 
-// The choices are the reports that are contradicted at this revision.
+// The choices are the reports that are contradicted at this revision, each with its own visit.
 spec fn offers(dispute: Dispute, plot: History) -> Bool {
-  dispute.revision == plot.revision and every index, report in plot.reports {
+  are_as_filed = every choice in dispute.choices {
+    plot.reports.get(choice.report.index)?.visit == choice.report.visit
+  }
+
+  are_as_filed and dispute.revision == plot.revision and every index, report in plot.reports {
     plot.is_contested(report) == (any choice in dispute.choices { choice.report.index == index })
   }
 }

@@ -12,6 +12,7 @@ import ./state { PlotKey, State }
 pub data ListedPlot { key number: PlotNumber, variety: Text?, status: Status, span: Span? }
 
 export query list(user: User, db: State, trial_id: Text) -> List<ListedPlot> {
+  claim succeeds == (db.trials.row(trial_id) is not none)
   claim if succeeds { result == listed(db, user, trial_id) }
 
   listed(db, user, trial_id)

@@ -36,6 +36,12 @@ pub data PlotRecord {
 }
 
 export query of_plot(user: User, db: State, trial_id: Text, number: PlotNumber) -> PlotRecord {
+  spec found = (db.trials.row(trial_id), db.plots.row((trial_id, number)))
+  claim succeeds == (found is (some(_), some(_)))
+  claim if succeeds and found is (some(its_trial), some(saved)) {
+    result.status == status_of(saved.visits(), its_trial.limit)
+  }
+
   // A breeder rules from this record, so it has every report that its revision stands for.
   claim if succeeds and db.plots.row((trial_id, number)) is some(saved) {
     result.revision == saved.revision
@@ -100,13 +106,13 @@ export mutation check_in(
       and not its_trial.is_closed
       and its_trial.first_day <= day_meant(date, its_trial, now) <= its_trial.today(now))
 
-  // What's saved is what was sent.
+  // What's saved is what was sent. Even a breeder's report leaves the others as they were.
   claim if succeeds {
     db.plots.differs_only_at((old db).plots, key)
       and found is (some(its_trial), some(was))
       and db.plots.row(key) is some(new)
-      and new.reports.size == was.reports.size + 1
       and new.reports.last() is some(added)
+      and new.reports == was.reports + [added]
       and added.visit.day == day_meant(date, its_trial, now)
       and added.visit.stage == stage
       and added.note == note

@@ -27,23 +27,26 @@ pub data Overview {
 }
 
 export query list(user: User, db: State, now: Now) -> List<Overview> {
+  spec saved = access.trials(db, user)
+  claim succeeds and result.size == saved.size and every i, (id, trial) in saved {
+    is_card_of(result[i], db, user, id, trial, trial.today(now))
+  }
+
   access.trials(db, user).map(((id, trial)) => overview_of(db, user, id, trial, trial.today(now)))
 }
 
 export query overview(user: User, db: State, now: Now, id: Text) -> Overview {
+  claim succeeds == (db.trials.row(id) is not none)
+  claim if succeeds and db.trials.row(id) is some(saved) {
+    is_card_of(result, db, user, id, saved, saved.today(now))
+  }
+
   trial = access.trial(db, user, id)
   overview_of(db, user, id, trial, trial.today(now))
 }
 
 fn overview_of(db: State, user: User, id: Str, trial: Trial, today: Day) -> Overview {
-  // A trial's card counts the same plots as its walk does by default.
-  claim result.plots_to_check
-    == if trial.is_closed or today < trial.first_day {
-      0
-    } else {
-      access.plots(db, user, id)
-        .count(((_, plot)) => needs_look(plot.visits(), Schedule { today, limit: trial.limit }))
-    }
+  claim is_card_of(result, db, user, id, trial, today)
 
   Trial { name, limit, first_day, zone, is_closed } = trial
   histories = access.plots(db, user, id)
@@ -65,6 +68,25 @@ fn overview_of(db: State, user: User, id: Str, trial: Trial, today: Day) -> Over
     statuses,
     plots_to_check,
   }
+}
+
+// A trial's card counts the same plots as its walk does by default.
+spec fn is_card_of(
+  card: Overview,
+  db: State,
+  user: User,
+  id: Str,
+  trial: Trial,
+  today: Day,
+) -> Bool {
+  to_check = if trial.is_closed or today < trial.first_day {
+    0
+  } else {
+    access.plots(db, user, id)
+      .count(((_, plot)) => needs_look(plot.visits(), Schedule { today, limit: trial.limit }))
+  }
+
+  card.id == id and card.today == today and card.plots_to_check == to_check
 }
 
 export query zones(_user: User) -> List<Text> { tzdata.names() }

@@ -2,6 +2,7 @@
 import server/backend { User }
 import ../share/comparing { is_earlier }
 import ../share/field { variety_key }
+import ../share/flowering { Span }
 import ./access
 import ./plots { ListedPlot }
 import ./state { State }
@@ -11,9 +12,9 @@ pub data Variety { key name: Text, plots: List<ListedPlot>, earlier_than: Int }
 
 // A variety comes before all those that it's earlier than, and any that can't be compared are last.
 export query list(user: User, db: State, trial_id: Text) -> List<Variety> {
-  claim if succeeds {
-    access.is_breeder(user) and are_varieties_of(result, plots.listed(db, user, trial_id))
-  }
+  claim succeeds == (access.is_breeder(user) and db.trials.row(trial_id) is not none)
+  claim if succeeds { are_varieties_of(result, plots.listed(db, user, trial_id)) }
+  claim if succeeds { have_right_leads(result) }
 
   access.check_breeder(user)
   compared(plots.listed(db, user, trial_id))
@@ -21,6 +22,7 @@ export query list(user: User, db: State, trial_id: Text) -> List<Variety> {
 
 fn compared(listed: [ListedPlot]) -> List<Variety> {
   claim are_varieties_of(result, listed)
+  claim have_right_leads(result)
 
   groups = by_variety(listed)
   spans = groups.map(group => group.map(plot => plot.span))
@@ -29,6 +31,9 @@ fn compared(listed: [ListedPlot]) -> List<Variety> {
     plots: groups[i],
     earlier_than: spans.count(theirs => is_earlier(spans[i], theirs)),
   })
+
+  prove spans == varieties.map(variety => variety.plots.map(plot => plot.span))
+  prove have_right_leads(varieties)
 
   varieties.sorted_by(variety => (lateness(variety), variety_key(variety.name)))
 }
@@ -42,6 +47,15 @@ spec fn are_varieties_of(varieties: [Variety], listed: [ListedPlot]) -> Bool {
       variety.plots == listed.filter(plot => key_of(plot) == variety_key(variety.name))
     }
 }
+
+spec fn have_right_leads(varieties: [Variety]) -> Bool {
+  every ours in varieties {
+    ours.earlier_than
+      == varieties.count(theirs => is_earlier(spans_of(ours.plots), spans_of(theirs.plots)))
+  }
+}
+
+spec fn spans_of(listed: [ListedPlot]) -> [Span?] { listed.map(plot => plot.span) }
 
 // This only orders the list, and decides nothing.
 fn lateness(variety: Variety) -> (Bool, Int, Int) {
