@@ -163,8 +163,10 @@ async function checkScreens(tab, trial_id) {
   assert.deepEqual(await tab.texts(".stake"), numbersOf(route));
   assert.deepEqual(await tab.texts(".field a"), numbersOf(plots));
   await press("Close in 5040", "h2", "1,499 plots to check today");
+  assert.deepEqual(await tab.texts("h2 + .muted"), ["1 of 1,500 checked"]);
 
   await open("varieties", "aside h2", plots[0].variety);
+  assert.equal((await tab.texts(".line small"))[0], "Earlier than 1,000");
   const verdictCounts = async () => {
     const groups = Map.groupBy(await tab.texts(".verdict"), text => text);
     return Object.fromEntries([...groups].map(([text, all]) => [text, all.length]));
