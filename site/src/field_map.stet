@@ -39,7 +39,8 @@ fn describe(plot: BoardPlot) -> Text {
 pub view Legend(statuses: List<Status>) {
   <ul class="legend">
     for status in Status.all if statuses.has(status) {
-      <li><StatusLabel status={status}/><b>" {statuses.count(it => it == status)}"</b></li>
+      count = statuses.count(it => it == status)
+      <li><StatusLabel status={status}/><b>" {count.with_commas()}"</b></li>
     }
   </ul>
 }

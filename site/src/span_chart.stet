@@ -71,7 +71,7 @@ fn summary(variety: Variety) -> Text {
   lead = if variety.earlier_than == 0 {
     "Earlier than none"
   } else {
-    "Earlier than {variety.earlier_than}"
+    "Earlier than {variety.earlier_than.with_commas()}"
   }
 
   left_out = variety.plots.count(plot => plot.span is none)

@@ -36,7 +36,7 @@ pub view TrialFrame(trial_id: Text, children: view()) at "/trials/{trial_id}" in
         </SectionLink>
         <SectionLink href="/trials/{trial_id}/disputes" section="disputes">
           <Icon name={icons.scale}/>"Disputes"
-          if @dispute_count > 0 { <span class="count">"{@dispute_count}"</span> }
+          if @dispute_count > 0 { <span class="count">"{@dispute_count.with_commas()}"</span> }
         </SectionLink>
         <SectionLink href="/trials/{trial_id}/settings" section="settings">
           <Icon name={icons.settings_2}/>"Settings"

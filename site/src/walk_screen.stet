@@ -30,7 +30,8 @@ view WalkScreen(
         <div class="row options">
           <NextWalk days={edit @next_walk} limit={@trial.limit}/>
           <label>
-            <input type="checkbox" checked={edit @with_close}/>"Add close plots ({@close_count})"
+            <input type="checkbox" checked={edit @with_close}/>
+            "Add close plots ({@close_count.with_commas()})"
           </label>
           <label><input type="checkbox" checked={edit @from_far_end}/>"From the far end"</label>
         </div>
@@ -65,7 +66,7 @@ view Progress(stops: List<BoardPlot>) {
       }
     </h2>
     if not stops.is_empty() {
-      <span class="end muted">"{@done} of {stops.size} checked"</span>
+      <span class="end muted">"{@done.with_commas()} of {stops.size.with_commas()} checked"</span>
     }
   </div>
   if not stops.is_empty() {
