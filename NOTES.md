@@ -1,10 +1,13 @@
 # Notes
 
 ## Open questions for the owner
+- **May a trial's time zone change once it has reports?** Please decide before a release. It may here, so that a wrong zone can be mended, and saved reports keep their days. But a move west can then date a later tap a day before an earlier one, which can call a variety earlier when it wasn't, or start a dispute. The alternative is to fix the zone at the first report.
 - **Is a variety earlier if its last span ends on the very day that the other's first begins?** Not here. Visits are kept by the day, so nobody knows which plot was seen first.
 - **Do "close" and "flowering" on the same day contradict each other?** They do here, for the same reason, and the breeder chooses.
 - **What should become of a plot that dies, or never flowers?** It stays on the walk until the trial is closed, and its variety is never called earlier. The brief says "all its plots", so there's no way to write one off.
 - **May scouts know what grows in a plot?** Not here. They score blind, so that what they expect of a variety can't color a report.
+- **Are 500 reports by one person on one plot enough?** The brief has no limit, but thousands on a plot stall the disputes screen. A much higher one would need each report saved by itself.
+- **May the sample trial be deleted?** Not here, since it has reports, so it can only be closed. Two breeders who load it at the same moment get one each.
 
 ## Rules that must always hold
 Who may see and do what:
@@ -17,7 +20,7 @@ Who may see and do what:
 Reports:
 - No report is ever rewritten or deleted. One that's withdrawn or set aside stays in the plot's history, and stops counting.
 - Nobody reports or rules in another person's name, or withdraws another person's report. A withdrawal is final.
-- No report is dated in the future or before scouting starts, and a closed trial takes none.
+- No report is taken for a day in the future or before scouting starts, and a closed trial takes none.
 - One person makes at most 500 reports on one plot, including any that no longer count.
 
 Spans and the walk:
@@ -46,10 +49,10 @@ Comparisons:
 - A plot in dispute keeps coming due until someone reports flowers after its last visit without them.
 - A scout's own reports can contradict each other, and that's a dispute like any other.
 - Nobody can withdraw a report that's contradicted, that a breeder has ruled on, or that's in a closed trial. That goes for a breeder's own reports too.
-- Choosing a report sets aside those that contradict it. A breeder can also set any report aside, or choose one that was set aside. A new contradiction starts a new dispute.
+- Choosing a report sets aside those that contradict it. A breeder can also set aside a report that nothing contradicts, or choose one that was set aside. To reject both sides of a dispute, they choose one and then set it aside. A new contradiction starts a new dispute.
 - A field has up to 50 rows of 40 plots. Plot 203 is the third in row 2. A plan that overlaps an existing plot adds nothing.
 - A plan's cells are split at tabs if it has any, and otherwise at commas, so a single column of names with commas needs quotes. A cell in quotes is one plot, and a quote that's left open is refused.
-- Variety names are one variety if they differ only in case, in invisible characters, or in the kind or amount of space around their words. Lists and downloads spell it as its first plot does.
+- Variety names are one variety if they differ only in case, in invisible characters, or in the kind or amount of space around their words. The varieties, the table of plots and its download spell it as its first plot does.
 - In a download, a variety that a spreadsheet would take for a number or a date, such as 3-4, has a ' before it.
 - A plot or a trial can be deleted only until its first report. After that a trial can be closed, and reopened. Disputes can still be settled in a closed one.
 - The sample trial is offered while there are no trials. Its first reports are by three made-up scouts, and like any others they're never deleted.
