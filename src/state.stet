@@ -57,6 +57,16 @@ pub type State {
 
 pub State is store.Tables
 
+// This includes reports that no longer count.
+pub fn State.has_reports(self, trial_id: Str) -> Bool {
+  // The rules and the code both call this, so their proofs wouldn't notice a mistake in it.
+  claim result == (any key: PlotKey {
+    key.0 == trial_id and @plots.row(key) is some(plot) and plot.reports.size > 0
+  })
+
+  @plots.all().under(trial_id).to_list().any(((_, plot)) => not plot.reports.is_empty())
+}
+
 pub const database = saved_state.Database<State>.new()
 
 // Users sign in with an email address that they've shown is theirs. Their session is in a cookie.
@@ -153,6 +163,15 @@ pub State is saved_state.Stored {
 
     kept_few = tx.keeps_rule("nobody piles up reports on a plot", are_few)
     proved require kept_few
+
+    // Days that were counted in different zones can't be compared.
+    are_zones_kept = trials.all_changes(before.trials, (id, was, new) => {
+      trial = was else return true
+      new?.zone == trial.zone or not after.has_reports(id)
+    })
+
+    kept_zones = tx.keeps_rule("a trial with reports keeps its time zone", are_zones_kept)
+    proved require kept_zones
   }
 
   fn invariants(before: State, after: State, edit checks: saved_state.Checks) {

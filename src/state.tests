@@ -55,9 +55,12 @@ fn is_allowed(user_id: Str, make_edit: fn(edit State)) -> Bool {
   rule_broken_by(user_id, make_edit) is none
 }
 
-// Bea is a breeder, and everyone else is a scout.
 fn rule_broken_by(user_id: Str, make_edit: fn(edit State)) -> error.Error? {
-  before = sample_state()
+  broken_from(sample_state(), user_id, make_edit)
+}
+
+// Bea is a breeder, and everyone else is a scout.
+fn broken_from(before: State, user_id: Str, make_edit: fn(edit State)) -> error.Error? {
   role: Role = if user_id == "bea" { :breeder } else { :scout }
   var after = copy before, tx = saved_state.fake_tx(user_id, day_ten, role.rank())
   make_edit(edit after)
@@ -197,6 +200,35 @@ test "every plot is in a trial, and has a variety" {
   expect not is_allowed("bea", db => db.trials.remove("peas"))
   expect not is_allowed("bea", db => db.varieties.remove(("peas", 101)))
   expect not is_allowed("bea", db => db.plots.put(("peas", 103), History {}))
+}
+
+fn move_west(edit db: State, id: Str) {
+  db.trials.put(id, Trial { ..peas(), zone: "Pacific/Honolulu" })
+}
+
+test "a trial keeps its time zone once it has a report, even one that doesn't count" {
+  standing = each(Standing.all)
+  is_closed = each(false, true)
+  var before = sample_state()
+  before.trials.put("beans", Trial { ..peas(), is_closed })
+  sow(edit before, ("beans", 101))
+  expect broken_from(before, "bea", db => move_west(edit db, "beans")) is none
+
+  sow(edit before, ("beans", 102), [Report { ..report_by("ann", close(3)), standing }])
+  expect broken_from(before, "bea", db => move_west(edit db, "beans"))?.text()
+    == "a trial with reports keeps its time zone"
+}
+
+test "a trial can't be moved in the change that files its first report" {
+  var before = State {}
+  before.trials.put("peas", peas())
+  sow(edit before, ("peas", 101))
+  broken = broken_from(before, "bea", db => {
+    file(edit db, report_by("bea", close(3)))
+    move_west(edit db, "peas")
+  })
+
+  expect broken?.text() == "a trial with reports keeps its time zone"
 }
 
 // The rules and the mutations share `Trial.today`, so no proof would notice a mistake in it.

@@ -118,7 +118,8 @@ export mutation delete(user: User, edit db: State, id: Text, plot_count: Seen<In
   _ = access.trial_to_manage(db, user, id)
   keys = db.plots.all().under(id).keys()
   plot_count.check_unchanged(keys.size)
-  for key in keys {
+  for done, key in keys {
+    invariant every i in 0..done { db.plots.row(keys[i]) is none }
     invariant every other: PlotKey {
       identical(db.plots.row(other), (old db).plots.row(other))
         or (db.plots.row(other) is none and (old db).plots.row(other)?.reports.size == 0)
