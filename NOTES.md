@@ -1,7 +1,6 @@
 # Notes
 
 ## Open questions for the owner
-- **May a trial's time zone change once it has reports?** Please decide before a release. It may here, so that a wrong zone can be mended, and saved reports keep their days. But a move west can then date a later tap a day before an earlier one, which can call a variety earlier when it wasn't, or start a dispute. The alternative is to fix the zone at the first report.
 - **Is a variety earlier if its last span ends on the very day that the other's first begins?** Not here. Visits are kept by the day, so nobody knows which plot was seen first.
 - **Do "close" and "flowering" on the same day contradict each other?** They do here, for the same reason, and the breeder chooses.
 - **What should become of a plot that dies, or never flowers?** It stays on the walk until the trial is closed, and its variety is never called earlier. The brief says "all its plots", so there's no way to write one off.
@@ -23,6 +22,9 @@ Reports:
 - No report is taken for a day in the future or before scouting starts, and a closed trial takes none.
 - One person makes at most 500 reports on one plot, including any that no longer count.
 
+Time zones:
+- Once a trial has a report, its time zone never changes, whoever asks and by whatever means. A report that's withdrawn or set aside fixes it too. This binds admins, closed trials and the sample.
+
 Spans and the walk:
 - A plot's span runs from the last visit without flowers to the first with them. "Close" is a visit without flowers.
 - A plot is on today's walk if waiting for the next walk could make its span wider than the limit.
@@ -42,6 +44,8 @@ Comparisons:
 - A span that's too wide is still compared. A plot that was in flower at its first visit is too wide.
 - A span is open on a side that has had no visit. So a plot that hasn't flowered stops its variety from being earlier, and one that was never seen without flowers stops it from being later.
 - "Today" is the day in the trial's time zone. A tap on the walk is dated by the server, and a plot's own form takes earlier days too. It suggests the day on which the stage was chosen, even if it's sent later.
+- A save that would change a fixed time zone is refused whole. The name, the limit and the start of scouting can always be changed.
+- A trial that an earlier release moved keeps the zone that it has now, and its reports keep their days. A plot with a report that's dated tomorrow counts as checked today.
 - There's no walk before scouting starts. From then on, a plot that nobody has visited is due for a first look. Moving the start doesn't affect reports that are already saved.
 - "Close" doesn't make a plot due sooner, but a scout can add the close plots to their walk.
 - The walk assumes that the next one is tomorrow. A scout can choose a longer break, up to the limit or a week.

@@ -71,7 +71,7 @@ spec fn need_after(last_without: Day, was_close: Bool, schedule: Schedule) -> Ne
   }
 }
 
-// A visit can be after today if the trial has been moved to another time zone.
+// A visit can be after today, since earlier releases let a trial with reports change its time zone.
 pub fn is_checked(visits: [Visit], today: Day) -> Bool { visits.any(visit => visit.day >= today) }
 
 // Whether someone still has to go to this plot today.

@@ -104,7 +104,12 @@ export mutation add(user: User, edit db: State, edit tx: Tx, details: Details) -
 
 export mutation update(user: User, edit db: State, id: Text, details: Edit<Details>) -> Details {
   saved = access.trial_to_manage(db, user, id)
-  trial = Trial { ..trial_from(details.over(details_of(saved))), is_closed: saved.is_closed }
+  wanted = details.over(details_of(saved))
+  if wanted.zone != saved.zone and db.has_reports(id) {
+    fail calls.invalid("The time zone can't be changed once a trial has reports.")
+  }
+
+  trial = Trial { ..trial_from(wanted), is_closed: saved.is_closed }
   db.trials.put(id, trial)
   details_of(trial)
 }

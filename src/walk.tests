@@ -1,9 +1,7 @@
-import calls { Edit }
 import test_tabs { BrowserTab, css }
-import server/scenarios { becomes_true, wait }
+import server/scenarios { becomes_true, move_clock, wait }
 import ./reports
 import ./team { Team, with_team }
-import ./trials { Details, peas }
 
 with scenarios, test_tabs
 
@@ -98,11 +96,11 @@ test "a tap that can't be sent isn't shown as done" {
   })
 }
 
-test "a plot that's been checked isn't walked again when the trial moves back to yesterday" {
+// Earlier releases let a trial with reports move west, which has the same effect as this clock.
+test "a plot whose report is dated tomorrow isn't walked again" {
   with_team(plan: "Avola, Bingo", team => {
     team.ann.send(Server.reports.check_in(team.trial, 101, :not_yet, none, ""))
-    moved = Details { ..peas(), zone: "Pacific/Honolulu" }
-    _ = team.bea.send(Server.trials.update(team.trial, Edit.of(peas(), moved)))
+    move_clock(-10h)
     tab = team.ann.open_tab("/trials/{team.trial}")
     expect tab.is_visible("Sunday, Feb 28 · limit 3 days") and tab.is_visible("1 of 2 checked")
     expect tab.texts(css(".field .ringed")) == ["102"]
