@@ -44,7 +44,8 @@ Comparisons:
 - A span that's too wide is still compared. A plot that was in flower at its first visit is too wide.
 - A span is open on a side that has had no visit. So a plot that hasn't flowered stops its variety from being earlier, and one that was never seen without flowers stops it from being later.
 - "Today" is the day in the trial's time zone. A tap on the walk is dated by the server, and a plot's own form takes earlier days too. It suggests the day on which the stage was chosen, even if it's sent later.
-- A save that would change a fixed time zone is refused whole. The name, the limit and the start of scouting can always be changed.
+- A save that would change a fixed time zone is refused whole. If that's from a screen that was opened before the first report, the form then puts the zone back and keeps the rest, so a second Save goes through.
+- Until the first report, a trial's forms say that the zone will be fixed then. Afterwards, Settings shows the zone and why it's fixed, and doesn't offer to change it.
 - A trial that an earlier release moved keeps the zone that it has now, and its reports keep their days. A plot with a report that's dated tomorrow counts as checked today.
 - There's no walk before scouting starts. From then on, a plot that nobody has visited is due for a first look. Moving the start doesn't affect reports that are already saved.
 - "Close" doesn't make a plot due sooner, but a scout can add the close plots to their walk.

@@ -6,6 +6,8 @@ A walking board for seed trials. Scouts get today's walk, which has the plots wh
 
 Open http://127.0.0.1:8081, sign in with those, and load the sample trial. Invite the others from People. Until mail is set up, their links are printed in the log. Any admin can demote or disable another. `stet test` runs the tests, which need Chromium and Node 22.15 or later.
 
+Check a trial's time zone before anyone reports. The first report fixes it for good, even if that report is withdrawn or set aside, since days that were counted in different zones can't be compared. Not even an admin can change it then.
+
 ## What's proved
 For any visits, of the functions that decide (share/, src/history.stet and site/src/route.stet):
 - A span runs from the last visit without flowers to the first with them. A plot has no span exactly when two reports that count contradict each other. Its status follows from its visits and the limit.
@@ -18,7 +20,7 @@ For any visits, of the functions that decide (share/, src/history.stet and site/
 - Filing, withdrawing or setting aside a report leaves every other report as it was. After a breeder chooses one, it counts, those that counted and contradicted it are set aside, and the rest are as they were.
 
 For any saved data, of what the server answers:
-- The board and the list of plots have each of the trial's plots once, judged by its own reports, the trial's limit and the field's day. A trial that's closed or hasn't started has no walk. Its card has the field's day, and counts its plots that need a look.
+- The board and the list of plots have each of the trial's plots once, judged by its own reports, the trial's limit and the field's day. A trial that's closed or hasn't started has no walk. Its card has the field's day and time zone, says whether it has reports, and counts its plots that need a look.
 - A breeder always gets a trial's varieties. Each is given all the plots that have its name, and no others, and its "Earlier than" count is of the listed varieties that it's earlier than.
 - A breeder is shown just the plots that are in dispute, and offered each contradicted report with its own day and stage. A plot's own record has its span, its status and every report. Both come with the revision that they were read at.
 - A check-in is accepted exactly when the plot exists, the trial is open, the day is from the start of scouting to today, and its sender has fewer than 500 reports there. It's saved with the day, stage and note that were sent, and changes no other report, even if a breeder sends it.
@@ -28,6 +30,7 @@ For any saved data, of what the server answers:
 
 For every mutation (src/state.stet), and also checked at each save:
 - Only a breeder changes a trial, its plots or its varieties.
+- Once a trial has a report, even one that no longer counts, its time zone never changes.
 - No report is rewritten or deleted.
 - A new report has no ruling, and is in an open trial, on a day from the start of scouting to today. It's in its sender's name, except that a trial may be created with the sample's made-up scouts.
 - No report is added to a plot that takes its scout past 500 there.

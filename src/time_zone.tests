@@ -1,8 +1,8 @@
 // A trial's time zone is fixed by its first report.
 import calls { Edit, Seen }
 import tasks
-import test_tabs { css }
-import server/scenarios { move_clock, TestClient }
+import test_tabs { BrowserTab, css }
+import server/scenarios { becomes_true, move_clock, TestClient, wait }
 import ../share/days { date_of }
 import ../share/field { PlotNumber }
 import ../share/flowering { Stage }
@@ -114,5 +114,81 @@ test "a move that races the first report is either refused, or dates that report
       expect "{settings(team).zone else ""} {dates(team, 101)}"
         == if moving.status() == 200 { "Pacific/Honolulu 2027-02-28" } else { "UTC 2027-03-01" }
     })
+  })
+}
+
+// ## The forms
+
+const warning = "The zone will be fixed at the trial's first report."
+
+fn open_settings(team: Team) -> BrowserTab { team.bea.open_tab("/trials/{team.trial}/settings") }
+
+fn pick_honolulu(tab: BrowserTab) {
+  tab.type("Time zone", "honol")
+  tab.click("Pacific/Honolulu")
+}
+
+fn shows_fixed(tab: BrowserTab, zone: Str) -> Bool {
+  tab.is_visible("Time zone: {zone}")
+    and tab.has_text(css("form"), "It's fixed because this trial has reports")
+    and not tab.has_text(css("form"), warning)
+    and tab.count(css("form [role=combobox]")) == 0
+}
+
+test "both forms say that the first report will fix the zone" {
+  at_six(team => {
+    tab = team.bea.open_tab(each("/new-trial", "/trials/{team.trial}/settings"))
+    expect tab.has_text(css("form"), warning) and tab.count(css("form [role=combobox]")) == 1
+  })
+}
+
+test "Settings shows a fixed zone, and still saves the rest" {
+  at_six(team => {
+    tap(team, 101, :not_yet)
+    tab = open_settings(team)
+    expect shows_fixed(tab, "UTC")
+    tab.type("Name", "Spring peas")
+    tab.type("Limit, in days", "5")
+    tab.type("Scouting starts", "2027-02-10")
+    tab.click("Save")
+    expect settings(team)
+      == Details { name: "Spring peas", limit: 5, starts_on: february(10), zone: "UTC" }
+  })
+}
+
+test "a move that the first report overtakes is refused, and the rest can then be saved" {
+  at_six(team => {
+    tab = open_settings(team)
+    pick_honolulu(tab)
+    tab.type("Limit, in days", "5")
+    tap(team, 101, :not_yet)
+    has_heard = each(false, true)
+    if has_heard { wait(5s) }
+    expect shows_fixed(tab, "UTC") == has_heard
+
+    tab.click("Save")
+    expect tab.is_visible(too_late) and settings(team) == peas()
+    expect becomes_true(5s, () => shows_fixed(tab, "UTC"))
+    tab.click("Save")
+    expect settings(team) == Details { ..peas(), limit: 5 }
+    expect tab.is_visible("The settings are saved.") and not tab.is_visible(too_late)
+  })
+}
+
+test "a zone that's half typed or cleared when the first report comes doesn't hold up the form" {
+  at_six(team => {
+    tab = open_settings(team)
+    typed = each("honol", "")
+    tab.type("Time zone", typed)
+    tab.type("Limit, in days", "5")
+    tap(team, 101, :not_yet)
+    expect becomes_true(5s, () => shows_fixed(tab, "UTC"))
+    tab.click("Save")
+    if typed.is_empty() {
+      expect tab.is_visible(too_late)  // Clearing the zone would change it.
+      tab.click("Save")
+    }
+
+    expect settings(team) == Details { ..peas(), limit: 5 }
   })
 }

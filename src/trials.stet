@@ -5,7 +5,7 @@ import tzdata
 import server/backend { Now, Tx, User }
 import ../share/days { date_of, Day }
 import ../share/flowering { Status, status_of }
-import ../share/trial_settings { Limit, TrialName }
+import ../share/trial_settings { Limit, TrialName, zone_is_fixed }
 import ../share/walking { needs_look, Schedule }
 import ./access
 import ./state { PlotKey, State, Trial }
@@ -86,7 +86,11 @@ spec fn is_card_of(
       .count(((_, plot)) => needs_look(plot.visits(), Schedule { today, limit: trial.limit }))
   }
 
-  card.id == id and card.today == today and card.plots_to_check == to_check
+  card.id == id
+    and card.today == today
+    and card.plots_to_check == to_check
+    and card.zone == trial.zone
+    and card.has_reports == db.has_reports(id)
 }
 
 export query zones(_user: User) -> List<Text> { tzdata.names() }
@@ -107,6 +111,7 @@ export mutation update(user: User, edit db: State, id: Text, details: Edit<Detai
   wanted = details.over(details_of(saved))
   if wanted.zone != saved.zone and db.has_reports(id) {
     fail calls.invalid("The time zone can't be changed once a trial has reports.")
+      .with_code(zone_is_fixed)
   }
 
   trial = Trial { ..trial_from(wanted), is_closed: saved.is_closed }

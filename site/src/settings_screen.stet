@@ -4,6 +4,7 @@ import editing { Draft }
 import router
 import widgets/dialog
 import widgets/toasts
+import ../../share/trial_settings { zone_is_fixed }
 import ../../src/trials { Overview }
 import ./trial_form { TrialFields }
 import ./trial_frame { TrialFrame }
@@ -19,12 +20,20 @@ view SettingsScreen(trial_id: Text) at "/trials/{trial_id}/settings" in TrialFra
       edits={edit @draft}
       key={trial_id}
       on.submit={
-        await Server.trials.update(trial_id, form)
+        _ = await Server.trials.update(trial_id, form) catch refusal {
+          // The zone has no field now, so it's put back for them, and the rest can be saved.
+          if refusal.code == zone_is_fixed { @draft.zone.set(@details.zone) }
+          fail refusal
+        }
+
         toasts.show("The settings are saved.", kind: :success)
       }
     >
       <h2>"Settings"</h2>
-      <TrialFields details={edit @draft}/>
+      <TrialFields
+        details={edit @draft}
+        fixed_zone={if @trial.has_reports { @trial.zone } else { none }}
+      />
       <footer><button class="primary">"Save"</button></footer>
     </form>
     <aside class="stack">

@@ -30,7 +30,7 @@ view NewTrialScreen() at "/new-trial" in Shell {
   </form>
 }
 
-pub view TrialFields(edit details: Draft<Details>) {
+pub view TrialFields(edit details: Draft<Details>, fixed_zone: Text? = none) {
   <Field label="Name" value={edit @details.name} placeholder="Spring peas, east field" required/>
   <Field
     label="Limit, in days"
@@ -46,7 +46,20 @@ pub view TrialFields(edit details: Draft<Details>) {
     value={edit @details.starts_on}
     required
   />
-  <ZoneField zone={edit @details.zone}/>
+  if fixed_zone is some(zone) {
+    <FixedZone zone={zone}/>
+  } else {
+    <ZoneField zone={edit @details.zone}/>
+  }
+}
+
+view FixedZone(zone: Text) {
+  <div>
+    <span>"Time zone: " <b>{zone_option(zone).label}</b></span>
+    <small class="hint">
+      "It's fixed because this trial has reports, and days that were counted in different zones can't be compared."
+    </small>
+  </div>
 }
 
 view ZoneField(edit zone: Draft<Text?>) {
@@ -68,7 +81,9 @@ view ZoneField(edit zone: Draft<Text?>) {
         on.search={@search = value}
       />
     </label>
-    <small class="hint">"The field's clock decides what “today” is."</small>
+    <small class="hint">
+      "The field's clock decides what “today” is. The zone will be fixed at the trial's first report."
+    </small>
   </div>
 }
 
