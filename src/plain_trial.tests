@@ -73,12 +73,29 @@ pub fn PlainPlot.rule(edit self, breeder: Person, index: Int, standing: Standing
   }
 }
 
+// A season is played just after 09:00 in UTC, when it's still the day before in Honolulu.
+pub table PlainZone | id: Text | days_behind: Int {
+  utc | "UTC" | 0
+  berlin | "Europe/Berlin" | 0
+  honolulu | "Pacific/Honolulu" | 1
+}
+
 pub data PlainTrial {
   plots: List<PlainPlot>,
   today: Int = 0,
   first_day: Int,
   limit: Limit,
+  zone: PlainZone = :utc,
   is_closed: Bool = false,
+}
+
+pub fn PlainTrial.may_be_in(self, zone: PlainZone) -> Bool {
+  zone == @zone or @plots.all(plot => plot.reports.is_empty())
+}
+
+pub fn PlainTrial.move_to(edit self, zone: PlainZone) {
+  @today += @zone.days_behind - zone.days_behind
+  @zone = zone
 }
 
 pub fn PlainTrial.takes_report_on(self, day: Int) -> Bool {

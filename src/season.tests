@@ -13,7 +13,7 @@ import ../share/walking { Need }
 import ./disputes
 import ./history { Standing }
 import ./people { invited }
-import ./plain_trial { Person, plain_name, PlainPlot, PlainReport, PlainTrial }
+import ./plain_trial { Person, plain_name, PlainPlot, PlainReport, PlainTrial, PlainZone }
 import ./plots
 import ./reports { ShownReport }
 import ./team { with_team }
@@ -67,6 +67,9 @@ pub fn play_season(seed: Int, look: fn(Season, Bool)) {
       chance: random.new(seed),
       revisions: planned_plots().map(plot => [team.plot(plot.number).revision]),
     }
+
+    // Few steps come before the first report, so these are most of the moves that are accepted.
+    for person in Person.all { season.change_settings(person) }
 
     for _ in 0..days_in_season {
       for step in 1..=steps_in_day {
@@ -159,15 +162,19 @@ fn Season.rule(edit self, person: Person, at: Int, index: Int, standing: Standin
   }
 }
 
-fn Season.details(self, limit: Limit, first_day: Int) -> Details {
-  Details { ..peas(), limit, starts_on: date_of(real_day(first_day)) }
+fn Season.details(self, limit: Limit, first_day: Int, zone: PlainZone) -> Details {
+  Details { ..peas(), limit, starts_on: date_of(real_day(first_day)), zone: zone.id }
 }
 
 fn Season.change_settings(edit self, person: Person) {
   (limit, first_day) = (@chance.below(4) + 1, @one_of([-14, -3, @model.today, @model.today + 1]))
-  change = Edit.of(@details(@model.limit, @model.first_day), @details(limit, first_day))
-  if @attempt(person, Server.trials.update(@id, change), person.is_breeder()) {
+  zone = if @chance.below(2) == 0 { @model.zone } else { @one_of(PlainZone.all) }
+  change =
+    Edit.of(@details(@model.limit, @model.first_day, @model.zone), @details(limit, first_day, zone))
+  is_allowed = person.is_breeder() and @model.may_be_in(zone)
+  if @attempt(person, Server.trials.update(@id, change), is_allowed) {
     (@model.limit, @model.first_day) = (limit, first_day)
+    @model.move_to(zone)
   }
 }
 
@@ -218,7 +225,7 @@ fn Season.expect_walk(self, days_to_next_walk: Limit) {
 
 fn Season.expect_card(self) {
   card = @client(:bo).send(Server.trials.overview(@id))
-  expect card.today == real_day(@model.today)
+  expect card.today == real_day(@model.today) and card.zone == @model.zone.id
   expect card.statuses == @model.plots.map(plot => plot.status(@model.limit))
   expect card.plots_to_check == @model.plots.count(plot => @model.needs_look(plot, 1))
 }
