@@ -32,7 +32,7 @@ Spans and the walk:
 Disputes:
 - Two reports contradict each other if one saw flowers, and the other saw none on that day or a later one.
 - Both are kept, and the plot is left out of comparisons until a breeder chooses. Nothing that a scout does can end a dispute.
-- A breeder never chooses between reports that have changed since they looked.
+- No report is upheld or set aside unless the breeder saw the plot's reports as they then stood.
 
 Comparisons:
 - One variety is called earlier only when all its plots' spans end before any of the other's begin.

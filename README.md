@@ -37,11 +37,15 @@ For every mutation (src/state.stet), and also checked at each save:
 - Nobody, breeders included, withdraws another person's report, or one that's contradicted, ruled on or in a closed trial. A withdrawal is final.
 - Only a breeder rules on a report, and only in their own name. A ruling can be replaced, but not wiped.
 - All that a scout can do to a saved report is withdraw their own, and that never ends a dispute.
-- A plot's revision goes up with each change to its reports, and never goes back. So a choice that's accepted was made on the reports as they were read.
+- A plot's revision goes up with each change to its reports, and never goes back.
+
+For every ruling, including one by a mutation that's added later (src/history.stet and src/main.stet):
+- No report is upheld or set aside unless the revision that the breeder sent is the plot's present one. Only two methods of a plot's history can rule, and each checks that. Code in other files can't write a saved report itself, or pass off the present revision as seen with `Seen.of`.
 
 The proofs stop at these points:
 - They take the library's word for the store, for who is signed in, and for the day in a time zone.
 - They say nothing of a call that panics, of how long a reply takes, or of what a view draws.
+- A revision stands for what the breeder saw. The proofs don't stop code that forges one on purpose, as by decoding it from JSON, or a function in src/history.stet that isn't a method and writes a ruling itself.
 - The rules for every mutation are about this build's changes, and not about rows that another release saved.
 
 ## What's only checked at each save

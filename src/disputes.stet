@@ -14,9 +14,6 @@ pub data Choice { report: ShownReport, sets_aside: Int, span: Span? }
 
 pub data Dispute { key number: PlotNumber, variety: Text?, choices: List<Choice>, revision: Int }
 
-const changed =
-  "This plot's reports have changed since you looked. Read them again before you choose."
-
 export query list(user: User, db: State, trial_id: Text) -> List<Dispute> {
   // Every plot that's left out of comparisons is put before the breeder, and no other is.
   claim succeeds == (access.is_breeder(user) and db.trials.row(trial_id) is not none)
@@ -47,14 +44,14 @@ spec fn offers(dispute: Dispute, plot: History) -> Bool {
 fn dispute_of(db: State, user: User, trial: Trial, key: PlotKey, plot: History) -> Dispute {
   claim succeeds and result.number == key.1 and offers(result, plot)
 
+  visits = plot.visits()
   contested = plot.counted_indexes().filter(index => plot.is_contested(plot.reports[index]))
   choices = contested.map(index => {
-    var settled = copy plot
-    settled.uphold(index, user.id)
+    kept = visits.filter(visit => not visit.contradicts(plot.reports[index].visit))
     Choice {
       report: reports.shown(db, user, trial, plot, index),
-      sets_aside: plot.visits().size - settled.visits().size,
-      span: span_of(settled.visits()),
+      sets_aside: visits.size - kept.size,
+      span: span_of(kept),
     }
   })
 
@@ -85,8 +82,7 @@ export mutation choose(
   }
 
   var plot = access.plot_to_manage(db, user, (trial_id, number))
-  revision.check_unchanged(plot.revision, changed)
-  plot.uphold(index, user.id)
+  plot.uphold(index, user.id, revision)
   db.plots.put((trial_id, number), plot)
 }
 
@@ -109,16 +105,10 @@ export mutation set_aside(
   }
 
   var plot = access.plot_to_manage(db, user, (trial_id, number))
-  revision.check_unchanged(plot.revision, changed)
-  plot.set_aside(index, user.id)
+  plot.set_aside(index, user.id, revision)
   db.plots.put((trial_id, number), plot)
 }
 
-// Every change to a plot raises its revision (`State.rules`), so a ruling is only ever made on the
-// reports that the breeder saw.
 spec fn may_rule(user: User, plot: History?, index: Int, seen_revision: Int) -> Bool {
-  access.is_breeder(user)
-    and plot is some(history)
-    and history.revision == seen_revision
-    and history.may_rule_on(index)
+  access.is_breeder(user) and plot is some(history) and history.may_rule_on(index, seen_revision)
 }

@@ -6,6 +6,9 @@ import ./team { with_team }
 
 with scenarios
 
+const changed =
+  "This plot's reports have changed since you looked. Read them again before you choose."
+
 test "a breeder sees what each choice would do, chooses, and then thinks again" with test_tabs {
   with_team(team => {
     team.catch_flowering(101, 18, 20)
@@ -69,6 +72,24 @@ test "a choice is stopped if a report has come in since the breeder looked" with
     wait(1s)
     tab.click("Choose Flowering on Feb 20 for 101")
     expect tab.has_text(css("body"), "has changed since") and team.plot(101).status == :disputed
+  })
+}
+
+test "no ruling is taken from a dispute that has had another report since it was read" {
+  with_team(plan: "Avola, Bingo", team => {
+    team.report(team.ann, 101, :flowering, 20)
+    team.report(team.bo, 101, :not_yet, 22)
+    seen = Seen.of(team.bea.send(Server.disputes.list(team.trial))[0].revision)
+    team.report(team.ann, 101, :flowering, 21)
+    for index in 0..3 {
+      expect team.bea.send(Server.disputes.choose(team.trial, 101, index, seen)) fails e
+        and e.message == changed
+      expect team.bea.send(Server.disputes.set_aside(team.trial, 101, index, seen)) fails e
+        and e.message == changed
+    }
+
+    expect team.plot(101).reports.map(report => report.counts) == [true, true, true]
+    expect team.plot(101).status == :disputed
   })
 }
 

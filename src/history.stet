@@ -1,11 +1,15 @@
 // A plot's reports, and all that can happen to them. A report is known by its place in the list,
 // which only ever grows.
-import calls
+import calls { Seen }
+import server/store
 import ../share/flowering { Visit }
 
 // For one person on one plot. A plot's cost grows with the square of its reports, and a limit for
 // the whole plot would let one person shut the others out.
 pub const max_reports_each = 500
+
+const changed =
+  "This plot's reports have changed since you looked. Read them again before you choose."
 
 pub type Note = Text where it.char_count() <= 300, "Keep the note to 300 characters."
 
@@ -27,8 +31,15 @@ pub fn Report.counts(self) -> Bool {
   @standing is :filed | :upheld
 }
 
-// `revision` goes up with each change, so that a breeder can't decide from an old screen.
-pub data History { reports: List<Report> = [], revision: Int = 0 }
+// `revision` goes up with each change, so that a breeder can't decide from an old screen. Other
+// modules can only change a History through its methods.
+pub type History { pub readonly reports: List<Report> = [], pub readonly revision: Int = 0 }
+  // These two are the only ways to rule on a report, and each checks what the breeder saw.
+  claim every method except [uphold, set_aside] { @has_no_ruling_since(old self) }
+
+pub History is store.Row
+
+pub fn History.new() -> History { History {} }
 
 // The visits that spans, walks and comparisons go by.
 pub fn History.visits(self) -> List<Visit> {
@@ -76,6 +87,7 @@ pub fn History.report(self, index: Int) -> Report {
 
 // A report is taken even if it contradicts the others.
 pub fn History.file(edit self, take report: Report) {
+  proved require report.standing == :filed
   claim @reports == old @reports + [report] and @revision > old @revision
 
   @reports.push(report)
@@ -92,18 +104,18 @@ pub fn History.withdraw(edit self, index: Int) {
   @revision += 1
 }
 
-pub fn History.set_aside(edit self, index: Int, breeder_id: Str) {
-  claim succeeds == (old self).may_rule_on(index)
+pub fn History.set_aside(edit self, index: Int, breeder_id: Str, seen: Seen<Int>) {
+  claim succeeds == (old self).may_rule_on(index, seen.value)
   claim if fails { self == old self } else { @is_setting_aside_of(old self, index, breeder_id) }
 
-  report = @report_to_rule_on(index)
+  report = @report_to_rule_on(index, seen)
   @reports[index] = Report { ..report, standing: :set_aside, breeder_id }
   @revision += 1
 }
 
 // A breeder can uphold a report that was set aside, which reverses that choice.
-pub fn History.uphold(edit self, index: Int, breeder_id: Str) {
-  claim succeeds == (old self).may_rule_on(index)
+pub fn History.uphold(edit self, index: Int, breeder_id: Str, seen: Seen<Int>) {
+  claim succeeds == (old self).may_rule_on(index, seen.value)
   claim if fails { self == old self } else { @is_choice_of(old self, index, breeder_id) }
   claim if succeeds {
     @reports[index].counts() and not @contradicts(@reports[index].visit)
@@ -116,7 +128,7 @@ pub fn History.uphold(edit self, index: Int, breeder_id: Str) {
     }
   }
 
-  chosen = @report_to_rule_on(index)
+  chosen = @report_to_rule_on(index, seen)
   @reports = @reports.map(report => {
     if report.counts() and report.visit.contradicts(chosen.visit) {
       Report { ..report, standing: :set_aside, breeder_id }
@@ -129,7 +141,9 @@ pub fn History.uphold(edit self, index: Int, breeder_id: Str) {
   @revision += 1
 }
 
-fn History.report_to_rule_on(self, index: Int) -> Report {
+// `seen` is the revision that the breeder read. main.stet stops the server from making one up.
+fn History.report_to_rule_on(self, index: Int, seen: Seen<Int>) -> Report {
+  seen.check_unchanged(@revision, changed)
   report = @report(index)
   if report.standing == :withdrawn { fail calls.invalid("Its scout has withdrawn that report.") }
   report
@@ -137,8 +151,18 @@ fn History.report_to_rule_on(self, index: Int) -> Report {
 
 // ## What each change does, for the claims here and on the mutations
 
-pub spec fn History.may_rule_on(self, index: Int) -> Bool {
-  0 <= index < @reports.size and @reports[index].standing != :withdrawn
+// Every change to a plot raises its revision (`State.rules`), so a ruling is only ever made on the
+// reports that the breeder saw.
+pub spec fn History.may_rule_on(self, index: Int, seen_revision: Int) -> Bool {
+  seen_revision == @revision
+    and 0 <= index < @reports.size
+    and @reports[index].standing != :withdrawn
+}
+
+spec fn History.has_no_ruling_since(self, was: History) -> Bool {
+  every i, report in @reports {
+    report.standing is :filed | :withdrawn or was.reports.get(i) == report
+  }
 }
 
 spec fn History.is_revision_of(self, was: History) -> Bool {

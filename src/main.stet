@@ -1,6 +1,7 @@
 // Starts the server, which embeds the built page. Its settings are HOST, PORT, HOSTS, DATA,
 // STET_BEHIND_PROXY, ADMIN_EMAIL, ADMIN_PASSWORD and those in mail_settings.stet.
 
+import calls
 import cores
 import settings
 import system
@@ -20,6 +21,9 @@ import ./state { database }
 
 // Nothing else can look at what grows in a plot.
 claim never uses private_rows.read_as except [access.variety]
+
+// What a person saw can only come from their request, so no mutation can vouch for it by itself.
+claim never uses calls.Seen.of
 
 fn main() {
   system.private_file_modes()  // so that this machine's other users can't read what it saves

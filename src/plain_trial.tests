@@ -74,10 +74,10 @@ pub fn PlainPlot.rule(edit self, breeder: Person, index: Int, standing: Standing
 }
 
 // A season is played just after 09:00 in UTC, when it's still the day before in Honolulu.
-pub table PlainZone | id: Text | days_behind: Int {
-  utc | "UTC" | 0
-  berlin | "Europe/Berlin" | 0
-  honolulu | "Pacific/Honolulu" | 1
+pub table PlainZone | id: Text           | days_behind: Int {
+  utc               | "UTC"              | 0
+  berlin            | "Europe/Berlin"    | 0
+  honolulu          | "Pacific/Honolulu" | 1
 }
 
 pub data PlainTrial {

@@ -63,7 +63,7 @@ export mutation lay_out(user: User, edit db: State, trial_id: Text, plan: Text, 
       fail calls.invalid("Plot {sowing.number} is already laid out, so nothing was added.")
     }
 
-    db.plots.insert(key, History {})
+    db.plots.insert(key, History())
     db.varieties.put(key, Private(trial_id, sowing.variety))
   }
 }

@@ -73,7 +73,7 @@ fn history_of(index: Int, trial: Trial, now: Moment) -> History {
   claim every report in result.reports { is_sample_report(report, trial.first_day) }
 
   flowering_day = trial.first_day + pea_in(index).flowers_after + index % 5 / 2 - 1
-  var plot = History {}
+  var plot = History()
   for elapsed in 0..days_so_far {
     day = trial.first_day + elapsed
     is_due = needs_look(plot.visits(), Schedule { today: day, limit: trial.limit })

@@ -60,11 +60,15 @@ pub State is store.Tables
 // This includes reports that no longer count.
 pub fn State.has_reports(self, trial_id: Str) -> Bool {
   // The rules and the code both call this, so their proofs wouldn't notice a mistake in it.
-  claim result == (any key: PlotKey {
-    key.0 == trial_id and @plots.row(key) is some(plot) and plot.reports.size > 0
-  })
+  claim result == @is_reported_on(trial_id)
 
   @plots.all().under(trial_id).to_list().any(((_, plot)) => not plot.reports.is_empty())
+}
+
+pub spec fn State.is_reported_on(self, trial_id: Str) -> Bool {
+  any key: PlotKey {
+    key.0 == trial_id and @plots.row(key) is some(plot) and plot.reports.size > 0
+  }
 }
 
 pub const database = saved_state.Database<State>.new()

@@ -4,7 +4,7 @@ import error
 import time
 import ../share/days { date_of }
 import ../share/flowering { close, in_flower, not_yet }
-import ./history { report_by, Standing }
+import ./history { Forgery, report_by, seen_now, Standing }
 
 // It's day 10, in a trial that started on day 2.
 const day_ten = Moment.epoch() + 250h
@@ -33,20 +33,33 @@ fn sample_state() -> State {
 }
 
 fn sow(edit db: State, key: PlotKey, reports: [Report] = []) {
-  db.plots.put(key, History { reports })
+  db.plots.put(key, Forgery { reports }.history())
   db.varieties.put(key, Private(key.0, "Ada"))
 }
 
+// Changes a plot without History's methods, as a careless new one might.
+fn forge(edit history: History, make_edit: fn(edit Forgery)) {
+  var forgery = Forgery { reports: history.reports, revision: history.revision }
+  make_edit(edit forgery)
+  history = forgery.history()
+}
+
 fn file(edit db: State, report: Report) {
-  _ = db.plots.update(("peas", 101), it => it.file(report))
+  _ = db.plots.update(("peas", 101), it => forge(edit it, history => {
+    history.reports.push(report)
+    history.revision += 1
+  }))
 }
 
 fn may_change(user_id: Str, number: PlotNumber, make_edit: fn(edit History)) -> Bool {
   is_allowed(user_id, db => { _ = db.plots.update(("peas", number), make_edit) })
 }
 
-// Writes a standing without History's methods, as a careless new mutation might.
-fn set_standing(edit history: History, index: Int, standing: Standing, breeder_id: Text?) {
+fn may_forge(user_id: Str, number: PlotNumber, make_edit: fn(edit Forgery)) -> Bool {
+  may_change(user_id, number, history => forge(edit history, make_edit))
+}
+
+fn set_standing(edit history: Forgery, index: Int, standing: Standing, breeder_id: Text?) {
   history.reports[index] = Report { ..history.reports[index], standing, breeder_id }
   history.revision += 1
 }
@@ -88,9 +101,9 @@ test "only a breeder lays out plots" {
 }
 
 test "not even a breeder can rewrite or delete a report" {
-  expect not may_change("bea", 101, history => history.reports.truncate(2))
-  expect not may_change("bea", 101, history => { history.reports[0].visit.day = 3 })
-  expect not may_change("bea", 101, history => { history.reports[0].scout_id = "bea" })
+  expect not may_forge("bea", 101, history => history.reports.truncate(2))
+  expect not may_forge("bea", 101, history => { history.reports[0].visit.day = 3 })
+  expect not may_forge("bea", 101, history => { history.reports[0].scout_id = "bea" })
   expect not is_allowed("bea", db => {
     db.plots.remove(("peas", 101))
     db.varieties.remove(("peas", 101))
@@ -149,15 +162,15 @@ test "only a breeder chooses between reports" {
   expect not may_change("bo", 101, history => history.withdraw(0))
   expect not may_change("ann", 101, history => history.withdraw(1))
   expect not may_change("ann", 102, history => history.withdraw(0))
-  expect not may_change("ann", 101, history => history.uphold(each(0, 1), "ann"))
-  expect may_change("bea", 101, history => history.uphold(1, "bea"))
+  expect not may_change("ann", 101, history => history.uphold(each(0, 1), "ann", seen_now(history)))
+  expect may_change("bea", 101, history => history.uphold(1, "bea", seen_now(history)))
 }
 
 test "not even a breeder can withdraw another's report, or their own from a dispute" {
   expect may_change("bea", 104, history => history.withdraw(0))
   expect not may_change("bea", 101, history => history.withdraw(0))
   expect not may_change("bea", 104, history => history.withdraw(1))
-  expect not may_change("bea", 104, history => set_standing(edit history, 0, :withdrawn, "bea"))
+  expect not may_forge("bea", 104, history => set_standing(edit history, 0, :withdrawn, "bea"))
 }
 
 test "nobody withdraws a report from a closed trial" {
@@ -172,26 +185,26 @@ test "nobody withdraws a report from a closed trial" {
 
 test "a withdrawal is final" {
   (user, standing) = (each("ann", "bea"), each(Standing.filed, :upheld, :set_aside))
-  expect not may_change(user, 102, history => set_standing(edit history, 1, standing, user))
-  expect not may_change(user, 102, history => set_standing(edit history, 1, standing, none))
+  expect not may_forge(user, 102, history => set_standing(edit history, 1, standing, user))
+  expect not may_forge(user, 102, history => set_standing(edit history, 1, standing, none))
 }
 
 test "a ruling is in the name of the breeder who made it, and is never wiped" {
   standing = each(Standing.upheld, :set_aside)
-  expect may_change("bea", 102, history => set_standing(edit history, 0, standing, "bea"))
-  expect not may_change("bea", 101, history => set_standing(edit history, 0, standing, "cy"))
-  expect not may_change("bea", 101, history => set_standing(edit history, 0, standing, none))
-  expect not may_change("bea", 102, history => set_standing(edit history, 0, :set_aside, "cy"))
-  expect not may_change("bea", 102, history => set_standing(edit history, 0, :filed, "bea"))
+  expect may_forge("bea", 102, history => set_standing(edit history, 0, standing, "bea"))
+  expect not may_forge("bea", 101, history => set_standing(edit history, 0, standing, "cy"))
+  expect not may_forge("bea", 101, history => set_standing(edit history, 0, standing, none))
+  expect not may_forge("bea", 102, history => set_standing(edit history, 0, :set_aside, "cy"))
+  expect not may_forge("bea", 102, history => set_standing(edit history, 0, :filed, "bea"))
 }
 
 test "a plot's revision goes up with each change to its reports, and never goes back" {
-  expect not may_change("bo", 101, history => history.reports.push(report_by("bo", close(10))))
-  expect not may_change("ann", 101, history => { history.reports[0].standing = :withdrawn })
-  expect not may_change("bea", 101, history => { history.revision -= 1 })
+  expect not may_forge("bo", 101, history => history.reports.push(report_by("bo", close(10))))
+  expect not may_forge("ann", 101, history => { history.reports[0].standing = :withdrawn })
+  expect not may_forge("bea", 101, history => { history.revision -= 1 })
   expect not may_change("bea", 101, history => {
-    history.uphold(1, "bea")
-    history.revision = each(2, 3)
+    history.uphold(1, "bea", seen_now(history))
+    forge(edit history, it => { it.revision = each(2, 3) })
   })
 }
 
@@ -199,7 +212,7 @@ test "every plot is in a trial, and has a variety" {
   expect not is_allowed("bea", db => sow(edit db, ("beans", 101)))
   expect not is_allowed("bea", db => db.trials.remove("peas"))
   expect not is_allowed("bea", db => db.varieties.remove(("peas", 101)))
-  expect not is_allowed("bea", db => db.plots.put(("peas", 103), History {}))
+  expect not is_allowed("bea", db => db.plots.put(("peas", 103), History()))
 }
 
 fn move_west(edit db: State, id: Str) {

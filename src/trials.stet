@@ -90,7 +90,7 @@ spec fn is_card_of(
     and card.today == today
     and card.plots_to_check == to_check
     and card.zone == trial.zone
-    and card.has_reports == db.has_reports(id)
+    and card.has_reports == db.is_reported_on(id)
 }
 
 export query zones(_user: User) -> List<Text> { tzdata.names() }
