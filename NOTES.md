@@ -1,18 +1,13 @@
 # Notes
 
 ## Open questions for the owner
-- **Is a variety earlier if its last span ends on the very day that the other's first begins?** Not here. Visits are kept by the day, so nobody knows which plot was seen first.
-- **Do "close" and "flowering" on the same day contradict each other?** They do here, for the same reason, and the breeder chooses.
-- **What should become of a plot that dies, or never flowers?** It stays on the walk until the trial is closed, and its variety is never called earlier. The brief says "all its plots", so there's no way to write one off.
-- **May scouts know what grows in a plot?** Not here. They score blind, so that what they expect of a variety can't color a report.
-- **Are 500 reports by one person on one plot enough?** The brief has no limit, but thousands on a plot stall the disputes screen. A much higher one would need each report saved by itself.
-- **May the sample trial be deleted?** Not here, since it has reports, so it can only be closed. Two breeders who load it at the same moment get one each.
+There are none.
 
 ## Rules that must always hold
 Who may see and do what:
 - Only people who were invited can see anything. They all see every trial.
 - A **scout** sees the walk, the plots and everyone's reports, checks in on plots, and can withdraw a report of their own.
-- A scout can't find out which variety grows in a plot, or how the varieties compare.
+- Scouts score blind. They can't find out which variety grows in a plot, or how the varieties compare.
 - A **breeder** can do all that a scout can. Only a breeder sets up a trial, its limit and its plots, and chooses between reports. Breeders invite scouts.
 - An **admin** is a breeder who also gives out roles.
 
@@ -30,12 +25,12 @@ Spans and the walk:
 - A plot is on today's walk if waiting for the next walk could make its span wider than the limit.
 
 Disputes:
-- Two reports contradict each other if one saw flowers, and the other saw none on that day or a later one.
+- Two reports contradict each other if one saw flowers, and the other saw none on that day or a later one. So "close" and "flowering" on one day are a dispute.
 - Both are kept, and the plot is left out of comparisons until a breeder chooses. Nothing that a scout does can end a dispute.
 - No report is upheld or set aside unless the breeder saw the plot's reports as they then stood.
 
 Comparisons:
-- One variety is called earlier only when all its plots' spans end before any of the other's begin.
+- One variety is called earlier only when all its plots' spans end before any of the other's begin. Spans that only share a day give no verdict.
 - A variety whose plots are all in dispute is neither earlier nor later than any other. It's "not compared", where one whose spans settle nothing is "can't tell".
 
 ## Other rules that a user would notice
@@ -51,6 +46,7 @@ Comparisons:
 - "Close" doesn't make a plot due sooner, but a scout can add the close plots to their walk.
 - The walk assumes that the next one is tomorrow. A scout can choose a longer break, up to the limit or a week.
 - The walk goes up one row and back down the next that has a stop. A plot stays on it for the rest of the day once it's checked.
+- A plot that dies or never flowers stays on the walk until the trial is closed. There's no way to write one off.
 - A plot in dispute keeps coming due until someone reports flowers after its last visit without them.
 - A scout's own reports can contradict each other, and that's a dispute like any other.
 - Nobody can withdraw a report that's contradicted, that a breeder has ruled on, or that's in a closed trial. That goes for a breeder's own reports too.
@@ -60,4 +56,4 @@ Comparisons:
 - Variety names are one variety if they differ only in case, in invisible characters, or in the kind or amount of space around their words. The varieties, the table of plots and its download spell it as its first plot does.
 - In a download, a variety that a spreadsheet would take for a number or a date, such as 3-4, has a ' before it.
 - A plot or a trial can be deleted only until its first report. After that a trial can be closed, and reopened. Disputes can still be settled in a closed one.
-- The sample trial is offered while there are no trials. Its first reports are by three made-up scouts, and like any others they're never deleted.
+- The sample trial is offered while there are no trials. Its first reports are by three made-up scouts, and like any others they're never deleted. So it can be closed, but not deleted. Two breeders who load it at the same moment get one each.

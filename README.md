@@ -1,6 +1,6 @@
 # Caught in Flower
 
-A walking board for seed trials. Scouts get today's walk, which has the plots whose flowering spans are about to grow too wide, and check in on each with one tap. The breeder pastes in the field plan, sets the limit, chooses between reports that contradict each other, and sees which varieties are definitely earlier. Scouts never see the varieties. NOTES.md has the rules, and some open questions.
+A walking board for seed trials. Scouts get today's walk, which has the plots whose flowering spans are about to grow too wide, and check in on each with one tap. The breeder pastes in the field plan, sets the limit, chooses between reports that contradict each other, and sees which varieties are definitely earlier. Scouts never see the varieties. NOTES.md has the rules.
 
     ADMIN_EMAIL=you@example.com ADMIN_PASSWORD=a-long-password stet run --watch
 
