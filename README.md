@@ -45,22 +45,22 @@ For every ruling, including one by a mutation that's added later (src/history.st
 The proofs stop at these points:
 - They take the library's word for the store, for who is signed in, and for the day in a time zone.
 - They say nothing of a call that panics, of how long a reply takes, or of what a view draws.
-- A revision stands for what the breeder saw. The proofs don't stop code that forges one on purpose, as by decoding it from JSON, or a function in src/history.stet that isn't a method and writes a ruling itself.
+- A revision stands for what the breeder saw. Nothing stops new code from using one plot's revision for another, or forging one, as by decoding it from JSON. Nor is a function in src/history.stet stopped from writing a ruling itself, unless it's a method.
 - The rules for every mutation are about this build's changes, and not about rows that another release saved.
 
 ## What's only checked at each save
 That every plot has a trial and a variety, and that only a breeder sets someone else's name.
 
 ## What's only tested
-src/season.tests plays random seasons, in which two scouts and two breeders report, withdraw, choose and change the settings, and the server restarts. After each step it compares the walk, the disputes and the varieties with a plain model, src/plain_trial.tests. src/season_page.tests does the same for those three screens, each evening of two seasons. These rest on that, or on examples:
+src/season.tests plays random seasons, in which two scouts and two breeders report, withdraw, choose and change the settings, including the time zone, and the server restarts. After each step it compares the walk, the disputes and the varieties with a plain model, src/plain_trial.tests. src/season_page.tests does the same for those three screens, each evening of two seasons. These rest on that, or on examples:
 - All that the page shows or downloads, including that it hands the proved functions the right plots, and sends the revision that the breeder saw.
 - Each stop's last report, the preview of each choice, which names are one variety, the order of the varieties, and that each is listed once.
 - That the field's day changes at its own midnight, and the day that a plot's form suggests.
 - Reading a field plan, that a breeder is shown the variety which a plot was given, and that a valid change to a trial, its plots or its people is accepted.
-- That a report is saved once through lost replies and crashes, and that reports, withdrawals and choices which race each other end well.
+- That a report is saved once through lost replies and crashes, and that reports, withdrawals, choices and changes of time zone which race each other end well.
 - That each call refuses those whom it isn't for, and that no mutation gives a variety away.
 
-test/largest_trial.mjs gives the built server the largest field, with 2,000 varieties, 20,000 reports and 500 disputes. It checks each list's answers, and uses the walk, varieties, disputes and plot screens in Chromium. It also makes the largest dispute that one person can. It prints how long each took, but only fails on time if something hangs.
+test/largest_trial.mjs gives the built server the largest field, with 2,000 varieties, 20,000 reports and 500 disputes. It checks each list's answers, tries to change its time zone, and uses the walk, varieties, disputes and plot screens in Chromium. It also makes the largest dispute that one person can. It prints how long each took, but only fails on time if something hangs.
 
 ## The code
 Start at share/flowering.stet, walking.stet and comparing.stet, which are the rules as plain functions. src/state.stet has the saved data, src/access.stet says who may see and do what, and the other files in src/ export what the screens in site/src/ call.

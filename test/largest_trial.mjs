@@ -125,6 +125,14 @@ async function checkLists(trial_id) {
   );
 }
 
+async function checkSettings(id) {
+  const was = await call("trials/details", { id });
+  const save = change => call("trials/update", { id, details: { was, now: { ...was, ...change } } });
+  await timed("a refused move", () =>
+    assert.rejects(save({ zone: "Europe/Berlin" }), /got 400: .*The time zone can't be changed/));
+  assert.equal((await timed("a new name", () => save({ name: "Largest" }))).name, "Largest");
+}
+
 // They're sent at once, and just one of them is too many.
 async function checkLargestDispute() {
   const details = { name: "Busy", limit: 3, starts_on: "2020-01-01", zone };
@@ -198,6 +206,7 @@ try {
   const trial_id = await layOut();
   await timed("20,000 reports", () => fileReports(trial_id));
   await checkLists(trial_id);
+  await checkSettings(trial_id);
   await checkLargestDispute();
   if (chromium) {
     await withTab(async tab => {
