@@ -1,14 +1,14 @@
 # Notes
 
 ## Open questions for the owner
-There are none.
+- Should a day of loss before scouting started be refused? It's accepted, since seed can drown before then. But a mistyped month or year then leaves the plot with no visit alive, so it holds no verdict back. The day is shown in the table of plots, and the plot can be restored and written off again.
 
 ## Rules that must always hold
 Who may see and do what:
 - Only people who were invited can see anything. They all see every trial.
-- A **scout** sees the walk, the plots and everyone's reports, checks in on plots, and can withdraw a report of their own.
-- Scouts score blind. They can't find out which variety grows in a plot, or how the varieties compare.
-- A **breeder** can do all that a scout can. Only a breeder sets up a trial, its limit and its plots, and chooses between reports. Breeders invite scouts.
+- A **scout** sees the walk, the plots and everyone's reports, checks in on plots, flags them as lost, and can withdraw a report of their own.
+- Scouts score blind. They can't find out which variety grows in a plot, how the varieties compare, or the reason for a write-off.
+- A **breeder** can do all that a scout can. Only a breeder sets up a trial, its limit and its plots, chooses between reports, dismisses a flag, and writes off or restores a plot. Breeders invite scouts.
 - An **admin** is a breeder who also gives out roles.
 
 Reports:
@@ -17,12 +17,21 @@ Reports:
 - No report is taken for a day in the future or before scouting starts, and a closed trial takes none.
 - One person makes at most 500 reports on one plot, including any that no longer count.
 
+Lost plots:
+- A flag changes no span, walk or verdict. A plot has one open flag at most, and a closed trial takes none.
+- A lost plot never has a "Flowering" report that counts.
+- Writing off or restoring a plot never changes a report, so a restored plot's reports count just as before.
+- A lost plot takes no check-in, withdrawal, ruling, flag or second write-off. The day of loss is never in the future.
+- Several plots are written off all together, or not at all.
+- No flag is dismissed, and no plot is written off or restored, unless the breeder saw its reports, flags and write-offs as they then stood.
+- Each of those steps stays in the plot's history, with who took it and when. A plot that has one is never deleted, and nor is its trial.
+
 Time zones:
-- Once a trial has a report, its time zone never changes, whoever asks and by whatever means. A report that's withdrawn or set aside fixes it too. This binds admins, closed trials and the sample.
+- Once a trial has a report, a flag or a write-off, its time zone never changes, whoever asks and by whatever means. One that's withdrawn, set aside, dismissed or undone fixes it too. This binds admins, closed trials and the sample.
 
 Spans and the walk:
 - A plot's span runs from the last visit without flowers to the first with them. "Close" is a visit without flowers.
-- A plot is on today's walk if waiting for the next walk could make its span wider than the limit.
+- A plot is on today's walk if waiting for the next walk could make its span wider than the limit. A lost plot never is.
 
 Disputes:
 - Two reports contradict each other if one saw flowers, and the other saw none on that day or a later one. So "close" and "flowering" on one day are a dispute.
@@ -31,7 +40,9 @@ Disputes:
 
 Comparisons:
 - One variety is called earlier only when all its plots' spans end before any of the other's begin. Spans that only share a day give no verdict.
-- A variety whose plots are all in dispute is neither earlier nor later than any other. It's "not compared", where one whose spans settle nothing is "can't tell".
+- A lost plot is left out of "all its plots", and never stops its variety from being later.
+- No variety is called earlier than another if one of its lost plots was seen alive, without flowers, on or after the day that the other's first compared span begins. A plot was seen alive at each visit that counts from before its day of loss.
+- A variety whose plots are all lost or in dispute is neither earlier nor later than any other. It's "not compared", where one whose spans settle nothing is "can't tell".
 
 ## Other rules that a user would notice
 - A span's width is the days between its two visits, and may equal the limit. With a limit of 3, a plot without flowers on Monday is due on Thursday, and overdue from Friday.
@@ -40,20 +51,28 @@ Comparisons:
 - A span is open on a side that has had no visit. So a plot that hasn't flowered stops its variety from being earlier, and one that was never seen without flowers stops it from being later.
 - "Today" is the day in the trial's time zone. A tap on the walk is dated by the server, and a plot's own form takes earlier days too. It suggests the day on which the stage was chosen, even if it's sent later.
 - A save that would change a fixed time zone is refused whole. If that's from a screen that was opened before the first report, the form then puts the zone back and keeps the rest, so a second Save goes through.
-- Until the first report, a trial's forms say that the zone will be fixed then. Afterwards, Settings shows the zone and why it's fixed, and doesn't offer to change it.
+- Until the first report, flag or write-off, a trial's forms say that the zone will be fixed then. Afterwards, Settings shows the zone and why it's fixed, and doesn't offer to change it.
 - A trial that an earlier release moved keeps the zone that it has now, and its reports keep their days. A plot with a report that's dated tomorrow counts as checked today.
 - There's no walk before scouting starts. From then on, a plot that nobody has visited is due for a first look. Moving the start doesn't affect reports that are already saved.
 - "Close" doesn't make a plot due sooner, but a scout can add the close plots to their walk.
 - The walk assumes that the next one is tomorrow. A scout can choose a longer break, up to the limit or a week.
 - The walk goes up one row and back down the next that has a stop. A plot stays on it for the rest of the day once it's checked.
-- A plot that dies or never flowers stays on the walk until the trial is closed. There's no way to write one off.
+- A plot that dies or never flowers stays on the walk until it's written off or the trial is closed.
 - A plot in dispute keeps coming due until someone reports flowers after its last visit without them.
 - A scout's own reports can contradict each other, and that's a dispute like any other.
 - Nobody can withdraw a report that's contradicted, that a breeder has ruled on, or that's in a closed trial. That goes for a breeder's own reports too.
 - Choosing a report sets aside those that contradict it. A breeder can also set aside a report that nothing contradicts, or choose one that was set aside. To reject both sides of a dispute, they choose one and then set it aside. A new contradiction starts a new dispute.
+- Disputes has one card for the reports whose choice would set aside the same others. Its button chooses the one that's nearest to flowering: the last without flowers, or the first with them. A plot's page can choose any of them.
+- The reason for a flag or a write-off is 1 to 300 characters, and not blank. Everyone can read a flag's, even if a breeder wrote it.
+- A plot can be flagged before scouting starts, or once it has flowered. A flag doesn't hold up a choice between reports that's being made at the time.
+- Writing a plot off closes its flag, and restoring the plot doesn't reopen that. The form suggests the day of the earliest open flag among its plots, or else today.
+- A plot with a "Flowering" report that counts can't be written off, so neither can one in dispute. Dismissing, writing off and restoring work in a closed trial too.
+- Several plots are written off by ticking them in the table of plots, or in the list of flags. If one changes after it's ticked, the write-off is refused, with its number, until the breeder says that they've read it again.
+- In the table of plots and its download, a lost plot's "Last without flowers" is its last visit alive. The chart marks that day.
+- A variety's findings name every lost plot in the trial, since they cover every other variety. They say which lost plots are all that hold a verdict back, whichever of the two varieties is picked.
 - A field has up to 50 rows of 40 plots. Plot 203 is the third in row 2. A plan that overlaps an existing plot adds nothing.
 - A plan's cells are split at tabs if it has any, and otherwise at commas, so a single column of names with commas needs quotes. A cell in quotes is one plot, and a quote that's left open is refused.
 - Variety names are one variety if they differ only in case, in invisible characters, or in the kind or amount of space around their words. The varieties, the table of plots and its download spell it as its first plot does.
 - In a download, a variety that a spreadsheet would take for a number or a date, such as 3-4, has a ' before it.
-- A plot or a trial can be deleted only until its first report. After that a trial can be closed, and reopened. Disputes can still be settled in a closed one.
+- A plot or a trial can be deleted only until its first report, flag or write-off. After that a trial can be closed, and reopened. Disputes can still be settled in a closed one.
 - The sample trial is offered while there are no trials. Its first reports are by three made-up scouts, and like any others they're never deleted. So it can be closed, but not deleted. Two breeders who load it at the same moment get one each.
