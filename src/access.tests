@@ -4,6 +4,8 @@ import server/scenarios { TestClient, anonymous }
 import server/two_worlds
 import ./account { joined, signed_in }
 import ./disputes
+import ./history { Version }
+import ./losses
 import ./main { play }
 import ./people { invited }
 import ./plots
@@ -60,6 +62,9 @@ fn try_calls_on_a_plot(scout: TestClient, trial: Str) {
   _ = scout.post_call(Server.disputes.choose(trial, 101, 0, Seen.of(1)))
   _ = scout.post_call(Server.disputes.set_aside(trial, 101, 0, Seen.of(1)))
   scout.send(Server.reports.withdraw(trial, 101, 0))
+  scout.send(Server.losses.flag(trial, 101, "Deer"))
+  seen = Seen.of(Version { number: 101, revision: 2, step_count: 1 })
+  _ = scout.post_call(Server.losses.dismiss(trial, seen))
   _ = scout.post_call(Server.plots.correct_variety(trial, 101, Edit.of("Avola", "Dido")))
   _ = scout.post_call(Server.plots.remove(trial, 101, Seen.of("Avola")))
   _ = scout.post_call(Server.trials.update(trial, Edit.of(peas(), peas())))
@@ -75,7 +80,7 @@ const only_for_admins = """
 const not_for_scouts = """
   /_calls/* except /_calls/account/* /_calls/reset/* /_calls/session /_calls/sign_out
   /_calls/trials/list /_calls/trials/overview /_calls/trials/zones /_calls/plots/list
-  /_calls/reports/* /_calls/walk/board
+  /_calls/reports/* /_calls/walk/board /_calls/losses/flag
   """
 
 // This is called for each of two users, on one server. If the test can't make an export work, it

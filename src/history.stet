@@ -1,7 +1,9 @@
-// A plot's reports, and all that can happen to them. A report is known by its place in the list,
-// which only ever grows.
+// A plot's reports and the steps towards losing it, and all that can happen to them. Each is known
+// by its place in its list, which only ever grows.
 import calls { Seen }
 import server/store
+import ../share/days { Day }
+import ../share/field { PlotNumber }
 import ../share/flowering { Visit }
 
 // For one person on one plot. A plot's cost grows with the square of its reports, and a limit for
@@ -31,11 +33,30 @@ pub fn Report.counts(self) -> Bool {
   @standing is :filed | :upheld
 }
 
-// `revision` goes up with each change, so that a breeder can't decide from an old screen. Other
-// modules can only change a History through its methods.
-pub type History { pub readonly reports: List<Report> = [], pub readonly revision: Int = 0 }
+pub type Reason = Text
+  where not it.is_blank() and it.char_count() <= 300, "Give a reason of up to 300 characters."
+
+pub type Action = flagged(reason: Reason) | dismissed
+
+// Who took a step, and when. `day` is the field's.
+pub data Stamp { user_id: Text, day: Day, at: Moment }
+
+pub data Step { action: Action, stamp: Stamp }
+
+// Stands for all of a plot's reports and steps, as they were when a breeder read them.
+pub data Version { number: PlotNumber, revision: Int, step_count: Int }
+
+// `revision` goes up with each change to the reports, so that a breeder can't decide from an old
+// screen. Other modules can only change a History through its methods.
+pub type History {
+  pub readonly reports: List<Report> = [],
+  pub readonly revision: Int = 0,
+  pub readonly steps: List<Step> = [],
+}
   // These two are the only ways to rule on a report, and each checks what the breeder saw.
   claim every method except [uphold, set_aside] { @has_no_ruling_since(old self) }
+  // The same goes for this one, and the steps that only a breeder takes.
+  claim every method except [dismiss_flag] { @has_only_flags_since(old self) }
 
 pub History is store.Row
 
@@ -88,7 +109,7 @@ pub fn History.report(self, index: Int) -> Report {
 // A report is taken even if it contradicts the others.
 pub fn History.file(edit self, take report: Report) {
   proved require report.standing == :filed
-  claim @reports == old @reports + [report] and @revision > old @revision
+  claim @reports == old @reports + [report] and @revision > old @revision and @steps == old @steps
 
   @reports.push(report)
   @revision += 1
@@ -149,10 +170,49 @@ fn History.report_to_rule_on(self, index: Int, seen: Seen<Int>) -> Report {
   report
 }
 
+// ## Flags. Only the latest step is in force, so a plot has one open flag at most.
+
+pub fn History.has_open_flag(self) -> Bool { @steps.last()?.action is some(:flagged(_)) }
+
+pub fn History.version(self, number: PlotNumber) -> Version {
+  Version { number, revision: @revision, step_count: @steps.size }
+}
+
+pub fn History.flag(edit self, number: PlotNumber, reason: Reason, stamp: Stamp) {
+  claim succeeds == not (old self).has_open_flag()
+  claim if fails { self == old self } else { @adds_step_to(old self, :flagged(reason), stamp) }
+
+  if @has_open_flag() {
+    fail calls.invalid("Plot {number} has already been flagged.")
+  }
+
+  @steps.push(Step { action: :flagged(reason), stamp })
+}
+
+pub fn History.dismiss_flag(edit self, seen: Seen<Version>, stamp: Stamp) {
+  claim succeeds == ((old self).is_at(seen.value) and (old self).has_open_flag())
+  claim if fails { self == old self } else { @adds_step_to(old self, :dismissed, stamp) }
+
+  @check_seen(seen)
+  if not @has_open_flag() {
+    fail calls.invalid("Plot {seen.value.number} has no open flag.")
+  }
+
+  @steps.push(Step { action: :dismissed, stamp })
+}
+
+fn History.check_seen(self, seen: Seen<Version>) {
+  number = seen.value.number
+  seen.check_unchanged(
+    @version(number),
+    "Plot {number} has changed since you looked. Read it again before you decide.",
+  )
+}
+
 // ## What each change does, for the claims here and on the mutations
 
-// Every change to a plot raises its revision (`State.rules`), so a ruling is only ever made on the
-// reports that the breeder saw.
+// Every change to a plot's reports raises its revision (`State.rules`), so a ruling is only ever
+// made on the reports that the breeder saw.
 pub spec fn History.may_rule_on(self, index: Int, seen_revision: Int) -> Bool {
   seen_revision == @revision
     and 0 <= index < @reports.size
@@ -165,8 +225,23 @@ spec fn History.has_no_ruling_since(self, was: History) -> Bool {
   }
 }
 
+// Steps are only ever added (`State.rules`), so their number stands for them.
+pub spec fn History.is_at(self, seen: Version) -> Bool {
+  seen.revision == @revision and seen.step_count == @steps.size
+}
+
+spec fn History.has_only_flags_since(self, was: History) -> Bool {
+  every i, step in @steps { step.action is :flagged(_) or was.steps.get(i) == step }
+}
+
+pub spec fn History.adds_step_to(self, was: History, action: Action, stamp: Stamp) -> Bool {
+  @reports == was.reports
+    and @revision == was.revision
+    and @steps == was.steps + [Step { action, stamp }]
+}
+
 spec fn History.is_revision_of(self, was: History) -> Bool {
-  @reports.size == was.reports.size and @revision > was.revision
+  @reports.size == was.reports.size and @revision > was.revision and @steps == was.steps
 }
 
 pub spec fn History.is_withdrawal_of(self, was: History, index: Int) -> Bool {

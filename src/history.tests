@@ -8,9 +8,11 @@ pub fn report_by(scout_id: Str, visit: Visit) -> Report {
 pub fn seen_now(history: History) -> Seen<Int> { Seen.of(history.revision) }
 
 // Lets a test make a History that its methods never would.
-pub data Forgery { reports: List<Report>, revision: Int = 0 }
+pub data Forgery { reports: List<Report>, revision: Int = 0, steps: List<Step> = [] }
 
-pub fn Forgery.history(self) -> History { History { reports: @reports, revision: @revision } }
+pub fn Forgery.history(self) -> History {
+  History { reports: @reports, revision: @revision, steps: @steps }
+}
 
 fn history_of(visits: [Visit]) -> History {
   var history = History {}

@@ -39,7 +39,7 @@ pub fn is_own_ruling(new: Report, user_id: Str) -> Bool {
 
 // So a breeder who saw this revision has seen these very reports.
 pub fn counts_revisions(was: History, new: History) -> Bool {
-  new.revision > was.revision or new == was
+  new.revision > was.revision or (new.revision == was.revision and new.reports == was.reports)
 }
 
 // All that a scout can do to a report is withdraw it, if it's theirs and isn't part of a dispute.

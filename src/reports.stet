@@ -7,7 +7,8 @@ import ../share/field { PlotNumber, VarietyName }
 import ../share/flowering { Span, span_of, Stage, Status, status_of, Visit }
 import ./access
 import ./account
-import ./history { History, max_reports_each, Report }
+import ./history { History, max_reports_each, Report, Version }
+import ./losses { ShownStep }
 import ./state { PlotKey, State, Trial }
 
 pub type Note = history.Note
@@ -33,6 +34,9 @@ pub data PlotRecord {
   span: Span?,
   reports: List<ShownReport>,
   revision: Int,
+  steps: List<ShownStep>,
+  flag: ShownStep?,  // the open one
+  version: Version,
 }
 
 export query of_plot(user: User, db: State, trial_id: Text, number: PlotNumber) -> PlotRecord {
@@ -54,6 +58,14 @@ export query of_plot(user: User, db: State, trial_id: Text, number: PlotNumber) 
       }
   }
 
+  // The same goes for the steps that its version stands for.
+  claim if succeeds and db.plots.row((trial_id, number)) is some(saved) {
+    result.version.number == number
+      and saved.is_at(result.version)
+      and result.steps.size == saved.steps.size
+      and (result.flag is not none) == saved.has_open_flag()
+  }
+
   key = (trial_id, number)
   trial = access.trial(db, user, trial_id)
   plot = access.plot(db, user, key)
@@ -66,6 +78,9 @@ export query of_plot(user: User, db: State, trial_id: Text, number: PlotNumber) 
     span: span_of(visits),
     reports: reports.sorted_by(report => report.visit.day),
     revision: plot.revision,
+    steps: List.filled_by(plot.steps.size, index => losses.shown(db, plot, index)),
+    flag: losses.open_flag(db, plot),
+    version: plot.version(number),
   }
 }
 

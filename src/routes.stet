@@ -4,6 +4,7 @@ import server/http
 import ./account
 import ./account_mail
 import ./disputes
+import ./losses
 import ./people
 import ./plots
 import ./reports
@@ -25,6 +26,7 @@ pub fn config() -> http.Config {
 pub fn add(edit router: backend.Router) {
   account.add_routes(edit router)
   disputes.add_routes(edit router)
+  losses.add_routes(edit router)
   people.add_routes(edit router)
   plots.add_routes(edit router)
   reports.add_routes(edit router)

@@ -8,12 +8,13 @@ import server/store
 import ../share/days { Day }
 import ../share/field { PlotNumber, VarietyName }
 import ../share/trial_settings { Limit, TrialName }
-import ./history { History, max_reports_each, Report }
+import ./history { History, max_reports_each, Report, Stamp }
 import ./report_rules {
   all_changed_reports, all_new_reports, counts_revisions, is_own_ruling, is_own_withdrawal,
   keeps_reports, only_withdraws_own,
 }
 import ./roles { Role }
+import ./step_rules { all_new_steps, keeps_steps, may_follow }
 
 pub type UserName = Text
   where not it.is_blank() and it.char_count() <= 100, "Enter a name of up to 100 characters."
@@ -42,6 +43,10 @@ pub fn Trial.today(self, now: Moment) -> Day {
 }
 
 pub fn Trial.is_walked_on(self, day: Day) -> Bool { not @is_closed and @first_day <= day }
+
+pub fn Trial.stamp(self, user_id: Str, now: Moment) -> Stamp {
+  Stamp { user_id, day: @today(now), at: now }
+}
 
 // A trial's id, and a plot's number in it.
 pub type PlotKey = (Text, PlotNumber)
@@ -167,6 +172,29 @@ pub State is saved_state.Stored {
 
     kept_few = tx.keeps_rule("nobody piles up reports on a plot", are_few)
     proved require kept_few
+
+    are_steps_kept = plots.all_changes(before.plots, (_, was, new) => keeps_steps(was, new))
+    kept_steps = tx.keeps_rule("no flag or write-off is rewritten or deleted", are_steps_kept)
+    proved require kept_steps
+
+    are_only_flags = plots.all_changes(before.plots, (_, was, new) => {
+      all_new_steps(was, new, (_, step) => step.action is :flagged(_))
+    })
+
+    kept_decisions =
+      tx.keeps_rule("only a breeder decides whether a plot is lost", is_breeder or are_only_flags)
+    proved require kept_decisions
+
+    are_in_turn = plots.all_changes(before.plots, (key, was, new) => {
+      all_new_steps(was, new, (previous, step) => {
+        trials.get(key.0) is some(trial)
+          and step.stamp == trial.stamp(tx.user_id, tx.now)
+          and may_follow(previous, step, trial.is_closed)
+      })
+    })
+
+    kept_turns = tx.keeps_rule("a step is its sender's own, from today, and in turn", are_in_turn)
+    proved require kept_turns
 
     // Days that were counted in different zones can't be compared.
     are_zones_kept = trials.all_changes(before.trials, (id, was, new) => {

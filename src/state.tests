@@ -4,7 +4,7 @@ import error
 import time
 import ../share/days { date_of }
 import ../share/flowering { close, in_flower, not_yet }
-import ./history { Forgery, report_by, seen_now, Standing }
+import ./history { Action, Forgery, report_by, seen_now, Standing, Step }
 
 // It's day 10, in a trial that started on day 2.
 const day_ten = Moment.epoch() + 250h
@@ -39,7 +39,12 @@ fn sow(edit db: State, key: PlotKey, reports: [Report] = []) {
 
 // Changes a plot without History's methods, as a careless new one might.
 fn forge(edit history: History, make_edit: fn(edit Forgery)) {
-  var forgery = Forgery { reports: history.reports, revision: history.revision }
+  var forgery = Forgery {
+    reports: history.reports,
+    revision: history.revision,
+    steps: history.steps,
+  }
+
   make_edit(edit forgery)
   history = forgery.history()
 }
@@ -266,4 +271,62 @@ test "nobody piles up reports on a plot" {
   })
 
   expect is_taken == (added == 499)
+}
+
+// ## Flags and write-offs
+
+const flagged = Action.flagged("Deer")
+
+fn step_by(user_id: Str, action: Action) -> Step {
+  Step { action, stamp: Stamp { user_id, day: 10, at: day_ten } }
+}
+
+// Plot 102 has no flowers, and Bea has taken these steps there.
+fn state_after(actions: [Action]) -> State {
+  var db = sample_state()
+  for action in actions { add_step(edit db, 102, step_by("bea", action)) }
+  db
+}
+
+fn add_step(edit db: State, number: PlotNumber, step: Step) {
+  _ = db.plots.update(("peas", number), it => forge(edit it, history => history.steps.push(step)))
+}
+
+fn may_take(before: State, user_id: Str, action: Action) -> Bool {
+  broken_from(before, user_id, db => add_step(edit db, 102, step_by(user_id, action))) is none
+}
+
+test "a plot has one open flag at most, which only a breeder dismisses" {
+  user = each("ann", "bea")
+  expect may_take(state_after([]), user, flagged)
+  expect not may_take(state_after([flagged]), user, flagged)
+  expect may_take(state_after([flagged]), user, :dismissed) == (user == "bea")
+  expect may_take(state_after([flagged, :dismissed]), user, flagged)
+  expect not may_take(state_after([flagged, :dismissed]), user, :dismissed)
+}
+
+test "a closed trial takes no flag" {
+  var before = state_after([])
+  before.trials.put("peas", Trial { ..peas(), is_closed: true })
+  expect not may_take(before, each("ann", "bea"), flagged)
+}
+
+test "a step is its sender's own, and from today" {
+  own = step_by("bea", flagged).stamp
+  stamp = each(
+    Stamp { ..own, user_id: "ann" },
+    Stamp { ..own, day: 9 },
+    Stamp { ..own, at: day_ten - 1h },
+  )
+
+  expect not is_allowed("bea", db => add_step(edit db, 102, Step { action: flagged, stamp }))
+}
+
+test "not even a breeder can rewrite or delete a step" {
+  steps: List<Step> = each([], [step_by("bea", :flagged("Hail"))], [step_by("ann", flagged)])
+  broken = broken_from(state_after([flagged]), "bea", db => {
+    _ = db.plots.update(("peas", 102), it => forge(edit it, history => { history.steps = steps }))
+  })
+
+  expect broken?.text() == "no flag or write-off is rewritten or deleted"
 }

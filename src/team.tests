@@ -1,7 +1,10 @@
 // The people and the trial that most scenes begin with. A scene begins on Monday, March 1, 2027.
+import calls { Seen }
 import server/scenarios { TestClient }
 import ../share/field { PlotNumber }
 import ../share/flowering { Stage }
+import ./history { Version }
+import ./losses
 import ./main { play }
 import ./people { invited }
 import ./plots
@@ -40,4 +43,25 @@ pub fn Team.disagree_on(self, number: PlotNumber) {
 
 pub fn Team.plot(self, number: PlotNumber) -> PlotRecord {
   @bea.send(Server.reports.of_plot(@trial, number))
+}
+
+// Avola flowered before Bingo in 101, but 103 and 104 never did, and both are overdue.
+pub fn with_laggards(scene: fn(Team)) {
+  with_team(plan: "Avola, Bingo, Avola, Cleo", team => {
+    for (number, day) in [(101, 16), (102, 21), (103, 16), (103, 19), (103, 22), (103, 25)] {
+      team.report(team.ann, number, :not_yet, day)
+    }
+
+    team.report(team.ann, 104, :not_yet, 25)
+    team.report(team.ann, 101, :flowering, 18)
+    team.report(team.ann, 102, :flowering, 23)
+    scene(team)
+  })
+}
+
+// What a breeder sends who has just read this plot.
+pub fn Team.seen(self, number: PlotNumber) -> Seen<Version> { Seen.of(@plot(number).version) }
+
+pub fn Team.flag(self, scout: TestClient, number: PlotNumber) {
+  scout.send(Server.losses.flag(@trial, number, "Eaten by deer"))
 }

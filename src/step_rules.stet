@@ -1,0 +1,27 @@
+// How one change may alter a plot's flags and write-offs. `State.rules` holds every change to
+// these. A plot is none before it's laid out, and after it's removed.
+import ./history { Action, History, Step }
+
+// Each step is where it was, and as it was.
+pub fn keeps_steps(was: History?, new: History?) -> Bool {
+  plot = was else return true
+  changed = new else return plot.steps.is_empty()
+  plot.steps.size <= changed.steps.size
+    and every i in 0..plot.steps.size { plot.steps[i] == changed.steps[i] }
+}
+
+// The rule is given what was done just before each new step, and the step.
+pub fn all_new_steps(was: History?, new: History?, rule: fn(Action?, Step) -> Bool) -> Bool {
+  plot = new else return true
+  every i in (was?.steps.size else 0)..plot.steps.size {
+    rule(plot.steps.get(i - 1)?.action, plot.steps[i])
+  }
+}
+
+pub fn may_follow(previous: Action?, step: Step, is_closed: Bool) -> Bool {
+  is_flagged = previous is some(:flagged(_))
+  match step.action {
+    :flagged(_) => not is_flagged and not is_closed
+    :dismissed => is_flagged
+  }
+}
