@@ -6,5 +6,5 @@ pub type TrialName = Text
 // The widest span that pins a flowering date down closely enough, in days.
 pub type Limit = Int where 1 <= it <= 30, "Choose a limit from 1 to 30 days."
 
-// The code with which a save is refused if it would change the time zone of a trial with reports.
+// The code with which a save is refused if it would change a time zone that's fixed.
 pub const zone_is_fixed = "zone_is_fixed"

@@ -62,6 +62,13 @@ pub History is store.Row
 
 pub fn History.new() -> History { History {} }
 
+pub fn History.is_empty(self) -> Bool { @reports.is_empty() and @steps.is_empty() }
+
+// What a refusal says that these have, if they aren't all empty.
+pub fn name_for(histories: [History]) -> Str {
+  if histories.any(it => not it.reports.is_empty()) { "reports" } else { "flags or write-offs" }
+}
+
 // The visits that spans, walks and comparisons go by.
 pub fn History.visits(self) -> List<Visit> {
   claim every report in @reports { not report.counts() or result.has(report.visit) }

@@ -31,8 +31,8 @@ pub fn listed(db: State, user: User, trial_id: Str) -> List<ListedPlot> {
   }
 
   trial = access.trial(db, user, trial_id)
-  access.plots(db, user, trial_id).map(((key, history)) => {
-    visits = history.visits()
+  access.plots(db, user, trial_id).map(((key, plot)) => {
+    visits = plot.visits()
     ListedPlot {
       number: key.1,
       variety: access.variety(db, user, key),
@@ -55,7 +55,7 @@ export mutation lay_out(user: User, edit db: State, trial_id: Text, plan: Text, 
   for sowing in read_plan(plan, first_row) {
     invariant every other: PlotKey {
       identical(db.plots.row(other), (old db).plots.row(other))
-        or ((old db).plots.row(other) is none and db.plots.row(other)?.reports.size == 0)
+        or ((old db).plots.row(other) is none and db.plots.row(other)?.is_empty() == true)
     }
 
     key = (trial_id, sowing.number)
@@ -90,8 +90,9 @@ export mutation remove(
 ) {
   key = (trial_id, number)
   variety.check_unchanged(access.variety_to_manage(db, user, key))
-  if not access.plot(db, user, key).reports.is_empty() {
-    fail calls.invalid("Plot {number} has reports, which are always kept.")
+  plot = access.plot(db, user, key)
+  if not plot.is_empty() {
+    fail calls.invalid("Plot {number} has {history.name_for([plot])}, which are always kept.")
   }
 
   db.plots.remove(key)

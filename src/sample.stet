@@ -51,6 +51,7 @@ export mutation load(user: User, edit db: State, edit tx: Tx, zone: Text) -> Tex
         or ((old db).plots.row(other) is none
           and other.0 == id
           and db.plots.row(other) is some(plot)
+          and plot.steps.is_empty()
           and plot.reports.all(report => is_sample_report(report, trial.first_day)))
     }
 
@@ -71,6 +72,7 @@ fn pea_in(index: Int) -> Pea {
 // The scouts follow the board, but now and then they pass a plot by, or look at it early.
 fn history_of(index: Int, trial: Trial, now: Moment) -> History {
   claim every report in result.reports { is_sample_report(report, trial.first_day) }
+  claim result.steps.is_empty()
 
   flowering_day = trial.first_day + pea_in(index).flowers_after + index % 5 / 2 - 1
   var plot = History()

@@ -62,17 +62,17 @@ pub type State {
 
 pub State is store.Tables
 
-// This includes reports that no longer count.
-pub fn State.has_reports(self, trial_id: Str) -> Bool {
+// Whether a trial has had a report, a flag or a write-off, even one that no longer counts.
+pub fn State.has_history(self, trial_id: Str) -> Bool {
   // The rules and the code both call this, so their proofs wouldn't notice a mistake in it.
-  claim result == @is_reported_on(trial_id)
+  claim result == @is_under_way(trial_id)
 
-  @plots.all().under(trial_id).to_list().any(((_, plot)) => not plot.reports.is_empty())
+  @plots.all().under(trial_id).to_list().any(((_, plot)) => not plot.is_empty())
 }
 
-pub spec fn State.is_reported_on(self, trial_id: Str) -> Bool {
+pub spec fn State.is_under_way(self, trial_id: Str) -> Bool {
   any key: PlotKey {
-    key.0 == trial_id and @plots.row(key) is some(plot) and plot.reports.size > 0
+    key.0 == trial_id and @plots.row(key) is some(plot) and plot.reports.size + plot.steps.size > 0
   }
 }
 
@@ -199,10 +199,10 @@ pub State is saved_state.Stored {
     // Days that were counted in different zones can't be compared.
     are_zones_kept = trials.all_changes(before.trials, (id, was, new) => {
       trial = was else return true
-      new?.zone == trial.zone or not after.has_reports(id)
+      new?.zone == trial.zone or not after.has_history(id)
     })
 
-    kept_zones = tx.keeps_rule("a trial with reports keeps its time zone", are_zones_kept)
+    kept_zones = tx.keeps_rule("a trial with a history keeps its time zone", are_zones_kept)
     proved require kept_zones
   }
 

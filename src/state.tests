@@ -234,7 +234,7 @@ test "a trial keeps its time zone once it has a report, even one that doesn't co
 
   sow(edit before, ("beans", 102), [Report { ..report_by("ann", close(3)), standing }])
   expect broken_from(before, "bea", db => move_west(edit db, "beans"))?.text()
-    == "a trial with reports keeps its time zone"
+    == "a trial with a history keeps its time zone"
 }
 
 test "a trial can't be moved in the change that files its first report" {
@@ -246,7 +246,7 @@ test "a trial can't be moved in the change that files its first report" {
     move_west(edit db, "peas")
   })
 
-  expect broken?.text() == "a trial with reports keeps its time zone"
+  expect broken?.text() == "a trial with a history keeps its time zone"
 }
 
 // The rules and the mutations share `Trial.today`, so no proof would notice a mistake in it.
@@ -326,6 +326,22 @@ test "not even a breeder can rewrite or delete a step" {
   steps: List<Step> = each([], [step_by("bea", :flagged("Hail"))], [step_by("ann", flagged)])
   broken = broken_from(state_after([flagged]), "bea", db => {
     _ = db.plots.update(("peas", 102), it => forge(edit it, history => { history.steps = steps }))
+  })
+
+  expect broken?.text() == "no flag or write-off is rewritten or deleted"
+}
+
+test "a flag fixes the time zone, and keeps its plot from being deleted" {
+  var before = State {}
+  before.trials.put("peas", peas())
+  sow(edit before, ("peas", 102))
+  add_step(edit before, 102, step_by("ann", flagged))
+  expect broken_from(before, "bea", db => move_west(edit db, "peas"))?.text()
+    == "a trial with a history keeps its time zone"
+
+  broken = broken_from(before, "bea", db => {
+    db.plots.remove(("peas", 102))
+    db.varieties.remove(("peas", 102))
   })
 
   expect broken?.text() == "no flag or write-off is rewritten or deleted"

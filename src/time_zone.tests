@@ -1,4 +1,4 @@
-// A trial's time zone is fixed by its first report.
+// A trial's time zone is fixed by its first report, flag or write-off.
 import calls { Edit, Seen }
 import tasks
 import test_tabs { BrowserTab, css }
@@ -8,6 +8,7 @@ import ../share/field { PlotNumber }
 import ../share/flowering { Stage }
 import ./account { signed_in }
 import ./disputes
+import ./losses
 import ./plots
 import ./reports
 import ./sample
@@ -83,6 +84,31 @@ test "a report that no longer counts fixes the zone, for an admin and in a close
   })
 }
 
+test "a flag fixes the zone, and keeps its plot and its trial, even once it's dismissed" {
+  at_six(team => {
+    team.flag(team.ann, 102)
+    team.bea.send(Server.losses.dismiss(team.trial, team.seen(102)))
+    expect_kept(team)
+  })
+}
+
+// Plot 102 has a history, but no reports.
+fn expect_kept(team: Team) {
+  expect move(team, team.bea, "Europe/Berlin") fails e
+    and e.message == "The time zone can't be changed once a trial has flags or write-offs."
+  expect team.bea.send(Server.plots.remove(team.trial, 102, Seen.of("Bingo"))) fails e
+    and e.message == "Plot 102 has flags or write-offs, which are always kept."
+  expect team.bea.send(Server.trials.delete(team.trial, Seen.of(2))) fails e
+    and e.message.starts_with("This trial has flags or write-offs, which are always kept.")
+
+  tab = open_settings(team)
+  expect shows_fixed(tab, "UTC") and not tab.is_visible("Delete the trial")
+  tab.visit("/trials/{team.trial}/plots/102")
+  expect not tab.is_visible("Remove the plot")
+  tab.visit("/trials/{team.trial}/plots/101")
+  expect tab.is_visible("Remove the plot")
+}
+
 test "the sample's zone is fixed from the start" {
   at_six(team => {
     loaded = Team { ..team, trial: team.bea.send(Server.sample.load("Europe/Berlin")) }
@@ -119,7 +145,7 @@ test "a move that races the first report is either refused, or dates that report
 
 // ## The forms
 
-const warning = "The zone will be fixed at the trial's first report."
+const warning = "The zone will be fixed at the trial's first report, flag or write-off."
 
 fn open_settings(team: Team) -> BrowserTab { team.bea.open_tab("/trials/{team.trial}/settings") }
 

@@ -8,6 +8,7 @@ import ../share/flowering { Status, status_of }
 import ../share/trial_settings { Limit, TrialName, zone_is_fixed }
 import ../share/walking { needs_look, Schedule }
 import ./access
+import ./history
 import ./state { PlotKey, State, Trial }
 
 // What a trial's form holds. `zone` is none until one has been picked.
@@ -21,7 +22,7 @@ pub data Overview {
   today: Day,
   zone: Text,
   is_closed: Bool,
-  has_reports: Bool,
+  has_history: Bool,       // a report, a flag or a write-off
   statuses: List<Status>,  // one for each plot
   plots_to_check: Int,
 }
@@ -50,8 +51,8 @@ fn overview_of(db: State, user: User, id: Str, trial: Trial, today: Day) -> Over
 
   Trial { name, limit, first_day, zone, is_closed } = trial
   histories = access.plots(db, user, id)
-  has_reports = histories.any(((_, history)) => not history.reports.is_empty())
-  plots = histories.map(((_, history)) => history.visits())
+  has_history = histories.any(((_, plot)) => not plot.is_empty())
+  plots = histories.map(((_, plot)) => plot.visits())
   statuses = plots.map(visits => status_of(visits, limit))
   plots_to_check = plots.count(
     visits => trial.is_walked_on(today) and needs_look(visits, Schedule { today, limit })
@@ -64,7 +65,7 @@ fn overview_of(db: State, user: User, id: Str, trial: Trial, today: Day) -> Over
     today,
     zone,
     is_closed,
-    has_reports,
+    has_history,
     statuses,
     plots_to_check,
   }
@@ -90,7 +91,7 @@ spec fn is_card_of(
     and card.today == today
     and card.plots_to_check == to_check
     and card.zone == trial.zone
-    and card.has_reports == db.is_reported_on(id)
+    and card.has_history == db.is_under_way(id)
 }
 
 export query zones(_user: User) -> List<Text> { tzdata.names() }
@@ -109,8 +110,9 @@ export mutation add(user: User, edit db: State, edit tx: Tx, details: Details) -
 export mutation update(user: User, edit db: State, id: Text, details: Edit<Details>) -> Details {
   saved = access.trial_to_manage(db, user, id)
   wanted = details.over(details_of(saved))
-  if wanted.zone != saved.zone and db.has_reports(id) {
-    fail calls.invalid("The time zone can't be changed once a trial has reports.")
+  if wanted.zone != saved.zone and db.has_history(id) {
+    kept = history.name_for(access.plots(db, user, id).map(((_, plot)) => plot))
+    fail calls.invalid("The time zone can't be changed once a trial has {kept}.")
       .with_code(zone_is_fixed)
   }
 
@@ -132,11 +134,13 @@ export mutation delete(user: User, edit db: State, id: Text, plot_count: Seen<In
     invariant every i in 0..done { db.plots.row(keys[i]) is none }
     invariant every other: PlotKey {
       identical(db.plots.row(other), (old db).plots.row(other))
-        or (db.plots.row(other) is none and (old db).plots.row(other)?.reports.size == 0)
+        or (db.plots.row(other) is none and (old db).plots.row(other)?.is_empty() == true)
     }
 
-    if not access.plot(db, user, key).reports.is_empty() {
-      fail calls.invalid("This trial has reports, which are always kept. You can close it instead.")
+    plot = access.plot(db, user, key)
+    if not plot.is_empty() {
+      kept = history.name_for([plot])
+      fail calls.invalid("This trial has {kept}, which are always kept. You can close it instead.")
     }
 
     db.plots.remove(key)

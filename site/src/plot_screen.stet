@@ -31,7 +31,7 @@ view PlotScreen(
           trial_id={trial_id}
           number={number}
           variety={variety}
-          may_remove={@plot.reports.is_empty()}
+          may_remove={@plot.reports.is_empty() and @plot.steps.is_empty()}
         />
       }
     </aside>

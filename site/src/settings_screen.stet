@@ -32,13 +32,13 @@ view SettingsScreen(trial_id: Text) at "/trials/{trial_id}/settings" in TrialFra
       <h2>"Settings"</h2>
       <TrialFields
         details={edit @draft}
-        fixed_zone={if @trial.has_reports { @trial.zone } else { none }}
+        fixed_zone={if @trial.has_history { @trial.zone } else { none }}
       />
       <footer><button class="primary">"Save"</button></footer>
     </form>
     <aside class="stack">
       <Closing trial={@trial}/>
-      if not @trial.has_reports { <Deleting trial={@trial}/> }
+      if not @trial.has_history { <Deleting trial={@trial}/> }
     </aside>
   </div>
 }
@@ -75,7 +75,7 @@ view Deleting(trial: Overview) {
 
   <div class="card stack">
     <h3>"Set up by mistake?"</h3>
-    <p class="muted">"A trial can be deleted until it has its first report."</p>
+    <p class="muted">"A trial can be deleted until it has its first report, flag or write-off."</p>
     <div class="row">
       <button class="danger" on.click={await delete()}>"Delete the trial"</button>
     </div>

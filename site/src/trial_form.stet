@@ -57,7 +57,7 @@ view FixedZone(zone: Text) {
   <div>
     <span>"Time zone: " <b>{zone_option(zone).label}</b></span>
     <small class="hint">
-      "It's fixed because this trial has reports, and days that were counted in different zones can't be compared."
+      "It's fixed because this trial has reports, flags or write-offs, and days that were counted in different zones can't be compared."
     </small>
   </div>
 }
@@ -82,7 +82,7 @@ view ZoneField(edit zone: Draft<Text?>) {
       />
     </label>
     <small class="hint">
-      "The field's clock decides what “today” is. The zone will be fixed at the trial's first report."
+      "The field's clock decides what “today” is. The zone will be fixed at the trial's first report, flag or write-off."
     </small>
   </div>
 }
