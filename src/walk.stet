@@ -6,6 +6,7 @@ import ../share/trial_settings { Limit }
 import ../share/walking { Need, need_of, needs_look, Schedule }
 import ./access
 import ./history { History }
+import ./losses { ShownStep }
 import ./reports { ShownReport }
 import ./state { State, Trial }
 
@@ -16,6 +17,7 @@ pub data BoardPlot {
   needs_look: Bool,
   last_report: ShownReport?,  // from before today
   todays_reports: List<ShownReport>,
+  flag: ShownStep?,
 }
   // The screen's list goes by `need` and `todays_reports`, and its map by `needs_look`.
   where needs_look == (need is some(why) and why != :close and todays_reports.is_empty())
@@ -72,6 +74,7 @@ fn on_board(
       .last_where(i => plot.reports[i].visit.day < today)
       .map(i => reports.shown(db, user, trial, plot, i)),
     todays_reports: todays.map(i => reports.shown(db, user, trial, plot, i)),
+    flag: losses.open_flag(db, plot),
   }
 }
 

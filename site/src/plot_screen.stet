@@ -4,7 +4,9 @@ import ../../src/account
 import ../../src/reports { PlotRecord }
 import ../../src/trials
 import ./check_in_form { CheckInForm }
+import ./loss_card { LossCard }
 import ./report_list { ReportList }
+import ./step_list { StepList }
 import ./timeline { Axis, Bar, Dates, Track, VisitDot }
 import ./trial_frame { StatusLabel, TrialFrame }
 import ./wording { plot_title, span_text }
@@ -22,7 +24,9 @@ view PlotScreen(
   <div class="with-aside">
     <div class="stack">
       <SpanCard plot={@plot}/>
+      <LossCard trial={@trial} plot={@plot} is_breeder={@is_breeder}/>
       <ReportList trial_id={trial_id} plot={@plot} may_rule={@is_breeder}/>
+      <StepList steps={@plot.steps}/>
     </div>
     <aside class="stack">
       if not @trial.is_closed { <CheckInForm trial={@trial} plot={@plot}/> }

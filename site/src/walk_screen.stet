@@ -1,8 +1,10 @@
 // Today's walk, which is a trial's first screen.
+import ../../share/field { PlotNumber }
 import ../../share/trial_settings { Limit }
 import ../../src/trials { Overview }
 import ../../src/walk { BoardPlot }
 import ./field_map { FieldMap }
+import ./flag_dialog { FlagDialog }
 import ./route { count_left, stops_of }
 import ./trial_frame { TrialFrame }
 import ./walk_stop { Stop }
@@ -21,6 +23,9 @@ view WalkScreen(
   live close_count = @plots.count(plot => plot.need == :close)
   live stops = stops_of(@plots, @with_close, @from_far_end)
 
+  // The dialog isn't in its stop, so that it can still say why if the plot leaves the walk.
+  var flagging: PlotNumber? = none
+
   <div class="with-aside">
     <div class="stack">
       if reason_for_no_walk(@trial) is some(reason) {
@@ -36,12 +41,15 @@ view WalkScreen(
           <label><input type="checkbox" checked={edit @from_far_end}/>"From the far end"</label>
         </div>
         <ol class="stops">
-          for plot in @stops { <Stop trial={@trial} plot={plot}/> }
+          for plot in @stops { <Stop trial={@trial} plot={plot} on.flag={@flagging = plot.number}/> }
         </ol>
       }
     </div>
     if not @plots.is_empty() { <aside><FieldMap trial={@trial} plots={@plots}/></aside> }
   </div>
+  if @flagging is some(number) {
+    <FlagDialog trial_id={trial_id} number={number} on.close={@flagging = none}/>
+  }
 }
 
 fn reason_for_no_walk(trial: Overview) -> Text? {

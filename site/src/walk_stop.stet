@@ -1,4 +1,5 @@
 // One plot on the walk, which a scout checks in on with a single tap.
+import icons { Icon }
 import locale
 import ../../share/days { date_of }
 import ../../share/flowering { Stage }
@@ -7,7 +8,7 @@ import ../../src/trials { Overview }
 import ../../src/walk { BoardPlot }
 import ./route
 
-pub view Stop(trial: Overview, plot: BoardPlot) {
+pub view Stop(trial: Overview, plot: BoardPlot, on.flag) {
   live is_checked = route.is_checked(plot)
 
   <li class="stop" class.checked={@is_checked} tabindex="-1">
@@ -21,6 +22,17 @@ pub view Stop(trial: Overview, plot: BoardPlot) {
         <span class="badge" class.danger={need == :overdue}>{need.label}</span>
       }
       <LastSeen trial={trial} report={plot.last_report}/>
+      if plot.flag is some(flag) {
+        <p class="flag"><b>"Flagged as lost"</b>" by {flag.by}: “{flag.reason else ""}”"</p>
+      }
+    </div>
+    <div class="flagging">
+      if plot.flag is none {
+        label = "Flag {plot.number} as lost"
+        <button class="ghost" aria-label={label} data-tip={label} on.click={on.flag()}>
+          <Icon name={icons.flag}/><span class="narrow-only">"Lost?"</span>
+        </button>
+      }
     </div>
     if @is_checked {
       <div class="found">
