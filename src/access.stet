@@ -4,7 +4,7 @@ import calls
 import server/backend { User }
 import server/private_rows
 import ../share/field { VarietyName }
-import ./history { History, Report }
+import ./history { Action, History, Reason, Report }
 import ./roles
 import ./state { PlotKey, State, Trial }
 
@@ -46,6 +46,15 @@ pub fn variety(db: State, user: User, key: PlotKey) -> VarietyName? {
 
   if not is_breeder(user) { return none }
   stored = try db.varieties.get(key)
+  stored.read(private_rows.read_as(stored.owner))
+}
+
+// The reason may name a variety, so scouts always get none here too.
+pub fn write_off_reason(user: User, action: Action) -> Reason? {
+  claim if user.role == roles.Role.scout.rank() { result is none }
+
+  if not is_breeder(user) { return none }
+  :written_off(_, stored) = action else return none
   stored.read(private_rows.read_as(stored.owner))
 }
 

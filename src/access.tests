@@ -10,7 +10,7 @@ import ./main { play }
 import ./people { invited }
 import ./plots
 import ./reports
-import ./trials { peas }
+import ./trials { february, peas }
 import ./walk
 
 // Everyone works on the same trials, so this is about roles. It finds each export by itself, and
@@ -54,6 +54,25 @@ test "nothing that a scout reads or tries tells them what grows in a plot" with 
   })
 }
 
+test "nothing that a scout reads or tries tells them why a plot was written off" with scenarios {
+  set_time_limit(5m)
+  two_worlds.run(play, worlds => {
+    (admin, (ann, _)) = (signed_in("admin"), invited("ann"))
+    trial = admin.send(Server.trials.add(peas()))
+    admin.send(Server.plots.lay_out(trial, "Avola, Bingo", 1))
+    seen = Seen<List<Version>>.of([admin.send(Server.reports.of_plot(trial, 102)).version])
+    _ = worlds.secretly_either(
+      owner: admin,
+      outsiders: [copy ann, anonymous()],
+      () => admin.post_call(Server.losses.write_off(trial, seen, february(20), "Bingo drowned")),
+      () => admin.post_call(Server.losses.write_off(trial, seen, february(20), "Hail")),
+    )
+
+    _ = ann.send(Server.reports.of_plot(trial, 102))
+    try_calls_on_a_plot(ann, trial)
+  })
+}
+
 // two_worlds can't make up the arguments for these. Some guess that plot 101 has Avola.
 fn try_calls_on_a_plot(scout: TestClient, trial: Str) {
   scout.send(Server.reports.check_in(trial, 101, :close, none, ""))
@@ -65,6 +84,10 @@ fn try_calls_on_a_plot(scout: TestClient, trial: Str) {
   scout.send(Server.losses.flag(trial, 101, "Deer"))
   seen = Seen.of(Version { number: 101, revision: 2, step_count: 1 })
   _ = scout.post_call(Server.losses.dismiss(trial, seen))
+  _ = scout.post_call(
+    Server.losses.write_off(trial, Seen<List<Version>>.of([seen.value]), february(20), "Deer")
+  )
+  _ = scout.post_call(Server.losses.restore(trial, seen))
   _ = scout.post_call(Server.plots.correct_variety(trial, 101, Edit.of("Avola", "Dido")))
   _ = scout.post_call(Server.plots.remove(trial, 101, Seen.of("Avola")))
   _ = scout.post_call(Server.trials.update(trial, Edit.of(peas(), peas())))

@@ -82,6 +82,7 @@ export mutation choose(
   }
 
   var plot = access.plot_to_manage(db, user, (trial_id, number))
+  plot.check_not_lost(number)
   plot.uphold(index, user.id, revision)
   db.plots.put((trial_id, number), plot)
 }
@@ -105,10 +106,14 @@ export mutation set_aside(
   }
 
   var plot = access.plot_to_manage(db, user, (trial_id, number))
+  plot.check_not_lost(number)
   plot.set_aside(index, user.id, revision)
   db.plots.put((trial_id, number), plot)
 }
 
 spec fn may_rule(user: User, plot: History?, index: Int, seen_revision: Int) -> Bool {
-  access.is_breeder(user) and plot is some(history) and history.may_rule_on(index, seen_revision)
+  access.is_breeder(user)
+    and plot is some(history)
+    and not history.is_lost()
+    and history.may_rule_on(index, seen_revision)
 }

@@ -1,6 +1,8 @@
 // Flagging a plot as lost, and what a breeder does about it.
 import calls { Seen }
+import time
 import server/backend { Now, User }
+import server/private_rows { Private }
 import ../share/days { Day }
 import ../share/field { PlotNumber }
 import ./access
@@ -11,21 +13,34 @@ import ./state { PlotKey, State }
 pub type Reason = history.Reason
 pub type Version = history.Version
 
-pub type StepKind = flagged | dismissed
+pub type StepKind = flagged | dismissed | written_off(lost_on: Day) | restored
 
+// A write-off's `reason` is none for a scout.
 pub data ShownStep { key index: Int, kind: StepKind, by: Text, day: Day, reason: Text? = none }
 
-pub fn shown(db: State, plot: History, index: Int) -> ShownStep {
+pub fn shown(db: State, user: User, plot: History, index: Int) -> ShownStep {
+  claim if not access.is_breeder(user) and plot.steps[index].action is not :flagged(_) {
+    result.reason is none
+  }
+
   step = plot.steps[index]
   (by, day) = (account.name_of(db, step.stamp.user_id), step.stamp.day)
   match step.action {
     :flagged(reason) => ShownStep { index, kind: :flagged, by, day, reason }
     :dismissed => ShownStep { index, kind: :dismissed, by, day }
+    :written_off(lost_on, _) => ShownStep {
+      index,
+      kind: :written_off(lost_on),
+      by,
+      day,
+      reason: access.write_off_reason(user, step.action),
+    }
+    :restored => ShownStep { index, kind: :restored, by, day }
   }
 }
 
-pub fn open_flag(db: State, plot: History) -> ShownStep? {
-  if plot.has_open_flag() { shown(db, plot, plot.steps.size - 1) } else { none }
+pub fn open_flag(db: State, user: User, plot: History) -> ShownStep? {
+  if plot.has_open_flag() { shown(db, user, plot, plot.steps.size - 1) } else { none }
 }
 
 export mutation flag(
@@ -40,11 +55,13 @@ export mutation flag(
   claim succeeds
     == ((old db).trials.row(trial_id)?.is_closed == false
       and (old db).plots.row(key) is some(was)
-      and not was.has_open_flag())
+      and not was.has_open_flag()
+      and not was.is_lost())
   claim if succeeds { only_adds_step(old db, db, key, :flagged(reason), user, now) }
 
   trial = access.trial(db, user, trial_id)
   var plot = access.plot(db, user, (trial_id, number))
+  plot.check_not_lost(number)
   if trial.is_closed {
     fail calls.invalid("This trial is closed, so it takes no more flags.")
   }
@@ -63,6 +80,44 @@ export mutation dismiss(user: User, edit db: State, now: Now, trial_id: Text, se
   trial = access.trial_to_manage(db, user, trial_id)
   var plot = access.plot(db, user, (trial_id, seen.value.number))
   plot.dismiss_flag(seen, trial.stamp(user.id, now))
+  db.plots.put((trial_id, seen.value.number), plot)
+}
+
+// Writes off all of these plots, or none of them.
+export mutation write_off(
+  user: User,
+  edit db: State,
+  now: Now,
+  trial_id: Text,
+  seen: Seen<List<Version>>,
+  lost_on: time.Date,
+  reason: Reason,
+) {
+  trial = access.trial_to_manage(db, user, trial_id)
+  (day, stamp) = (lost_on.day_number(), trial.stamp(user.id, now))
+  if seen.value.is_empty() { fail calls.invalid("Choose at least one plot.") }
+  if day > stamp.day {
+    fail calls.invalid("That day hasn't come yet in the field.", field: "lost_on")
+  }
+
+  for index, version in seen.value {
+    key = (trial_id, version.number)
+    var plot = access.plot(db, user, key)
+    plot.write_off(seen, index, day, Private(trial_id, reason), stamp)
+    db.plots.put(key, plot)
+  }
+}
+
+export mutation restore(user: User, edit db: State, now: Now, trial_id: Text, seen: Seen<Version>) {
+  spec key = (trial_id, seen.value.number)
+  claim succeeds
+    == (may_decide(old db, user, trial_id, seen.value)
+      and (old db).plots.row(key)?.is_lost() == true)
+  claim if succeeds { only_adds_step(old db, db, key, :restored, user, now) }
+
+  trial = access.trial_to_manage(db, user, trial_id)
+  var plot = access.plot(db, user, (trial_id, seen.value.number))
+  plot.restore(seen, trial.stamp(user.id, now))
   db.plots.put((trial_id, seen.value.number), plot)
 }
 

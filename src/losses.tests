@@ -2,8 +2,10 @@ import tasks
 import server/scenarios { move_clock }
 import ../share/days { date_of }
 import ./disputes
+import ./reports
 import ./team { Team, with_laggards, with_team }
-import ./trials
+import ./trials { february }
+import ./walk
 import ./varieties
 
 with scenarios
@@ -20,7 +22,16 @@ fn leads(team: Team) -> Text {
 }
 
 fn steps(team: Team, number: PlotNumber) -> List<Text> {
-  team.plot(number).steps.map(it => "{it.kind.name} by {it.by} on {date_of(it.day)}")
+  team.plot(number).steps.map(it => "{kind_text(it.kind)} by {it.by} on {date_of(it.day)}")
+}
+
+fn kind_text(kind: StepKind) -> Text {
+  match kind {
+    :flagged => "flagged"
+    :dismissed => "dismissed"
+    :written_off(lost_on) => "lost on {date_of(lost_on)}"
+    :restored => "restored"
+  }
 }
 
 test "a flag changes no walk or verdict, and stays open until a breeder dismisses it" {
@@ -92,6 +103,122 @@ test "of two scouts who flag a plot at once, just one succeeds" {
         tasks.map_index(2, i => scouts[i].post_call(Server.losses.flag(team.trial, 101, "Deer")))
       expect replies.map(reply => reply.status()).sorted() == [200, 400]
       expect team.plot(101).steps.size == 1
+    })
+  })
+}
+
+// ## Writing off
+
+const written_off = "Plot 103 has been written off."
+
+fn march(day: Int) -> time.Date { time.Date.of(2027, 3, day) else panic("no such day") }
+
+test "only a breeder writes a plot off, which closes its flag, or restores it" {
+  with_laggards(team => {
+    team.flag(team.ann, 103)
+    writing =
+      Server.losses.write_off(team.trial, team.all_seen([103]), february(20), "Avola drowned")
+    expect team.ann.send(writing) fails e and e.kind is :forbidden
+    team.bea.send(writing)
+    expect team.plot(103).flag is none and team.plot(103).steps[1].reason == "Avola drowned"
+    expect team.ann.send(Server.reports.of_plot(team.trial, 103)).steps.map(it => it.reason)
+      == ["Eaten by deer", none]
+
+    expect team.ann.send(Server.losses.restore(team.trial, team.seen(103))) fails e
+      and e.kind is :forbidden
+    team.restore(103)
+    expect team.restore(103) fails e and e.message == "Plot 103 isn't written off."
+    expect team.plot(103).flag is none
+  })
+}
+
+test "a write-off needs a plot, and a day that has come" {
+  with_laggards(team => {
+    expect team.write_off([], march(1)) fails e and e.message == "Choose at least one plot."
+    expect team.write_off([103], march(2)) fails e
+      and e.message == "That day hasn't come yet in the field."
+    team.write_off([103], march(1))
+  })
+}
+
+test "several plots are written off together, or none is" {
+  with_laggards(team => {
+    batches: List<List<PlotNumber>> = [[102, 103, 104], [103, 104, 102]]
+    expect team.write_off(each(batches), february(20)) fails e
+      and e.message == "Plot 102 has a “Flowering” report that counts, so it can't be written off."
+    expect team.write_off([104, 103, 103], february(20)) fails e and e.message == written_off
+    for number in 102..=104 { expect steps(team, number).is_empty() }
+
+    team.write_off([103, 104], february(20))
+    for number in 103..=104 {
+      expect steps(team, number) == ["lost on 2027-02-20 by bea on 2027-03-01"]
+    }
+  })
+}
+
+test "a write-off is stopped by an unseen tap, and then stops everything but restoring" {
+  with_laggards(team => {
+    late = Server.losses.write_off(team.trial, team.all_seen([103]), february(20), "Drowned")
+    team.ann.send(Server.reports.check_in(team.trial, 103, :not_yet, none, ""))
+    expect team.bea.send(late) fails e and e.message == changed
+    team.write_off([103], february(20))
+
+    if each(false, true) { team.bea.send(Server.trials.set_closed(team.trial, true)) }
+    expect team.bo.send(Server.reports.check_in(team.trial, 103, :flowering, none, "")) fails e
+      and e.message == written_off
+    expect team.ann.send(Server.reports.withdraw(team.trial, 103, 4)) fails e
+      and e.message == written_off
+    expect team.bea.send(Server.disputes.set_aside(team.trial, 103, 4, Seen.of(5))) fails e
+      and e.message == written_off
+    expect team.flag(team.ann, 103) fails e and e.message == written_off
+    expect team.bea.send(late) fails e and e.message == written_off
+    expect not team.ann.send(Server.reports.of_plot(team.trial, 103)).reports[4].may_withdraw
+  })
+}
+
+test "a plot in dispute is only written off once its flowers are set aside" {
+  with_laggards(team => {
+    team.report(team.bo, 103, :flowering, 24)
+    expect team.write_off([103], february(20)) fails e and e.message.contains("“Flowering”")
+    team.bea.send(Server.disputes.choose(team.trial, 103, 3, Seen.of(5)))
+    before = team.plot(103).reports
+    team.write_off([103], february(20))
+    expect team.bea.send(Server.disputes.choose(team.trial, 103, 4, Seen.of(6))) fails e
+      and e.message == written_off
+
+    team.restore(103)
+    expect team.plot(103).reports == before and before.size == 5
+    expect team.ann.send(Server.walk.board(team.trial, 1))[2].need == :overdue
+    expect leads(team) == "Avola 0, Bingo 1, Cleo 0"
+    expect steps(team, 103)
+      == ["lost on 2027-02-20 by bea on 2027-03-01", "restored by bea on 2027-03-01"]
+  })
+}
+
+test "in a closed trial, a plot is written off and restored, but not from an old screen" {
+  with_laggards(team => {
+    team.bea.send(Server.trials.set_closed(team.trial, true))
+    team.write_off([103], february(20))
+    late = Server.losses.restore(team.trial, team.seen(103))
+    team.restore(103)
+    team.write_off([103], february(23))
+    expect team.bea.send(late) fails e and e.message == changed
+  })
+}
+
+test "of a write-off and a report of flowers that race, just one is taken" {
+  with_laggards(team => {
+    seen = team.all_seen([104, 103])
+    simulate(only: [], () => {
+      (writing, report) = tasks.all(
+        () => team.bea.post_call(Server.losses.write_off(team.trial, seen, february(20), "Flood")),
+        () => team.bo.post_call(Server.reports.check_in(team.trial, 103, :flowering, none, "")),
+      )
+
+      is_lost = writing.status() == 200
+      expect if is_lost { report.contains(written_off) } else { writing.contains(changed) }
+      expect team.plot(103).reports.size == if is_lost { 4 } else { 5 }
+      for number in 103..=104 { expect steps(team, number).is_empty() != is_lost }
     })
   })
 }

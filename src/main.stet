@@ -19,8 +19,8 @@ import ./people
 import ./routes
 import ./state { database }
 
-// Nothing else can look at what grows in a plot.
-claim never uses private_rows.read_as except [access.variety]
+// Nothing else can look at what grows in a plot, or at why one was written off.
+claim never uses private_rows.read_as except [access.variety, access.write_off_reason]
 
 // What a person saw can only come from their request, so no mutation can vouch for it by itself.
 claim never uses calls.Seen.of

@@ -78,8 +78,8 @@ export query of_plot(user: User, db: State, trial_id: Text, number: PlotNumber) 
     span: span_of(visits),
     reports: reports.sorted_by(report => report.visit.day),
     revision: plot.revision,
-    steps: List.filled_by(plot.steps.size, index => losses.shown(db, plot, index)),
-    flag: losses.open_flag(db, plot),
+    steps: List.filled_by(plot.steps.size, index => losses.shown(db, user, plot, index)),
+    flag: losses.open_flag(db, user, plot),
     version: plot.version(number),
   }
 }
@@ -95,7 +95,8 @@ pub fn shown(db: State, user: User, trial: Trial, plot: History, index: Int) -> 
     breeder: report.breeder_id.map(id => account.name_of(db, id)),
     counts: report.counts(),
     is_contested: plot.is_contested(report),
-    may_withdraw: access.withdrawal_refusal(user, trial, plot, report) is none,
+    may_withdraw: not plot.is_lost()
+      and access.withdrawal_refusal(user, trial, plot, report) is none,
   }
 }
 
@@ -117,6 +118,7 @@ export mutation check_in(
   // It's taken on any day of an open trial, whatever the other reports say.
   claim succeeds
     == (found is (some(its_trial), some(was))
+      and not was.is_lost()
       and was.reports.count(report => report.scout_id == user.id) < max_reports_each
       and not its_trial.is_closed
       and its_trial.first_day <= day_meant(date, its_trial, now) <= its_trial.today(now))
@@ -135,6 +137,7 @@ export mutation check_in(
 
   trial = access.trial(db, user, trial_id)
   var plot = access.plot(db, user, (trial_id, number))
+  plot.check_not_lost(number)
   today = trial.today(now)
   visit = Visit { day: date?.day_number() else today, stage }
   check_day(trial, visit.day, today)
@@ -182,6 +185,7 @@ export mutation withdraw(
   claim succeeds
     == ((old db).trials.row(trial_id) is some(its_trial)
       and (old db).plots.row(key) is some(was)
+      and not was.is_lost()
       and was.reports.get(index) is some(report)
       and access.may_withdraw(user, its_trial, was, report))
 
@@ -194,6 +198,7 @@ export mutation withdraw(
 
   trial = access.trial(db, user, trial_id)
   var plot = access.plot(db, user, (trial_id, number))
+  plot.check_not_lost(number)
   if access.withdrawal_refusal(user, trial, plot, plot.report(index)) is some(reason) {
     fail calls.forbidden(reason)
   }

@@ -14,7 +14,7 @@ import ./report_rules {
   keeps_reports, only_withdraws_own,
 }
 import ./roles { Role }
-import ./step_rules { all_new_steps, keeps_steps, may_follow }
+import ./step_rules { all_new_steps, keeps_steps, may_follow, spares_reports }
 
 pub type UserName = Text
   where not it.is_blank() and it.char_count() <= 100, "Enter a name of up to 100 characters."
@@ -195,6 +195,21 @@ pub State is saved_state.Stored {
 
     kept_turns = tx.keeps_rule("a step is its sender's own, from today, and in turn", are_in_turn)
     proved require kept_turns
+
+    are_spared = plots.all_changes(before.plots, (_, was, new) => {
+      spares_reports(was else return true, new else return true)
+    })
+
+    kept_spared = tx.keeps_rule("a lost plot's reports stay as they were", are_spared)
+    proved require kept_spared
+
+    are_bare = plots.all_changes(before.plots, (_, _, new) => {
+      plot = new else return true
+      not (plot.is_lost() and plot.has_flowers())
+    })
+
+    kept_bare = tx.keeps_rule("a lost plot has no report of flowers that counts", are_bare)
+    proved require kept_bare
 
     // Days that were counted in different zones can't be compared.
     are_zones_kept = trials.all_changes(before.trials, (id, was, new) => {

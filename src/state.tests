@@ -346,3 +346,45 @@ test "a flag fixes the time zone, and keeps its plot from being deleted" {
 
   expect broken?.text() == "no flag or write-off is rewritten or deleted"
 }
+
+fn written_off(lost_on: Day) -> Action { :written_off(lost_on, Private("peas", "Flood")) }
+
+test "only a breeder writes off or restores a plot, each in its turn" {
+  user = each("ann", "bea")
+  expect may_take(state_after([]), user, written_off(10)) == (user == "bea")
+  expect may_take(state_after([flagged]), user, written_off(1)) == (user == "bea")
+  expect may_take(state_after([written_off(5)]), user, :restored) == (user == "bea")
+  expect not may_take(state_after([]), user, each(written_off(11), :restored))
+  expect not may_take(state_after([written_off(5)]), user, each(written_off(5), flagged))
+}
+
+test "a lost plot takes no report or ruling" {
+  is_ruling = each(false, true)
+  broken = broken_from(state_after([written_off(5)]), "bea", db => {
+    _ = db.plots.update(("peas", 102), history => {
+      if is_ruling {
+        history.set_aside(0, "bea", seen_now(history))
+      } else {
+        history.file(report_by("bea", close(10)))
+      }
+    })
+  })
+
+  expect broken?.text() == "a lost plot's reports stay as they were"
+}
+
+test "writing off or restoring a plot can't change a report" {
+  is_lost = each(false, true)
+  before = if is_lost { state_after([written_off(5)]) } else { state_after([]) }
+  broken = broken_from(before, "bea", db => {
+    _ = db.plots.update(("peas", 102), history => history.set_aside(0, "bea", seen_now(history)))
+    add_step(edit db, 102, step_by("bea", if is_lost { :restored } else { written_off(5) }))
+  })
+
+  expect broken?.text() == "a lost plot's reports stay as they were"
+}
+
+test "a plot with a report of flowers that counts is never lost" {
+  broken = rule_broken_by("bea", db => add_step(edit db, 101, step_by("bea", written_off(3))))
+  expect broken?.text() == "a lost plot has no report of flowers that counts"
+}

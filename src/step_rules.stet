@@ -20,8 +20,16 @@ pub fn all_new_steps(was: History?, new: History?, rule: fn(Action?, Step) -> Bo
 
 pub fn may_follow(previous: Action?, step: Step, is_closed: Bool) -> Bool {
   is_flagged = previous is some(:flagged(_))
+  is_lost = previous is some(:written_off(_, _))
   match step.action {
-    :flagged(_) => not is_flagged and not is_closed
+    :flagged(_) => not is_flagged and not is_lost and not is_closed
     :dismissed => is_flagged
+    :written_off(lost_on, _) => not is_lost and lost_on <= step.stamp.day
+    :restored => is_lost
   }
+}
+
+// Reports only change while a plot isn't lost, and never in the same change as a step.
+pub fn spares_reports(was: History, new: History) -> Bool {
+  new.reports == was.reports or (not was.is_lost() and new.steps.size == was.steps.size)
 }

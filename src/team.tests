@@ -1,5 +1,6 @@
 // The people and the trial that most scenes begin with. A scene begins on Monday, March 1, 2027.
 import calls { Seen }
+import time
 import server/scenarios { TestClient }
 import ../share/field { PlotNumber }
 import ../share/flowering { Stage }
@@ -62,6 +63,18 @@ pub fn with_laggards(scene: fn(Team)) {
 // What a breeder sends who has just read this plot.
 pub fn Team.seen(self, number: PlotNumber) -> Seen<Version> { Seen.of(@plot(number).version) }
 
+pub fn Team.all_seen(self, numbers: [PlotNumber]) -> Seen<List<Version>> {
+  Seen.of(numbers.map(number => @plot(number).version))
+}
+
 pub fn Team.flag(self, scout: TestClient, number: PlotNumber) {
   scout.send(Server.losses.flag(@trial, number, "Eaten by deer"))
+}
+
+pub fn Team.write_off(self, numbers: [PlotNumber], lost_on: time.Date) {
+  @bea.send(Server.losses.write_off(@trial, @all_seen(numbers), lost_on, "Avola drowned"))
+}
+
+pub fn Team.restore(self, number: PlotNumber) {
+  @bea.send(Server.losses.restore(@trial, @seen(number)))
 }

@@ -92,6 +92,14 @@ test "a flag fixes the zone, and keeps its plot and its trial, even once it's di
   })
 }
 
+test "so does a write-off, even once the plot is restored" {
+  at_six(team => {
+    team.write_off([102], february(20))
+    team.restore(102)
+    expect_kept(team)
+  })
+}
+
 // Plot 102 has a history, but no reports.
 fn expect_kept(team: Team) {
   expect move(team, team.bea, "Europe/Berlin") fails e

@@ -74,7 +74,7 @@ fn on_board(
       .last_where(i => plot.reports[i].visit.day < today)
       .map(i => reports.shown(db, user, trial, plot, i)),
     todays_reports: todays.map(i => reports.shown(db, user, trial, plot, i)),
-    flag: losses.open_flag(db, plot),
+    flag: losses.open_flag(db, user, plot),
   }
 }
 

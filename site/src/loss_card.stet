@@ -14,7 +14,9 @@ pub view LossCard(trial: Overview, plot: PlotRecord, is_breeder: Bool) {
   if plot.flag is some(flag) {
     <div class="alert warning row flag">
       <StepText step={flag}/>
-      if is_breeder { <DismissButton trial_id={trial.id} version={plot.version}/> }
+      if is_breeder {
+        <DismissButton trial_id={trial.id} version={plot.version}/>
+      }
     </div>
   } else if not trial.is_closed {
     <div class="row">

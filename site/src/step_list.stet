@@ -26,5 +26,7 @@ fn title(step: ShownStep) -> Text {
   match step.kind {
     :flagged => "Flagged as lost on {day}"
     :dismissed => "Flag dismissed on {day}"
+    :written_off(lost_on) => "Written off on {day}, as lost on {short_date(lost_on)}"
+    :restored => "Restored on {day}"
   }
 }

@@ -41,7 +41,9 @@ view WalkScreen(
           <label><input type="checkbox" checked={edit @from_far_end}/>"From the far end"</label>
         </div>
         <ol class="stops">
-          for plot in @stops { <Stop trial={@trial} plot={plot} on.flag={@flagging = plot.number}/> }
+          for plot in @stops {
+            <Stop trial={@trial} plot={plot} on.flag={@flagging = plot.number}/>
+          }
         </ol>
       }
     </div>
