@@ -101,9 +101,12 @@ pub table Status | label: Str {
   pinned         | "Pinned down"
   too_wide       | "Too wide"
   disputed       | "In dispute"
+  lost           | "Lost"
 }
 
+// For a plot that hasn't been written off.
 pub fn status_of(visits: [Visit], limit: Limit) -> Status {
+  claim result != :lost
   claim (result == :disputed) == (span_of(visits) is none)
   claim (result == :pinned)
     == (span_of(visits) is some(found) and found.width() is some(days) and days <= limit)

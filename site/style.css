@@ -19,6 +19,7 @@
 .is-flowering, .is-pinned { --fill: var(--blossom); --ink: light-dark(#fff, #2b0a1b) }
 .is-too_wide { --fill: var(--faded) }
 .is-disputed { --fill: repeating-linear-gradient(135deg, light-dark(#ffb48f, #8c3a14) 0 4px, light-dark(#fff0e6, #4a2210) 4px 8px) }
+.is-lost { --fill: light-dark(#4b5563, #9aa4b2); --ink: light-dark(#fff, #14171c) }
 .swatch { flex: none; width: .85rem; height: .85rem; border-radius: 4px; background: var(--fill); box-shadow: inset 0 0 0 1px #8884 }
 
 /* A phone has a trial's links along its bottom edge. */

@@ -5,7 +5,8 @@ import server/private_rows { Private }
 import server/store
 import ../share/days { Day }
 import ../share/field { PlotNumber }
-import ../share/flowering { Visit }
+import ../share/flowering { Status, status_of, Visit }
+import ../share/trial_settings { Limit }
 
 // For one person on one plot. A plot's cost grows with the square of its reports, and a limit for
 // the whole plot would let one person shut the others out.
@@ -83,6 +84,14 @@ pub fn History.visits(self) -> List<Visit> {
   }
 
   @reports.filter(report => report.counts()).map(report => report.visit)
+}
+
+pub fn History.status(self, limit: Limit) -> Status {
+  // The queries and their claims both call this, so their proofs wouldn't notice a mistake in it.
+  claim (result == :lost) == @is_lost()
+  claim @is_lost() or result == status_of(@visits(), limit)
+
+  if @is_lost() { :lost } else { status_of(@visits(), limit) }
 }
 
 // Where the reports that count are, in the order of their visits.

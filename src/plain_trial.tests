@@ -35,7 +35,21 @@ fn possible_days(reports: [PlainReport]) -> List<Int> {
 
 fn clash(one: PlainReport, other: PlainReport) -> Bool { possible_days([one, other]).is_empty() }
 
-pub data PlainPlot { number: PlotNumber, variety: Text, reports: List<PlainReport> = [] }
+// `log` has a line for each flag, dismissal, write-off and restoring.
+pub data PlainPlot {
+  number: PlotNumber,
+  variety: Text,
+  reports: List<PlainReport> = [],
+  is_flagged: Bool = false,
+  lost_on: Int? = none,
+  log: List<Text> = [],
+}
+
+pub fn PlainPlot.is_lost(self) -> Bool { @lost_on is not none }
+
+pub fn PlainPlot.may_be_written_off(self) -> Bool {
+  not @is_lost() and @counted().all(report => report.stage != :flowering)
+}
 
 pub fn PlainPlot.counted(self) -> List<PlainReport> { @reports.filter(it => it.counts()) }
 
@@ -51,6 +65,7 @@ pub fn PlainPlot.span(self) -> (Int?, Int?)? {
 }
 
 pub fn PlainPlot.status(self, limit: Limit) -> Status {
+  if @is_lost() { return :lost }
   days = possible_days(@counted())
   if days.is_empty() { return :disputed }
   if @counted().is_empty() { return :unvisited }
@@ -90,7 +105,7 @@ pub data PlainTrial {
 }
 
 pub fn PlainTrial.may_be_in(self, zone: PlainZone) -> Bool {
-  zone == @zone or @plots.all(plot => plot.reports.is_empty())
+  zone == @zone or @plots.all(plot => plot.reports.is_empty() and plot.log.is_empty())
 }
 
 pub fn PlainTrial.move_to(edit self, zone: PlainZone) {
@@ -108,11 +123,12 @@ pub fn PlainTrial.may_withdraw(self, person: Person, plot: PlainPlot, index: Int
     and report.standing == :filed
     and not plot.is_contested(index)
     and not @is_closed
+    and not plot.is_lost()
 }
 
 // Goes back from yesterday to the last day on which anyone visited the plot.
 pub fn PlainTrial.need(self, plot: PlainPlot, days_to_next_walk: Int) -> Need? {
-  if @is_closed or @today < @first_day { return none }
+  if @is_closed or @today < @first_day or plot.is_lost() { return none }
   for day in reverse long_ago..@today {
     stages = plot.counted().filter(report => report.day == day).map(report => report.stage)
     if stages.is_empty() { continue }

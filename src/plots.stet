@@ -3,7 +3,7 @@ import calls { Edit, Seen }
 import server/backend { User }
 import server/private_rows { Private }
 import ../share/field { PlotNumber, read_plan, Row, row_of, VarietyName }
-import ../share/flowering { Span, span_of, Status, status_of }
+import ../share/flowering { Span, span_of, Status }
 import ./access
 import ./history { History }
 import ./state { PlotKey, State }
@@ -25,7 +25,7 @@ pub fn listed(db: State, user: User, trial_id: Str) -> List<ListedPlot> {
     result.size == saved.size and every i, (key, plot) in saved {
       result[i].number == key.1
         and result[i].variety == access.variety(db, user, key)
-        and result[i].status == status_of(plot.visits(), its_trial.limit)
+        and result[i].status == plot.status(its_trial.limit)
         and result[i].span == span_of(plot.visits())
     }
   }
@@ -36,7 +36,7 @@ pub fn listed(db: State, user: User, trial_id: Str) -> List<ListedPlot> {
     ListedPlot {
       number: key.1,
       variety: access.variety(db, user, key),
-      status: status_of(visits, trial.limit),
+      status: plot.status(trial.limit),
       span: span_of(visits),
     }
   })

@@ -4,7 +4,7 @@ import time
 import server/backend { Now, Tx, User }
 import ../share/days { date_of, Day }
 import ../share/field { PlotNumber, VarietyName }
-import ../share/flowering { Span, span_of, Stage, Status, status_of, Visit }
+import ../share/flowering { Span, span_of, Stage, Status, Visit }
 import ./access
 import ./account
 import ./history { History, max_reports_each, Report, Version }
@@ -43,7 +43,7 @@ export query of_plot(user: User, db: State, trial_id: Text, number: PlotNumber) 
   spec found = (db.trials.row(trial_id), db.plots.row((trial_id, number)))
   claim succeeds == (found is (some(_), some(_)))
   claim if succeeds and found is (some(its_trial), some(saved)) {
-    result.status == status_of(saved.visits(), its_trial.limit)
+    result.status == saved.status(its_trial.limit)
   }
 
   // A breeder rules from this record, so it has every report that its revision stands for.
@@ -74,7 +74,7 @@ export query of_plot(user: User, db: State, trial_id: Text, number: PlotNumber) 
   PlotRecord {
     number: key.1,
     variety: access.variety(db, user, key),
-    status: status_of(visits, trial.limit),
+    status: plot.status(trial.limit),
     span: span_of(visits),
     reports: reports.sorted_by(report => report.visit.day),
     revision: plot.revision,

@@ -1,6 +1,6 @@
-// Draws a whole season at random, with two scouts and two breeders reporting, withdrawing and
-// choosing. Each step is taken on the real server and on plain_trial.tests, which then have to
-// agree.
+// Draws a whole season at random, with two scouts and two breeders reporting, withdrawing,
+// choosing, flagging and writing off. Each step is taken on the real server and on
+// plain_trial.tests, which then have to agree.
 import calls { Edit, ExportCall, Seen }
 import random
 import server/scenarios { TestClient, kill, move_clock, start }
@@ -11,7 +11,8 @@ import ../share/flowering { Span, Stage, Status }
 import ../share/trial_settings { Limit }
 import ../share/walking { Need }
 import ./disputes
-import ./history { Standing }
+import ./history { Standing, Version }
+import ./losses { ShownStep }
 import ./people { invited }
 import ./plain_trial { Person, plain_name, PlainPlot, PlainReport, PlainTrial, PlainZone }
 import ./plots
@@ -50,15 +51,17 @@ pub data Season {
   clients: List<TestClient>,  // one for each Person
   model: PlainTrial,
   chance: random.Rng,
-  revisions: List<List<Int>>,  // every one that each plot has been shown with, the oldest first
+  revisions: List<List<Int>>,     // every one that each plot has been shown with, the oldest first
+  versions: List<List<Version>>,  // the same, but with one for each flag and write-off too
 }
 
 pub fn Season.client(self, person: Person) -> TestClient { @clients[Int(person)] }
 
 fn Season.one_of<T: Copy>(edit self, choices: [T]) -> T { choices[@chance.below(choices.size)] }
 
-// `look` is called after each step, with whether it was the day's last.
-pub fn play_season(seed: Int, look: fn(Season, Bool)) {
+// `look` is called after each step, with whether it was the day's last. Lost plots take no
+// reports, so a season without them has more disputes and verdicts.
+pub fn play_season(seed: Int, has_losses: Bool, look: fn(Season, Bool)) {
   with_team(plan: plan, team => {
     var season = Season {
       id: team.trial,
@@ -66,6 +69,7 @@ pub fn play_season(seed: Int, look: fn(Season, Bool)) {
       model: PlainTrial { plots: planned_plots(), first_day: -14, limit: 3 },
       chance: random.new(seed),
       revisions: planned_plots().map(plot => [team.plot(plot.number).revision]),
+      versions: planned_plots().map(plot => [team.plot(plot.number).version]),
     }
 
     // Few steps come before the first report, so these are most of the moves that are accepted.
@@ -73,6 +77,11 @@ pub fn play_season(seed: Int, look: fn(Season, Bool)) {
 
     for _ in 0..days_in_season {
       for step in 1..=steps_in_day {
+        if has_losses and step % 3 == 1 {
+          season.take_loss_step()
+          look(season, false)
+        }
+
         season.take_step()
         look(season, step == steps_in_day)
       }
@@ -105,6 +114,22 @@ fn Season.take_step(edit self) {
   }
 }
 
+fn Season.take_loss_step(edit self) {
+  (person, at) = (@one_of([Person.ann, :bea, :cy]), @chance.below(@model.plots.size))
+  match @chance.below(12) {
+    0..=2 => @flag(person, at)
+    3 | 4 => @dismiss(person, @likely(at, plot => plot.is_flagged))
+    5..=8 => @write_off(person, @likely(at, plot => plot.may_be_written_off()))
+    else => @restore(person, @likely(at, plot => plot.is_lost()))
+  }
+}
+
+// Mostly finds a plot that suits the step, if there is one.
+fn Season.likely(edit self, at: Int, suits: fn(PlainPlot) -> Bool) -> Int {
+  if @chance.below(4) == 0 or suits(@model.plots[at]) { return at }
+  @model.plots.find_where(suits) else at
+}
+
 // Sends the call, and expects the server to take it just if the model does.
 fn Season.attempt<T: Owned>(self, person: Person, call: ExportCall<T>, is_allowed: Bool) -> Bool {
   status = @client(person).post_call(call).status()
@@ -115,6 +140,7 @@ fn Season.attempt<T: Owned>(self, person: Person, call: ExportCall<T>, is_allowe
 fn Season.note_revision(edit self, at: Int) {
   plot = @client(:bea).send(Server.reports.of_plot(@id, @model.plots[at].number))
   @revisions[at].push(plot.revision)
+  @versions[at].push(plot.version)
 }
 
 fn Season.check_in(edit self, person: Person, at: Int) {
@@ -130,7 +156,7 @@ fn Season.check_in(edit self, person: Person, at: Int) {
   stage = if @chance.below(4) == 0 { @one_of(Stage.all) } else { truth }
   date = if days_ago == 0 and @chance.below(2) == 0 { none } else { some(date_of(real_day(day))) }
   call = Server.reports.check_in(@id, @model.plots[at].number, stage, date, "")
-  if @attempt(person, call, @model.takes_report_on(day)) {
+  if @attempt(person, call, @model.takes_report_on(day) and not @model.plots[at].is_lost()) {
     @model.plots[at].reports.push(PlainReport { by: person, day, stage })
     @note_revision(at)
   }
@@ -156,9 +182,69 @@ fn Season.rule(edit self, person: Person, at: Int, index: Int, standing: Standin
   }
 
   is_there = @model.plots[at].reports.get(index) is some(report) and report.standing != :withdrawn
-  if @attempt(person, call, person.is_breeder() and changes_behind == 0 and is_there) {
+  is_open = is_there and not @model.plots[at].is_lost()
+  if @attempt(person, call, person.is_breeder() and changes_behind == 0 and is_open) {
     @model.plots[at].rule(person, index, standing)
     @note_revision(at)
+  }
+}
+
+fn Season.note_step(edit self, person: Person, at: Int, what: Str) {
+  @model.plots[at].log.push("{person.name} {what} on {@model.today}")
+  plot = @client(:bea).send(Server.reports.of_plot(@id, @model.plots[at].number))
+  @versions[at].push(plot.version)
+}
+
+// Returns the version on someone's screen, and whether that's up to date.
+fn Season.read(edit self, at: Int) -> (Version, Bool) {
+  changes_behind = min(@one_of([0, 0, 0, 0, 0, 1, 2]), @versions[at].size - 1)
+  (@versions[at].reversed()[changes_behind], changes_behind == 0)
+}
+
+fn Season.flag(edit self, person: Person, at: Int) {
+  plot = copy @model.plots[at]
+  is_allowed = not (@model.is_closed or plot.is_flagged or plot.is_lost())
+  if @attempt(person, Server.losses.flag(@id, plot.number, "Deer"), is_allowed) {
+    @model.plots[at].is_flagged = true
+    @note_step(person, at, "flagged")
+  }
+}
+
+fn Season.dismiss(edit self, person: Person, at: Int) {
+  (version, is_fresh) = @read(at)
+  is_allowed = person.is_breeder() and is_fresh and @model.plots[at].is_flagged
+  if @attempt(person, Server.losses.dismiss(@id, Seen.of(version)), is_allowed) {
+    @model.plots[at].is_flagged = false
+    @note_step(person, at, "dismissed")
+  }
+}
+
+// Now and then it takes a second plot too, or the same one twice.
+fn Season.write_off(edit self, person: Person, first: Int) {
+  var places: List<Int> = [first], seen = List<Version>()
+  if @chance.below(3) == 0 { places.push(@chance.below(@model.plots.size)) }
+  day = @model.today - @one_of([0, 0, 1, 2, 4, 20, -1])
+  var is_allowed = person.is_breeder() and day <= @model.today and places.get(1) != first
+  for at in places {
+    (version, is_fresh) = @read(at)
+    seen.push(version)
+    is_allowed = is_allowed and is_fresh and @model.plots[at].may_be_written_off()
+  }
+
+  call = Server.losses.write_off(@id, Seen.of(seen), date_of(real_day(day)), "Flood")
+  if not @attempt(person, call, is_allowed) { return }
+  for at in places {
+    (@model.plots[at].is_flagged, @model.plots[at].lost_on) = (false, day)
+    @note_step(person, at, "wrote off from {day}")
+  }
+}
+
+fn Season.restore(edit self, person: Person, at: Int) {
+  (version, is_fresh) = @read(at)
+  is_allowed = person.is_breeder() and is_fresh and @model.plots[at].is_lost()
+  if @attempt(person, Server.losses.restore(@id, Seen.of(version)), is_allowed) {
+    @model.plots[at].lost_on = none
+    @note_step(person, at, "restored")
   }
 }
 
@@ -209,11 +295,23 @@ fn plain_report(shown: ShownReport) -> PlainReport {
   }
 }
 
+fn plain_step(shown: ShownStep) -> Text {
+  what: Text = match shown.kind {
+    :flagged => "flagged"
+    :dismissed => "dismissed"
+    :written_off(lost_on) => "wrote off from {lost_on - real_day(0)}"
+    :restored => "restored"
+  }
+
+  "{shown.by} {what} on {shown.day - real_day(0)}"
+}
+
 fn Season.expect_walk(self, days_to_next_walk: Limit) {
   board = @client(:ann).send(Server.walk.board(@id, days_to_next_walk))
   expect board.map(it => it.number) == @model.plots.map(it => it.number)
   for at, plot in @model.plots {
     expect board[at].status == plot.status(@model.limit)
+    expect board[at].flag.map(plain_step) == if plot.is_flagged { plot.log.last() } else { none }
     expect board[at].need == @model.need(plot, days_to_next_walk)
     expect board[at].needs_look == @model.needs_look(plot, days_to_next_walk)
     expect board[at].todays_reports.map(plain_report)
@@ -236,6 +334,9 @@ fn Season.expect_records(self, reader: Person) {
     expect record.variety == if reader.is_breeder() { some(plot.variety) } else { none }
     expect record.status == plot.status(@model.limit) and plain_span(record.span) == plot.span()
     expect record.reports.map(plain_report) == plot.reports.sorted_by(it => it.day)
+    expect record.steps.map(plain_step) == plot.log
+    expect record.steps.any(it => it.reason == "Flood")
+      == (reader.is_breeder() and plot.log.any(line => line.contains("wrote off")))
     for shown in record.reports {
       expect shown.is_contested == plot.is_contested(shown.index)
       expect shown.may_withdraw == @model.may_withdraw(reader, plot, shown.index)
@@ -277,26 +378,33 @@ fn Season.expect_varieties(self) {
   }
 }
 
-test "the walk, the disputes and the varieties agree with a plain model all season" (seed: u32) {
-  set_time_limit(5m)
-  play_season(seed, (season, is_evening) => {
-    season.expect_walk(1)
-    season.expect_disputes()
-    season.expect_varieties()
-    if is_evening {
-      for days_to_next_walk in 2..=5 { season.expect_walk(days_to_next_walk) }
-      for reader in Person.all { season.expect_records(reader) }
-      season.expect_card()
-    }
-  })
+fn expect_agreement(season: Season, is_evening: Bool) {
+  season.expect_walk(1)
+  season.expect_disputes()
+  season.expect_varieties()
+  if is_evening {
+    for days_to_next_walk in 2..=5 { season.expect_walk(days_to_next_walk) }
+    for reader in Person.all { season.expect_records(reader) }
+    season.expect_card()
+  }
 }
 
-// Otherwise the test above could pass by never getting as far as a verdict or a ruling.
+test "the walk, the disputes and the varieties agree with a plain model all season" (seed: u32) {
+  set_time_limit(5m)
+  play_season(seed, false, (season, is_evening) => expect_agreement(season, is_evening))
+}
+
+test "they agree with it in a season that has flags and write-offs too" (seed: u32) {
+  set_time_limit(5m)
+  play_season(seed, true, (season, is_evening) => expect_agreement(season, is_evening))
+}
+
+// Otherwise the tests above could pass by never getting as far as a verdict or a ruling.
 test "a season can meet every need, status, standing and verdict" {
   set_time_limit(5m)
   var needs = Set<Need>(), statuses = Set<Status>()
   var standings = Set<Standing>(), verdicts = Set<Verdict>()
-  play_season(1, (season, _) => {
+  play_season(1, false, (season, _) => {
     model = season.model
     for plot in model.plots {
       if model.need(plot, 1) is some(need) { needs.add(need) }
@@ -306,6 +414,20 @@ test "a season can meet every need, status, standing and verdict" {
     }
   })
 
-  expect needs.size == Need.all.size and statuses.size == Status.all.size
+  expect needs.size == Need.all.size and Status.all.all(it => statuses.has(it) == (it != :lost))
   expect standings.size == Standing.all.size and verdicts.size == Verdict.all.size
+}
+
+test "a season with losses can meet every kind of step" {
+  set_time_limit(5m)
+  var lines = Set<Text>()
+  play_season(3, true, (season, _) => {
+    for plot in season.model.plots {
+      for line in plot.log { lines.add(line) }
+    }
+  })
+
+  for kind in ["flagged", "dismissed", "wrote off", "restored"] {
+    expect lines.into_list().any(line => line.contains(kind))
+  }
 }

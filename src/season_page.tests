@@ -59,6 +59,11 @@ table badge_for(verdict: Verdict) -> Text {
 
 fn expect_varieties(tab: BrowserTab, season: Season) {
   tab.visit("/trials/{season.id}/varieties")
+  if season.model.plots.all(plot => plot.span() is none | some((none, none))) {
+    expect tab.is_visible("There are no spans to draw yet.")
+    return
+  }
+
   names = tab.texts(css(".line b"))
   expect names.map(name => plain_name(name)).sorted() == season.model.variety_names()
   for place, chosen in names {
@@ -78,7 +83,8 @@ fn expect_disputes(tab: BrowserTab, season: Season) {
 
 test "the screens agree with a plain model all season" {
   set_time_limit(5m)
-  play_season(each(1, 2), (season, is_evening) => {
+  (seed, has_losses) = each((1, false), (2, false), (3, true))
+  play_season(seed, has_losses, (season, is_evening) => {
     if not is_evening { return }
     (field, office) = (season.client(:ann).open_tab("/"), season.client(:bea).open_tab("/"))
     expect_walk(field, season, 1, false)

@@ -4,7 +4,7 @@ import time
 import tzdata
 import server/backend { Now, Tx, User }
 import ../share/days { date_of, Day }
-import ../share/flowering { Status, status_of }
+import ../share/flowering { Status }
 import ../share/trial_settings { Limit, TrialName, zone_is_fixed }
 import ../share/walking { needs_look, Schedule }
 import ./access
@@ -52,11 +52,13 @@ fn overview_of(db: State, user: User, id: Str, trial: Trial, today: Day) -> Over
   Trial { name, limit, first_day, zone, is_closed } = trial
   histories = access.plots(db, user, id)
   has_history = histories.any(((_, plot)) => not plot.is_empty())
-  plots = histories.map(((_, plot)) => plot.visits())
-  statuses = plots.map(visits => status_of(visits, limit))
-  plots_to_check = plots.count(
-    visits => trial.is_walked_on(today) and needs_look(visits, Schedule { today, limit })
-  )
+  statuses = histories.map(((_, plot)) => plot.status(limit))
+  plots_to_check = histories.count(((_, plot)) => {
+    trial.is_walked_on(today)
+      and not plot.is_lost()
+      and needs_look(plot.visits(), Schedule { today, limit })
+  })
+
   Overview {
     id,
     name,
@@ -83,8 +85,9 @@ spec fn is_card_of(
   to_check = if trial.is_closed or today < trial.first_day {
     0
   } else {
-    access.plots(db, user, id)
-      .count(((_, plot)) => needs_look(plot.visits(), Schedule { today, limit: trial.limit }))
+    access.plots(db, user, id).count(((_, plot)) => {
+      not plot.is_lost() and needs_look(plot.visits(), Schedule { today, limit: trial.limit })
+    })
   }
 
   card.id == id

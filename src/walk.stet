@@ -1,7 +1,7 @@
 // The walking board.
 import server/backend { Now, User }
 import ../share/field { PlotNumber }
-import ../share/flowering { Status, status_of, Visit }
+import ../share/flowering { Status }
 import ../share/trial_settings { Limit }
 import ../share/walking { Need, need_of, needs_look, Schedule }
 import ./access
@@ -35,7 +35,7 @@ export query board(
   claim if succeeds and db.trials.row(trial_id) is some(its_trial) {
     schedule = Schedule { today: its_trial.today(now), limit: its_trial.limit, days_to_next_walk }
     result.size == saved.size and every i, (key, plot) in saved {
-      result[i].number == key.1 and shows(result[i], plot.visits(), its_trial, schedule)
+      result[i].number == key.1 and shows(result[i], plot, its_trial, schedule)
     }
   }
 
@@ -53,10 +53,10 @@ fn on_board(
   plot: History,
   schedule: Schedule,
 ) -> BoardPlot {
-  claim result.number == number and shows(result, plot.visits(), trial, schedule)
+  claim result.number == number and shows(result, plot, trial, schedule)
 
   today = schedule.today
-  is_walked = trial.is_walked_on(today)
+  is_walked = trial.is_walked_on(today) and not plot.is_lost()
   visits = plot.visits()
   counted = plot.counted_indexes()
   todays = counted.filter(i => plot.reports[i].visit.day >= today)
@@ -67,7 +67,7 @@ fn on_board(
 
   BoardPlot {
     number,
-    status: status_of(visits, trial.limit),
+    status: plot.status(trial.limit),
     need: if is_walked { need_of(visits, schedule) } else { none },
     needs_look: is_walked and needs_look(visits, schedule),
     last_report: counted
@@ -78,9 +78,11 @@ fn on_board(
   }
 }
 
-spec fn shows(plot: BoardPlot, visits: [Visit], trial: Trial, schedule: Schedule) -> Bool {
-  has_walk = not trial.is_closed and trial.first_day <= schedule.today
-  plot.status == status_of(visits, trial.limit)
+spec fn shows(plot: BoardPlot, saved: History, trial: Trial, schedule: Schedule) -> Bool {
+  visits = saved.visits()
+  has_walk = not trial.is_closed and trial.first_day <= schedule.today and not saved.is_lost()
+  plot.status == saved.status(trial.limit)
+    and (plot.flag is not none) == saved.has_open_flag()
     and plot.need == (if has_walk { need_of(visits, schedule) } else { none })
     and plot.needs_look == (has_walk and needs_look(visits, schedule))
     and plot.todays_reports.is_empty() == (every visit in visits { visit.day < schedule.today })
