@@ -94,6 +94,25 @@ pub fn span_of(visits: [Visit]) -> Span? {
   if are_in_order(last_without, first_with) { Span { last_without, first_with } } else { none }
 }
 
+// `last_alive` is the plot's last visit before the day that it was lost, if it had one.
+pub data Loss { lost_on: Day, last_alive: Day? }
+
+// A later visit only found a dead plot, so it says nothing about when the variety flowers.
+pub fn loss_of(visits: [Visit], lost_on: Day) -> Loss {
+  claim result.lost_on == lost_on
+  claim every visit in visits {
+    if visit.day < lost_on and not visit.saw_flowers() {
+      result.last_alive is some(day) and visit.day <= day
+    }
+  }
+
+  claim if result.last_alive is some(day) {
+    day < lost_on and any visit in visits { not visit.saw_flowers() and visit.day == day }
+  }
+
+  Loss { lost_on, last_alive: last_without_flowers(visits.filter(visit => visit.day < lost_on)) }
+}
+
 pub table Status | label: Str {
   unvisited      | "Not visited"
   not_yet        | "Not yet"

@@ -3,6 +3,7 @@
 import calls { Seen }
 import server/private_rows { Private }
 import server/store
+import ../share/comparing { Evidence, evidence_of }
 import ../share/days { Day }
 import ../share/field { PlotNumber }
 import ../share/flowering { Status, status_of, Visit }
@@ -93,6 +94,8 @@ pub fn History.status(self, limit: Limit) -> Status {
 
   if @is_lost() { :lost } else { status_of(@visits(), limit) }
 }
+
+pub fn History.evidence(self) -> Evidence { evidence_of(@visits(), @lost_on()) }
 
 // Where the reports that count are, in the order of their visits.
 pub fn History.counted_indexes(self) -> List<Int> {

@@ -222,3 +222,27 @@ test "of a write-off and a report of flowers that race, just one is taken" {
     })
   })
 }
+
+// ## Comparing
+
+test "a write-off frees a verdict, unless the plot was seen alive too late" {
+  (lost_on, expected) = each(
+    (february(20), "Avola 2, Bingo 1, Cleo 0"),
+    (february(22), "Avola 2, Bingo 1, Cleo 0"),
+    (february(23), "Avola 1, Bingo 1, Cleo 0"),
+    (march(1), "Avola 0, Bingo 1, Cleo 0"),
+  )
+
+  with_laggards(team => {
+    team.write_off([103], lost_on)
+    expect leads(team) == expected and to_check(team) == 1
+  })
+}
+
+test "a visit that no longer counts doesn't show that a lost plot was alive" {
+  with_laggards(team => {
+    team.ann.send(Server.reports.withdraw(team.trial, 103, 2))
+    team.write_off([103], february(23))
+    expect leads(team) == "Avola 2, Bingo 1, Cleo 0"
+  })
+}

@@ -64,6 +64,15 @@ pub fn PlainPlot.span(self) -> (Int?, Int?)? {
   (if first == long_ago { none } else { first - 1 }, if last == far_ahead { none } else { last })
 }
 
+// Goes back from the day before it was lost.
+pub fn PlainPlot.last_alive(self) -> Int? {
+  for day in reverse long_ago..(try @lost_on) {
+    if @counted().any(report => report.day == day) { return day }
+  }
+
+  none
+}
+
 pub fn PlainPlot.status(self, limit: Limit) -> Status {
   if @is_lost() { return :lost }
   days = possible_days(@counted())
@@ -160,13 +169,32 @@ pub fn PlainTrial.plots_of(self, variety: Str) -> List<PlainPlot> {
   @plots.filter(plot => plain_name(plot.variety) == plain_name(variety))
 }
 
+fn PlainTrial.flowering_days(self, variety: Str) -> List<Int> {
+  standing = @plots_of(variety).filter(plot => not plot.is_lost())
+  standing.flat_map(plot => possible_days(plot.counted()))
+}
+
 // Two varieties are told apart if there's a whole day between the days that they may have flowered
 // on, since the day before a plot's first is the visit that its span begins with.
+fn PlainTrial.is_before(self, day: Int, theirs: Str) -> Bool {
+  @flowering_days(theirs).all(their_day => day + 1 < their_day)
+}
+
+// Our lost plots that were seen alive too late for ours to be earlier.
+fn PlainTrial.late_losses(self, ours: Str, theirs: Str) -> List<PlainPlot> {
+  @plots_of(ours).filter(plot => plot.last_alive() is some(day) and not @is_before(day, theirs))
+}
+
+fn PlainTrial.flowered_first(self, ours: Str, theirs: Str) -> Bool {
+  @flowering_days(ours).max() is some(last) and @is_before(last, theirs)
+}
+
 pub fn PlainTrial.verdict(self, ours: Str, theirs: Str) -> Verdict {
-  our_days = @plots_of(ours).flat_map(plot => possible_days(plot.counted()))
-  their_days = @plots_of(theirs).flat_map(plot => possible_days(plot.counted()))
-  (some(our_first), some(our_last), some(their_first), some(their_last)) =
-    (our_days.min(), our_days.max(), their_days.min(), their_days.max()) else return :not_compared
-  if our_last + 1 < their_first { return :earlier }
-  if their_last + 1 < our_first { :later } else { :unclear }
+  if @flowering_days(ours).is_empty() or @flowering_days(theirs).is_empty() { return :not_compared }
+  if @flowered_first(ours, theirs) and @late_losses(ours, theirs).is_empty() { return :earlier }
+  if @flowered_first(theirs, ours) and @late_losses(theirs, ours).is_empty() {
+    :later
+  } else {
+    :unclear
+  }
 }

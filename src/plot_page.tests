@@ -29,7 +29,7 @@ test "a scout enters an earlier visit, and sees the span and its drawing change"
 
     tab.click("Plots")
     expect tab.texts(css("tbody tr:nth-child(6) td"))
-      == ["203", "Pinned down", "Feb 23, 2027", "Feb 26, 2027", "3"]
+      == ["203", "Pinned down", "Feb 23, 2027", "Feb 26, 2027", "3", ""]
   })
 }
 

@@ -2,14 +2,15 @@
 import calls { Edit, Seen }
 import server/backend { User }
 import server/private_rows { Private }
+import ../share/comparing { Evidence, evidence_of }
 import ../share/field { PlotNumber, read_plan, Row, row_of, VarietyName }
-import ../share/flowering { Span, span_of, Status }
+import ../share/flowering { Status }
 import ./access
 import ./history { History }
 import ./state { PlotKey, State }
 
-// `variety` is none for a scout, and `span` is none in a dispute.
-pub data ListedPlot { key number: PlotNumber, variety: Text?, status: Status, span: Span? }
+// `variety` is none for a scout.
+pub data ListedPlot { key number: PlotNumber, variety: Text?, status: Status, evidence: Evidence }
 
 export query list(user: User, db: State, trial_id: Text) -> List<ListedPlot> {
   claim succeeds == (db.trials.row(trial_id) is not none)
@@ -26,18 +27,17 @@ pub fn listed(db: State, user: User, trial_id: Str) -> List<ListedPlot> {
       result[i].number == key.1
         and result[i].variety == access.variety(db, user, key)
         and result[i].status == plot.status(its_trial.limit)
-        and result[i].span == span_of(plot.visits())
+        and result[i].evidence == evidence_of(plot.visits(), plot.lost_on())
     }
   }
 
   trial = access.trial(db, user, trial_id)
   access.plots(db, user, trial_id).map(((key, plot)) => {
-    visits = plot.visits()
     ListedPlot {
       number: key.1,
       variety: access.variety(db, user, key),
       status: plot.status(trial.limit),
-      span: span_of(visits),
+      evidence: plot.evidence(),
     }
   })
 }

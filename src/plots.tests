@@ -1,8 +1,8 @@
 import csv
 import test_tabs { css }
 import server/scenarios
-import ./team { with_team }
-import ./trials { peas }
+import ./team { with_laggards, with_team }
+import ./trials { february, peas }
 
 with scenarios
 
@@ -76,11 +76,25 @@ test "the table is downloaded as a spreadsheet, with no dates for a dispute" wit
     tab.click("Download")
     expect tab.downloads()[0].body.starts_with("\u{feff}")  // Excel needs this to read accents.
     expect tab.downloads()[0].text().lines() == [
-      "Plot,Variety,Status,Last without flowers,First with flowers,Span in days",
-      "101,Avola,Too wide,2027-02-18,2027-02-22,4",
-      "102,Bingo,In dispute,,,",
-      "103,Cosmo,Close,2027-02-27,,",
+      "Plot,Variety,Status,Last without flowers,First with flowers,Span in days,Lost on",
+      "101,Avola,Too wide,2027-02-18,2027-02-22,4,",
+      "102,Bingo,In dispute,,,,",
+      "103,Cosmo,Close,2027-02-27,,,",
     ]
+  })
+}
+
+test "the table and its download give a lost plot's last visit alive, and its day" with test_tabs {
+  with_laggards(team => {
+    team.write_off([103, 104], february(20))
+    tab = team.ann.open_tab("/trials/{team.trial}/plots?filter=status:lost")
+    expect tab.texts(css("tbody td")) == [
+      "103", "Lost", "Feb 19, 2027", "", "", "Feb 20, 2027", "104", "Lost", "", "", "",
+      "Feb 20, 2027",
+    ]
+    tab.click("Download")
+    expect tab.downloads()[0].text().lines()[1..]
+      == ["103,Lost,2027-02-19,,,2027-02-20", "104,Lost,,,,2027-02-20"]
   })
 }
 

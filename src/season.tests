@@ -367,11 +367,14 @@ fn Season.expect_varieties(self) {
   listed = @client(:cy).send(Server.varieties.list(@id))
   expect listed.map(it => plain_name(it.name)).sorted() == @model.variety_names()
   for place, ours in listed {
-    expect ours.plots.map(it => (it.number, plain_span(it.span)))
-      == @model.plots_of(ours.name).map(it => (it.number, it.span()))
+    plain = @model.plots_of(ours.name)
+    expect ours.plots.map(it => (it.number, plain_span(it.evidence.span())))
+      == plain.map(it => (it.number, if it.is_lost() { none } else { it.span() }))
+    expect ours.plots.map(it => it.evidence.loss()?.last_alive)
+      == plain.map(it => it.last_alive().map(real_day))
     verdicts = listed.map(theirs => @model.verdict(ours.name, theirs.name))
     expect verdicts == listed.map(
-      theirs => verdict_on(ours.plots.map(it => it.span), theirs.plots.map(it => it.span))
+      theirs => verdict_on(ours.plots.map(it => it.evidence), theirs.plots.map(it => it.evidence))
     )
     expect ours.earlier_than == verdicts.count(verdict => verdict == :earlier)
     expect not verdicts[..place].has(:earlier)

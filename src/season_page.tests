@@ -59,7 +59,7 @@ table badge_for(verdict: Verdict) -> Text {
 
 fn expect_varieties(tab: BrowserTab, season: Season) {
   tab.visit("/trials/{season.id}/varieties")
-  if season.model.plots.all(plot => plot.span() is none | some((none, none))) {
+  if season.model.plots.all(plot => plot.is_lost() or plot.span() is none | some((none, none))) {
     expect tab.is_visible("There are no spans to draw yet.")
     return
   }

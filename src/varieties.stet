@@ -1,8 +1,7 @@
 // How a trial's varieties compare, which only a breeder may see.
 import server/backend { User }
-import ../share/comparing { is_earlier }
+import ../share/comparing { Evidence, is_earlier }
 import ../share/field { variety_key }
-import ../share/flowering { Span }
 import ./access
 import ./plots { ListedPlot }
 import ./state { State }
@@ -25,14 +24,14 @@ fn compared(listed: [ListedPlot]) -> List<Variety> {
   claim have_right_leads(result)
 
   groups = by_variety(listed)
-  spans = groups.map(group => group.map(plot => plot.span))
+  evidence = groups.map(group => group.map(plot => plot.evidence))
   varieties = List.filled_by(groups.size, i => Variety {
     name: variety_of(groups[i][0]),
     plots: groups[i],
-    earlier_than: spans.count(theirs => is_earlier(spans[i], theirs)),
+    earlier_than: evidence.count(theirs => is_earlier(evidence[i], theirs)),
   })
 
-  prove spans == varieties.map(variety => variety.plots.map(plot => plot.span))
+  prove evidence == varieties.map(variety => variety.plots.map(plot => plot.evidence))
   prove have_right_leads(varieties)
 
   varieties.sorted_by(variety => (lateness(variety), variety_key(variety.name)))
@@ -51,15 +50,15 @@ spec fn are_varieties_of(varieties: [Variety], listed: [ListedPlot]) -> Bool {
 spec fn have_right_leads(varieties: [Variety]) -> Bool {
   every ours in varieties {
     ours.earlier_than
-      == varieties.count(theirs => is_earlier(spans_of(ours.plots), spans_of(theirs.plots)))
+      == varieties.count(theirs => is_earlier(evidence_in(ours.plots), evidence_in(theirs.plots)))
   }
 }
 
-spec fn spans_of(listed: [ListedPlot]) -> [Span?] { listed.map(plot => plot.span) }
+spec fn evidence_in(listed: [ListedPlot]) -> [Evidence] { listed.map(plot => plot.evidence) }
 
 // This only orders the list, and decides nothing.
 fn lateness(variety: Variety) -> (Bool, Int, Int) {
-  spans = variety.plots.filter_map(plot => plot.span)
+  spans = variety.plots.filter_map(plot => plot.evidence.span())
   ends = spans.filter_map(span => span.first_with)
   (spans.is_empty(), spans.size - ends.size, ends.max() else 0)
 }

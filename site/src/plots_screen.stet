@@ -20,18 +20,21 @@ data PlotRow {
   last_without: time.Date?,
   first_with: time.Date?,
   width: Int?,
+  lost_on: time.Date?,
 }
 
 PlotRow is fields.Fields
 
 fn PlotRow.new(plot: ListedPlot, variety: Text?) -> PlotRow {
+  (span, loss) = (plot.evidence.span(), plot.evidence.loss())
   PlotRow {
     plot: "{plot.number}",
     variety,
     status: plot.status,
-    last_without: (plot.span?.last_without).map(date_of),
-    first_with: (plot.span?.first_with).map(date_of),
-    width: plot.span?.width(),
+    last_without: (span?.last_without else loss?.last_alive).map(date_of),
+    first_with: (span?.first_with).map(date_of),
+    width: span?.width(),
+    lost_on: (loss?.lost_on).map(date_of),
   }
 }
 
@@ -52,6 +55,7 @@ fn columns(shows_varieties: Bool) -> List<data_table.Column> {
     data_table.column("last_without", "Last without flowers"),
     data_table.column("first_with", "First with flowers"),
     data_table.column("width", "Span in days"),
+    data_table.column("lost_on", "Lost on"),
   ]
   all.filter(column => shows_varieties or column.field != "variety")
 }
@@ -107,6 +111,7 @@ view PlotsScreen(
         "status" => <StatusLabel status={row.status}/>
         "last_without" => <DateCell date={row.last_without}/>
         "first_with" => <DateCell date={row.first_with}/>
+        "lost_on" => <DateCell date={row.lost_on}/>
         else => "{@table.cell_text(row, field)}"
       }
     }

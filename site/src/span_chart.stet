@@ -43,9 +43,9 @@ pub view SpanChart(all: List<Variety>, chosen: Variety, on.choose: Text) {
 
 view PlotBars(axis: Axis, variety: Variety, chosen: Variety) {
   <Track axis={axis} class="bars">
-    <Band axis={axis} spans={chosen.plots.filter_map(plot => plot.span)}/>
+    <Band axis={axis} spans={chosen.plots.filter_map(plot => plot.evidence.span())}/>
     for plot in variety.plots {
-      span = plot.span else continue
+      span = plot.evidence.span() else continue
       <Bar
         axis={axis}
         span={span}
@@ -74,11 +74,11 @@ fn summary(variety: Variety) -> Text {
     "Earlier than {variety.earlier_than.with_commas()}"
   }
 
-  left_out = variety.plots.count(plot => plot.span is none)
+  left_out = variety.plots.count(plot => plot.evidence is :disputed)
   if left_out == 0 { lead } else { "{lead} · {left_out.with_noun("plot", "plots")} left out" }
 }
 
 fn span_ends(all: [Variety]) -> List<Day> {
-  spans = all.flat_map(variety => variety.plots.filter_map(plot => plot.span))
+  spans = all.flat_map(variety => variety.plots.filter_map(plot => plot.evidence.span()))
   spans.filter_map(span => span.last_without) + spans.filter_map(span => span.first_with)
 }

@@ -23,7 +23,7 @@ view VarietiesScreen(
 }
 
 pub fn compare(ours: Variety, theirs: Variety) -> Verdict {
-  verdict_on(ours.plots.map(plot => plot.span), theirs.plots.map(plot => plot.span))
+  verdict_on(ours.plots.map(plot => plot.evidence), theirs.plots.map(plot => plot.evidence))
 }
 
 table heading_for(verdict: Verdict) -> Str {
@@ -39,7 +39,8 @@ view Findings(chosen: Variety, all: List<Variety>) {
 
   // A dispute on either side of a verdict could overturn it.
   live plots = chosen.plots + @decided.flat_map(other => other.plots)
-  live left_out: List<Text> = @plots.filter(plot => plot.span is none).map(plot => "{plot.number}")
+  live left_out: List<Text> =
+    @plots.filter(plot => plot.evidence is :disputed).map(plot => "{plot.number}")
 
   <aside class="card stack">
     <h2 class="headline">{chosen.name}</h2>
