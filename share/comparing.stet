@@ -71,8 +71,15 @@ spec fn have_earlier_spans(ours: [Evidence], theirs: [Evidence]) -> Bool {
     }
 }
 
+// Whether our lost plots are all that keeps us from being earlier.
+pub fn is_held_back(ours: [Evidence], theirs: [Evidence]) -> Bool {
+  claim result == (have_earlier_spans(ours, theirs) and not is_earlier(ours, theirs))
+
+  not is_earlier(ours, theirs) and is_earlier(ours.filter(plot => plot is not :lost(_)), theirs)
+}
+
 // Whether this plot lets its variety be earlier than theirs.
-fn is_clear_of(plot: Evidence, theirs: [Evidence]) -> Bool {
+pub fn is_clear_of(plot: Evidence, theirs: [Evidence]) -> Bool {
   match plot {
     :compared(span) => is_before_all(span.first_with else return false, theirs)
     :lost(loss) => is_before_all(loss.last_alive else return true, theirs)

@@ -56,6 +56,12 @@ test "a lost plot only stops its variety from being earlier if it was seen alive
   expect verdict_on([span(1, 3), lost(5), lost(each(6, 7, 20))], theirs) == :unclear
 }
 
+test "a lost plot only holds a verdict back if nothing else does" {
+  expect is_held_back([span(1, 3), lost(6)], [span(6, 8)])
+  expect not is_held_back([span(1, 3), lost(5)], [span(6, 8)])
+  expect not is_held_back([each(span(1, 6), span(1, none), disputed), lost(6)], [span(6, 8)])
+}
+
 test "a lost plot never stops its variety from being later" {
   expect verdict_on([span(7, 9), lost(none), lost(each(0, 3, 20))], [span(1, 3)]) == :later
 }

@@ -189,6 +189,10 @@ fn PlainTrial.flowered_first(self, ours: Str, theirs: Str) -> Bool {
   @flowering_days(ours).max() is some(last) and @is_before(last, theirs)
 }
 
+pub fn PlainTrial.is_held_back(self, ours: Str, theirs: Str) -> Bool {
+  @verdict(ours, theirs) == :unclear and @flowered_first(ours, theirs)
+}
+
 pub fn PlainTrial.verdict(self, ours: Str, theirs: Str) -> Verdict {
   if @flowering_days(ours).is_empty() or @flowering_days(theirs).is_empty() { return :not_compared }
   if @flowered_first(ours, theirs) and @late_losses(ours, theirs).is_empty() { return :earlier }

@@ -4,7 +4,7 @@
 import calls { Edit, ExportCall, Seen }
 import random
 import server/scenarios { TestClient, kill, move_clock, start }
-import ../share/comparing { Verdict, verdict_on }
+import ../share/comparing { is_held_back, Verdict, verdict_on }
 import ../share/days { date_of, Day }
 import ../share/field { VarietyName }
 import ../share/flowering { Span, Stage, Status }
@@ -376,6 +376,11 @@ fn Season.expect_varieties(self) {
     expect verdicts == listed.map(
       theirs => verdict_on(ours.plots.map(it => it.evidence), theirs.plots.map(it => it.evidence))
     )
+    for theirs in listed {
+      expect is_held_back(ours.plots.map(it => it.evidence), theirs.plots.map(it => it.evidence))
+        == @model.is_held_back(ours.name, theirs.name)
+    }
+
     expect ours.earlier_than == verdicts.count(verdict => verdict == :earlier)
     expect not verdicts[..place].has(:earlier)
   }

@@ -57,9 +57,14 @@ table badge_for(verdict: Verdict) -> Text {
   :not_compared => "Not compared"
 }
 
+fn has_day_to_draw(plot: PlainPlot) -> Bool {
+  if plot.is_lost() { return plot.last_alive() is not none }
+  plot.span() is some((some(_), _) | (_, some(_)))
+}
+
 fn expect_varieties(tab: BrowserTab, season: Season) {
   tab.visit("/trials/{season.id}/varieties")
-  if season.model.plots.all(plot => plot.is_lost() or plot.span() is none | some((none, none))) {
+  if not season.model.plots.any(has_day_to_draw) {
     expect tab.is_visible("There are no spans to draw yet.")
     return
   }

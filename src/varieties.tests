@@ -2,7 +2,9 @@ import calls { Seen }
 import test_tabs { BrowserTab, css, role }
 import server/scenarios { becomes_true }
 import ./disputes
-import ./team { Team, with_team }
+import ./plots
+import ./team { Team, with_laggards, with_team }
+import ./trials { february }
 
 with scenarios, test_tabs
 
@@ -105,5 +107,79 @@ test "nothing is earlier before the first visits, and a scout isn't shown even t
     expect tab.is_visible("There are no spans to draw yet.")
     expect team.ann.open_tab("/trials/{team.trial}/varieties")
       .is_visible("That's only for breeders.")
+  })
+}
+
+// ## Lost plots
+
+fn open_on(team: Team, variety: Str) -> BrowserTab {
+  team.bea.open_tab("/trials/{team.trial}/varieties?variety={variety}")
+}
+
+fn remarks(tab: BrowserTab) -> List<Text> { tab.texts(css("aside .alert")) }
+
+test "the findings name a lost plot apart from one in dispute, and the chart marks it" {
+  with_laggards(team => {
+    team.write_off([103], february(20))
+    team.bea.send(Server.plots.lay_out(team.trial, "Avola", 2))
+    team.disagree_on(201)
+    tab = open_on(team, "Avola")
+    expect findings(tab) == "Definitely earlier than Bingo and Cleo"
+    expect remarks(tab) == [
+      "This leaves out lost plot 103.",
+      "This leaves out plot 201, in dispute. It may change when you choose.",
+    ]
+
+    // The chart runs from February 15 to 26.
+    expect styles(tab, role(:img, "Plot 103: Lost on Feb 20, last seen alive on Feb 19"))
+      == ["left: 36.4%"]
+    expect tab.is_visible("Earlier than 2 · 2 plots left out")
+    expect tab.texts(css(".legend li")).last() == "Lost 1"
+  })
+}
+
+test "the findings say when a lost plot is all that holds a verdict back, on either side" {
+  with_laggards(team => {
+    team.write_off([103], february(23))
+    tab = open_on(team, "Avola")
+    hold = "Lost plot 103 is all that holds Avola back from being earlier than Bingo. It was seen alive, without flowers, on Feb 22."
+    expect findings(tab) == "Definitely earlier than Cleo Can't be told apart from Bingo"
+    expect tab.texts(css(".hold")) == [hold]
+    expect styles(tab, css(".chosen .band")) == ["left: 9.1%", "width: 54.5%"]
+    tab.click("Bingo")
+    expect tab.texts(css(".hold")) == [hold]
+    tab.click("Cleo")
+    expect tab.count(css(".hold")) == 0
+  })
+}
+
+test "each verdict that's held back names just the lost plots that were alive too late for it" {
+  with_laggards(team => {
+    team.bea.send(Server.plots.lay_out(team.trial, "Avola, Avola, Avola", 2))
+    team.report(team.ann, 201, :close, 21)
+    team.write_off([103, 201, 202], february(28))
+    tab = open_on(team, "Avola")
+    expect tab.count(css(".hold")) == 0  // Nobody has visited 203.
+
+    team.catch_flowering(203, 16, 18)
+    tab.reload()
+    expect tab.texts(css(".hold")) == [
+      "Lost plots 103 and 201 are all that holds Avola back from being earlier than Bingo. One was seen alive, without flowers, on Feb 25.",
+      "Lost plot 103 is all that holds Avola back from being earlier than Cleo. It was seen alive, without flowers, on Feb 25.",
+    ]
+  })
+}
+
+test "a variety with only a lost plot isn't compared, and that plot never stops it being later" {
+  with_laggards(team => {
+    team.write_off([104], february(20))
+    tab = open_on(team, "Cleo")
+    expect findings(tab) == "Not compared with Bingo and Avola"
+    expect tab.is_visible(role(:img, "Plot 104: Lost on Feb 20, with no visit before that"))
+
+    team.bea.send(Server.plots.lay_out(team.trial, "Cleo", 2))
+    team.report(team.ann, 201, :not_yet, 24)
+    expect becomes_true(5s, () => findings(tab).starts_with("Definitely later than Bingo"))
+    expect remarks(tab) == ["This leaves out lost plot 104."]
   })
 }

@@ -3,9 +3,9 @@ import ../../share/comparing { Verdict }
 import ../../share/days { Day }
 import ../../src/varieties { Variety }
 import ./field_map { Legend }
-import ./timeline { Axis, Band, Bar, Dates, Track }
+import ./timeline { Axis, Band, Bar, Dates, LossMark, Track }
 import ./varieties_screen { compare }
-import ./wording { span_text }
+import ./wording { loss_text, span_text }
 
 pub view SpanChart(all: List<Variety>, chosen: Variety, on.choose: Text) {
   <div class="stack">
@@ -13,6 +13,9 @@ pub view SpanChart(all: List<Variety>, chosen: Variety, on.choose: Text) {
       <h2 class="headline">"When each variety flowered"</h2>
       <p>
         "Each bar is one plot's span. Pick a variety to shade its days, and see which others stay clear of them."
+        if all.any(variety => not days_alive(variety).is_empty()) {
+          " A square is a lost plot's last visit alive."
+        }
       </p>
     </hgroup>
     if Axis.covering(span_ends(all)) is some(axis) {
@@ -43,8 +46,15 @@ pub view SpanChart(all: List<Variety>, chosen: Variety, on.choose: Text) {
 
 view PlotBars(axis: Axis, variety: Variety, chosen: Variety) {
   <Track axis={axis} class="bars">
-    <Band axis={axis} spans={chosen.plots.filter_map(plot => plot.evidence.span())}/>
+    <Band
+      axis={axis}
+      spans={chosen.plots.filter_map(plot => plot.evidence.span())}
+      alive={days_alive(chosen)}
+    />
     for plot in variety.plots {
+      if plot.evidence is :lost(loss) {
+        <LossMark axis={axis} loss={loss} label="Plot {plot.number}: {loss_text(loss)}"/>
+      }
       span = plot.evidence.span() else continue
       <Bar
         axis={axis}
@@ -74,11 +84,17 @@ fn summary(variety: Variety) -> Text {
     "Earlier than {variety.earlier_than.with_commas()}"
   }
 
-  left_out = variety.plots.count(plot => plot.evidence is :disputed)
+  left_out = variety.plots.count(plot => plot.evidence.span() is none)
   if left_out == 0 { lead } else { "{lead} · {left_out.with_noun("plot", "plots")} left out" }
 }
 
 fn span_ends(all: [Variety]) -> List<Day> {
   spans = all.flat_map(variety => variety.plots.filter_map(plot => plot.evidence.span()))
-  spans.filter_map(span => span.last_without) + spans.filter_map(span => span.first_with)
+  spans.filter_map(span => span.last_without)
+    + spans.filter_map(span => span.first_with)
+    + all.flat_map(days_alive)
+}
+
+fn days_alive(variety: Variety) -> List<Day> {
+  variety.plots.filter_map(plot => plot.evidence.loss()?.last_alive)
 }

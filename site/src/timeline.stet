@@ -1,6 +1,6 @@
 // Draws spans and visits along a line of days.
 import ../../share/days { Day }
-import ../../share/flowering { Span, Status, Visit }
+import ../../share/flowering { Loss, Span, Status, Visit }
 import ./wording { short_date }
 
 const max_ticks = 6
@@ -50,10 +50,24 @@ pub view Bar(axis: Axis, span: Span, status: Status, label: Str) {
   ></span>
 }
 
-// Shades the days from where the first of these spans begins to where the last ends.
-pub view Band(axis: Axis, spans: List<Span>) {
+// Stands for a lost plot, at its last visit alive. If it had none, it's hollow and at the edge.
+pub view LossMark(axis: Axis, loss: Loss, label: Str) {
+  <span
+    class="loss-mark is-lost"
+    class.unseen={loss.last_alive is none}
+    style.left="{loss.last_alive.map(day => axis.percent(day)) else 0.0}%"
+    role="img"
+    aria-label={label}
+    data-tip={label}
+  ></span>
+}
+
+// Shades the days from where the first of these spans begins to where the last ends, or on to the
+// last day that a lost plot was seen `alive`.
+pub view Band(axis: Axis, spans: List<Span>, alive: List<Day>) {
   left = spans.map(span => axis.left_of(span)).min() else return
-  right = spans.map(span => axis.right_of(span)).max() else return
+  right =
+    (spans.map(span => axis.right_of(span)) + alive.map(day => axis.percent(day))).max() else return
 
   <span class="band" style.left="{left}%" style.width="{right - left}%"></span>
 }

@@ -1,9 +1,11 @@
 // Which varieties are definitely earlier than which, and the spans that show it.
 import locale
-import ../../share/comparing { Verdict, verdict_on }
+import ../../share/comparing { Evidence, is_clear_of, is_held_back, Verdict, verdict_on }
+import ../../share/field { PlotNumber }
 import ../../src/varieties { Variety }
 import ./span_chart { SpanChart }
 import ./trial_frame { TrialFrame }
+import ./wording { plot_list, short_date }
 
 view VarietiesScreen(
   trial_id: Text,
@@ -23,8 +25,10 @@ view VarietiesScreen(
 }
 
 pub fn compare(ours: Variety, theirs: Variety) -> Verdict {
-  verdict_on(ours.plots.map(plot => plot.evidence), theirs.plots.map(plot => plot.evidence))
+  verdict_on(evidence_in(ours), evidence_in(theirs))
 }
+
+fn evidence_in(variety: Variety) -> List<Evidence> { variety.plots.map(plot => plot.evidence) }
 
 table heading_for(verdict: Verdict) -> Str {
   :earlier      => "Definitely earlier than"
@@ -39,8 +43,12 @@ view Findings(chosen: Variety, all: List<Variety>) {
 
   // A dispute on either side of a verdict could overturn it.
   live plots = chosen.plots + @decided.flat_map(other => other.plots)
-  live left_out: List<Text> =
-    @plots.filter(plot => plot.evidence is :disputed).map(plot => "{plot.number}")
+  live disputed = @plots.filter(plot => plot.evidence is :disputed).map(plot => plot.number)
+  live lost = all
+    .flat_map(variety => variety.plots)
+    .filter(plot => plot.evidence is :lost(_))
+    .map(plot => plot.number)
+    .sorted()
 
   <aside class="card stack">
     <h2 class="headline">{chosen.name}</h2>
@@ -52,14 +60,46 @@ view Findings(chosen: Variety, all: List<Variety>) {
         }
       }
     </dl>
-    if not @left_out.is_empty() {
-      noun = if @left_out.size == 1 { "plot" } else { "plots" }
+    for hold in holds_on(chosen, @others) { <p class="alert hold">{hold}</p> }
+    if not @lost.is_empty() {
+      <p class="alert">"This leaves out lost {plot_list(@lost)}."</p>
+    }
+    if not @disputed.is_empty() {
       <p class="alert warning">
-        "This leaves out {noun} {locale.list(@left_out)}, in dispute. It may change when you choose."
+        "This leaves out {plot_list(@disputed)}, in dispute. It may change when you choose."
       </p>
     }
     <small class="muted">
-      "A variety is called earlier only when all its plots' spans end before any of the other's begin. Spans that share a day don't settle it."
+      "A variety is called earlier only when all its plots' spans end before any of the other's begin. Spans that share a day don't settle it. A lost plot only counts by its last visit alive, which has to come before them too."
     </small>
   </aside>
+}
+
+// Says which lost plots are all that stands between the chosen variety and a verdict, either way.
+fn holds_on(chosen: Variety, others: [Variety]) -> List<Text> {
+  var held_from = Map<List<PlotNumber>, List<Text>>(), theirs = List<Text>()
+  for other in others {
+    if holding_back(chosen, other) is some(plots) {
+      held_from.get_or_insert(plots, []).push(other.name)
+    }
+
+    if holding_back(other, chosen) is some(plots) {
+      theirs.push(hold_text(other, plots, [chosen.name]))
+    }
+  }
+
+  held_from.map((plots, names) => hold_text(chosen, plots, names)) + theirs
+}
+
+fn holding_back(ours: Variety, theirs: Variety) -> List<PlotNumber>? {
+  against = evidence_in(theirs)
+  if not is_held_back(evidence_in(ours), against) { return none }
+  ours.plots.filter(plot => not is_clear_of(plot.evidence, against)).map(plot => plot.number)
+}
+
+fn hold_text(variety: Variety, plots: [PlotNumber], others: [Text]) -> Text {
+  last = variety.plots.filter_map(plot => plot.evidence.loss()?.last_alive).max()
+    else panic("only a plot that was seen alive holds a verdict back")
+  (verb, it_was) = if plots.size == 1 { ("is", "It was") } else { ("are", "One was") }
+  "Lost {plot_list(plots)} {verb} all that holds {variety.name} back from being earlier than {locale.list(others)}. {it_was} seen alive, without flowers, on {short_date(last)}."
 }

@@ -2,7 +2,7 @@
 import locale
 import ../../share/days { date_of, Day }
 import ../../share/field { PlotNumber }
-import ../../share/flowering { Span, Visit }
+import ../../share/flowering { Loss, Span, Visit }
 
 pub fn day_count(count: Int) -> Text { count.with_noun("day", "days") }
 
@@ -19,6 +19,18 @@ pub fn span_text(span: Span) -> Text {
     (none, some(to)) => "Already in flower on {short_date(to)}"
     (none, none) => "No visits yet"
   }
+}
+
+pub fn loss_text(loss: Loss) -> Text {
+  lost = "Lost on {short_date(loss.lost_on)}"
+  day = loss.last_alive else return "{lost}, with no visit before that"
+  "{lost}, last seen alive on {short_date(day)}"
+}
+
+// Such as "plot 103", or "plots 103 and 104".
+pub fn plot_list(numbers: [PlotNumber]) -> Text {
+  noun = if numbers.size == 1 { "plot" } else { "plots" }
+  "{noun} {locale.list(numbers.map(number => Text("{number}")))}"
 }
 
 pub fn visit_text(visit: Visit) -> Text { "{visit.stage.label} on {short_date(visit.day)}" }
