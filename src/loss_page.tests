@@ -1,7 +1,8 @@
 // Lost plots, on the walk and on a plot's screen.
-import test_tabs { css }
-import server/scenarios { becomes_true, wait }
-import ./team { with_laggards }
+import test_tabs { BrowserTab, css }
+import server/scenarios { becomes_true, move_clock, wait }
+import ./reports
+import ./team { Team, with_laggards }
 import ./trials { february }
 
 with scenarios, test_tabs
@@ -37,5 +38,85 @@ test "a tap or an undo from a walk that was opened before the write-off says why
     tab.set_network(:ok)
     wait(6s)
     expect tab.is_visible("Plot 103 has been written off.") and tab.texts(css(".stake")) == ["104"]
+  })
+}
+
+fn open_103(team: Team) -> BrowserTab { team.bea.open_tab("/trials/{team.trial}/plots/103") }
+
+fn write_off(tab: BrowserTab, day: Str) {
+  tab.type("Day it was lost", day)
+  tab.type("Reason", "Avola drowned")
+  tab.click("Write off the plot")
+}
+
+test "the form suggests the day of the open flag, or else today" {
+  with_laggards(team => {
+    team.flag(team.ann, 103)
+    move_clock(24h)
+    tab = open_103(team)
+    expect tab.value("Day it was lost") == "2027-03-01"
+    tab.click("Dismiss the flag on 103")
+    expect tab.value("Day it was lost") == "2027-03-02"
+  })
+}
+
+test "a breeder writes a plot off, and a scout sees that but not why" {
+  with_laggards(team => {
+    tab = open_103(team)
+    write_off(tab, "2027-03-02")
+    expect tab.is_visible("That day hasn't come yet in the field.")
+    write_off(tab, "2027-02-20")
+    expect tab.is_visible("Lost on Feb 20, last seen alive on Feb 19")
+    expect tab.texts(css(".steps :is(b, small)"))
+      == ["Written off on Mar 1, as lost on Feb 20", "bea: “Avola drowned”"]
+    expect tab.texts(css("main button")) == ["Restore", "Correct the variety"]
+    expect not tab.has_text(css("body"), "You had typed")
+
+    scout = team.ann.open_tab("/trials/{team.trial}")
+    scout.click("Plots")
+    scout.click("103")
+    expect scout.is_visible("Lost") and scout.count(css("main button")) == 0
+    expect scout.texts(css(".steps :is(b, small)"))
+      == ["Written off on Mar 1, as lost on Feb 20", "bea"]
+    expect not scout.received_text().contains("drowned")
+  })
+}
+
+test "a write-off is stopped once by a tap that came after the plot was opened" {
+  with_laggards(team => {
+    tab = open_103(team)
+    is_heard = each(false, true)
+    if not is_heard { tab.set_network(:offline) }
+    team.ann.send(Server.reports.check_in(team.trial, 103, :not_yet, none, ""))
+    wait(2s)
+    expect tab.is_visible("Not yet on Mar 1") == is_heard
+    write_off(tab, "2027-02-20")
+    tab.set_network(:ok)
+    wait(10s)
+    expect tab.has_text(css("main"), "changed since") and team.plot(103).loss is none
+
+    expect tab.is_visible("Not yet on Mar 1")
+    tab.click("Write off the plot")
+    expect team.plot(103).status == :lost
+  })
+}
+
+test "a plot in dispute is written off once it's settled, and restored with its whole history" {
+  with_laggards(team => {
+    team.report(team.bo, 103, :flowering, 24)
+    tab = open_103(team)
+    expect tab.is_visible("A plot with a “Flowering” report that counts can't be written off.")
+    tab.click("Choose Not yet on Feb 25")
+    tab.click("Choose it")
+    wait(1s)
+    write_off(tab, "2027-02-20")
+    expect not tab.is_visible("Choose Flowering on Feb 24")
+
+    wait(1s)
+    tab.click("Restore 103")
+    expect tab.is_visible("No flowers as of Feb 25") and tab.count(css(".reports li")) == 5
+    expect tab.texts(css(".steps b"))
+      == ["Restored on Mar 1", "Written off on Mar 1, as lost on Feb 20"]
+    expect tab.value("Reason") == ""
   })
 }

@@ -4,7 +4,7 @@ import time
 import server/backend { Now, Tx, User }
 import ../share/days { date_of, Day }
 import ../share/field { PlotNumber, VarietyName }
-import ../share/flowering { Span, span_of, Stage, Status, Visit }
+import ../share/flowering { Loss, loss_of, Span, span_of, Stage, Status, Visit }
 import ./access
 import ./account
 import ./history { History, max_reports_each, Report, Version }
@@ -32,6 +32,7 @@ pub data PlotRecord {
   variety: VarietyName?,  // none for a scout
   status: Status,
   span: Span?,
+  loss: Loss?,
   reports: List<ShownReport>,
   revision: Int,
   steps: List<ShownStep>,
@@ -64,6 +65,7 @@ export query of_plot(user: User, db: State, trial_id: Text, number: PlotNumber) 
       and saved.is_at(result.version)
       and result.steps.size == saved.steps.size
       and (result.flag is not none) == saved.has_open_flag()
+      and result.loss == saved.lost_on().map(day => loss_of(saved.visits(), day))
   }
 
   key = (trial_id, number)
@@ -76,6 +78,7 @@ export query of_plot(user: User, db: State, trial_id: Text, number: PlotNumber) 
     variety: access.variety(db, user, key),
     status: plot.status(trial.limit),
     span: span_of(visits),
+    loss: plot.evidence().loss(),
     reports: reports.sorted_by(report => report.visit.day),
     revision: plot.revision,
     steps: List.filled_by(plot.steps.size, index => losses.shown(db, user, plot, index)),

@@ -7,11 +7,19 @@ import ../../src/reports { PlotRecord }
 import ../../src/trials { Overview }
 import ./flag_dialog { FlagDialog }
 import ./step_list { StepText }
+import ./write_off_form { WriteOffFields }
 
 pub view LossCard(trial: Overview, plot: PlotRecord, is_breeder: Bool) {
   var is_flagging = false
 
-  if plot.flag is some(flag) {
+  if plot.loss is not none {
+    <div class="alert row written-off">
+      <p>"Plot {plot.number} has been written off. It isn't walked, and takes no reports."</p>
+      if is_breeder {
+        <RestoreButton trial_id={trial.id} version={plot.version}/>
+      }
+    </div>
+  } else if plot.flag is some(flag) {
     <div class="alert warning row flag">
       <StepText step={flag}/>
       if is_breeder {
@@ -41,4 +49,47 @@ pub view DismissButton(trial_id: Text, version: Version) {
   >
     "Dismiss"
   </button>
+}
+
+pub view RestoreButton(trial_id: Text, version: Version) {
+  live decision = calls.deciding_on(version)
+
+  <button
+    class="small end"
+    aria-label="Restore {version.number}"
+    on.click={
+      await Server.losses.restore(trial_id, @decision.seen)
+      toasts.show("Plot {version.number} is restored.", kind: :success)
+    }
+  >
+    "Restore"
+  </button>
+}
+
+pub view WriteOffCard(trial: Overview, plot: PlotRecord) {
+  live versions: List<Version> = [plot.version]
+  live decision = calls.deciding_on(@versions)
+
+  if plot.loss is not none { return }
+  if plot.reports.any(report => report.counts and report.visit.saw_flowers()) {
+    <p class="muted">"A plot with a “Flowering” report that counts can't be written off."</p>
+    return
+  }
+
+  <form
+    class="card"
+    key={plot.number}
+    on.submit={
+      await Server.losses.write_off(trial.id, @decision.seen, form)
+      form.reset()
+      toasts.show("Plot {plot.number} is written off.", kind: :success)
+    }
+  >
+    <h3>"Write off"</h3>
+    <WriteOffFields
+      today={trial.today}
+      flagged_on={if plot.flag is some(flag) { [flag.day] } else { [] }}
+    />
+    <div class="row"><button>"Write off the plot"</button></div>
+  </form>
 }

@@ -4,12 +4,12 @@ import ../../src/account
 import ../../src/reports { PlotRecord }
 import ../../src/trials
 import ./check_in_form { CheckInForm }
-import ./loss_card { LossCard }
+import ./loss_card { LossCard, WriteOffCard }
 import ./report_list { ReportList }
 import ./step_list { StepList }
-import ./timeline { Axis, Bar, Dates, Track, VisitDot }
+import ./timeline { AfterLoss, Axis, Bar, Dates, Track, VisitDot }
 import ./trial_frame { StatusLabel, TrialFrame }
-import ./wording { plot_title, span_text }
+import ./wording { loss_text, plot_title, span_text }
 import ./variety_form { VarietyForm }
 
 view PlotScreen(
@@ -25,11 +25,12 @@ view PlotScreen(
     <div class="stack">
       <SpanCard plot={@plot}/>
       <LossCard trial={@trial} plot={@plot} is_breeder={@is_breeder}/>
-      <ReportList trial_id={trial_id} plot={@plot} may_rule={@is_breeder}/>
+      <ReportList trial_id={trial_id} plot={@plot} may_rule={@is_breeder and @plot.loss is none}/>
       <StepList steps={@plot.steps}/>
     </div>
     <aside class="stack">
-      if not @trial.is_closed { <CheckInForm trial={@trial} plot={@plot}/> }
+      if not @trial.is_closed and @plot.loss is none { <CheckInForm trial={@trial} plot={@plot}/> }
+      if @is_breeder { <WriteOffCard trial={@trial} plot={@plot}/> }
       if @plot.variety is some(variety) {
         <VarietyForm
           trial_id={trial_id}
@@ -53,7 +54,9 @@ view SpanCard(plot: PlotRecord) {
       </hgroup>
       <span class="end"><StatusLabel status={plot.status}/></span>
     </div>
-    if plot.span is some(span) {
+    if plot.loss is some(loss) {
+      <p class="headline">{loss_text(loss)}</p>
+    } else if plot.span is some(span) {
       <p class="headline">{span_text(span)}</p>
     } else {
       <p class="alert warning">
@@ -63,7 +66,9 @@ view SpanCard(plot: PlotRecord) {
     if Axis.covering(@visits.map(visit => visit.day)) is some(axis) {
       <div>
         <Track axis={axis} aria-hidden="true">
-          if plot.span is some(span) {
+          if plot.loss is some(loss) {
+            <AfterLoss axis={axis} lost_on={loss.lost_on}/>
+          } else if plot.span is some(span) {
             <Bar axis={axis} span={span} status={plot.status} label={span_text(span)}/>
           }
           for i, visit in @visits key i { <VisitDot axis={axis} visit={visit}/> }

@@ -11,6 +11,7 @@
 .bar.no-beginning.no-end { mask-image: none; opacity: .6 }
 .loss-mark { position: relative; display: block; width: 11px; height: 11px; translate: -50%; border: 2px solid var(--fill); border-radius: 3px; background: var(--fill) }
 .loss-mark.unseen { background: none }
+.after-loss { position: absolute; inset-block: 0; right: 0; border-left: 2px solid var(--fill); background: color-mix(in srgb, var(--fill) 18%, transparent) }
 
 .dot { position: absolute; bottom: .4rem; width: 14px; height: 14px; translate: -50%; border: 1px solid #8888; border-radius: 50%; background: var(--fill) }
 .dot.is-flowering { top: .4rem }

@@ -62,6 +62,11 @@ pub view LossMark(axis: Axis, loss: Loss, label: Str) {
   ></span>
 }
 
+// Shades a lost plot's days from the loss on, which may be off either end of the line.
+pub view AfterLoss(axis: Axis, lost_on: Day) {
+  <span class="after-loss is-lost" style.left="{axis.percent(lost_on).clamp(0.0, 100.0)}%"></span>
+}
+
 // Shades the days from where the first of these spans begins to where the last ends, or on to the
 // last day that a lost plot was seen `alive`.
 pub view Band(axis: Axis, spans: List<Span>, alive: List<Day>) {
