@@ -200,6 +200,10 @@ fn History.report_to_rule_on(self, index: Int, seen: Seen<Int>) -> Report {
 
 pub fn History.has_open_flag(self) -> Bool { @steps.last()?.action is some(:flagged(_)) }
 
+pub fn History.flagged_on(self) -> Day? {
+  if @has_open_flag() { @steps.last()?.stamp.day } else { none }
+}
+
 // This is none unless the plot has been written off, and not restored.
 pub fn History.lost_on(self) -> Day? {
   if @steps.last()?.action is some(:written_off(day, _)) { day } else { none }

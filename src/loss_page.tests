@@ -44,7 +44,7 @@ test "a tap or an undo from a walk that was opened before the write-off says why
 fn open_103(team: Team) -> BrowserTab { team.bea.open_tab("/trials/{team.trial}/plots/103") }
 
 fn write_off(tab: BrowserTab, day: Str) {
-  tab.type("Day it was lost", day)
+  tab.type("Lost on", day)
   tab.type("Reason", "Avola drowned")
   tab.click("Write off the plot")
 }
@@ -54,9 +54,9 @@ test "the form suggests the day of the open flag, or else today" {
     team.flag(team.ann, 103)
     move_clock(24h)
     tab = open_103(team)
-    expect tab.value("Day it was lost") == "2027-03-01"
+    expect tab.value("Lost on") == "2027-03-01"
     tab.click("Dismiss the flag on 103")
-    expect tab.value("Day it was lost") == "2027-03-02"
+    expect tab.value("Lost on") == "2027-03-02"
   })
 }
 

@@ -3,14 +3,22 @@ import calls { Edit, Seen }
 import server/backend { User }
 import server/private_rows { Private }
 import ../share/comparing { Evidence, evidence_of }
+import ../share/days { Day }
 import ../share/field { PlotNumber, read_plan, Row, row_of, VarietyName }
 import ../share/flowering { Status }
 import ./access
-import ./history { History }
+import ./history { History, Version }
 import ./state { PlotKey, State }
 
 // `variety` is none for a scout.
-pub data ListedPlot { key number: PlotNumber, variety: Text?, status: Status, evidence: Evidence }
+pub data ListedPlot {
+  key number: PlotNumber,
+  variety: Text?,
+  status: Status,
+  evidence: Evidence,
+  flagged_on: Day?,  // if it has an open flag
+  version: Version,
+}
 
 export query list(user: User, db: State, trial_id: Text) -> List<ListedPlot> {
   claim succeeds == (db.trials.row(trial_id) is not none)
@@ -28,6 +36,7 @@ pub fn listed(db: State, user: User, trial_id: Str) -> List<ListedPlot> {
         and result[i].variety == access.variety(db, user, key)
         and result[i].status == plot.status(its_trial.limit)
         and result[i].evidence == evidence_of(plot.visits(), plot.lost_on())
+        and result[i].version == plot.version(key.1)
     }
   }
 
@@ -38,6 +47,8 @@ pub fn listed(db: State, user: User, trial_id: Str) -> List<ListedPlot> {
       variety: access.variety(db, user, key),
       status: plot.status(trial.limit),
       evidence: plot.evidence(),
+      flagged_on: plot.flagged_on(),
+      version: plot.version(key.1),
     }
   })
 }

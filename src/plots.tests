@@ -14,9 +14,9 @@ test "a breeder checks a plan, and adds it after the last row" with test_tabs {
     expect tab.texts(css(".plan li")) == ["301 Dido", "303 Elf", "401 dido"]
     expect tab.is_visible("3 plots of 2 varieties")
     tab.click("Add these plots")
-    expect tab.texts(css("tbody td:nth-child(1)")).join(" ")
-      == "101 102 103 201 202 203 301 303 401"
     expect tab.texts(css("tbody td:nth-child(2)")).join(" ")
+      == "101 102 103 201 202 203 301 303 401"
+    expect tab.texts(css("tbody td:nth-child(3)")).join(" ")
       == "Avola Bingo Cosmo Cosmo Avola Bingo Dido Elf Dido"
   })
 }
@@ -54,7 +54,7 @@ test "a breeder corrects a plot's variety, and removes a plot" with test_tabs {
     tab.visit("/trials/{team.trial}/plots/101")
     tab.click("Remove the plot")
     tab.click("Remove it")
-    expect tab.texts(css("tbody td:nth-child(2)")) == ["Bingo"]
+    expect tab.texts(css("tbody td:nth-child(3)")) == ["Bingo"]
   })
 }
 
@@ -110,7 +110,7 @@ test "a line's code is downloaded as text, and not as a date or a number" with t
 test "the table's filter finds all of a variety's plots, however each was typed" with test_tabs {
   with_team(plan: "Avola, Bingo, avola", team => {
     tab = team.bea.open_tab("/trials/{team.trial}/plots?filter=variety:Avola")
-    expect tab.texts(css("tbody td:nth-child(1)")) == ["101", "103"]
+    expect tab.texts(css("tbody td:nth-child(2)")) == ["101", "103"]
   })
 }
 

@@ -188,7 +188,7 @@ async function checkScreens(tab, trial_id) {
   assert.equal((await tab.texts(".choices li")).length, 2500);
   await press("Choose Flowering", "nav .count", "499");
 
-  await open("plots?page=40", "tbody td:first-child", "5040");
+  await open("plots?page=40", "tbody .row-link", "5040");
   await open("plots/5040", "h2", `Plot 5040 · ${plots[1999].variety}`);
   assert.equal((await tab.texts(".reports li")).length, 11);
 }

@@ -10,8 +10,11 @@ import ../../share/days { date_of }
 import ../../share/field { variety_key }
 import ../../share/flowering { Status }
 import ../../src/account
+import ../../src/losses { Version }
 import ../../src/plots { ListedPlot }
+import ../../src/trials
 import ./trial_frame { StatusLabel, TrialFrame }
+import ./write_off_form { WriteOffDialog }
 
 data PlotRow {
   plot: Text,
@@ -21,6 +24,7 @@ data PlotRow {
   first_with: time.Date?,
   width: Int?,
   lost_on: time.Date?,
+  version: Version,
 }
 
 PlotRow is fields.Fields
@@ -35,6 +39,7 @@ fn PlotRow.new(plot: ListedPlot, variety: Text?) -> PlotRow {
     first_with: (span?.first_with).map(date_of),
     width: span?.width(),
     lost_on: (loss?.lost_on).map(date_of),
+    version: plot.version,
   }
 }
 
@@ -74,6 +79,7 @@ view PlotsScreen(
   edit page: Int = 1,
   edit page_size: Int = 50,
 ) at "/trials/{trial_id}/plots" in TrialFrame {
+  live trial = await Server.trials.overview(trial_id)
   live listed = await Server.plots.list(trial_id)
   live is_breeder = await Server.account.is_breeder()
   live rows = rows_of(@listed)
@@ -90,8 +96,11 @@ view PlotsScreen(
     row => row.plot,
     columns(@is_breeder),
     @query,
+    selectable: @is_breeder,
     on.query: (@search, @filter, @sort, @page, @page_size) = value.parts(),
   )
+
+  var writing_off: List<Version>? = none
 
   // Saves every row that the search and the filters leave, from all of the table's pages.
   fn download() {
@@ -118,10 +127,27 @@ view PlotsScreen(
     view buttons() {
       <button on.click={download()}><Icon name={icons.download}/>"Download"</button>
       if @is_breeder {
+        <button
+          disabled={@table.selected.is_empty()}
+          on.click={@writing_off = @table.rows_when_selected().map(row => row.version)}
+        >
+          "Write off ticked plots"
+        </button>
         <a class="button" href="/trials/{trial_id}/lay-out"><Icon name={icons.plus}/>"Add plots"</a>
       }
     }
   </DataTable>
+  if @writing_off is some(ticked) {
+    <WriteOffDialog
+      trial={@trial}
+      ticked={ticked}
+      on.done={
+        @table.clear_selection()
+        @writing_off = none
+      }
+      on.close={@writing_off = none}
+    />
+  }
 }
 
 view DateCell(date: time.Date?) {

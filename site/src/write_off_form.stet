@@ -1,16 +1,86 @@
-// The day and the reason with which a breeder writes off one plot, or several.
+// The forms with which a breeder writes off plots.
+import calls { Seen }
+import widgets/dialog
+import widgets/toasts
 import ../../share/days { date_of, Day }
+import ../../src/losses { Version }
+import ../../src/plots { ListedPlot }
+import ../../src/trials { Overview }
 import ./layout { Field }
+import ./wording { loss_text, plot_list, plot_title, short_date, span_text }
 
 // `flagged_on` has the day of each open flag among the plots.
 pub view WriteOffFields(today: Day, flagged_on: List<Day>) {
   <Field
-    label="Day it was lost"
-    hint="Visits before this day still count against its variety being earlier. Later ones don't, and nor do that day's."
+    label="Lost on"
+    hint="A visit before this day can still stop a variety from being called earlier."
     name="lost_on"
     type="date"
     value="{date_of(flagged_on.min() else today)}"
     required
   />
   <Field label="Reason" hint="Only breeders see this." name="reason" autocomplete="off" required/>
+}
+
+// `ticked` has the plots as they were when the breeder ticked them in a table.
+pub view WriteOffDialog(trial: Overview, ticked: List<Version>, on.done, on.close) {
+  // `deciding_on` would stop a list that has changed without saying which plot did.
+  var read = Map.of(ticked, version => (version.number, version))
+
+  live listed = Server.plots.list(trial.id)
+  picked = (@listed else return).filter(plot => @read.has(plot.number))
+  changed = picked.filter(plot => @read.get(plot.number) != plot.version).map(plot => plot.number)
+  count = picked.size.with_noun("plot", "plots")
+
+  <dialog.Dialog aria-label="Write off {count}" on.close={on.close()}>
+    <form
+      on.submit={
+        await Server.losses.write_off(trial.id, Seen.of(@read.values()), form)
+        form.reset()
+        toasts.show("You wrote off {count}.", kind: :success)
+        await on.done()
+      }
+    >
+      <h2>"Write off {count}"</h2>
+      <ul class="list picked">
+        for plot in picked {
+          <PickedPlot plot={plot} is_changed={changed.has(plot.number)}/>
+        }
+      </ul>
+      if not changed.is_empty() {
+        <div class="alert warning row">
+          <p>"There's news of {plot_list(changed)} since you looked."</p>
+          <button
+            type="button"
+            class="small"
+            on.click={@read = Map.of(picked, plot => (plot.number, plot.version))}
+          >
+            "I've read it"
+          </button>
+        </div>
+      }
+      <WriteOffFields today={trial.today} flagged_on={picked.filter_map(plot => plot.flagged_on)}/>
+      <footer>
+        <button type="button" on.click={on.close()}>"Cancel"</button>
+        <button class="primary">"Write off {count}"</button>
+      </footer>
+    </form>
+  </dialog.Dialog>
+}
+
+view PickedPlot(plot: ListedPlot, is_changed: Bool) {
+  <li>
+    <div class="report-text">
+      <b>{plot_title(plot.number, plot.variety)}</b>
+      <small>
+        match plot.evidence {
+          :compared(span) => "{span_text(span)}"
+          :disputed => "In dispute"
+          :lost(loss) => "{loss_text(loss)}"
+        }
+        if plot.flagged_on is some(day) { " · flagged on {short_date(day)}" }
+      </small>
+    </div>
+    if is_changed { <span class="badge warning">"Changed"</span> }
+  </li>
 }

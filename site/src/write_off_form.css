@@ -1,0 +1,1 @@
+.picked { max-height: 30vh; overflow-y: auto }

@@ -1,0 +1,82 @@
+// Writing off several plots at once.
+import test_tabs { BrowserTab, css }
+import server/scenarios { becomes_true, move_clock, wait }
+import ../share/field { PlotNumber }
+import ./team { Team, with_laggards }
+
+with scenarios, test_tabs
+
+fn tick(tab: BrowserTab, numbers: [PlotNumber]) {
+  for number in numbers { tab.click("Select {number}") }
+}
+
+fn lost(team: Team) -> List<Int> {
+  List.filled_by(4, i => 101 + i).filter(it => team.plot(it).status == :lost)
+}
+
+test "ticked plots are written off together, and a refusal names the one that stopped it" {
+  with_laggards(team => {
+    tab = team.bea.open_tab("/trials/{team.trial}/plots")
+    expect tab.is_disabled("Write off ticked plots")
+    tick(tab, [102, 103, 104])
+    tab.click("Write off ticked plots")
+    expect tab.value("Lost on") == "2027-03-01"
+    tab.type("Reason", "Flood")
+    tab.click(css("dialog .primary"))
+    expect tab.has_text(css("dialog"), "Plot 102 has a “Flowering” report") and lost(team) == []
+
+    tab.click("Cancel")
+    tick(tab, [102])
+    tab.click("Write off ticked plots")
+    expect tab.texts(css(".picked b")) == ["Plot 103 · Avola", "Plot 104 · Cleo"]
+    tab.type("Reason", "Flood")
+    tab.click(css("dialog .primary"))
+    expect lost(team) == [103, 104] and tab.is_visible("You wrote off 2 plots.")
+    expect tab.is_disabled("Write off ticked plots") and tab.count(css("dialog")) == 0
+    tab.click("Walk")
+    expect tab.is_visible("No plot needs a look today")
+  })
+}
+
+test "the form suggests the earliest open flag among the ticked plots" {
+  with_laggards(team => {
+    for number in [101, 104, 103] {
+      team.flag(team.ann, number)
+      move_clock(24h)
+    }
+
+    tab = team.bea.open_tab("/trials/{team.trial}/plots")
+    tick(tab, [103, 104])
+    tab.click("Write off ticked plots")
+    expect tab.value("Lost on") == "2027-03-02"
+  })
+}
+
+test "a plot that changes after it's ticked stops the write-off, until it's read again" {
+  with_laggards(team => {
+    tab = team.bea.open_tab("/trials/{team.trial}/plots")
+    tick(tab, [103, 104])
+    is_open = each(false, true)
+    if is_open { tab.click("Write off ticked plots") }
+    team.report(team.ann, 104, :close, 28)
+    wait(3s)
+    if not is_open { tab.click("Write off ticked plots") }
+    tab.type("Reason", "Flood")
+    tab.click(css("dialog .primary"))
+    expect tab.has_text(css("dialog"), "Plot 104 has changed since you looked.")
+      and lost(team) == []
+    expect tab.texts(css(".picked li:has(.badge) small")) == ["No flowers as of Feb 28"]
+
+    tab.click("I've read it")
+    wait(1s)
+    tab.click(css("dialog .primary"))
+    expect lost(team) == [103, 104]
+  })
+}
+
+test "a scout can't tick plots" {
+  with_laggards(team => {
+    tab = team.ann.open_tab("/trials/{team.trial}/plots")
+    expect not tab.is_visible("Select 103") and not tab.is_visible("Write off ticked plots")
+  })
+}
