@@ -5,6 +5,7 @@ import server/private_rows { Private }
 import ../share/field { PlotNumber, VarietyName }
 import ../share/trial_settings { Limit }
 import ./disputes { Dispute }
+import ./losses { ListedLoss }
 import ./plots { ListedPlot }
 import ./reports { PlotRecord }
 import ./roles { Role }
@@ -24,6 +25,7 @@ pub type Query =
   | board(trial_id: Text, days_to_next_walk: Limit)
   | variety_list(trial_id: Text)
   | dispute_list(trial_id: Text)
+  | loss_list(trial_id: Text)
 
 type Reply =
   | trial_list(List<Overview>)
@@ -35,6 +37,7 @@ type Reply =
   | board(List<BoardPlot>)
   | variety_list(List<Variety>)
   | dispute_list(List<Dispute>)
+  | loss_list(List<ListedLoss>)
 
 type Outcome<E> = replied(Reply) | refused(E)
 
@@ -49,6 +52,7 @@ fn reply_to(user: User, db: State, now: Now, asked: Query) -> Reply {
     :board(id, days) => :board(walk.board(user, db, now, id, days))
     :variety_list(id) => :variety_list(varieties.list(user, db, id))
     :dispute_list(id) => :dispute_list(disputes.list(user, db, id))
+    :loss_list(id) => :loss_list(losses.list(user, db, id))
   }
 }
 

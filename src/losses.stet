@@ -8,6 +8,7 @@ import ../share/field { PlotNumber }
 import ./access
 import ./account
 import ./history { Action, History, Stamp }
+import ./plots { ListedPlot }
 import ./state { PlotKey, State }
 
 pub type Reason = history.Reason
@@ -41,6 +42,19 @@ pub fn shown(db: State, user: User, plot: History, index: Int) -> ShownStep {
 
 pub fn open_flag(db: State, user: User, plot: History) -> ShownStep? {
   if plot.has_open_flag() { shown(db, user, plot, plot.steps.size - 1) } else { none }
+}
+
+// `step` is the plot's open flag, or its write-off.
+pub data ListedLoss { plot: ListedPlot, step: ShownStep }
+
+export query list(user: User, db: State, trial_id: Text) -> List<ListedLoss> {
+  access.check_breeder(user)
+  plots.listed(db, user, trial_id)
+    .filter(plot => plot.flagged_on is not none or plot.status == :lost)
+    .map(plot => {
+      saved = access.plot(db, user, (trial_id, plot.number))
+      ListedLoss { plot, step: shown(db, user, saved, saved.steps.size - 1) }
+    })
 }
 
 export mutation flag(

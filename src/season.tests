@@ -326,6 +326,14 @@ fn Season.expect_card(self) {
   expect card.today == real_day(@model.today) and card.zone == @model.zone.id
   expect card.statuses == @model.plots.map(plot => plot.status(@model.limit))
   expect card.plots_to_check == @model.plots.count(plot => @model.needs_look(plot, 1))
+  expect card.open_flags == @model.plots.count(plot => plot.is_flagged)
+}
+
+fn Season.expect_losses(self) {
+  listed = @client(:bea).send(Server.losses.list(@id))
+  plain = @model.plots.filter(plot => plot.is_flagged or plot.is_lost())
+  expect listed.map(it => (it.plot.number, some(plain_step(it.step))))
+    == plain.map(it => (it.number, copy it.log.last()))
 }
 
 fn Season.expect_records(self, reader: Person) {
@@ -394,6 +402,7 @@ fn expect_agreement(season: Season, is_evening: Bool) {
     for days_to_next_walk in 2..=5 { season.expect_walk(days_to_next_walk) }
     for reader in Person.all { season.expect_records(reader) }
     season.expect_card()
+    season.expect_losses()
   }
 }
 

@@ -25,6 +25,7 @@ pub data Overview {
   has_history: Bool,       // a report, a flag or a write-off
   statuses: List<Status>,  // one for each plot
   plots_to_check: Int,
+  open_flags: Int,
 }
 
 export query list(user: User, db: State, now: Now) -> List<Overview> {
@@ -70,6 +71,7 @@ fn overview_of(db: State, user: User, id: Str, trial: Trial, today: Day) -> Over
     has_history,
     statuses,
     plots_to_check,
+    open_flags: histories.count(((_, plot)) => plot.has_open_flag()),
   }
 }
 
@@ -93,6 +95,7 @@ spec fn is_card_of(
   card.id == id
     and card.today == today
     and card.plots_to_check == to_check
+    and card.open_flags == access.plots(db, user, id).count(((_, plot)) => plot.has_open_flag())
     and card.zone == trial.zone
     and card.has_history == db.is_under_way(id)
 }

@@ -1,8 +1,9 @@
-// Writing off several plots at once.
+// Writing off several plots at once, and the breeders' list of flags.
 import test_tabs { BrowserTab, css }
 import server/scenarios { becomes_true, move_clock, wait }
 import ../share/field { PlotNumber }
 import ./team { Team, with_laggards }
+import ./trials { february }
 
 with scenarios, test_tabs
 
@@ -78,5 +79,59 @@ test "a scout can't tick plots" {
   with_laggards(team => {
     tab = team.ann.open_tab("/trials/{team.trial}/plots")
     expect not tab.is_visible("Select 103") and not tab.is_visible("Write off ticked plots")
+  })
+}
+
+fn rows(tab: BrowserTab, table: Str) -> Text { tab.texts(css(".{table} tbody td")).join("|") }
+
+test "a breeder's list has the open flags, which the navigation counts, and the lost plots" {
+  with_laggards(team => {
+    tab = team.bea.open_tab("/trials/{team.trial}")
+    tab.click("Flags")
+    expect tab.is_visible("No plot is flagged.") and tab.is_visible("No plot has been written off.")
+
+    team.flag(team.ann, 103)
+    team.flag(team.bo, 104)
+    team.write_off([104], february(20))
+    expect becomes_true(
+      5s,
+      () => rows(tab, "lost-plots") == "104|Cleo|Feb 20, 2027|bea|Avola drowned|Restore",
+    )
+    expect rows(tab, "open-flags") == "|103|Avola|Mar 1, 2027|ann|Eaten by deer|Dismiss"
+    expect tab.texts(css("nav .count")) == ["1"]
+
+    wait(1s)
+    tab.click("Dismiss the flag on 103")
+    expect tab.is_visible("No plot is flagged.") and tab.count(css("nav .count")) == 0
+    wait(1s)
+    tab.click("Restore 104")
+    expect tab.is_visible("No plot has been written off.") and lost(team) == []
+
+    expect team.ann.open_tab("/trials/{team.trial}/flags").is_visible("That's only for breeders.")
+  })
+}
+
+test "flagged plots are written off from the list, but not one whose flag was dismissed" {
+  with_laggards(team => {
+    for number in 103..=104 { team.flag(team.ann, number) }
+    tab = team.bea.open_tab("/trials/{team.trial}/flags")
+    tick(tab, [103, 104])
+    tab.click("Dismiss the flag on 104")
+    wait(1s)
+    tab.click("Write off ticked plots")
+    tab.type("Reason", "Deer")
+    tab.click(css("dialog .primary"))
+    expect lost(team) == [103] and tab.count(css("nav .count")) == 0
+  })
+}
+
+test "a dismissal from the list is stopped once by a report that came meanwhile" {
+  with_laggards(team => {
+    team.flag(team.ann, 103)
+    tab = team.bea.open_tab("/trials/{team.trial}/flags")
+    team.report(team.bo, 103, :close, 28)
+    wait(3s)
+    tab.click("Dismiss the flag on 103")
+    expect tab.has_text(css("body"), "changed since") and team.plot(103).flag is not none
   })
 }

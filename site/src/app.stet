@@ -4,6 +4,7 @@ import site
 import ./layout { Porch }
 import ./account_screen
 import ./disputes_screen
+import ./flags_screen
 import ./lay_out_screen
 import ./people_screen
 import ./plot_screen

@@ -150,6 +150,6 @@ view PlotsScreen(
   }
 }
 
-view DateCell(date: time.Date?) {
+pub view DateCell(date: time.Date?) {
   if date is some(known) { {locale.date(known)} }
 }

@@ -38,6 +38,12 @@ pub view TrialFrame(trial_id: Text, children: view()) at "/trials/{trial_id}" in
           <Icon name={icons.scale}/>"Disputes"
           if @dispute_count > 0 { <span class="count">"{@dispute_count.with_commas()}"</span> }
         </SectionLink>
+        <SectionLink href="/trials/{trial_id}/flags" section="flags">
+          <Icon name={icons.flag}/>"Flags"
+          if @trial.open_flags > 0 {
+            <span class="count">"{@trial.open_flags.with_commas()}"</span>
+          }
+        </SectionLink>
         <SectionLink href="/trials/{trial_id}/settings" section="settings">
           <Icon name={icons.settings_2}/>"Settings"
         </SectionLink>

@@ -1,0 +1,1 @@
+.stack :global(td.reason) { white-space: normal; overflow-wrap: anywhere }
