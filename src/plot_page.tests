@@ -2,6 +2,7 @@
 import test_tabs { css }
 import server/scenarios { becomes_true, wait }
 import ./team { with_team }
+import ./trials { february }
 
 with scenarios, test_tabs
 
@@ -48,6 +49,24 @@ test "a scout is asked before contradicting a report, and then both are shown" {
     tab.click("Report it anyway")
     expect tab.is_visible("In dispute") and tab.count(css(".badge", text: "Contradicted")) == 2
     expect tab.count(css(".bar")) == 0 and tab.count(css(".reports button")) == 0
+  })
+}
+
+test "the timeline's key has each kind of mark that's drawn" {
+  with_team(team => {
+    team.catch_flowering(101, 18, 20)
+    team.disagree_on(102)
+    team.report(team.ann, 103, :not_yet, 22)
+    team.write_off([103], february(20))
+    (number, key) = each(
+      (101, "“Close” visit, “Flowering” visit, Span in which it comes into flower"),
+      (102, "“Not yet” visit, “Close” visit, “Flowering” visit"),
+      (103, "“Not yet” visit, From the day it was lost"),
+      (201, ""),
+    )
+
+    tab = team.ann.open_tab("/trials/{team.trial}/plots/{number}")
+    expect tab.texts(css(".key li")).join(", ") == key
   })
 }
 

@@ -7,7 +7,7 @@ import ./check_in_form { CheckInForm }
 import ./loss_card { LossCard, WriteOffCard }
 import ./report_list { ReportList }
 import ./step_list { StepList }
-import ./timeline { AfterLoss, Axis, Bar, Dates, Track, VisitDot }
+import ./timeline { AfterLoss, Axis, Bar, Dates, Key, Track, VisitDot }
 import ./trial_frame { StatusLabel, TrialFrame }
 import ./wording { loss_text, plot_title, span_text }
 import ./variety_form { VarietyForm }
@@ -75,6 +75,7 @@ view SpanCard(plot: PlotRecord) {
         </Track>
         <Dates axis={axis}/>
       </div>
+      <Key visits={@visits} status={plot.status}/>
     }
   </div>
 }

@@ -1,6 +1,6 @@
 // Draws spans and visits along a line of days.
 import ../../share/days { Day }
-import ../../share/flowering { Loss, Span, Status, Visit }
+import ../../share/flowering { Loss, Span, Stage, Status, Visit }
 import ./wording { short_date }
 
 const max_ticks = 6
@@ -80,4 +80,20 @@ pub view Band(axis: Axis, spans: List<Span>, alive: List<Day>) {
 // Visits with flowers are above the line and the others below it, so that a dispute shows.
 pub view VisitDot(axis: Axis, visit: Visit) {
   <span class="dot is-{visit.stage.name}" style.left="{axis.percent(visit.day)}%"></span>
+}
+
+// Says what each kind of mark on one plot's line stands for.
+pub view Key(visits: List<Visit>, status: Status) {
+  <ul class="key" aria-label="Key to the timeline">
+    for stage in Stage.all if visits.any(visit => visit.stage == stage) {
+      <li><span class="key-dot is-{stage.name}"></span>"“{stage.label}” visit"</li>
+    }
+    match status {
+      :lost => <li><span class="key-loss is-lost"></span>"From the day it was lost"</li>
+      :disputed => {}
+      else => <li>
+        <span class="key-bar is-{status.name}"></span>"Span in which it comes into flower"
+      </li>
+    }
+  </ul>
 }
