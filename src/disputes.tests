@@ -20,8 +20,8 @@ test "a breeder sees what each choice would do, chooses, and then thinks again" 
     expect tab.texts(css(".outcome")) == [
       "Sets aside 2 reports. Result: Feb 18 to Feb 20 (2 days).",
       "Sets aside 1 report. Result: No flowers as of Feb 22.",
-      "Sets aside 1 report. Result: No flowers as of Feb 22.",
     ]
+    expect tab.texts(css(".choices li:last-child b")) == ["Close on Feb 21", "Not yet on Feb 22"]
     tab.click("Choose Flowering on Feb 20 for 102")
     expect tab.is_visible("No reports contradict each other.") and tab.count(css("nav .count")) == 0
 
@@ -36,6 +36,26 @@ test "a breeder sees what each choice would do, chooses, and then thinks again" 
     tab.click("Set aside Close on Feb 21")
     tab.click("Set it aside")
     expect tab.is_visible("No flowers as of Feb 18") and tab.count(css(".reports li")) == 4
+  })
+}
+
+test "reports share a card only if choosing them would set aside the same others" with test_tabs {
+  with_team(team => {
+    for day in [18, 19, 23] { team.report(team.ann, 101, :flowering, day) }
+    for day in [20, 21, 24] { team.report(team.bo, 101, :not_yet, day) }
+    tab = team.bea.open_tab("/trials/{team.trial}/disputes")
+    cards = List.filled_by(4, i => tab.texts(css(".choices li:nth-child({i + 1}) b")).join(", "))
+    expect tab.count(css(".choices li")) == 4
+      and cards == [
+        "Flowering on Feb 18, Flowering on Feb 19",
+        "Not yet on Feb 20, Not yet on Feb 21",
+        "Flowering on Feb 23",
+        "Not yet on Feb 24",
+      ]
+
+    tab.click("Choose Not yet on Feb 21 for 101")
+    expect team.plot(101).reports.map(it => it.standing)
+      == [:set_aside, :set_aside, :filed, :upheld, :filed, :filed]
   })
 }
 

@@ -84,6 +84,20 @@ fn expect_disputes(tab: BrowserTab, season: Season) {
   disputed = season.model.plots.filter(plot => plot.span() is none)
   expect tab.texts(css("main h3"))
     == disputed.map(plot => Text("Plot {plot.number} · {plot.variety.trim()}"))
+  expect tab.count(css(".choices li")) == disputed.sum(count_results)
+}
+
+// How many different sets of reports a choice could leave counting.
+fn count_results(plot: PlainPlot) -> Int {
+  var results = Set<List<Bool>>()
+  for index in 0..plot.reports.size {
+    if not plot.is_contested(index) { continue }
+    var settled = copy plot
+    settled.rule(:bea, index, :upheld)
+    results.add(settled.reports.map(report => report.standing == :set_aside))
+  }
+
+  results.size
 }
 
 test "the screens agree with a plain model all season" {

@@ -185,7 +185,8 @@ async function checkScreens(tab, trial_id) {
   assert.deepEqual(await verdictCounts(), { Earlier: 500, "Can't tell": 999, "Not compared": 500 });
 
   await open("disputes", "nav .count", "500");
-  assert.equal((await tab.texts(".choices li")).length, 2500);
+  assert.equal((await tab.texts(".choices li")).length, 1000);
+  assert.equal((await tab.texts(".choices .report-text")).length, 2500);
   await press("Choose Flowering", "nav .count", "499");
 
   await open("plots?page=40", "tbody .row-link", "5040");

@@ -34,10 +34,13 @@ view DisputeCard(trial_id: Text, dispute: Dispute) {
       </a>
     </h3>
     <ul class="choices">
-      for choice in dispute.choices key choice.report.index {
+      for group in by_result(dispute.choices) key group[0].report.index {
+        choice = nearest_to_flowering(group)
         title = visit_text(choice.report.visit)
         <li class="is-{choice.report.visit.stage.name}">
-          <ReportText report={choice.report}/>
+          <div class="agreeing">
+            for it in group key it.report.index { <ReportText report={it.report}/> }
+          </div>
           <p class="outcome">{outcome_text(choice)}</p>
           <button
             aria-label="Choose {title} for {dispute.number}"
@@ -48,12 +51,23 @@ view DisputeCard(trial_id: Text, dispute: Dispute) {
               toasts.show("You chose “{title}” for plot {dispute.number}.", kind: :success)
             }
           >
-            "Choose this report"
+            if group.size == 1 { "Choose this report" } else { "Choose these reports" }
           </button>
         </li>
       }
     </ul>
   </div>
+}
+
+// On one side of a dispute, a report sets aside all that a weaker one does. So two that set aside
+// as many set aside the same ones.
+fn by_result(choices: [Choice]) -> List<List<Choice>> {
+  choices.group_by(choice => (choice.report.visit.saw_flowers(), choice.sets_aside)).values()
+}
+
+// The choices are in the order of their visits.
+fn nearest_to_flowering(group: [Choice]) -> Choice {
+  if group[0].report.visit.saw_flowers() { group[0] } else { group[group.size - 1] }
 }
 
 fn outcome_text(choice: Choice) -> Text {
