@@ -67,6 +67,11 @@ test "the timeline's key has each kind of mark that's drawn" {
 
     tab = team.ann.open_tab("/trials/{team.trial}/plots/{number}")
     expect tab.texts(css(".key li")).join(", ") == key
+
+    // The line runs from February 19 to 23.
+    if number == 103 {
+      expect tab.attribute(css(".after-loss"), "style") == "left: 25%;"
+    }
   })
 }
 

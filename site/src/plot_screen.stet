@@ -45,6 +45,7 @@ view PlotScreen(
 
 view SpanCard(plot: PlotRecord) {
   live visits = plot.reports.filter(report => report.counts).map(report => report.visit)
+  live days = @visits.map(visit => visit.day) + [plot.loss?.lost_on].filter_map(day => day)
 
   <div class="card stack">
     <div class="row">
@@ -63,7 +64,7 @@ view SpanCard(plot: PlotRecord) {
         "The reports contradict each other. This plot is left out of comparisons until a breeder chooses."
       </p>
     }
-    if Axis.covering(@visits.map(visit => visit.day)) is some(axis) {
+    if Axis.covering(@days) is some(axis) {
       <div>
         <Track axis={axis} aria-hidden="true">
           if plot.loss is some(loss) {

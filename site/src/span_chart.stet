@@ -13,8 +13,8 @@ pub view SpanChart(all: List<Variety>, chosen: Variety, on.choose: Text) {
       <h2 class="headline">"When each variety flowered"</h2>
       <p>
         "Each bar is one plot's span. Pick a variety to shade its days, and see which others stay clear of them."
-        if all.any(variety => not days_alive(variety).is_empty()) {
-          " A square is a lost plot's last visit alive."
+        if all.any(variety => variety.plots.any(plot => plot.status == :lost)) {
+          " A square is a lost plot's last visit alive, and is hollow if it had none."
         }
       </p>
     </hgroup>

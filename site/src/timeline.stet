@@ -62,9 +62,9 @@ pub view LossMark(axis: Axis, loss: Loss, label: Str) {
   ></span>
 }
 
-// Shades a lost plot's days from the loss on, which may be off either end of the line.
+// Shades a lost plot's days from the loss on.
 pub view AfterLoss(axis: Axis, lost_on: Day) {
-  <span class="after-loss is-lost" style.left="{axis.percent(lost_on).clamp(0.0, 100.0)}%"></span>
+  <span class="after-loss is-lost" style.left="{axis.percent(lost_on)}%"></span>
 }
 
 // Shades the days from where the first of these spans begins to where the last ends, or on to the

@@ -11,7 +11,8 @@
 .stages { grid-template-columns: repeat(3, 1fr) }
 .stages button { height: 3rem; padding-inline: .5rem; white-space: nowrap }
 
-@media (max-width: 40rem) {
+/* The second range is where the map has just come in beside the list. */
+@media (max-width: 40rem), (min-width: 60rem) and (max-width: 70rem) {
   .stop { grid-template-columns: auto minmax(0, 1fr) auto }
   .stages, .found { grid-column: 1 / -1 }
 }

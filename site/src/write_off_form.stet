@@ -35,6 +35,7 @@ pub view WriteOffDialog(trial: Overview, ticked: List<Version>, on.done, on.clos
   <dialog.Dialog aria-label="Write off {count}" on.close={on.close()}>
     <form
       on.submit={
+        // allow(unchecked-edit): no refresh changes `read`, which only the breeder moves on.
         await Server.losses.write_off(trial.id, Seen.of(@read.values()), form)
         form.reset()
         toasts.show("You wrote off {count}.", kind: :success)
