@@ -229,6 +229,7 @@ pub fn History.version(self, number: PlotNumber) -> Version {
 pub fn History.flag(edit self, number: PlotNumber, reason: Reason, stamp: Stamp) {
   claim succeeds == not ((old self).has_open_flag() or (old self).is_lost())
   claim if fails { self == old self } else { @adds_step_to(old self, :flagged(reason), stamp) }
+  claim if succeeds { @flagged_on() == stamp.day and not @is_lost() }
 
   @check_not_lost(number)
   if @has_open_flag() {
@@ -241,6 +242,7 @@ pub fn History.flag(edit self, number: PlotNumber, reason: Reason, stamp: Stamp)
 pub fn History.dismiss_flag(edit self, seen: Seen<Version>, stamp: Stamp) {
   claim succeeds == ((old self).is_at(seen.value) and (old self).has_open_flag())
   claim if fails { self == old self } else { @adds_step_to(old self, :dismissed, stamp) }
+  claim if succeeds { not @has_open_flag() and not @is_lost() }
 
   @check_seen(seen.value)
   if not @has_open_flag() {
@@ -263,6 +265,7 @@ pub fn History.write_off(
   spec action = Action.written_off(lost_on, reason)
   claim succeeds == (old self).may_be_written_off(seen.value[index])
   claim if fails { self == old self } else { @adds_step_to(old self, action, stamp) }
+  claim if succeeds { @lost_on() == lost_on and not @has_open_flag() }
 
   number = seen.value[index].number
   @check_not_lost(number)
@@ -279,6 +282,7 @@ pub fn History.write_off(
 pub fn History.restore(edit self, seen: Seen<Version>, stamp: Stamp) {
   claim succeeds == ((old self).is_at(seen.value) and (old self).is_lost())
   claim if fails { self == old self } else { @adds_step_to(old self, :restored, stamp) }
+  claim if succeeds { not @has_open_flag() and not @is_lost() }
 
   @check_seen(seen.value)
   if not @is_lost() {

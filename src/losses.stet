@@ -48,12 +48,20 @@ pub fn open_flag(db: State, user: User, plot: History) -> ShownStep? {
 pub data ListedLoss { plot: ListedPlot, step: ShownStep }
 
 export query list(user: User, db: State, trial_id: Text) -> List<ListedLoss> {
-  access.check_breeder(user)
-  plots.listed(db, user, trial_id)
-    .filter(plot => plot.flagged_on is not none or plot.status == :lost)
-    .map(plot => {
-      saved = access.plot(db, user, (trial_id, plot.number))
-      ListedLoss { plot, step: shown(db, user, saved, saved.steps.size - 1) }
+  claim succeeds == (access.is_breeder(user) and db.trials.row(trial_id) is not none)
+  claim if succeeds {
+    wanted =
+      access.plots(db, user, trial_id).filter(((_, plot)) => plot.has_open_flag() or plot.is_lost())
+    result.size == wanted.size
+      and every i, (key, plot) in wanted { result[i].plot.version == plot.version(key.1) }
+  }
+
+  trial = access.trial_to_manage(db, user, trial_id)
+  access.plots(db, user, trial_id)
+    .filter(((_, plot)) => plot.has_open_flag() or plot.is_lost())
+    .map(((key, plot)) => ListedLoss {
+      plot: plots.shown(db, user, trial, key, plot),
+      step: shown(db, user, plot, plot.steps.size - 1),
     })
 }
 
@@ -107,6 +115,19 @@ export mutation write_off(
   lost_on: time.Date,
   reason: Reason,
 ) {
+  spec read = seen.value
+  claim succeeds
+    == (access.is_breeder(user)
+      and (old db).trials.row(trial_id) is some(its_trial)
+      and lost_on.day_number() <= its_trial.today(now)
+      and not read.is_empty()
+      and may_all_be_written_off(old db, trial_id, read))
+
+  claim if succeeds and (old db).trials.row(trial_id) is some(its_trial) {
+    action = Action.written_off(lost_on.day_number(), Private(trial_id, reason))
+    adds_step_to_just(old db, db, trial_id, read, action, its_trial.stamp(user.id, now))
+  }
+
   trial = access.trial_to_manage(db, user, trial_id)
   (day, stamp) = (lost_on.day_number(), trial.stamp(user.id, now))
   if seen.value.is_empty() { fail calls.invalid("Choose at least one plot.") }
@@ -114,10 +135,21 @@ export mutation write_off(
     fail calls.invalid("That day hasn't come yet in the field.", field: "lost_on")
   }
 
+  stored = Private(trial_id, reason)
   for index, version in seen.value {
+    invariant may_all_be_written_off(old db, trial_id, read[..index])
+    invariant adds_step_to_just(
+      old db,
+      db,
+      trial_id,
+      read[..index],
+      :written_off(day, stored),
+      stamp,
+    )
+
     key = (trial_id, version.number)
     var plot = access.plot(db, user, key)
-    plot.write_off(seen, index, day, Private(trial_id, reason), stamp)
+    plot.write_off(seen, index, day, stored, stamp)
     db.plots.put(key, plot)
   }
 }
@@ -156,4 +188,32 @@ spec fn only_adds_step(
     and before.plots.row(key) is some(was)
     and after.plots.row(key) is some(new)
     and new.adds_step_to(was, action, Stamp { user_id: user.id, day: trial.today(now), at: now })
+}
+
+// No plot is listed twice.
+spec fn may_all_be_written_off(db: State, trial_id: Str, read: [Version]) -> Bool {
+  every i, version in read {
+    db.plots.row((trial_id, version.number)) is some(plot)
+      and plot.may_be_written_off(version)
+      and every earlier in 0..i { read[earlier].number != version.number }
+  }
+}
+
+spec fn adds_step_to_just(
+  before: State,
+  after: State,
+  trial_id: Str,
+  read: [Version],
+  action: Action,
+  stamp: Stamp,
+) -> Bool {
+  every key: PlotKey {
+    if key.0 == trial_id and (any version in read { version.number == key.1 }) {
+      before.plots.row(key) is some(was)
+        and after.plots.row(key) is some(new)
+        and new.adds_step_to(was, action, stamp)
+    } else {
+      identical(after.plots.row(key), before.plots.row(key))
+    }
+  }
 }

@@ -8,7 +8,7 @@ import ../share/field { PlotNumber, read_plan, Row, row_of, VarietyName }
 import ../share/flowering { Status }
 import ./access
 import ./history { History, Version }
-import ./state { PlotKey, State }
+import ./state { PlotKey, State, Trial }
 
 // `variety` is none for a scout.
 pub data ListedPlot {
@@ -41,16 +41,18 @@ pub fn listed(db: State, user: User, trial_id: Str) -> List<ListedPlot> {
   }
 
   trial = access.trial(db, user, trial_id)
-  access.plots(db, user, trial_id).map(((key, plot)) => {
-    ListedPlot {
-      number: key.1,
-      variety: access.variety(db, user, key),
-      status: plot.status(trial.limit),
-      evidence: plot.evidence(),
-      flagged_on: plot.flagged_on(),
-      version: plot.version(key.1),
-    }
-  })
+  access.plots(db, user, trial_id).map(((key, plot)) => shown(db, user, trial, key, plot))
+}
+
+pub fn shown(db: State, user: User, trial: Trial, key: PlotKey, plot: History) -> ListedPlot {
+  ListedPlot {
+    number: key.1,
+    variety: access.variety(db, user, key),
+    status: plot.status(trial.limit),
+    evidence: plot.evidence(),
+    flagged_on: plot.flagged_on(),
+    version: plot.version(key.1),
+  }
 }
 
 // The row after the last one that has plots, if the field has room for it.
