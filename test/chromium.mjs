@@ -81,6 +81,13 @@ function tabOf(send, events) {
     texts,
     setCookie: (url, name, value) => send("Network.setCookie", { url, name, value }),
     click: selector => evaluate(`${all(selector)}[0].click()`),
+    clickText: (selector, text) => evaluate(
+      `${all(selector)}.find(it => it.textContent.trim() === ${JSON.stringify(text)}).click()`),
+
+    async type(selector, text) {
+      await evaluate(`${all(selector)}[0].focus()`);
+      await send("Input.insertText", { text });
+    },
 
     // The server draws a screen first, and a press can be lost until the page's script has taken
     // over. It has by the time that it calls the server.

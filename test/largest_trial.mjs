@@ -1,8 +1,9 @@
 #!/usr/bin/env node
 // Runs the largest field on the built server: 2,000 plots, each with a variety of its own whose
 // name is as long as it can be. It reads every list back, files 20,000 reports with the longest
-// notes, and checks each list's answers. Last, it uses the trial's screens in Chromium.
-// A second trial has the largest dispute that one person can make.
+// notes, and checks each list's answers. Last, it uses the trial's screens in Chromium, flags every
+// plot and writes off half of them. A second trial has the largest dispute that one person can
+// make, and a third is written off whole.
 import assert from "node:assert/strict";
 import { spawn } from "node:child_process";
 import { randomUUID } from "node:crypto";
@@ -152,6 +153,36 @@ async function checkLargestDispute() {
   assert.equal((await query("disputes/list", { trial_id }))[0].choices.length, 500);
 }
 
+const reason = "lost ".repeat(60);
+
+async function flagAll(trial_id) {
+  const queue = plots.values();
+  await Promise.all(Array.from({ length: 32 }, async () => {
+    for (const { number } of queue) await call("losses/flag", { trial_id, number, reason });
+  }));
+}
+
+// One plot has flowers at first, and it's the last to be looked at.
+async function checkLargestFlood() {
+  const trial_id = await layOut();
+  await timed("2,000 flags", () => flagAll(trial_id));
+  const last = { trial_id, number: 5040 };
+  await call("reports/check_in", { ...last, stage: "flowering", date: null, note: "" });
+  const writeOff = async () => {
+    const seen = (await query("losses/list", { trial_id })).map(it => it.plot.version);
+    await query("losses/write_off", { trial_id, seen, lost_on: "2020-02-01", reason });
+  };
+
+  const overview = () => call("trials/overview", { id: trial_id });
+  await assert.rejects(writeOff(), /got 400: .*Plot 5040 has a/);
+  assert.equal((await overview()).open_flags, 2000);
+
+  await call("reports/withdraw", { ...last, index: 0 });
+  await writeOff();
+  const { statuses, open_flags, plots_to_check } = await overview();
+  assert.deepEqual([statuses, open_flags, plots_to_check], [plots.map(() => "lost"), 0, 0]);
+}
+
 async function checkScreens(tab, trial_id) {
   const numbersOf = some => some.map(plot => `${plot.number}`);
   const open = (path, selector, text) => timed(`the screen at /${path}`, async () => {
@@ -192,6 +223,33 @@ async function checkScreens(tab, trial_id) {
   await open("plots?page=40", "tbody .row-link", "5040");
   await open("plots/5040", "h2", `Plot 5040 · ${plots[1999].variety}`);
   assert.equal((await tab.texts(".reports li")).length, 11);
+
+  await flagAll(trial_id);
+  await open("", "nav .count", "2,000");
+  assert.equal((await tab.texts(".stop .flag")).length, 1499);
+  await open("flags", "nav .count", "2,000");
+  await press("Dismiss the flag on 101", "nav .count", "1,999");
+
+  await open("plots?filter=status:close,status:not_yet", "tbody .row-link", "103");
+  await press("Select all rows shown", "main button", "Select all 1,000");
+  await tab.clickText("main button", "Select all 1,000");
+  await timed("opening the write-off", async () => {
+    await tab.clickText("main button", "Write off ticked plots");
+    await tab.waitFor("dialog h2", "Write off 1,000 plots");
+  });
+
+  await tab.type("dialog [name=reason]", reason);
+  await timed("writing off 1,000 plots", async () => {
+    await tab.click("dialog .primary");
+    await tab.waitFor("nav .count", "999");
+  });
+
+  // The dispute that was settled above made plot 102 the earliest.
+  await open("varieties", "aside h2", plots[1].variety);
+  assert.equal((await tab.texts(".loss-mark")).length, 1000);
+  assert.equal((await verdictCounts())["Not compared"], 1499);
+  await open("flags", ".lost-plots tbody a", "103");
+  await press("Restore 103", ".lost-plots tbody tr:first-child a", "104");
 }
 
 const log = openSync("server.log", "w");
@@ -209,6 +267,7 @@ try {
   await checkLists(trial_id);
   await checkSettings(trial_id);
   await checkLargestDispute();
+  await checkLargestFlood();
   if (chromium) {
     await withTab(async tab => {
       await tab.setCookie(url, ...cookie.split("="));
