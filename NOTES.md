@@ -1,27 +1,35 @@
 # Notes
 
 ## Open questions for the owner
-- Should a day of loss before scouting started be refused? It's accepted, since seed can drown before then. But a mistyped month or year then leaves the plot with no visit alive, so it holds no verdict back. The day is shown in the table of plots, and the plot can be restored and written off again.
+- Should a move be allowed to end a dispute? The ticket on moves offers one for every report of a person's own that counts and has no ruling. But a plot stays in dispute until a breeder chooses, so a move that would end that is refused, and has no button. So someone who moves a report into a dispute usually can't move it out again. A breeder has to choose, and the scout then enters it on the right plot by hand.
+- Should a report be moved off a lost plot? That's refused too, since a restored plot's reports have to count just as before, and taking away a visit alive could free a verdict. A breeder can restore the plot for the move, and then write it off again.
 
 ## Rules that must always hold
 Who may see and do what:
 - Only people who were invited can see anything. They all see every trial.
-- A **scout** sees the walk, the plots and everyone's reports, checks in on plots, flags them as lost, and can withdraw a report of their own.
+- A **scout** sees the walk, the plots and everyone's reports, checks in on plots, flags them as lost, and can withdraw or move a report of their own.
 - Scouts score blind. They can't find out which variety grows in a plot, how the varieties compare, or the reason for a write-off.
 - A **breeder** can do all that a scout can. Only a breeder sets up a trial, its limit and its plots, chooses between reports, dismisses a flag, and writes off or restores a plot. Breeders invite scouts.
 - An **admin** is a breeder who also gives out roles.
 
 Reports:
-- No report is ever rewritten or deleted. One that's withdrawn or set aside stays in the plot's history, and stops counting.
-- Nobody reports or rules in another person's name, or withdraws another person's report. A withdrawal is final.
+- No report is ever rewritten or deleted. One that's withdrawn, moved or set aside stays in the plot's history, and stops counting.
+- Nobody reports or rules in another person's name, or withdraws or moves another person's report. That binds breeders too. A withdrawal is final.
 - No report is taken for a day in the future or before scouting starts, and a closed trial takes none.
 - One person makes at most 500 reports on one plot, including any that no longer count.
+
+Moves:
+- Just after a move, the report counts on the right plot and not on the first, with its scout, day, stage and note unchanged.
+- The first plot keeps it in its history, where it never counts again, even by a breeder's choice.
+- Only a report that counts and has no ruling is moved, and only to another plot of its trial. That plot takes it just as it would that person's check-in for that day.
+- A refused move changes neither plot.
 
 Lost plots:
 - A flag changes no span, walk or verdict. A plot has one open flag at most, and a closed trial takes none.
 - A lost plot never has a "Flowering" report that counts.
 - Writing off or restoring a plot never changes a report, so a restored plot's reports count just as before.
-- A lost plot takes no check-in, withdrawal, ruling, flag or second write-off. The day of loss is never in the future.
+- A lost plot takes no check-in, withdrawal, ruling, flag or second write-off, and no report is moved to it or from it.
+- The day of loss is never in the future. Once scouting has started, no plot is written off from a day before its first. Write-offs that are already saved keep their days.
 - Several plots are written off all together, or not at all.
 - No flag is dismissed, and no plot is written off or restored, unless the breeder saw its reports, flags and write-offs as they then stood.
 - Each of those steps stays in the plot's history, with who took it and when. A plot that has one is never deleted, and nor is its trial.
@@ -35,7 +43,7 @@ Spans and the walk:
 
 Disputes:
 - Two reports contradict each other if one saw flowers, and the other saw none on that day or a later one. So "close" and "flowering" on one day are a dispute.
-- Both are kept, and the plot is left out of comparisons until a breeder chooses. Nothing that a scout does can end a dispute.
+- Both are kept, and the plot is left out of comparisons until a breeder chooses. Nothing that a scout does can end a dispute, and nor can a breeder's own withdrawal or move.
 - No report is upheld or set aside unless the breeder saw the plot's reports as they then stood.
 
 Comparisons:
@@ -61,11 +69,13 @@ Comparisons:
 - A plot in dispute keeps coming due until someone reports flowers after its last visit without them.
 - A scout's own reports can contradict each other, and that's a dispute like any other.
 - Nobody can withdraw a report that's contradicted, that a breeder has ruled on, or that's in a closed trial. That goes for a breeder's own reports too.
+- A contradicted report can be moved if the others would still leave its plot in dispute. "Wrong plot?" isn't offered where every move would be refused: on a lost plot, in a closed trial, or on a report that a dispute depends on.
+- A move that contradicts a report on the right plot is asked about first. A moved report is marked only with the plot that it last came from, and counts towards its scout's 500 on both plots.
 - Choosing a report sets aside those that contradict it. A breeder can also set aside a report that nothing contradicts, or choose one that was set aside. To reject both sides of a dispute, they choose one and then set it aside. A new contradiction starts a new dispute.
 - Disputes has one card for the reports whose choice would set aside the same others. Its button chooses the one that's nearest to flowering: the last without flowers, or the first with them. A plot's page can choose any of them.
 - The reason for a flag or a write-off is 1 to 300 characters, and not blank. Everyone can read a flag's, even if a breeder wrote it.
 - A plot can be flagged before scouting starts, or once it has flowered. A flag doesn't hold up a choice between reports that's being made at the time.
-- Writing a plot off closes its flag, and restoring the plot doesn't reopen that. The form suggests the day of the earliest open flag among its plots, or else today.
+- Writing a plot off closes its flag, and restoring the plot doesn't reopen that. The form suggests the day of the earliest open flag among its plots, or else today. If scouting has started since that flag, it suggests the first day of scouting.
 - A plot with a "Flowering" report that counts can't be written off, so neither can one in dispute. Dismissing, writing off and restoring work in a closed trial too.
 - Several plots are written off by ticking them in the table of plots, or in the list of flags. If one changes after it's ticked, the write-off is refused, with its number, until the breeder says that they've read it again.
 - In the table of plots and its download, a lost plot's "Last without flowers" is its last visit alive. The chart marks that day.
