@@ -1,5 +1,6 @@
 // Lost plots, on the walk and on a plot's screen.
 import test_tabs { BrowserTab, css }
+import time
 import server/scenarios { becomes_true, move_clock, wait }
 import ./reports
 import ./team { Team, with_laggards }
@@ -60,11 +61,26 @@ test "the form suggests the day of the open flag, or else today" {
   })
 }
 
+test "once scouting has started, the form suggests its first day for an earlier flag" {
+  with_laggards(team => {
+    team.start_scouting(time.Date.of(2027, 3, 3) else panic("no such day"))
+    team.flag(team.ann, 103)
+    (days_later, suggested) = each((1, "2027-03-01"), (2, "2027-03-03"), (3, "2027-03-03"))
+    move_clock(days_later * 24h)
+    tab = open_103(team)
+    expect tab.value("Lost on") == suggested
+    write_off(tab, suggested)
+    expect team.plot(103).status == :lost
+  })
+}
+
 test "a breeder writes a plot off, and a scout sees that but not why" {
   with_laggards(team => {
     tab = open_103(team)
     write_off(tab, "2027-03-02")
     expect tab.is_visible("That day hasn't come yet in the field.")
+    write_off(tab, "2027-02-14")
+    expect tab.is_visible("That's before the first day of scouting, 2027-02-15.")
     write_off(tab, "2027-02-20")
     expect tab.is_visible("Lost on Feb 20, last seen alive on Feb 19")
     expect tab.texts(css(".steps :is(b, small)"))

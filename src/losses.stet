@@ -3,7 +3,7 @@ import calls { Seen }
 import time
 import server/backend { Now, User }
 import server/private_rows { Private }
-import ../share/days { Day }
+import ../share/days { date_of, Day }
 import ../share/field { PlotNumber }
 import ./access
 import ./account
@@ -120,6 +120,8 @@ export mutation write_off(
     == (access.is_breeder(user)
       and (old db).trials.row(trial_id) is some(its_trial)
       and lost_on.day_number() <= its_trial.today(now)
+      and (its_trial.today(now) < its_trial.first_day
+        or its_trial.first_day <= lost_on.day_number())
       and not read.is_empty()
       and may_all_be_written_off(old db, trial_id, read))
 
@@ -133,6 +135,14 @@ export mutation write_off(
   if seen.value.is_empty() { fail calls.invalid("Choose at least one plot.") }
   if day > stamp.day {
     fail calls.invalid("That day hasn't come yet in the field.", field: "lost_on")
+  }
+
+  // A mistyped month or year would leave the plot with no visit alive, and could free a verdict.
+  if day < trial.first_day <= stamp.day {
+    fail calls.invalid(
+      "That's before the first day of scouting, {date_of(trial.first_day)}.",
+      field: "lost_on",
+    )
   }
 
   stored = Private(trial_id, reason)

@@ -141,6 +141,34 @@ test "a write-off needs a plot, and a day that has come" {
   })
 }
 
+test "once scouting has started, a day of loss can't be before its first, even in a closed trial" {
+  with_laggards(team => {
+    if each(false, true) { team.bea.send(Server.trials.set_closed(team.trial, true)) }
+    expect team.write_off([103], february(14)) fails e
+      and e.message == "That's before the first day of scouting, 2027-02-15."
+    expect steps(team, 103).is_empty()
+    team.write_off([103], february(15))
+  })
+}
+
+test "until scouting starts, any day up to today will do, and the write-off then stays" {
+  with_team(team => {
+    team.start_scouting(march(8))
+    expect team.write_off([101], march(2)) fails e
+      and e.message == "That day hasn't come yet in the field."
+    team.write_off([101], february(14))
+    move_clock(6 * 24h)
+    team.write_off([102], march(7))
+
+    move_clock(24h)
+    expect team.write_off([103], march(7)) fails e
+      and e.message == "That's before the first day of scouting, 2027-03-08."
+    team.write_off([103], march(8))
+    expect steps(team, 101) == ["lost on 2027-02-14 by bea on 2027-03-01"]
+    team.restore(101)
+  })
+}
+
 test "several plots are written off together, or none is" {
   with_laggards(team => {
     batches: List<List<PlotNumber>> = [[102, 103, 104], [103, 104, 102]]

@@ -126,6 +126,11 @@ pub fn PlainTrial.takes_report_on(self, day: Int) -> Bool {
   not @is_closed and @first_day <= day and day <= @today
 }
 
+pub fn PlainTrial.takes_loss_on(self, day: Int) -> Bool {
+  has_started = @today >= @first_day
+  if has_started { @first_day <= day and day <= @today } else { day <= @today }
+}
+
 pub fn PlainTrial.may_withdraw(self, person: Person, plot: PlainPlot, index: Int) -> Bool {
   report = plot.reports.get(index) else return false
   report.by == person

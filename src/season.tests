@@ -224,7 +224,7 @@ fn Season.write_off(edit self, person: Person, first: Int) {
   var places: List<Int> = [first], seen = List<Version>()
   if @chance.below(3) == 0 { places.push(@chance.below(@model.plots.size)) }
   day = @model.today - @one_of([0, 0, 1, 2, 4, 20, -1])
-  var is_allowed = person.is_breeder() and day <= @model.today and places.get(1) != first
+  var is_allowed = person.is_breeder() and @model.takes_loss_on(day) and places.get(1) != first
   for at in places {
     (version, is_fresh) = @read(at)
     seen.push(version)

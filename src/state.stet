@@ -189,7 +189,7 @@ pub State is saved_state.Stored {
       all_new_steps(was, new, (previous, step) => {
         trials.get(key.0) is some(trial)
           and step.stamp == trial.stamp(tx.user_id, tx.now)
-          and may_follow(previous, step, trial.is_closed)
+          and may_follow(previous, step, trial.first_day, trial.is_closed)
       })
     })
 

@@ -352,10 +352,17 @@ fn written_off(lost_on: Day) -> Action { :written_off(lost_on, Private("peas", "
 test "only a breeder writes off or restores a plot, each in its turn" {
   user = each("ann", "bea")
   expect may_take(state_after([]), user, written_off(10)) == (user == "bea")
-  expect may_take(state_after([flagged]), user, written_off(1)) == (user == "bea")
+  expect may_take(state_after([flagged]), user, written_off(2)) == (user == "bea")
   expect may_take(state_after([written_off(5)]), user, :restored) == (user == "bea")
   expect not may_take(state_after([]), user, each(written_off(11), :restored))
   expect not may_take(state_after([written_off(5)]), user, each(written_off(5), flagged))
+}
+
+test "once scouting has started, no plot is lost from before its first day" {
+  first_day = each(2, 10, 11)
+  var before = state_after([])
+  before.trials.put("peas", Trial { ..peas(), first_day, is_closed: each(false, true) })
+  expect may_take(before, "bea", written_off(1)) == (first_day == 11)
 }
 
 test "a lost plot takes no report or ruling" {

@@ -1,5 +1,6 @@
 // How one change may alter a plot's flags and write-offs. `State.rules` holds every change to
 // these. A plot is none before it's laid out, and after it's removed.
+import ../share/days { Day }
 import ./history { Action, History, Step }
 
 // Each step is where it was, and as it was.
@@ -18,13 +19,15 @@ pub fn all_new_steps(was: History?, new: History?, rule: fn(Action?, Step) -> Bo
   }
 }
 
-pub fn may_follow(previous: Action?, step: Step, is_closed: Bool) -> Bool {
+pub fn may_follow(previous: Action?, step: Step, first_day: Day, is_closed: Bool) -> Bool {
   is_flagged = previous is some(:flagged(_))
   is_lost = previous is some(:written_off(_, _))
   match step.action {
     :flagged(_) => not is_flagged and not is_lost and not is_closed
     :dismissed => is_flagged
-    :written_off(lost_on, _) => not is_lost and lost_on <= step.stamp.day
+    :written_off(lost_on, _) => not is_lost
+      and lost_on <= step.stamp.day
+      and (first_day <= lost_on or step.stamp.day < first_day)
     :restored => is_lost
   }
 }

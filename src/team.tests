@@ -1,5 +1,5 @@
 // The people and the trial that most scenes begin with. A scene begins on Monday, March 1, 2027.
-import calls { Seen }
+import calls { Edit, Seen }
 import time
 import server/scenarios { TestClient }
 import ../share/field { PlotNumber }
@@ -10,7 +10,7 @@ import ./main { play }
 import ./people { invited }
 import ./plots
 import ./reports { PlotRecord }
-import ./trials { february, peas }
+import ./trials { Details, february, peas }
 
 // Bea is the breeder, and Ann and Bo are scouts.
 pub data Team { bea: TestClient, ann: TestClient, bo: TestClient, trial: Text }
@@ -23,6 +23,11 @@ pub fn with_team(scene: fn(Team), plan: Str = "Avola, Bingo, Cosmo\nCosmo, Avola
     bea.send(Server.plots.lay_out(trial, plan, 1))
     scene(Team { bea, ann: invited("ann").0, bo: invited("bo").0, trial })
   })
+}
+
+pub fn Team.start_scouting(self, starts_on: time.Date) {
+  was = @bea.send(Server.trials.details(@trial))
+  _ = @bea.send(Server.trials.update(@trial, Edit.of(was, Details { ..was, starts_on })))
 }
 
 // Has `scout` report a visit on a day in February.

@@ -87,7 +87,7 @@ pub view WriteOffCard(trial: Overview, plot: PlotRecord) {
   >
     <h3>"Write off"</h3>
     <WriteOffFields
-      today={trial.today}
+      trial={trial}
       flagged_on={if plot.flag is some(flag) { [flag.day] } else { [] }}
     />
     <div class="row"><button>"Write off the plot"</button></div>

@@ -10,16 +10,22 @@ import ./layout { Field }
 import ./wording { loss_text, plot_list, plot_title, short_date, span_text }
 
 // `flagged_on` has the day of each open flag among the plots.
-pub view WriteOffFields(today: Day, flagged_on: List<Day>) {
+pub view WriteOffFields(trial: Overview, flagged_on: List<Day>) {
   <Field
     label="Lost on"
     hint="A visit before this day can still stop a variety from being called earlier."
     name="lost_on"
     type="date"
-    value="{date_of(flagged_on.min() else today)}"
+    value="{date_of(suggested_day(trial, flagged_on))}"
     required
   />
   <Field label="Reason" hint="Only breeders see this." name="reason" autocomplete="off" required/>
+}
+
+// A flag can be from before scouting started, and that day would now be refused.
+fn suggested_day(trial: Overview, flagged_on: [Day]) -> Day {
+  day = flagged_on.min() else trial.today
+  if day < trial.first_day <= trial.today { trial.first_day } else { day }
 }
 
 // `ticked` has the plots as they were when the breeder ticked them in a table.
@@ -60,7 +66,7 @@ pub view WriteOffDialog(trial: Overview, ticked: List<Version>, on.done, on.clos
           </button>
         </div>
       }
-      <WriteOffFields today={trial.today} flagged_on={picked.filter_map(plot => plot.flagged_on)}/>
+      <WriteOffFields trial={trial} flagged_on={picked.filter_map(plot => plot.flagged_on)}/>
       <footer>
         <button type="button" on.click={on.close()}>"Cancel"</button>
         <button class="primary">"Write off {count}"</button>
