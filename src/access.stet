@@ -68,8 +68,7 @@ pub fn withdrawal_refusal(user: User, trial: Trial, history: History, report: Re
   claim (result is none) == may_withdraw(user, trial, history, report)
 
   if report.scout_id != user.id { return "You can only withdraw your own reports." }
-  if report.standing == :withdrawn { return "You've already withdrawn that report." }
-  if report.standing != :filed { return "A breeder has ruled on that report, so it stays." }
+  if standing_refusal(report) is some(reason) { return reason }
   if history.is_contested(report) {
     return "That report is in dispute, so it stays until a breeder chooses."
   }
@@ -83,6 +82,27 @@ pub spec fn may_withdraw(user: User, trial: Trial, history: History, report: Rep
     and report.standing == :filed
     and not trial.is_closed
     and every visit in history.visits() { not visit.contradicts(report.visit) }
+}
+
+// The same for moving a report off this plot. The right plot has its own refusals.
+pub fn move_refusal(user: User, history: History, index: Int) -> Text? {
+  report = history.reports[index]
+  if report.scout_id != user.id { return "You can only move your own reports." }
+  if standing_refusal(report) is some(reason) { return reason }
+  if history.has_dispute_resting_on(index) {
+    return "Moving that report would end a dispute, so it stays until a breeder chooses."
+  }
+
+  none
+}
+
+fn standing_refusal(report: Report) -> Text? {
+  match report.standing {
+    :filed => none
+    :withdrawn => "You've already withdrawn that report."
+    :moved(to) => "You've already moved that report to plot {to}."
+    :upheld | :set_aside => "A breeder has ruled on that report, so it stays."
+  }
 }
 
 pub fn plot_to_manage(db: State, user: User, key: PlotKey) -> History {

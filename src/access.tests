@@ -88,6 +88,8 @@ fn try_calls_on_a_plot(scout: TestClient, trial: Str) {
     Server.losses.write_off(trial, Seen<List<Version>>.of([seen.value]), february(20), "Deer")
   )
   _ = scout.post_call(Server.losses.restore(trial, seen))
+  scout.send(Server.reports.check_in(trial, 101, :close, none, ""))
+  _ = scout.post_call(Server.reports.move(trial, 101, 1, 102))
   _ = scout.post_call(Server.plots.correct_variety(trial, 101, Edit.of("Avola", "Dido")))
   _ = scout.post_call(Server.plots.remove(trial, 101, Seen.of("Avola")))
   _ = scout.post_call(Server.trials.update(trial, Edit.of(peas(), peas())))

@@ -6,7 +6,7 @@ import server/store
 import ../share/comparing { Evidence, evidence_of }
 import ../share/days { Day }
 import ../share/field { PlotNumber }
-import ../share/flowering { Status, status_of, Visit }
+import ../share/flowering { span_of, Status, status_of, Visit }
 import ../share/trial_settings { Limit }
 
 // For one person on one plot. A plot's cost grows with the square of its reports, and a limit for
@@ -18,8 +18,8 @@ const changed =
 
 pub type Note = Text where it.char_count() <= 300, "Keep the note to 300 characters."
 
-// A report is `withdrawn` by its scout, and `upheld` or `set_aside` by a breeder.
-pub type Standing = filed | withdrawn | upheld | set_aside
+// A report is `withdrawn` or `moved` by its scout, and `upheld` or `set_aside` by a breeder.
+pub type Standing = filed | withdrawn | upheld | set_aside | moved(to: PlotNumber)
 
 pub data Report {
   visit: Visit,
@@ -28,12 +28,18 @@ pub data Report {
   filed_at: Moment,
   standing: Standing = :filed,
   breeder_id: Text? = none,  // who last ruled on it
+  moved_from: PlotNumber? = none,
 }
 
 pub fn Report.counts(self) -> Bool {
-  claim result == (@standing != :withdrawn and @standing != :set_aside)
+  claim result == (@standing is not :withdrawn | :set_aside | :moved(_))
 
   @standing is :filed | :upheld
+}
+
+// What the right plot gets when this report is moved there.
+pub fn Report.moved_off(self, number: PlotNumber, now: Moment) -> Report {
+  Report { visit: @visit, scout_id: @scout_id, note: @note, filed_at: now, moved_from: number }
 }
 
 pub type Reason = Text
@@ -127,6 +133,14 @@ pub fn History.is_contested(self, report: Report) -> Bool {
   report.counts() and @contradicts(report.visit)
 }
 
+// Whether the plot is in dispute, and wouldn't be without this report.
+pub fn History.has_dispute_resting_on(self, index: Int) -> Bool {
+  if not @is_contested(@reports[index]) { return false }
+  indexes: List<Int> = List.filled_by(@reports.size, i => i)
+  others = indexes.filter(i => i != index and @reports[i].counts())
+  span_of(others.map(i => @reports[i].visit)) is not none
+}
+
 pub fn History.report(self, index: Int) -> Report {
   @reports.get(index) else fail calls.not_found("There's no such report.")
 }
@@ -143,10 +157,20 @@ pub fn History.file(edit self, take report: Report) {
 // `access.withdrawal_refusal` says who may do this, and when.
 pub fn History.withdraw(edit self, index: Int) {
   claim succeeds == (0 <= index < (old @reports).size)
-  claim if fails { self == old self } else { @is_withdrawal_of(old self, index) }
+  claim if fails { self == old self } else { @strikes_out(old self, index, :withdrawn) }
 
   report = @report(index)
   @reports[index] = Report { ..report, standing: :withdrawn }
+  @revision += 1
+}
+
+// `access.move_refusal` says who may do this, and the caller files the report on the other plot.
+pub fn History.move_out(edit self, index: Int, to: PlotNumber) {
+  claim succeeds == (0 <= index < (old @reports).size)
+  claim if fails { self == old self } else { @strikes_out(old self, index, :moved(to)) }
+
+  report = @report(index)
+  @reports[index] = Report { ..report, standing: :moved(to) }
   @revision += 1
 }
 
@@ -192,6 +216,10 @@ fn History.report_to_rule_on(self, index: Int, seen: Seen<Int>) -> Report {
   seen.check_unchanged(@revision, changed)
   report = @report(index)
   if report.standing == :withdrawn { fail calls.invalid("Its scout has withdrawn that report.") }
+  if report.standing is :moved(to) {
+    fail calls.invalid("Its scout has moved that report to plot {to}.")
+  }
+
   report
 }
 
@@ -306,12 +334,12 @@ fn History.check_seen(self, seen: Version) {
 pub spec fn History.may_rule_on(self, index: Int, seen_revision: Int) -> Bool {
   seen_revision == @revision
     and 0 <= index < @reports.size
-    and @reports[index].standing != :withdrawn
+    and @reports[index].standing is not :withdrawn | :moved(_)
 }
 
 spec fn History.has_no_ruling_since(self, was: History) -> Bool {
   every i, report in @reports {
-    report.standing is :filed | :withdrawn or was.reports.get(i) == report
+    report.standing is :filed | :withdrawn | :moved(_) or was.reports.get(i) == report
   }
 }
 
@@ -338,9 +366,9 @@ spec fn History.is_revision_of(self, was: History) -> Bool {
   @reports.size == was.reports.size and @revision > was.revision and @steps == was.steps
 }
 
-pub spec fn History.is_withdrawal_of(self, was: History, index: Int) -> Bool {
+pub spec fn History.strikes_out(self, was: History, index: Int, standing: Standing) -> Bool {
   @is_revision_of(was) and every i, report in was.reports {
-    @reports[i] == if i == index { Report { ..report, standing: :withdrawn } } else { report }
+    @reports[i] == if i == index { Report { ..report, standing } } else { report }
   }
 }
 

@@ -1,4 +1,4 @@
-// Checking in on a plot, and reading what has been reported there.
+// Checking in on a plot, putting a slip right, and reading what has been reported there.
 import calls
 import time
 import server/backend { Now, Tx, User }
@@ -21,6 +21,7 @@ pub data ShownReport {
   note: Text,
   standing: Standing,
   breeder: Text?,
+  moved_from: PlotNumber?,
   counts: Bool,
   is_contested: Bool,
   may_withdraw: Bool,
@@ -96,6 +97,7 @@ pub fn shown(db: State, user: User, trial: Trial, plot: History, index: Int) -> 
     note: report.note,
     standing: report.standing,
     breeder: report.breeder_id.map(id => account.name_of(db, id)),
+    moved_from: report.moved_from,
     counts: report.counts(),
     is_contested: plot.is_contested(report),
     may_withdraw: not plot.is_lost()
@@ -140,22 +142,33 @@ export mutation check_in(
 
   trial = access.trial(db, user, trial_id)
   var plot = access.plot(db, user, (trial_id, number))
-  plot.check_not_lost(number)
   today = trial.today(now)
   visit = Visit { day: date?.day_number() else today, stage }
-  check_day(trial, visit.day, today)
-  if plot.filed_by(user.id) >= max_reports_each {
-    fail calls.invalid(
-      "You've made {max_reports_each} reports on this plot, which is the most that one person can."
-    )
-  }
-
+  check_takes_report(user, trial, number, plot, visit.day, today)
   plot.file(Report { visit, scout_id: user.id, note, filed_at: now })
   db.plots.put((trial_id, number), plot)
 }
 
 spec fn day_meant(date: time.Date?, trial: Trial, now: Moment) -> Int {
   if date is some(given) { given.day_number() } else { trial.today(now) }
+}
+
+// A check-in and a move have the same refusals.
+fn check_takes_report(
+  user: User,
+  trial: Trial,
+  number: PlotNumber,
+  plot: History,
+  day: Day,
+  today: Day,
+) {
+  plot.check_not_lost(number)
+  check_day(trial, day, today)
+  if plot.filed_by(user.id) >= max_reports_each {
+    fail calls.invalid(
+      "You've made {max_reports_each} reports on this plot, which is the most that one person can."
+    )
+  }
 }
 
 fn check_day(trial: Trial, day: Day, today: Day) {
@@ -196,7 +209,7 @@ export mutation withdraw(
     db.plots.differs_only_at((old db).plots, key)
       and (old db).plots.row(key) is some(was)
       and db.plots.row(key) is some(new)
-      and new.is_withdrawal_of(was, index)
+      and new.strikes_out(was, index, :withdrawn)
   }
 
   trial = access.trial(db, user, trial_id)
@@ -208,4 +221,29 @@ export mutation withdraw(
 
   plot.withdraw(index)
   db.plots.put((trial_id, number), plot)
+}
+
+// Strikes the report out on this plot, and files it on plot `to`.
+export mutation move(
+  user: User,
+  edit db: State,
+  now: Now,
+  trial_id: Text,
+  number: PlotNumber,
+  index: Int,
+  to: PlotNumber,
+) {
+  trial = access.trial(db, user, trial_id)
+  var first = access.plot(db, user, (trial_id, number))
+  first.check_not_lost(number)
+  moved = first.report(index).moved_off(number, now)
+  if access.move_refusal(user, first, index) is some(reason) { fail calls.forbidden(reason) }
+  if to == number { fail calls.invalid("That report is already on plot {to}.") }
+
+  var right = access.plot(db, user, (trial_id, to))
+  check_takes_report(user, trial, to, right, moved.visit.day, trial.today(now))
+  first.move_out(index, to)
+  right.file(moved)
+  db.plots.put((trial_id, number), first)
+  db.plots.put((trial_id, to), right)
 }

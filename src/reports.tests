@@ -66,6 +66,7 @@ test "one person can't pile up reports on a plot, or keep others from reporting 
 
     team.report(team.bo, 101, :flowering, 21)
     team.report(team.ann, 102, :flowering, 21)
+    expect team.move(team.ann, 102, 0, 101) fails e and e.message.starts_with("You've made 500")
     expect team.plot(101).status == :pinned
   })
 }

@@ -10,8 +10,8 @@ import ../share/field { PlotNumber, VarietyName }
 import ../share/trial_settings { Limit, TrialName }
 import ./history { History, max_reports_each, Report, Stamp }
 import ./report_rules {
-  all_changed_reports, all_new_reports, counts_revisions, is_own_ruling, is_own_withdrawal,
-  keeps_reports, only_withdraws_own,
+  all_changed_reports, all_new_reports, counts_revisions, has_new_report, is_own_move,
+  is_own_ruling, is_own_withdrawal, keeps_reports, only_strikes_out_own,
 }
 import ./roles { Role }
 import ./step_rules { all_new_steps, keeps_steps, may_follow, spares_reports }
@@ -128,7 +128,7 @@ pub State is saved_state.Stored {
     proved require kept_honest
 
     are_unjudged = plots.all_changes(before.plots, (_, was, new) => {
-      only_withdraws_own(was else return true, new else return true, tx.user_id)
+      only_strikes_out_own(was else return true, new else return true, tx.user_id)
     })
 
     kept_choices =
@@ -147,12 +147,34 @@ pub State is saved_state.Stored {
     )
     proved require kept_withdrawals
 
-    are_final = all_standing_changes(before, after, (_, _, was, _) => was.standing != :withdrawn)
-    kept_final = tx.keeps_rule("a withdrawal is final", are_final)
+    are_own_moves = all_standing_changes(before, after, (key, plot, was, new) => {
+      new.standing is not :moved(_)
+        or (plots.get(key) is some(left) and is_own_move(plot, left, was, new, tx.user_id))
+    })
+
+    kept_moves =
+      tx.keeps_rule("only its scout moves a report, and that ends no dispute", are_own_moves)
+    proved require kept_moves
+
+    are_delivered = all_standing_changes(before, after, (key, _, was, new) => {
+      :moved(to) = new.standing else return true
+      right = (key.0, to)
+      to != key.1
+        and has_new_report(before.plots.get(right), plots.get(right), was.moved_off(key.1, tx.now))
+    })
+
+    kept_deliveries = tx.keeps_rule("a moved report reaches another plot as it was", are_delivered)
+    proved require kept_deliveries
+
+    are_final = all_standing_changes(before, after, (_, _, was, _) => {
+      was.standing is not :withdrawn | :moved(_)
+    })
+
+    kept_final = tx.keeps_rule("a withdrawal or a move is final", are_final)
     proved require kept_final
 
     are_own_rulings = all_standing_changes(before, after, (_, _, _, new) => {
-      new.standing == :withdrawn or is_own_ruling(new, tx.user_id)
+      new.standing is :withdrawn | :moved(_) or is_own_ruling(new, tx.user_id)
     })
 
     kept_rulings = tx.keeps_rule("a ruling is in the name of whoever made it", are_own_rulings)

@@ -225,7 +225,7 @@ fn move_west(edit db: State, id: Str) {
 }
 
 test "a trial keeps its time zone once it has a report, even one that doesn't count" {
-  standing = each(Standing.all)
+  standing = each(Standing.filed, :withdrawn, :upheld, :set_aside, :moved(101))
   is_closed = each(false, true)
   var before = sample_state()
   before.trials.put("beans", Trial { ..peas(), is_closed })
@@ -271,6 +271,71 @@ test "nobody piles up reports on a plot" {
   })
 
   expect is_taken == (added == 499)
+}
+
+// ## Moves
+
+// Strikes a report out on plot `number`, and has plot `to` take what `deliver` makes of it.
+fn move(
+  edit db: State,
+  number: PlotNumber,
+  index: Int,
+  to: PlotNumber,
+  deliver: fn(Report) -> Report?,
+) {
+  report = db.plots.get(("peas", number))?.reports.get(index) else panic("no such report")
+  _ = db.plots.update(("peas", number), history => history.move_out(index, to))
+  if deliver(report.moved_off(number, day_ten)) is some(arrival) {
+    _ = db.plots.update(("peas", to), history => history.file(arrival))
+  }
+}
+
+fn may_move(user_id: Str, number: PlotNumber, index: Int, to: PlotNumber) -> Bool {
+  is_allowed(user_id, db => move(edit db, number, index, to, report => some(copy report)))
+}
+
+test "only its scout moves a report, and not one that's ruled on or withdrawn" {
+  expect may_move("ann", 101, 0, 102) and may_move("bea", 104, 0, 102)
+  expect not may_move(each("bo", "bea"), 101, 0, 102)
+  expect not may_move("ann", 102, each(0, 1), 101)
+
+  // Nor does it help to take the report over on the way.
+  broken = rule_broken_by("bea", db => {
+    move(edit db, 101, 0, 102, report => some(Report { ..report, scout_id: "bea" }))
+  })
+
+  expect broken?.text() == "only its scout moves a report, and that ends no dispute"
+}
+
+test "not even a breeder ends a dispute by moving their own side of it" {
+  expect not may_move("ann", 101, 1, 102) and not may_move("bea", 104, each(1, 2), 102)
+}
+
+test "a moved report reaches another plot as it was" {
+  moved = report_by("ann", not_yet(2)).moved_off(101, day_ten)
+  arrival: Report? = each(
+    none,
+    Report { ..moved, visit: not_yet(3) },
+    Report { ..moved, visit: close(2) },
+    Report { ..moved, note: "Buds" },
+    Report { ..moved, moved_from: none },
+  )
+
+  expect rule_broken_by("ann", db => move(edit db, 101, 0, 102, _ => copy arrival))?.text()
+    == "a moved report reaches another plot as it was"
+  expect not may_move("ann", 101, 0, each(101, 201))
+}
+
+test "a move is final" {
+  var before = sample_state()
+  move(edit before, 101, 0, 102, report => some(copy report))
+  broken = broken_from(before, "bea", db => {
+    _ = db.plots.update(("peas", 101), it => {
+      forge(edit it, history => set_standing(edit history, 0, :upheld, "bea"))
+    })
+  })
+
+  expect broken?.text() == "a withdrawal or a move is final"
 }
 
 // ## Flags and write-offs

@@ -65,6 +65,24 @@ pub fn with_laggards(scene: fn(Team)) {
   })
 }
 
+// Ann stood one plot off on February 18, so her second report on 102 was meant for 101.
+pub fn with_slip(scene: fn(Team)) {
+  with_team(plan: "Avola, Bingo, Cleo", team => {
+    for (number, day) in [(101, 16), (102, 16), (103, 21), (103, 27)] {
+      team.report(team.ann, number, :not_yet, day)
+    }
+
+    team.ann.send(
+      Server.reports.check_in(team.trial, 102, :flowering, february(18), "First blooms")
+    )
+    scene(team)
+  })
+}
+
+pub fn Team.move(self, scout: TestClient, number: PlotNumber, index: Int, to: PlotNumber) {
+  scout.send(Server.reports.move(@trial, number, index, to))
+}
+
 // What a breeder sends who has just read this plot.
 pub fn Team.seen(self, number: PlotNumber) -> Seen<Version> { Seen.of(@plot(number).version) }
 

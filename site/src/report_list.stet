@@ -88,6 +88,7 @@ fn standing_text(report: ShownReport) -> Text? {
   match report.standing {
     :filed => none
     :withdrawn => "Withdrawn"
+    :moved(to) => "Moved to {to}"
     :upheld => "Chosen by {try report.breeder}"
     :set_aside => "Set aside by {try report.breeder}"
   }
