@@ -22,6 +22,7 @@ pub data PlainReport {
   stage: Stage,
   standing: Standing = :filed,
   ruled_by: Person? = none,
+  moved_from: PlotNumber? = none,
 }
 
 fn PlainReport.counts(self) -> Bool { @standing == :filed or @standing == :upheld }
@@ -138,6 +139,26 @@ pub fn PlainTrial.may_withdraw(self, person: Person, plot: PlainPlot, index: Int
     and not plot.is_contested(index)
     and not @is_closed
     and not plot.is_lost()
+}
+
+// Whether the person could move this report to a plot that would take it.
+pub fn PlainTrial.may_move(self, person: Person, plot: PlainPlot, index: Int) -> Bool {
+  report = plot.reports.get(index) else return false
+  var without = copy plot
+  _ = without.reports.remove(index)
+  ends_dispute = plot.span() is none and without.span() is not none
+  report.by == person
+    and report.standing == :filed
+    and not ends_dispute
+    and not @is_closed
+    and not plot.is_lost()
+}
+
+// `from` and `to` are places among the plots.
+pub fn PlainTrial.move_report(edit self, from: Int, index: Int, to: Int) {
+  arrival = PlainReport { ..@plots[from].reports[index], moved_from: @plots[from].number }
+  @plots[from].reports[index].standing = :moved(@plots[to].number)
+  @plots[to].reports.push(arrival)
 }
 
 // Goes back from yesterday to the last day on which anyone visited the plot.

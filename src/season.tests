@@ -1,5 +1,5 @@
 // Draws a whole season at random, with two scouts and two breeders reporting, withdrawing,
-// choosing, flagging and writing off. Each step is taken on the real server and on
+// moving reports, choosing, flagging and writing off. Each step is taken on the real server and on
 // plain_trial.tests, which then have to agree.
 import calls { Edit, ExportCall, Seen }
 import random
@@ -79,6 +79,11 @@ pub fn play_season(seed: Int, has_losses: Bool, look: fn(Season, Bool)) {
       for step in 1..=steps_in_day {
         if has_losses and step % 3 == 1 {
           season.take_loss_step()
+          look(season, false)
+        }
+
+        if step % 4 == 0 {
+          season.move_report()
           look(season, false)
         }
 
@@ -170,6 +175,26 @@ fn Season.withdraw(edit self, person: Person, at: Int, index: Int) {
   }
 }
 
+// It's mostly the report's own scout who tries.
+fn Season.move_report(edit self) {
+  (from, to) = (@chance.below(@model.plots.size), @chance.below(@model.plots.size))
+  index = @chance.below(max(@model.plots[from].reports.size, 1))
+  report = copy @model.plots[from].reports.get(index)
+  person = if report is some(it) and @chance.below(5) > 0 { it.by } else { @one_of(Person.all) }
+  is_allowed = @model.may_move(person, @model.plots[from], index)
+    and from != to
+    and report is some(moved)
+    and @model.takes_report_on(moved.day)
+    and not @model.plots[to].is_lost()
+
+  call = Server.reports.move(@id, @model.plots[from].number, index, @model.plots[to].number)
+  if @attempt(person, call, is_allowed) {
+    @model.move_report(from, index, to)
+    @note_revision(from)
+    @note_revision(to)
+  }
+}
+
 // Now and then, the ruling comes from a screen that's some changes behind.
 fn Season.rule(edit self, person: Person, at: Int, index: Int, standing: Standing) {
   changes_behind = min(@one_of([0, 0, 0, 0, 1, 2]), @revisions[at].size - 1)
@@ -181,7 +206,8 @@ fn Season.rule(edit self, person: Person, at: Int, index: Int, standing: Standin
     Server.disputes.set_aside(@id, number, index, seen)
   }
 
-  is_there = @model.plots[at].reports.get(index) is some(report) and report.standing != :withdrawn
+  is_there = @model.plots[at].reports.get(index) is some(report)
+    and report.standing is not :withdrawn | :moved(_)
   is_open = is_there and not @model.plots[at].is_lost()
   if @attempt(person, call, person.is_breeder() and changes_behind == 0 and is_open) {
     @model.plots[at].rule(person, index, standing)
@@ -292,6 +318,7 @@ fn plain_report(shown: ShownReport) -> PlainReport {
     stage: shown.visit.stage,
     standing: shown.standing,
     ruled_by: Person.from_name(shown.breeder else ""),
+    moved_from: shown.moved_from,
   }
 }
 
@@ -421,7 +448,7 @@ test "a season can meet every need, status, standing and verdict" {
   set_time_limit(5m)
   var needs = Set<Need>(), statuses = Set<Status>()
   var standings = Set<Standing>(), verdicts = Set<Verdict>()
-  play_season(1, false, (season, _) => {
+  play_season(2, false, (season, _) => {
     model = season.model
     for plot in model.plots {
       if model.need(plot, 1) is some(need) { needs.add(need) }
@@ -432,7 +459,8 @@ test "a season can meet every need, status, standing and verdict" {
   })
 
   expect needs.size == Need.all.size and Status.all.all(it => statuses.has(it) == (it != :lost))
-  expect standings.size == 4 and verdicts.size == Verdict.all.size
+  expect [Standing.filed, :withdrawn, :upheld, :set_aside].all(it => standings.has(it))
+  expect standings.into_list().any(it => it is :moved(_)) and verdicts.size == Verdict.all.size
 }
 
 test "a season with losses can meet every kind of step" {
