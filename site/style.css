@@ -33,6 +33,10 @@
 
 .headline { font: 600 1.5rem var(--font-heading) }
 .reports > li { align-items: center }
+.reports > li:has(button) { flex-wrap: wrap; gap: .25rem .75rem }
+.reports .report-text { flex: 1 1 9rem }
+.report-buttons { flex: 0 1 auto; margin-inline-start: auto; --gap: .25rem }
+.report-buttons:not(:has(button)) { display: none }
 .report-text { overflow-wrap: anywhere }
 .report-text small { display: block; white-space: normal; color: var(--muted-foreground) }
 .hint { display: block; margin-top: .25rem; color: var(--muted-foreground) }

@@ -63,7 +63,7 @@ test "a scout can't rule on a report, or withdraw one that was chosen" with test
   with_team(team => {
     team.disagree_on(101)
     tab = team.ann.open_tab("/trials/{team.trial}/plots/101")
-    expect tab.texts(css(".reports button")) == ["Withdraw"]
+    expect tab.texts(css(".reports button")) == ["Wrong plot?", "Withdraw"]
       and tab.texts(css("nav a")) == ["Walk", "Plots"]
     tab.visit("/trials/{team.trial}/disputes")
     expect tab.is_visible("That's only for breeders.")

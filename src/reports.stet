@@ -25,6 +25,7 @@ pub data ShownReport {
   counts: Bool,
   is_contested: Bool,
   may_withdraw: Bool,
+  may_move: Bool,
 }
 
 // The reports are in the order of their visits.
@@ -102,6 +103,9 @@ pub fn shown(db: State, user: User, trial: Trial, plot: History, index: Int) -> 
     is_contested: plot.is_contested(report),
     may_withdraw: not plot.is_lost()
       and access.withdrawal_refusal(user, trial, plot, report) is none,
+    may_move: not plot.is_lost()
+      and not trial.is_closed
+      and access.move_refusal(user, plot, index) is none,
   }
 }
 

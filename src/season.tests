@@ -375,6 +375,7 @@ fn Season.expect_records(self, reader: Person) {
     for shown in record.reports {
       expect shown.is_contested == plot.is_contested(shown.index)
       expect shown.may_withdraw == @model.may_withdraw(reader, plot, shown.index)
+      expect shown.may_move == @model.may_move(reader, plot, shown.index)
     }
   }
 }

@@ -60,7 +60,7 @@ fn day_in_field(trial: Overview, now: Moment) -> Day {
 }
 
 // Only a breeder can end a dispute, so a scout is asked before starting one.
-fn is_meant(visit: Visit, plot: PlotRecord) -> Bool {
+pub fn is_meant(visit: Visit, plot: PlotRecord) -> Bool {
   other = plot.reports.first_where(it => it.counts and it.visit.contradicts(visit)) else return true
   await dialog.confirm(
     "This contradicts “{visit_text(other.visit)}” by {other.scout}",

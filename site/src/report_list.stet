@@ -3,21 +3,33 @@ import calls
 import widgets/dialog
 import ../../src/disputes
 import ../../src/reports { PlotRecord, ShownReport }
+import ./move_dialog { MoveDialog }
 import ./wording { visit_text }
 
 pub view ReportList(trial_id: Text, plot: PlotRecord, may_rule: Bool) {
+  var moving: ShownReport? = none
+
   <h3>"Reports"</h3>
   if plot.reports.is_empty() {
     <p class="empty">"Nobody has checked in on this plot yet."</p>
   }
   <ul class="list reports">
     for report in plot.reports.reversed() {
-      <ReportRow trial_id={trial_id} plot={plot} report={report} may_rule={may_rule}/>
+      <ReportRow
+        trial_id={trial_id}
+        plot={plot}
+        report={report}
+        may_rule={may_rule}
+        on.move={@moving = report}
+      />
     }
   </ul>
+  if @moving is some(report) {
+    <MoveDialog trial_id={trial_id} number={plot.number} report={report} on.close={@moving = none}/>
+  }
 }
 
-view ReportRow(trial_id: Text, plot: PlotRecord, report: ShownReport, may_rule: Bool) {
+view ReportRow(trial_id: Text, plot: PlotRecord, report: ShownReport, may_rule: Bool, on.move) {
   live title = visit_text(report.visit)
 
   fn withdraw() {
@@ -32,14 +44,21 @@ view ReportRow(trial_id: Text, plot: PlotRecord, report: ShownReport, may_rule: 
     <ReportText report={report}/>
     if report.is_contested { <span class="badge warning">"Contradicted"</span> }
     if standing_text(report) is some(text) { <span class="badge">{text}</span> }
-    if report.may_withdraw {
-      <button class="ghost small" aria-label="Withdraw {@title}" on.click={await withdraw()}>
-        "Withdraw"
-      </button>
-    }
-    if may_rule {
-      <RulingButtons trial_id={trial_id} plot={plot} report={report}/>
-    }
+    <div class="row report-buttons">
+      if report.may_move {
+        <button class="ghost small" aria-label="Wrong plot? {@title}" on.click={on.move()}>
+          "Wrong plot?"
+        </button>
+      }
+      if report.may_withdraw {
+        <button class="ghost small" aria-label="Withdraw {@title}" on.click={await withdraw()}>
+          "Withdraw"
+        </button>
+      }
+      if may_rule {
+        <RulingButtons trial_id={trial_id} plot={plot} report={report}/>
+      }
+    </div>
   </li>
 }
 
@@ -81,6 +100,7 @@ pub view ReportText(report: ShownReport) {
       {report.scout}
       if not report.note.is_blank() { ": “{report.note}”" }
     </small>
+    if report.moved_from is some(number) { <small>"Moved from {number}"</small> }
   </div>
 }
 
