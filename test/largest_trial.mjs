@@ -3,7 +3,7 @@
 // name is as long as it can be. It reads every list back, files 20,000 reports with the longest
 // notes, and checks each list's answers. Last, it uses the trial's screens in Chromium, flags every
 // plot and writes off half of them. A second trial has the largest dispute that one person can
-// make, and a third is written off whole.
+// make, which is then moved to another plot, and a third is written off whole.
 import assert from "node:assert/strict";
 import { spawn } from "node:child_process";
 import { randomUUID } from "node:crypto";
@@ -138,7 +138,7 @@ async function checkSettings(id) {
 async function checkLargestDispute() {
   const details = { name: "Busy", limit: 3, starts_on: "2020-01-01", zone };
   const trial_id = await call("trials/add", { details });
-  await call("plots/lay_out", { trial_id, plan: "Avola", first_row: 1 });
+  await call("plots/lay_out", { trial_id, plan: "Avola, Bingo", first_row: 1 });
   const queue = Array.from({ length: 501 }, (_, i) => (i % 2 ? "close" : "flowering")).values();
   const refusals = [];
   await Promise.all(Array.from({ length: 8 }, async () => {
@@ -151,6 +151,26 @@ async function checkLargestDispute() {
   assert.equal(refusals.length, 1);
   assert.match(refusals[0], /got 400: .*You've made 500 reports/);
   assert.equal((await query("disputes/list", { trial_id }))[0].choices.length, 500);
+  await checkLargestMove(trial_id);
+}
+
+// They're sent at once too, and the two that the dispute comes to rest on have to stay.
+async function checkLargestMove(trial_id) {
+  const { reports } = await query("reports/of_plot", { trial_id, number: 101 });
+  assert.equal(reports.filter(it => it.may_move).length, 500);
+  const queue = reports.values();
+  const refusals = [];
+  await timed("500 moves", () => Promise.all(Array.from({ length: 8 }, async () => {
+    for (const { index } of queue) {
+      const move = { trial_id, number: 101, index, to: 102 };
+      await call("reports/move", move).catch(error => refusals.push(error.message));
+    }
+  })));
+
+  assert.equal(refusals.length, 2);
+  for (const refusal of refusals) assert.match(refusal, /got 403: .*would end a dispute/);
+  const disputes = await call("disputes/list", { trial_id });
+  assert.deepEqual(disputes.map(it => [it.number, it.choices.length]), [[101, 2], [102, 498]]);
 }
 
 const reason = "lost ".repeat(60);
@@ -223,6 +243,17 @@ async function checkScreens(tab, trial_id) {
   await open("plots?page=40", "tbody .row-link", "5040");
   await open("plots/5040", "h2", `Plot 5040 · ${plots[1999].variety}`);
   assert.equal((await tab.texts(".reports li")).length, 11);
+
+  // Today's tap goes to the plot next door and back, which leaves the walk as it was.
+  for (const [from, to] of [[5040, 5039], [5039, 5040]]) {
+    await tab.visit(`${url}/trials/${trial_id}/plots/${from}`);
+    await press("Wrong plot? Close", "dialog .primary", "Move it");
+    await tab.type("dialog input", `${to}`);
+    await timed("moving a report", async () => {
+      await tab.click("dialog .primary");
+      await tab.waitFor(".reports .badge", `Moved to ${to}`);
+    });
+  }
 
   await flagAll(trial_id);
   await open("", "nav .count", "2,000");
