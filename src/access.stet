@@ -4,6 +4,7 @@ import calls
 import server/backend { User }
 import server/private_rows
 import ../share/field { VarietyName }
+import ../share/flowering { span_of }
 import ./history { Action, History, Reason, Report }
 import ./roles
 import ./state { PlotKey, State, Trial }
@@ -86,6 +87,8 @@ pub spec fn may_withdraw(user: User, trial: Trial, history: History, report: Rep
 
 // The same for moving a report off this plot. The right plot has its own refusals.
 pub fn move_refusal(user: User, history: History, index: Int) -> Text? {
+  claim (result is none) == may_move(user, history, index)
+
   report = history.reports[index]
   if report.scout_id != user.id { return "You can only move your own reports." }
   if standing_refusal(report) is some(reason) { return reason }
@@ -94,6 +97,13 @@ pub fn move_refusal(user: User, history: History, index: Int) -> Text? {
   }
 
   none
+}
+
+pub spec fn may_move(user: User, history: History, index: Int) -> Bool {
+  history.reports.get(index) is some(report)
+    and report.scout_id == user.id
+    and report.standing == :filed
+    and (span_of(history.visits()) is not none or history.has_dispute_without(index))
 }
 
 fn standing_refusal(report: Report) -> Text? {

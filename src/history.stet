@@ -39,6 +39,10 @@ pub fn Report.counts(self) -> Bool {
 
 // What the right plot gets when this report is moved there.
 pub fn Report.moved_off(self, number: PlotNumber, now: Moment) -> Report {
+  // The rules and the code both call this, so their proofs wouldn't notice a mistake in it.
+  claim result.visit == @visit and result.scout_id == @scout_id and result.note == @note
+  claim result.standing == :filed and result.moved_from == number
+
   Report { visit: @visit, scout_id: @scout_id, note: @note, filed_at: now, moved_from: number }
 }
 
@@ -135,6 +139,8 @@ pub fn History.is_contested(self, report: Report) -> Bool {
 
 // Whether the plot is in dispute, and wouldn't be without this report.
 pub fn History.has_dispute_resting_on(self, index: Int) -> Bool {
+  claim result == (span_of(@visits()) is none and not @has_dispute_without(index))
+
   if not @is_contested(@reports[index]) { return false }
   indexes: List<Int> = List.filled_by(@reports.size, i => i)
   others = indexes.filter(i => i != index and @reports[i].counts())
@@ -335,6 +341,18 @@ pub spec fn History.may_rule_on(self, index: Int, seen_revision: Int) -> Bool {
   seen_revision == @revision
     and 0 <= index < @reports.size
     and @reports[index].standing is not :withdrawn | :moved(_)
+}
+
+pub spec fn History.has_dispute_without(self, index: Int) -> Bool {
+  any i, one in @reports {
+    any j, other in @reports {
+      i != index
+        and j != index
+        and one.counts()
+        and other.counts()
+        and one.visit.contradicts(other.visit)
+    }
+  }
 }
 
 spec fn History.has_no_ruling_since(self, was: History) -> Bool {

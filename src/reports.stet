@@ -127,10 +127,7 @@ export mutation check_in(
   // It's taken on any day of an open trial, whatever the other reports say.
   claim succeeds
     == (found is (some(its_trial), some(was))
-      and not was.is_lost()
-      and was.reports.count(report => report.scout_id == user.id) < max_reports_each
-      and not its_trial.is_closed
-      and its_trial.first_day <= day_meant(date, its_trial, now) <= its_trial.today(now))
+      and takes_report(user, its_trial, was, day_meant(date, its_trial, now), now))
 
   // What's saved is what was sent. Even a breeder's report leaves the others as they were.
   claim if succeeds {
@@ -142,6 +139,7 @@ export mutation check_in(
       and added.visit.day == day_meant(date, its_trial, now)
       and added.visit.stage == stage
       and added.note == note
+      and added.moved_from is none
   }
 
   trial = access.trial(db, user, trial_id)
@@ -155,6 +153,13 @@ export mutation check_in(
 
 spec fn day_meant(date: time.Date?, trial: Trial, now: Moment) -> Int {
   if date is some(given) { given.day_number() } else { trial.today(now) }
+}
+
+spec fn takes_report(user: User, trial: Trial, plot: History, day: Int, now: Moment) -> Bool {
+  not plot.is_lost()
+    and plot.reports.count(report => report.scout_id == user.id) < max_reports_each
+    and not trial.is_closed
+    and trial.first_day <= day <= trial.today(now)
 }
 
 // A check-in and a move have the same refusals.
@@ -237,6 +242,40 @@ export mutation move(
   index: Int,
   to: PlotNumber,
 ) {
+  spec first_key = (trial_id, number)
+  spec right_key = (trial_id, to)
+  spec found = ((old db).plots.row(first_key), (old db).plots.row(right_key))
+
+  // The right plot takes it exactly when it would take that check-in.
+  claim succeeds
+    == ((old db).trials.row(trial_id) is some(its_trial)
+      and found is (some(first_was), some(right_was))
+      and to != number
+      and not first_was.is_lost()
+      and access.may_move(user, first_was, index)
+      and takes_report(user, its_trial, right_was, first_was.reports[index].visit.day, now))
+
+  claim if succeeds {
+    found is (some(first_was), some(right_was))
+      and db.plots.row(first_key) is some(left)
+      and left.strikes_out(first_was, index, :moved(to))
+      and not left.reports[index].counts()
+      and db.plots.row(right_key) is some(reached)
+      and reached.reports.last() is some(added)
+      and reached.reports == right_was.reports + [added]
+      and added.counts()
+      and added.moved_from == number
+      and added.scout_id == first_was.reports[index].scout_id
+      and added.visit == first_was.reports[index].visit
+      and added.note == first_was.reports[index].note
+  }
+
+  // A refused move changes no plot, and any other changes just those two.
+  claim every key: PlotKey {
+    (succeeds and (key == first_key or key == right_key))
+      or identical(db.plots.row(key), (old db).plots.row(key))
+  }
+
   trial = access.trial(db, user, trial_id)
   var first = access.plot(db, user, (trial_id, number))
   first.check_not_lost(number)
