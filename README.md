@@ -9,56 +9,86 @@ Open http://127.0.0.1:8081, sign in with those, and load the sample trial. Invit
 Check a trial's time zone before anyone reports. The first report, flag or write-off fixes it for good, even if it's later undone, since days that were counted in different zones can't be compared. Not even an admin can change it then.
 
 ## What's proved
-For any visits, of the functions that decide (share/, src/history.stet and site/src/route.stet):
-- A span runs from the last visit without flowers to the first with them. A plot has no span exactly when two reports that count contradict each other. Its status is "Lost" exactly when it's written off, and otherwise follows from its visits and the limit.
-- A variety is earlier exactly when both have a plot that's neither lost nor in dispute, all such spans of one end before any of the other's begin, and its lost plots' last visits alive come before that too. Each of its compared plots then did flower first, if the reports are right.
-- No variety is earlier if a lost plot of its was seen without flowers before its day of loss, and on or after the day that a compared span of the other begins. A lost plot never stops its variety from being later.
-- A verdict is held back by lost plots exactly when the spans would give it, and it isn't given. Which plots the screen then names is only tested.
-- One variety is later exactly when the other is earlier, and verdicts never go round in a circle. Two are "not compared" exactly when one has only lost or disputed plots, and otherwise it's "can't tell".
-- A plot that isn't lost is overdue exactly when flowers today would already be too late for the limit, and due when they'd be in time today but not at the next walk. That goes for a plot in dispute too, until flowers are seen after its last visit without them. One with no visit before today gets a first look.
-- Each of those needs a look until it's checked, and no other plot does. Checking it doesn't move it off the walk. A plot that needs no look today isn't overdue at the next walk, if the break is no longer than the limit.
-- The walk's list has each plot that needs a look exactly once, and shows none of them as checked. Its count of what's left is of just those, and of any close plots that the scout added and hasn't checked.
-- The walking order loses and repeats no plot, and goes up one row and back down the next that has a stop.
-- Filing, withdrawing, moving or setting aside a report leaves every other report as it was. After a breeder chooses one, it counts, those that counted and contradicted it are set aside, and the rest are as they were.
-- Flagging, dismissing, writing off and restoring each add one step to the plot's history, and leave its reports as they were. A write-off makes the plot lost from the day that was given, and closes its flag.
+A report *counts* unless it has been withdrawn, moved or set aside. A breeder *rules* on one by choosing it or setting it aside. A plot is *lost* while it's written off.
 
-For any saved data, of what the server answers:
-- The board and the list of plots have each of the trial's plots once, judged by its own reports and write-off, the trial's limit and the field's day. A lost plot is on no walk, and a trial that's closed or hasn't started has none. Its card has the field's day and time zone, says whether it has had a report, flag or write-off, and counts its open flags and its plots that need a look.
-- A breeder always gets a trial's varieties. Each is given all the plots that have its name, and no others, and its "Earlier than" count is of the listed varieties that it's earlier than.
-- A breeder is shown just the plots that are in dispute, and offered each contradicted report with its own day and stage. A plot's own record has its span, its status and every report. Both come with the revision that they were read at.
-- A breeder's list of flags has just the plots that have an open flag or are lost.
-- A check-in is accepted exactly when the plot exists and isn't lost, the trial is open, the day is from the start of scouting to today, and its sender has fewer than 500 reports there. It's saved with the day, stage and note that were sent, and changes no other report, even if a breeder sends it.
-- A withdrawal is accepted exactly when the report is the sender's, still stands as it was filed, isn't contradicted, and is on a plot that isn't lost, in an open trial.
-- A choice or a setting aside is accepted exactly when a breeder sends it, for a report that isn't withdrawn or moved, on a plot that isn't lost, with the plot's present revision. None of these four calls changes another plot.
-- A move is accepted exactly when the report is the sender's and still stands as it was filed, its plot isn't lost, taking it away ends no dispute, and it's to another plot of the trial that would accept their check-in for that day. It then counts on that plot, with the same scout, day, stage and note and the first plot's number, and no longer counts on the first, which has the other's number. No other report changes, and a refused move changes no plot.
-- A flag is accepted exactly when the trial is open, and the plot exists, isn't lost and has no open flag. A dismissal or a restoring is accepted exactly when a breeder sends it, for a plot that has an open flag or is lost, with the plot's present version. A version stands for a plot's reports, flags and write-offs.
-- A write-off is accepted exactly when a breeder sends it, for a day that has come and, once scouting has started, isn't before its first, with the present versions of one or more different plots, none of which is lost or has a "Flowering" report that counts. Each is then written off with the day and reason that were sent. None of these four calls changes another plot either.
-- Changing what grows in a plot changes no reply or refusal that a scout gets from the ten queries that read a trial. They're listed by hand in src/blind_scoring.stet. Only two functions can open what's private. One reads what grows in a plot, the other why a plot was written off, and both give a scout nothing.
+### The rules, for any reports
+These are about the functions in share/, src/history.stet and site/src/route.stet.
 
-For every mutation (src/state.stet), and also checked at each save:
-- Only a breeder changes a trial, its plots or its varieties.
+Spans:
+- A span runs from the last visit without flowers to the first with them. A plot is in dispute, and has no span, exactly when two reports that count contradict each other.
+- A plot's status is "Lost" exactly when it's written off. Otherwise it follows from its visits and the limit.
+
+Verdicts, for which a plot is *compared* unless it's lost or in dispute:
+- A variety is earlier than another exactly when both have a compared plot, all its compared spans end before any of the other's begin, and no lost plot holds it back.
+- A lost plot holds its variety back if it was seen without flowers before its day of loss, and on or after the day that one of the other's compared spans begins. It never stops its variety from being later.
+- If the reports are right, each compared plot of an earlier variety really did flower before each of the other's.
+- A verdict is said to be held back exactly when the spans alone would give it, and it isn't given.
+- One variety is later exactly when the other is earlier, and verdicts never go round in a circle.
+- Two varieties are "not compared" exactly when one has only lost or disputed plots. Any other pair with no verdict is "can't tell".
+
+The walk, for plots that aren't lost:
+- A plot with no visit before today gets a first look.
+- Any other is overdue exactly when flowers today would be too late for the limit. It's due exactly when they'd be in time today, but not at the next walk. That holds in a dispute too, and stops once flowers have been seen after the last visit without them.
+- Just those three kinds of plot need a look, and only until they're checked. Checking a plot doesn't take it off the walk.
+- A plot that needs no look today isn't overdue at the next walk, if the break is no longer than the limit.
+- The walk lists each plot that needs a look once, and shows none of them as checked. Its count of what's left is those, and any unchecked close plots that the scout added.
+- The walk goes up one row, and back down the next that has a stop.
+
+A plot's history:
+- Filing, withdrawing, moving or setting aside a report leaves every other report as it was.
+- Once a breeder chooses a report, it counts. Those that counted and contradicted it are set aside, and the rest are as they were.
+- Flagging, dismissing, writing off and restoring each add one step to the history, and change no report. A write-off makes the plot lost from the day that was given, and closes its flag.
+
+### What the server answers, for any saved data
+- The walking board and the list of plots have each of the trial's plots once. Each is judged by its own reports and write-off, the trial's limit and the field's day.
+- A lost plot is on no walk, and a trial that's closed or hasn't started has none.
+- A trial's card has the field's day and time zone, and says whether the trial has had a report, flag or write-off. It counts the open flags, and the plots that need a look.
+- A plot's record has its span, its status and every report, with that report's day and stage, and whether it was withdrawn, moved or ruled on.
+- A breeder always gets a trial's varieties. Each has all the plots whose names match its own, and no others. Which names match is only tested, and every verdict depends on it.
+- A variety's "Earlier than" count is the number of listed varieties that it's earlier than.
+- A breeder's list of disputes has just the plots in dispute, and offers each contradicted report with its own day and stage. Their list of flags has just the plots that are flagged or lost.
+- Changing what grows in a plot changes no reply or refusal that a scout gets from the ten queries that read a trial. They're listed by hand in src/blind_scoring.stet.
+- Only one function can read what grows in a plot, and only one why a plot was written off. Both give a scout nothing.
+
+### What the server accepts
+Each of these is accepted exactly when its line says, and changes no plot but those that it names. A breeder's decision is *up to date* if it has the plot's present revision, which stands for its reports. One about a flag or a loss needs the plot's present version, which stands for its flags and write-offs too.
+- **A check-in:** the trial is open, the plot exists and isn't lost, the day is from the start of scouting to today, and the sender has fewer than 500 reports there. It's saved with the day, stage and note that were sent, and changes no other report, even if a breeder sends it.
+- **A withdrawal:** the report is the sender's, counts, has no ruling and isn't contradicted. Its plot isn't lost, and the trial is open.
+- **A move:** the report is the sender's, counts and has no ruling. Its plot isn't lost, and taking it away ends no dispute. It goes to another plot of the trial, which would accept the sender's check-in for that day.
+  - It then counts there, with the same scout, day, stage and note, and no longer on the first plot. Each copy has the other plot's number.
+  - No other report changes, and a refused move changes no plot.
+- **A ruling:** it's a breeder's and up to date, the report isn't withdrawn or moved, and its plot isn't lost.
+- **A flag:** the trial is open, and the plot exists, isn't lost and has no open flag.
+- **Dismissing a flag, or restoring a plot:** it's a breeder's and up to date, and the plot has an open flag, or is lost.
+- **A write-off:** it's a breeder's and up to date, for one or more different plots. None is lost, or has a "Flowering" report that counts. The day has come and, once scouting has started, isn't before its first. Each plot is then written off with the day and reason that were sent.
+
+### What no change can break
+These are proved for every change that the server can make (src/state.stet), and are also checked at each save.
+- Only a breeder sets up or edits a trial, adds or removes its plots, or says what grows in them.
 - Once a trial has a report, a flag or a write-off, even one that no longer counts, its time zone never changes.
 - No report is rewritten or deleted.
 - A new report has no ruling, and is in an open trial, on a day from the start of scouting to today. It's in its sender's name, except that a trial may be created with the sample's made-up scouts.
 - No report is added to a plot that takes its scout past 500 there.
 - Nobody, breeders included, withdraws another person's report, or one that's contradicted, ruled on or in a closed trial. A withdrawal is final.
-- Nobody, breeders included, moves another person's report, or one that's withdrawn or ruled on, and a move never ends a dispute. The change that strikes a report out as moved also files it on the other plot, with the same scout, day, stage and note. It never counts on the first again.
+- Nobody, breeders included, moves another person's report, or one that's withdrawn or ruled on. A move never ends a dispute.
+- A moved report reaches the other plot in the same change, with the same scout, day, stage and note. The copy on the first plot never counts again.
 - Only a breeder rules on a report, and only in their own name. A ruling can be replaced, but not wiped.
 - All that a scout can do to a saved report is withdraw or move their own, and that never ends a dispute.
 - A plot's revision goes up with each change to its reports, and never goes back.
 - A lost plot has no "Flowering" report that counts, and its reports don't change.
-- Only a breeder dismisses a flag, or writes off or restores a plot. No change that does so, or that adds a flag, alters that plot's reports.
-- Each of those steps is in its sender's name, is dated today, and is never rewritten or deleted, so its plot stays too. A plot isn't flagged while it's flagged or lost, or in a closed trial. It isn't written off while it's lost, from a day in the future, or, once scouting has started, from before its first day.
+- Only a breeder dismisses a flag, or writes off or restores a plot.
+- Those steps, and flags, are in their sender's name, are dated today, and change none of the plot's reports. They're never rewritten or deleted, and nor is their plot.
+- A plot isn't flagged while it's flagged or lost, or in a closed trial.
+- A plot isn't written off while it's lost, or from a day in the future. Once scouting has started, it isn't written off from before its first day.
 
-For every ruling or decision on a loss, including one by a mutation that's added later (src/history.stet and src/main.stet):
-- No report is upheld or set aside unless the revision that the breeder sent is the plot's present one. Only two methods of a plot's history can rule, and each checks that. Code in other files can't write a saved report itself, or pass off the present revision as seen with `Seen.of`.
-- The same goes for dismissing, writing off and restoring, which only three methods can do. Each checks the version that the breeder sent.
+Code that's added later can't skip the test that a decision is up to date (src/history.stet and src/main.stet). Only two methods of a plot's history can rule, only three can dismiss, write off or restore, and each makes that test. Other files can't write a ruling or a step themselves, or pass off the present revision as seen with `Seen.of`.
 
-The proofs stop at these points:
+### Where the proofs stop
 - They take the library's word for the store, for who is signed in, and for the day in a time zone.
-- They say nothing of a call that panics, of how long a reply takes, or of what a view draws.
-- A revision or a version stands for what the breeder saw. Nothing stops new code from using one plot's for another, or forging one, as by decoding it from JSON. Nor is a function in src/history.stet stopped from writing a ruling or a step itself, unless it's a method.
-- The rules for every mutation are about this build's changes, and not about rows that another release saved.
+- They take the breeder's word for a day of loss. Visits from that day on hold no verdict back, so a day that's too early can free one.
+- They say nothing of a call that panics, of how long a reply takes, or of what a screen draws.
+- A plot's record and a dispute come with the revision that they were read at, but that the page sends it back is only tested. New code could use one plot's revision or version for another, or forge one, as by decoding it from JSON. A function in src/history.stet that isn't a method could also write a ruling or a step itself.
+- The rules for every change are about this build's, and not about rows that another release saved.
 
 ## What's only checked at each save
 That every plot has a trial and a variety, and that only a breeder sets someone else's name.
@@ -66,8 +96,10 @@ That every plot has a trial and a variety, and that only a breeder sets someone 
 ## What's only tested
 src/season.tests plays random seasons, in which two scouts and two breeders report, withdraw, move reports, choose and change the settings, including the time zone, and the server restarts. In half of them they also flag, dismiss, write off and restore. After each step it compares the walk, the disputes and the varieties with a plain model, src/plain_trial.tests. src/season_page.tests does the same for those three screens, each evening of three seasons. These rest on that, or on examples:
 - All that the page shows or downloads, including that it hands the proved functions the right plots, and sends the revision or version that the breeder saw.
-- Which reports are offered "Wrong plot?", the marks on a moved report, and the question before a check-in or a move that contradicts a report. Only the page asks that, from the reports that it has just read.
-- Each stop's last report, the preview of each choice and which choices share a card, which names are one variety, the order of the varieties, and that each is listed once.
+- The scout, note and marks that each report is shown with, and which reports are offered "Wrong plot?".
+- The question before contradicting a report. Only a plot's check-in form and the move dialog ask it, from the reports that they last read. A tap on the walk never asks.
+- Each stop's last report, a trial's counts of plots by status, the preview of each choice, and which choices share a card.
+- Which names are one variety, the order of the varieties, that each is listed once, and which lost plots are named as holding a verdict back.
 - That the field's day changes at its own midnight, and the days that the forms suggest.
 - The wording of each refusal, who and when a plot's history shows for each step, and that a refused write-off of several plots saves none of them.
 - Reading a field plan, that a breeder is shown the variety which a plot was given, and that a valid change to a trial, its plots or its people is accepted.
