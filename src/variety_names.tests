@@ -1,7 +1,8 @@
 // Every screen has to agree on which plots have the same variety.
-import test_tabs { css }
+import csv
+import test_tabs { BrowserTab, css }
 import server/scenarios
-import ./team { with_team }
+import ./team { Team, with_team }
 import ./varieties
 
 with scenarios, test_tabs
@@ -36,5 +37,42 @@ test "names that read the same are one variety on every screen, and no others ar
     tab.visit("/trials/{team.trial}/plots?filter=variety:Petit%20Proven%C3%A7al")
     tab.click("Download")
     expect tab.downloads()[0].text().lines()[1..].size == 108
+  })
+}
+
+// The spans of 101, 102 and 103 follow one another.
+fn open_varieties(team: Team) -> BrowserTab {
+  team.catch_flowering(101, 16, 18)
+  team.catch_flowering(102, 20, 22)
+  team.catch_flowering(103, 24, 26)
+  team.bea.open_tab("/trials/{team.trial}/varieties?variety=Bingo")
+}
+
+test "another i, apostrophe or dash doesn't take a plot out of its variety's verdict" {
+  (first, third) = each(
+    ("Kızıltan 91", "KIZILTAN 91"),
+    ("Selimiye", "SELİMİYE"),
+    ("Hunter's Gold", "Hunter’s Gold"),
+    ("CF-41", "CF–41"),
+  )
+
+  with_team(plan: "{first}, Bingo, {third}", team => {
+    tab = open_varieties(team)
+    expect tab.texts(css(".line b")) == ["Bingo", first]
+    expect tab.texts(css(".verdict")) == ["Can't tell"]
+
+    tab.click("Plots")
+    expect tab.texts(css("tbody td:nth-child(3)")) == [first, "Bingo", first]
+    tab.click("Download")
+    expect csv.rows(tab.downloads()[0].text(), ',')[3][..2] == ["103", first]
+  })
+}
+
+test "a space in place of a dash, or a missing accent, makes another variety" {
+  (first, third) = each(("CF-41", "CF 41"), ("Élan", "Elan"))
+  with_team(plan: "{first}, Bingo, {third}", team => {
+    tab = open_varieties(team)
+    expect tab.texts(css(".line b")) == [first, "Bingo", third]
+    expect tab.texts(css(".verdict")) == ["Earlier", "Later"]
   })
 }
