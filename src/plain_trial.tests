@@ -184,7 +184,14 @@ pub fn PlainTrial.needs_look(self, plot: PlainPlot, days_to_next_walk: Int) -> B
   @need(plot, days_to_next_walk) is some(:first_look | :overdue | :due) and not @is_checked(plot)
 }
 
-pub fn plain_name(variety: Str) -> Text { variety.trim().lower_ascii() }
+pub fn plain_name(variety: Str) -> Text {
+  var name = variety.trim().lower_ascii()
+  for (plain, others) in [("i", "ıİ"), ("'", "’‘ʼ"), ("-", "‐‑‒–—―−")] {
+    for other in others.chars { name = name.replace("{other}", plain) }
+  }
+
+  name
+}
 
 pub fn PlainTrial.variety_names(self) -> List<Text> {
   names = @plots.map(plot => plain_name(plot.variety))

@@ -27,17 +27,17 @@ with scenarios
 const days_in_season = 10
 const steps_in_day = 10
 
-// It has a gap in a row, an empty row, and a variety that's spelled in two ways.
-const plan = "Avola, Bingo, , Cosmo\n\navola\nCosmo, Bingo"
+// It has a gap in a row, an empty row, and varieties that are spelled in two ways.
+const plan = "Avola, Bingo, , Cosmo's-1\n\navola\nCosmo’s–1, Bıngo"
 
 fn planned_plots() -> List<PlainPlot> {
   [
     PlainPlot { number: 101, variety: "Avola" },
     PlainPlot { number: 102, variety: "Bingo" },
-    PlainPlot { number: 104, variety: "Cosmo" },
+    PlainPlot { number: 104, variety: "Cosmo's-1" },
     PlainPlot { number: 301, variety: "avola" },
-    PlainPlot { number: 401, variety: "Cosmo" },
-    PlainPlot { number: 402, variety: "Bingo" },
+    PlainPlot { number: 401, variety: "Cosmo’s–1" },
+    PlainPlot { number: 402, variety: "Bıngo" },
   ]
 }
 
@@ -291,7 +291,7 @@ fn Season.change_settings(edit self, person: Person) {
 }
 
 fn Season.correct_variety(edit self, person: Person, at: Int) {
-  names: List<VarietyName> = ["Avola", " BINGO ", "cosmo", "Dido"]
+  names: List<VarietyName> = ["Avola", " BİNGO ", "cosmoʼs−1", "Dido"]
   variety = @one_of(names)
   change = Edit<VarietyName>.of(@model.plots[at].variety, variety)
   call = Server.plots.correct_variety(@id, @model.plots[at].number, change)
