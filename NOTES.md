@@ -47,6 +47,7 @@ Disputes:
 - No report is upheld or set aside unless the breeder saw the plot's reports as they then stood.
 
 Comparisons:
+- Names that match, by the rule that README.md gives, are one variety on every screen and in every verdict. That goes for saved trials too.
 - One variety is called earlier only when all its plots' spans end before any of the other's begin. Spans that only share a day give no verdict.
 - A lost plot is left out of "all its plots", and never stops its variety from being later.
 - No variety is called earlier than another if one of its lost plots was seen alive, without flowers, on or after the day that the other's first compared span begins. A plot was seen alive at each visit that counts from before its day of loss.
@@ -82,7 +83,7 @@ Comparisons:
 - A variety's findings name every lost plot in the trial, since they cover every other variety. They say which lost plots are all that hold a verdict back, whichever of the two varieties is picked.
 - A field has up to 50 rows of 40 plots. Plot 203 is the third in row 2. A plan that overlaps an existing plot adds nothing.
 - A plan's cells are split at tabs if it has any, and otherwise at commas, so a single column of names with commas needs quotes. A cell in quotes is one plot, and a quote that's left open is refused.
-- Variety names are one variety if they differ only in case, in invisible characters, or in the kind or amount of space around their words. The varieties, the table of plots and its download spell it as its first plot does.
+- The varieties, the table of plots and its download spell a variety as its first plot does. A screen that names a plot on its own, or lists flags or disputes, spells it as it was typed for that plot.
 - In a download, a variety that a spreadsheet would take for a number or a date, such as 3-4, has a ' before it.
 - A plot or a trial can be deleted only until its first report, flag or write-off. After that a trial can be closed, and reopened. Disputes can still be settled in a closed one.
 - The sample trial is offered while there are no trials. Its first reports are by three made-up scouts, and like any others they're never deleted. So it can be closed, but not deleted. Two breeders who load it at the same moment get one each.

@@ -8,6 +8,13 @@ Open http://127.0.0.1:8081, sign in with those, and load the sample trial. Invit
 
 Check a trial's time zone before anyone reports. The first report, flag or write-off fixes it for good, even if it's later undone, since days that were counted in different zones can't be compared. Not even an admin can change it then.
 
+Check the count of varieties under a pasted plan too. Two names are one variety if they differ only in case, in invisible characters, in the kind or amount of space around their words, or within one of these sets:
+- the letters i, I, ı and İ
+- the apostrophes ', ’, ‘ and ʼ
+- the hyphens and dashes U+002D, U+2010 to U+2015, and U+2212
+
+Any other difference makes two varieties, each with verdicts of its own. So `CF-41` isn't `CF 41`, and `Élan` isn't `Elan`.
+
 ## What's proved
 A report *counts* unless it has been withdrawn, moved or set aside. A breeder *rules* on one by choosing it or setting it aside. A plot is *lost* while it's written off.
 

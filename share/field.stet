@@ -23,8 +23,33 @@ pub fn variety_key(name: Str) -> Text {
     if not unicode.is_default_ignorable(char) { visible.push_char(char) }
   }
 
-  unicode.name_key(unicode.words(visible).join(" "))
+  with_plain_characters(unicode.name_key(unicode.words(visible).join(" ")))
 }
+
+const dot_above = '\u{307}'
+
+// Which i, apostrophe or dash a name has depends on the keyboard. In lower case, İ is an i with a
+// dot after it, so this takes the accents apart, and puts them back without that dot.
+fn with_plain_characters(lower_case: Str) -> Text {
+  var plain = "", is_on_i = false
+  for char in unicode.nfd(lower_case).chars {
+    if is_on_i and char == dot_above { continue }
+    plain.push_char(plain_character(char))
+    is_on_i = plain_character(char) == 'i' or (is_on_i and goes_before_dot(char))
+  }
+
+  unicode.nfc(plain)
+}
+
+table plain_character(char: Char) -> Char {
+  'ı'                                   => 'i'
+  '’' or '‘' or 'ʼ'                     => '\''
+  '\u{2010}'..='\u{2015}' or '\u{2212}' => '-'
+  else                                  => char
+}
+
+// Unicode puts an accent that's below a letter before any that's above it.
+fn goes_before_dot(char: Char) -> Bool { unicode.nfd("{dot_above}{char}").starts_with("{char}") }
 
 pub fn row_of(number: PlotNumber) -> Int { number / 100 }
 pub fn position_of(number: PlotNumber) -> Int { number % 100 }
