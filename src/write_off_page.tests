@@ -2,7 +2,9 @@
 import test_tabs { BrowserTab, css }
 import server/scenarios { becomes_true, move_clock, wait }
 import ../share/field { PlotNumber }
-import ./team { Team, with_laggards }
+import ./losses
+import ./reports
+import ./team { Team, with_laggards, with_team }
 import ./trials { february }
 
 with scenarios, test_tabs
@@ -39,17 +41,67 @@ test "ticked plots are written off together, and a refusal names the one that st
   })
 }
 
-test "the form suggests the earliest open flag among the ticked plots" {
-  with_laggards(team => {
-    for number in [101, 104, 103] {
-      team.flag(team.ann, number)
-      move_clock(24h)
+// It's March 6. 104 was flagged on the 1st, and 102 on the 5th, two days after it was seen alive.
+fn with_two_flags(scene: fn(Team)) {
+  with_team(plan: "Avola, Avola, Bingo, Cleo", team => {
+    team.catch_flowering(101, 16, 18)
+    team.flag(team.ann, 104)
+    move_clock(48h)
+    for number in 102..=103 {
+      team.ann.send(Server.reports.check_in(team.trial, number, :close, none, ""))
     }
 
-    tab = team.bea.open_tab("/trials/{team.trial}/plots")
-    tick(tab, [103, 104])
-    tab.click("Write off ticked plots")
-    expect tab.value("Lost on") == "2027-03-02"
+    move_clock(48h)
+    team.flag(team.ann, 102)
+    move_clock(24h)
+    scene(team)
+  })
+}
+
+fn open_write_off(team: Team, screen: Str, numbers: [PlotNumber]) -> BrowserTab {
+  tab = team.bea.open_tab("/trials/{team.trial}/{screen}")
+  tick(tab, numbers)
+  tab.click("Write off ticked plots")
+  tab
+}
+
+fn write_off_and_compare(tab: BrowserTab) -> Text {
+  tab.type("Reason", "Deer")
+  tab.click(css("dialog .primary"))
+  tab.click("Varieties")
+  tab.texts(css(".findings > *")).join(" ")
+}
+
+test "the day that's suggested for two plots keeps the later one's visit alive" {
+  with_two_flags(team => {
+    tab = open_write_off(team, each("plots", "flags"), [102, 104])
+    expect tab.value("Lost on") == "2027-03-05"
+    expect write_off_and_compare(tab) == "Can't be told apart from Bingo Not compared with Cleo"
+    expect tab.has_text(css(".hold"), "Lost plot 102 is all that holds Avola back")
+  })
+}
+
+test "the breeder can enter an earlier day than the one that's suggested" {
+  with_two_flags(team => {
+    tab = open_write_off(team, "plots", [102, 104])
+    tab.type("Lost on", "2027-03-01")
+    expect write_off_and_compare(tab) == "Definitely earlier than Bingo Not compared with Cleo"
+  })
+}
+
+test "a ticked plot that has no flag makes the form suggest today" {
+  with_two_flags(team => {
+    expect open_write_off(team, "plots", [104]).value("Lost on") == "2027-03-01"
+    expect open_write_off(team, "plots", [103, 104]).value("Lost on") == "2027-03-06"
+  })
+}
+
+test "the suggested day follows a flag that's dismissed while the form is open" {
+  with_two_flags(team => {
+    tab = open_write_off(team, "plots", [102, 104])
+    tab.type("Reason", "Deer")
+    team.bea.send(Server.losses.dismiss(team.trial, team.seen(104)))
+    expect becomes_true(5s, () => tab.value("Lost on") == "2027-03-06")
   })
 }
 
