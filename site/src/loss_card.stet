@@ -86,10 +86,7 @@ pub view WriteOffCard(trial: Overview, plot: PlotRecord) {
     }
   >
     <h3>"Write off"</h3>
-    <WriteOffFields
-      trial={trial}
-      flagged_on={if plot.flag is some(flag) { [flag.day] } else { [] }}
-    />
+    <WriteOffFields trial={trial} flagged_on={[plot.flag?.day]}/>
     <div class="row"><button>"Write off the plot"</button></div>
   </form>
 }

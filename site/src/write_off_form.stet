@@ -6,11 +6,12 @@ import ../../share/days { date_of, Day }
 import ../../src/losses { Version }
 import ../../src/plots { ListedPlot }
 import ../../src/trials { Overview }
+import ./day_of_loss { suggested_day }
 import ./layout { Field }
 import ./wording { loss_text, plot_list, plot_title, short_date, span_text }
 
-// `flagged_on` has the day of each open flag among the plots.
-pub view WriteOffFields(trial: Overview, flagged_on: List<Day>) {
+// `flagged_on` has an entry for each plot, which is none unless it has an open flag.
+pub view WriteOffFields(trial: Overview, flagged_on: List<Day?>) {
   <Field
     label="Lost on"
     hint="A visit before this day can still stop a variety from being called earlier."
@@ -20,12 +21,6 @@ pub view WriteOffFields(trial: Overview, flagged_on: List<Day>) {
     required
   />
   <Field label="Reason" hint="Only breeders see this." name="reason" autocomplete="off" required/>
-}
-
-// A flag can be from before scouting started, and that day would now be refused.
-fn suggested_day(trial: Overview, flagged_on: [Day]) -> Day {
-  day = flagged_on.min() else trial.today
-  if day < trial.first_day <= trial.today { trial.first_day } else { day }
 }
 
 // `ticked` has the plots as they were when the breeder ticked them in a table.
@@ -66,7 +61,7 @@ pub view WriteOffDialog(trial: Overview, ticked: List<Version>, on.done, on.clos
           </button>
         </div>
       }
-      <WriteOffFields trial={trial} flagged_on={picked.filter_map(plot => plot.flagged_on)}/>
+      <WriteOffFields trial={trial} flagged_on={picked.map(plot => plot.flagged_on)}/>
       <footer>
         <button type="button" on.click={on.close()}>"Cancel"</button>
         <button class="primary">"Write off {count}"</button>
