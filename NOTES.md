@@ -31,6 +31,7 @@ Lost plots:
 - A lost plot takes no check-in, withdrawal, ruling, flag or second write-off, and no report is moved to it or from it.
 - The day of loss is never in the future. Once scouting has started, no plot is written off from a day before its first. Write-offs that are already saved keep their days.
 - Several plots are written off all together, or not at all.
+- Accepting the suggested day for several plots never gives a verdict that writing off each alone, on its own suggested day, would hold back.
 - No flag is dismissed, and no plot is written off or restored, unless the breeder saw its reports, flags and write-offs as they then stood.
 - Each of those steps stays in the plot's history, with who took it and when. A plot that has one is never deleted, and nor is its trial.
 
@@ -76,7 +77,8 @@ Comparisons:
 - Disputes has one card for the reports whose choice would set aside the same others. Its button chooses the one that's nearest to flowering: the last without flowers, or the first with them. A plot's page can choose any of them.
 - The reason for a flag or a write-off is 1 to 300 characters, and not blank. Everyone can read a flag's, even if a breeder wrote it.
 - A plot can be flagged before scouting starts, or once it has flowered. A flag doesn't hold up a choice between reports that's being made at the time.
-- Writing a plot off closes its flag, and restoring the plot doesn't reopen that. The form suggests the day of the earliest open flag among its plots, or else today. If scouting has started since that flag, it suggests the first day of scouting.
+- Writing a plot off closes its flag, and restoring the plot doesn't reopen that.
+- For one plot, the write-off form suggests the day of its open flag, or else today. If scouting has started since that flag, it suggests the first day of scouting. For several, it suggests the latest of their own days. The breeder can enter an earlier one.
 - A plot with a "Flowering" report that counts can't be written off, so neither can one in dispute. Dismissing, writing off and restoring work in a closed trial too.
 - Several plots are written off by ticking them in the table of plots, or in the list of flags. If one changes after it's ticked, the write-off is refused, with its number, until the breeder says that they've read it again.
 - In the table of plots and its download, a lost plot's "Last without flowers" is its last visit alive. The chart marks that day.

@@ -19,7 +19,7 @@ Any other difference makes two varieties, each with verdicts of its own. So `CF-
 A report *counts* unless it has been withdrawn, moved or set aside. A breeder *rules* on one by choosing it or setting it aside. A plot is *lost* while it's written off.
 
 ### The rules, for any reports
-These are about the functions in share/, src/history.stet and site/src/route.stet.
+These are about the functions in share/, src/history.stet, site/src/route.stet and site/src/day_of_loss.stet.
 
 Spans:
 - A span runs from the last visit without flowers to the first with them. A plot is in dispute, and has no span, exactly when two reports that count contradict each other.
@@ -32,6 +32,7 @@ Verdicts, for which a plot is *compared* unless it's lost or in dispute:
 - A verdict is said to be held back exactly when the spans alone would give it, and it isn't given.
 - One variety is later exactly when the other is earlier, and verdicts never go round in a circle.
 - Two varieties are "not compared" exactly when one has only lost or disputed plots. Any other pair with no verdict is "can't tell".
+- The day of loss that's suggested for several plots is the latest of those that each would be suggested alone. Writing them off from it gives no verdict that their own days would hold back.
 
 The walk, for plots that aren't lost:
 - A plot with no visit before today gets a first look.
@@ -92,7 +93,7 @@ Code that's added later can't skip the test that a decision is up to date (src/h
 
 ### Where the proofs stop
 - They take the library's word for the store, for who is signed in, and for the day in a time zone.
-- They take the breeder's word for a day of loss. Visits from that day on hold no verdict back, so a day that's too early can free one.
+- They take the breeder's word for a day of loss. Visits from that day on hold no verdict back, so entering a day that's too early can free one.
 - They say nothing of a call that panics, of how long a reply takes, or of what a screen draws.
 - A plot's record and a dispute come with the revision that they were read at, but that the page sends it back is only tested. New code could use one plot's revision or version for another, or forge one, as by decoding it from JSON. A function in src/history.stet that isn't a method could also write a ruling or a step itself.
 - The rules for every change are about this build's, and not about rows that another release saved.
@@ -107,7 +108,7 @@ src/season.tests plays random seasons, in which two scouts and two breeders repo
 - The question before contradicting a report. Only a plot's check-in form and the move dialog ask it, from the reports that they last read. A tap on the walk never asks.
 - Each stop's last report, a trial's counts of plots by status, the preview of each choice, and which choices share a card.
 - Which names are one variety, the order of the varieties, that each is listed once, and which lost plots are named as holding a verdict back.
-- That the field's day changes at its own midnight, and the days that the forms suggest.
+- That the field's day changes at its own midnight, the day that the check-in form suggests, and the day of loss that's suggested for one plot.
 - The wording of each refusal, who and when a plot's history shows for each step, and that a refused write-off of several plots saves none of them.
 - Reading a field plan, that a breeder is shown the variety which a plot was given, and that a valid change to a trial, its plots or its people is accepted.
 - That a report or a move is saved once through lost replies and crashes, and that reports, withdrawals, moves, choices, flags, write-offs and changes of time zone which race each other end well.

@@ -4,12 +4,20 @@ import ../../share/days { Day }
 import ../../share/flowering { Visit }
 import ../../src/trials { Overview }
 
-// `flagged_on` has an entry for each plot, which is none unless it has an open flag.
+// `flagged_on` has an entry for each plot, which is none unless it has an open flag. Visits from
+// the day of loss on hold no verdict back, so several plots get the latest of their own days.
 pub fn suggested_day(trial: Overview, flagged_on: [Day?]) -> Day {
-  day = flagged_on.filter_map(it => it).min() else trial.today
+  day = flagged_on.map(flag => flag else trial.today).max() else trial.today
 
   // A flag can be from before scouting started, and that day would now be refused.
   if day < trial.first_day <= trial.today { trial.first_day } else { day }
+}
+
+// So the day isn't put off any further than one of the plots needs.
+pub proof fn suggests_the_latest_of_their_days(trial: Overview, ticked: [Day?]) {
+  require not ticked.is_empty()
+  claim every flag in ticked { suggested_day(trial, [flag]) <= suggested_day(trial, ticked) }
+  claim any flag in ticked { suggested_day(trial, [flag]) == suggested_day(trial, ticked) }
 }
 
 // ## What must never happen
