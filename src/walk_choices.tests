@@ -1,9 +1,12 @@
 // A scout's choices for the walk last until the field's day ends, and are nobody else's.
-import test_tabs { BrowserTab, css }
-import server/scenarios { move_clock }
+import random
+import test_tabs { BrowserTab, css, open_tab }
+import server/scenarios { move_clock, wait }
+import ./account { sign_in_by_form }
 import ./plots
+import ./reports
 import ./team { Team, with_team }
-import ./trials { peas }
+import ./trials { Details, peas }
 
 with scenarios, test_tabs
 
@@ -65,5 +68,119 @@ test "a scout's break outlasts a plot's page, a reload and the list of trials, b
     move_clock(24h)
     tab.visit("/trials/{team.trial}")
     expect choices(tab) == Shown {}
+  })
+}
+
+// A scene begins just after 09:00 in UTC, and the two fields' days end ten hours apart.
+table Field | name_shown: Str | first_hour: Int {
+  peas      | "Peas"          | 9
+  beans     | "Beans"         | 23
+}
+
+type Step =
+  | choose_break
+  | toggle_close
+  | toggle_far_end
+  | look_at_plots
+  | go_back
+  | reload
+  | reopen_tab
+  | change_trial
+  | change_scout
+  | wait_with_tab_open
+  | wait_and_reload
+  | wait_and_go_back
+
+// One browser, and what should be chosen in it for each scout, field and day.
+data Session {
+  tab: BrowserTab,
+  scout: Text = "ann",
+  field: Field = :peas,
+  hours: Int = 0,
+  chosen: Map<(Text, Field, Int), Shown> = Map(),
+}
+
+fn Session.expected(edit self) -> edit Shown {
+  @chosen.get_or_insert((@scout, @field, (@field.first_hour + @hours) / 24), Shown {})
+}
+
+fn Session.pass_time(edit self) {
+  move_clock(8h)
+  @hours += 8
+}
+
+fn Session.take_step(edit self, step: Step, days: Int) {
+  match step {
+    :choose_break => {
+      @tab.type("Next walk", if days == 1 { "tomorrow" } else { "in {days} days" })
+      @expected().next_walk = "{days}"
+    }
+    :toggle_close => {
+      @tab.click("Add close plots (0)")
+      edit expected = @expected()
+      expected.with_close = not expected.with_close
+    }
+    :toggle_far_end => {
+      @tab.click("From the far end")
+      edit expected = @expected()
+      expected.from_far_end = not expected.from_far_end
+    }
+    :look_at_plots => {
+      @tab.click("Plots")
+      @tab.click("Walk")
+    }
+    :go_back | :wait_and_go_back => {
+      @tab.click("Plots")
+      if step == :wait_and_go_back { @pass_time() }
+      @tab.back()
+    }
+    :reload | :wait_and_reload => {
+      if step == :wait_and_reload { @pass_time() }
+      @tab.reload()
+    }
+    :reopen_tab => {
+      address = @tab.address()
+      @tab.close()
+      @tab = open_tab(address)
+    }
+    :change_trial => {
+      @field = if @field == :peas { :beans } else { :peas }
+      go_to_trials(@tab)
+      @tab.click(@field.name_shown)
+    }
+    :change_scout => {
+      @scout = if @scout == "ann" { "bo" } else { "ann" }
+      @tab.click("Your menu")
+      @tab.click("Sign out")
+      sign_in_by_form(@tab, @scout, "a-password")
+      @tab.click(@field.name_shown)
+    }
+    :wait_with_tab_open => @pass_time()
+  }
+
+  wait(3s)
+}
+
+test "wherever a scout goes, the walk has just what they chose for that trial that day" (
+  seed: u32,
+) {
+  set_time_limit(5m)
+  with_team(plan: "Avola, Bingo", team => {
+    details = Details { ..peas(), name: "Beans", zone: "Pacific/Honolulu" }
+    team.bea.send(Server.plots.lay_out(team.bea.send(Server.trials.add(details)), "Dido, Elf", 1))
+    var session = Session { tab: open_tab("/trials/{team.trial}") }
+    sign_in_by_form(session.tab, "ann", "a-password")
+
+    var chance = random.new(seed), steps = Step.all[..] + Step.all
+    chance.shuffle(edit steps)
+    for step in steps {
+      choice = [Step.choose_break, :toggle_close, :toggle_far_end][chance.below(3)]
+      for next in [choice, step] {
+        session.take_step(next, chance.below(3) + 1)
+        expected = copy session.expected()
+        expect choices(session.tab) == expected
+        expect stops(session.tab) == if expected.from_far_end { "102 101" } else { "101 102" }
+      }
+    }
   })
 }
