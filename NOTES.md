@@ -65,7 +65,8 @@ Comparisons:
 - A trial that an earlier release moved keeps the zone that it has now, and its reports keep their days. A plot with a report that's dated tomorrow counts as checked today.
 - There's no walk before scouting starts. From then on, a plot that nobody has visited is due for a first look. Moving the start doesn't affect reports that are already saved.
 - "Close" doesn't make a plot due sooner, but a scout can add the close plots to their walk.
-- The walk assumes that the next one is tomorrow. A scout can choose a longer break, up to the limit or a week.
+- The walk assumes that the next one is tomorrow. A scout can choose a longer break, up to the limit or a week. A trial's card in the list always counts for tomorrow.
+- "Next walk", "Add close plots" and "From the far end" are kept for each person and trial, in that browser, until the field's day ends. They outlast other screens, a reload and a sign-out, and aren't in the address. A later day starts afresh, even in a tab that was left open.
 - The walk goes up one row and back down the next that has a stop. A plot stays on it for the rest of the day once it's checked.
 - A plot that dies or never flowers stays on the walk until it's written off or the trial is closed.
 - A plot in dispute keeps coming due until someone reports flowers after its last visit without them.

@@ -104,6 +104,7 @@ That every plot has a trial and a variety, and that only a breeder sets someone 
 ## What's only tested
 src/season.tests plays random seasons, in which two scouts and two breeders report, withdraw, move reports, choose and change the settings, including the time zone, and the server restarts. In half of them they also flag, dismiss, write off and restore. After each step it compares the walk, the disputes and the varieties with a plain model, src/plain_trial.tests. src/season_page.tests does the same for those three screens, each evening of three seasons. These rest on that, or on examples:
 - All that the page shows or downloads, including that it hands the proved functions the right plots, and sends the revision or version that the breeder saw.
+- That a scout's choices for the walk last for the field's day, and are nobody else's. src/walk_choices.tests draws the ways of leaving and coming back.
 - The scout, note and marks that each report is shown with, and which reports are offered "Wrong plot?".
 - The question before contradicting a report. Only a plot's check-in form and the move dialog ask it, from the reports that they last read. A tap on the walk never asks.
 - Each stop's last report, a trial's counts of plots by status, the preview of each choice, and which choices share a card.

@@ -22,7 +22,12 @@ fn numbers(plots: [PlainPlot]) -> List<Text> { plots.map(plot => "{plot.number}"
 
 fn expect_walk(tab: BrowserTab, season: Season, next_walk: Int, with_close: Bool) {
   model = season.model
-  tab.visit("/trials/{season.id}?next_walk={next_walk}&with_close={with_close}")
+  tab.visit("/trials/{season.id}")
+  if not model.is_closed and model.first_day <= model.today {
+    if next_walk > 1 { tab.type("Next walk", "in {next_walk} days") }
+    if with_close { tab.click(css(".options label", showing: "Add close plots")) }
+  }
+
   stops = walking_order(model.plots.filter(plot => {
     model.need(plot, next_walk) is some(need) and (with_close or need != :close)
   }))
@@ -107,7 +112,7 @@ test "the screens agree with a plain model all season" {
     if not is_evening { return }
     (field, office) = (season.client(:ann).open_tab("/"), season.client(:bea).open_tab("/"))
     expect_walk(field, season, 1, false)
-    expect_walk(field, season, 2, true)
+    expect_walk(field, season, min(2, season.model.limit), true)  // The limit is the longest break.
     expect_varieties(office, season)
     expect_disputes(office, season)
     field.close()

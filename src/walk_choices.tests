@@ -1,10 +1,9 @@
 // A scout's choices for the walk last until the field's day ends, and are nobody else's.
 import random
 import test_tabs { BrowserTab, css, open_tab }
-import server/scenarios { move_clock, wait }
+import server/scenarios { becomes_true, move_clock, wait }
 import ./account { sign_in_by_form }
 import ./plots
-import ./reports
 import ./team { Team, with_team }
 import ./trials { Details, peas }
 
@@ -68,6 +67,22 @@ test "a scout's break outlasts a plot's page, a reload and the list of trials, b
     move_clock(24h)
     tab.visit("/trials/{team.trial}")
     expect choices(tab) == Shown {}
+  })
+}
+
+test "a walk isn't called done by the old break while the new one can't be fetched" {
+  with_row(team => {
+    tab = team.ann.open_tab("/trials/{team.trial}")
+    tab.click("Not yet in 101")
+    expect tab.is_visible("Today's walk is done")
+    tab.set_network(:offline)
+    tab.type("Next walk", "in 3 days")
+    expect tab.texts(css("h2.headline")) == ["Updating the walk…"]
+    expect becomes_true(5s, () => tab.has_text(css("main"), "The server can't be reached"))
+
+    tab.set_network(:ok)
+    wait(10s)
+    expect tab.is_visible("2 plots to check today") and tab.count(css("main .alert")) == 0
   })
 }
 
@@ -182,5 +197,26 @@ test "wherever a scout goes, the walk has just what they chose for that trial th
         expect stops(session.tab) == if expected.from_far_end { "102 101" } else { "101 102" }
       }
     }
+  })
+}
+
+test "Back from a plot's page returns to that place on a long walk" {
+  with_team(plan: "Avola, Bingo, Cleo, Dido\n".repeat(10), team => {
+    tab = team.ann.open_tab("/trials/{team.trial}")
+    tab.resize(390, 800)
+    tab.type("Next walk", "in 3 days")
+    stake = css(".stake", text: "802")
+    tab.hover(stake)
+    place = tab.bounding_box(stake).y
+    tab.click(stake)
+    if each(false, true) {
+      tab.click("Not yet")
+      tab.click("Save report")
+    }
+
+    tab.set_network(:late_reply(2s), only: "walk/board", optional: true)
+    tab.back()
+    wait(10s)
+    expect (tab.bounding_box(stake).y - place).abs() < 1.0
   })
 }
