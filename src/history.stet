@@ -8,6 +8,7 @@ import ../share/days { Day }
 import ../share/field { PlotNumber }
 import ../share/flowering { span_of, Status, status_of, Visit }
 import ../share/trial_settings { Limit }
+import ../share/walking { Need, need_of, Schedule }
 
 // For one person on one plot. A plot's cost grows with the square of its reports, and a limit for
 // the whole plot would let one person shut the others out.
@@ -104,6 +105,9 @@ pub fn History.status(self, limit: Limit) -> Status {
 
   if @is_lost() { :lost } else { status_of(@visits(), limit) }
 }
+
+// Why the plot is on the walk, unless it's lost or the trial has none.
+pub fn History.need(self, schedule: Schedule) -> Need? { need_of(@visits(), schedule) }
 
 pub fn History.evidence(self) -> Evidence { evidence_of(@visits(), @lost_on()) }
 

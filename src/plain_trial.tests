@@ -36,7 +36,8 @@ fn possible_days(reports: [PlainReport]) -> List<Int> {
 
 fn clash(one: PlainReport, other: PlainReport) -> Bool { possible_days([one, other]).is_empty() }
 
-// `log` has a line for each flag, dismissal, write-off and restoring.
+// `log` has a line for each flag, dismissal, write-off and restoring. `checked_by` is the place of
+// the last report that turned the plot from unchecked to checked.
 pub data PlainPlot {
   number: PlotNumber,
   variety: Text,
@@ -44,6 +45,7 @@ pub data PlainPlot {
   is_flagged: Bool = false,
   lost_on: Int? = none,
   log: List<Text> = [],
+  checked_by: Int? = none,
 }
 
 pub fn PlainPlot.is_lost(self) -> Bool { @lost_on is not none }
@@ -154,16 +156,41 @@ pub fn PlainTrial.may_move(self, person: Person, plot: PlainPlot, index: Int) ->
     and not plot.is_lost()
 }
 
+pub fn PlainTrial.file(edit self, at: Int, report: PlainReport) {
+  if report.day == @today and not @is_checked(@plots[at]) {
+    @plots[at].checked_by = @plots[at].reports.size
+  }
+
+  @plots[at].reports.push(report)
+}
+
 // `from` and `to` are places among the plots.
 pub fn PlainTrial.move_report(edit self, from: Int, index: Int, to: Int) {
   arrival = PlainReport { ..@plots[from].reports[index], moved_from: @plots[from].number }
   @plots[from].reports[index].standing = :moved(@plots[to].number)
-  @plots[to].reports.push(arrival)
+  @file(to, arrival)
+}
+
+// Plays the reports again as they came. Once the plot is checked, one can't take it off the walk,
+// or leave it for just those scouts who add the close plots.
+pub fn PlainTrial.need(self, plot: PlainPlot, days_to_next_walk: Int) -> Need? {
+  if @is_closed or @today < @first_day or plot.is_lost() { return none }
+  var so_far = PlainPlot { ..plot, reports: [] }, need: Need? = :first_look, stays = false
+  for index, report in plot.reports {
+    so_far.reports.push(report)
+    fresh = @need_by_last_visit(so_far, days_to_next_walk)
+    is_kept = stays and (fresh is none or (fresh == :close and need is not none))
+    if not is_kept { need = fresh }
+    if report.day == @today and (report.counts() or plot.checked_by == index) {
+      stays = @is_checked(plot)
+    }
+  }
+
+  need
 }
 
 // Goes back from yesterday to the last day on which anyone visited the plot.
-pub fn PlainTrial.need(self, plot: PlainPlot, days_to_next_walk: Int) -> Need? {
-  if @is_closed or @today < @first_day or plot.is_lost() { return none }
+fn PlainTrial.need_by_last_visit(self, plot: PlainPlot, days_to_next_walk: Int) -> Need? {
   for day in reverse long_ago..@today {
     stages = plot.counted().filter(report => report.day == day).map(report => report.stage)
     if stages.is_empty() { continue }

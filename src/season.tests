@@ -162,7 +162,7 @@ fn Season.check_in(edit self, person: Person, at: Int) {
   date = if days_ago == 0 and @chance.below(2) == 0 { none } else { some(date_of(real_day(day))) }
   call = Server.reports.check_in(@id, @model.plots[at].number, stage, date, "")
   if @attempt(person, call, @model.takes_report_on(day) and not @model.plots[at].is_lost()) {
-    @model.plots[at].reports.push(PlainReport { by: person, day, stage })
+    @model.file(at, PlainReport { by: person, day, stage })
     @note_revision(at)
   }
 }
