@@ -41,6 +41,7 @@ Time zones:
 Spans and the walk:
 - A plot's span runs from the last visit without flowers to the first with them. "Close" is a visit without flowers.
 - A plot is on today's walk if waiting for the next walk could make its span wider than the limit. A lost plot never is.
+- No earlier visit, entered or moved in, takes a checked plot off that day's walk.
 
 Disputes:
 - Two reports contradict each other if one saw flowers, and the other saw none on that day or a later one. So "close" and "flowering" on one day are a dispute.
@@ -67,7 +68,8 @@ Comparisons:
 - "Close" doesn't make a plot due sooner, but a scout can add the close plots to their walk.
 - The walk assumes that the next one is tomorrow. A scout can choose a longer break, up to the limit or a week. A trial's card in the list always counts for tomorrow.
 - "Next walk", "Add close plots" and "From the far end" are kept for each person and trial, in that browser, until the field's day ends. They outlast other screens, a reload and a sign-out, and aren't in the address. A later day starts afresh, even in a tab that was left open.
-- The walk goes up one row and back down the next that has a stop. A plot stays on it for the rest of the day once it's checked.
+- The walk goes up one row and back down the next that has a stop.
+- A plot that's on the walk when it's checked stays for the rest of the day, while any of the day's check-ins counts. Checking another doesn't add it. A write-off, a ruling or a new limit may still take it off, and so may withdrawing or moving away the earlier report that put it there.
 - A plot that dies or never flowers stays on the walk until it's written off or the trial is closed.
 - A plot in dispute keeps coming due until someone reports flowers after its last visit without them.
 - A scout's own reports can contradict each other, and that's a dispute like any other.

@@ -35,9 +35,10 @@ Verdicts, for which a plot is *compared* unless it's lost or in dispute:
 - The day of loss that's suggested for several plots is the latest of those that each would be suggested alone. Writing them off from it gives no verdict that their own days would hold back.
 
 The walk, for plots that aren't lost:
-- A plot with no visit before today gets a first look.
+- Until it's checked, a plot goes by its visits before today. One that has none gets a first look.
 - Any other is overdue exactly when flowers today would be too late for the limit. It's due exactly when they'd be in time today, but not at the next walk. That holds in a dispute too, and stops once flowers have been seen after the last visit without them.
-- Just those three kinds of plot need a look, and only until they're checked. Checking a plot doesn't take it off the walk.
+- Just those three kinds of plot need a look, and only until they're checked. Checking a plot moves it neither on nor off the walk.
+- No visit that's entered for a checked plot, or moved to it, takes it off the walk. That holds for any break, with or without the close plots.
 - A plot that needs no look today isn't overdue at the next walk, if the break is no longer than the limit.
 - The walk lists each plot that needs a look once, and shows none of them as checked. Its count of what's left is those, and any unchecked close plots that the scout added.
 - The walk goes up one row, and back down the next that has a stop.
@@ -107,6 +108,7 @@ src/season.tests plays random seasons, in which two scouts and two breeders repo
 - That a scout's choices for the walk last for the field's day, and are nobody else's. src/walk_choices.tests draws the ways of leaving and coming back.
 - The scout, note and marks that each report is shown with, and which reports are offered "Wrong plot?".
 - The question before contradicting a report. Only a plot's check-in form and the move dialog ask it, from the reports that they last read. A tap on the walk never asks.
+- That undoing one of a plot's check-ins leaves it on the walk while another counts.
 - Each stop's last report, a trial's counts of plots by status, the preview of each choice, and which choices share a card.
 - Which names are one variety, the order of the varieties, that each is listed once, and which lost plots are named as holding a verdict back.
 - That the field's day changes at its own midnight, the day that the check-in form suggests, and the day of loss that's suggested for one plot.
@@ -139,4 +141,4 @@ For a hosting service, run `stet release --verify --target x86_64-linux-gnu` and
 - ADMIN_EMAIL and ADMIN_PASSWORD add an admin. Use an address that's yours, since its mail can reset the password. If no admin can sign in, a new address adds another.
 - SMTP is the mail relay's HOST:PORT, and SMTP_LOGIN is user:password@HOST if it needs a login. MAIL_FROM is the sender's address, and SITE_URL is where a mail's links lead.
 
-Data from before flags, write-offs or moves opens as it is. Back it up first if you may want to go back, since an earlier release won't start on it once this one has saved a plot.
+Data from any earlier release opens as it is. Back it up first if you may want to go back, since an earlier release won't start on it once this one has saved a plot.

@@ -11,10 +11,16 @@ pub table Need | label: Str {
   close        | "Optional"
 }
 
+// A plot is on nobody's walk, on those of scouts who add the close plots, or on everyone's.
+pub table firmness(need: Need?) -> Int {
+  none         => 0
+  some(:close) => 1
+  else         => 2
+}
+
 pub data Schedule { today: Day, limit: Limit, days_to_next_walk: Limit = 1 }
 
-// This goes by what was known this morning, so a plot keeps its place on the walk once it has been
-// checked, and the list doesn't move under a scout's thumb.
+// This goes by the visits before today, so a plot keeps its place on the walk when it's checked.
 pub fn need_of(visits: [Visit], schedule: Schedule) -> Need? {
   claim (result == :first_look) == (every visit in visits { visit.day >= schedule.today })
   claim if was_caught_before(visits, schedule.today) { result is none }

@@ -3,9 +3,9 @@ import server/backend { Now, User }
 import ../share/field { PlotNumber }
 import ../share/flowering { Status }
 import ../share/trial_settings { Limit }
-import ../share/walking { is_checked, Need, needs_look, Schedule }
+import ../share/walking { Need, needs_look, Schedule }
 import ./access
-import ./history { History, Report }
+import ./history { History }
 import ./losses { ShownStep }
 import ./reports { ShownReport }
 import ./state { State, Trial }
@@ -86,22 +86,4 @@ spec fn shows(plot: BoardPlot, saved: History, trial: Trial, schedule: Schedule)
     and plot.need == (if has_walk { saved.need(schedule) } else { none })
     and plot.needs_look == (has_walk and needs_look(visits, schedule))
     and plot.todays_reports.is_empty() == (every visit in visits { visit.day < schedule.today })
-}
-
-// ## What must never happen
-
-// No report that's entered or moved in takes a checked plot off the walk, whatever the scout's
-// break, and with or without the close plots.
-pub proof fn a_checked_plot_stays(was: History, report: Report, schedule: Schedule) {
-  require report.standing == :filed and is_checked(was.visits(), schedule.today)
-  claim if was.need(schedule) is some(need) {
-    with_report(was, report).need(schedule) is some(kept) and (kept != :close or need == :close)
-  }
-}
-
-fn with_report(take plot: History, report: Report) -> History {
-  require report.standing == :filed
-
-  plot.file(report)
-  plot
 }
