@@ -107,6 +107,19 @@ test "a line's code is downloaded as text, and not as a date or a number" with t
   })
 }
 
+test "a code with a month's name is downloaded as text, and shown as it was typed" with test_tabs {
+  plan = "MAR-12, 12-Mar, Dec-1, SEPT2, Oct 24, 1 january 2027, 3-4, May, Marathon 2, CF-41"
+  with_team(plan: plan, team => {
+    tab = team.bea.open_tab("/trials/{team.trial}/plots")
+    tab.click("Download")
+    expect csv.rows(tab.downloads()[0].text(), ',')[1..].map(row => row[1]) == [
+      "'MAR-12", "'12-Mar", "'Dec-1", "'SEPT2", "'Oct 24", "'1 january 2027", "'3-4", "May",
+      "Marathon 2", "CF-41",
+    ]
+    expect tab.texts(css("tbody td:nth-child(3)")).join(", ") == plan
+  })
+}
+
 test "the table's filter finds all of a variety's plots, however each was typed" with test_tabs {
   with_team(plan: "Avola, Bingo, avola", team => {
     tab = team.bea.open_tab("/trials/{team.trial}/plots?filter=variety:Avola")
