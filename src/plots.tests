@@ -1,4 +1,5 @@
 import csv
+import random
 import test_tabs { css }
 import server/scenarios
 import ./team { with_laggards, with_team }
@@ -117,6 +118,35 @@ test "a code with a month's name is downloaded as text, and shown as it was type
       "Marathon 2", "CF-41",
     ]
     expect tab.texts(css("tbody td:nth-child(3)")).join(", ") == plan
+  })
+}
+
+const months =
+  "January February March April May June July August September October November December"
+
+// Every way of writing each month, in a shape and a case that are drawn. Each comes with two names
+// that only just aren't dates.
+test "the download marks just the names that are a month and digits" (seed: u32) with test_tabs {
+  set_time_limit(2m)
+  var chance = random.new(seed), lines = List<Text>(), expected = List<Text>()
+  shapes: [Str] = ["#7", "7#", "12-#", "#/27", "1 # 2027", "#. 3", "#–05", "(#) 4", "#٣"]
+  full = months.words().list().map(month => Text(month))
+  for month in Set.of(full + full.map(it => Text(it[..3])) + ["Sept"]).into_list() {
+    cased = [month, month.lower_ascii(), month.upper_ascii()][chance.below(3)]
+    date = shapes[chance.below(shapes.size)].replace("#", cased)
+    other =
+      ["{date}x", "é{date}", "{date} May", "{cased[..2]} 7", "{cased}\u{301} 7"][chance.below(5)]
+    lines.push("{date}, {cased}, {other}")
+    expected += ["'{date}", cased, other]
+  }
+
+  with_team(plan: lines.join("\n"), team => {
+    tab = team.bea.open_tab("/trials/{team.trial}/plots")
+    tab.click("Download")
+
+    // A variety is spelled as in its first plot, and two of the others may differ only in case.
+    expect csv.rows(tab.downloads()[0].text(), ',')[1..].map(row => row[1].lower_ascii())
+      == expected.map(name => name.lower_ascii())
   })
 }
 
