@@ -89,6 +89,5 @@ Comparisons:
 - A field has up to 50 rows of 40 plots. Plot 203 is the third in row 2. A plan that overlaps an existing plot adds nothing.
 - A plan's cells are split at tabs if it has any, and otherwise at commas, so a single column of names with commas needs quotes. A cell in quotes is one plot, and a quote that's left open is refused.
 - The varieties, the table of plots and its download spell a variety as its first plot does. A screen that names a plot on its own, or lists flags or disputes, spells it as it was typed for that plot.
-- In a download, a variety that a spreadsheet would take for a number or a date, such as 3-4, has a ' before it.
 - A plot or a trial can be deleted only until its first report, flag or write-off. After that a trial can be closed, and reopened. Disputes can still be settled in a closed one.
 - The sample trial is offered while there are no trials. Its first reports are by three made-up scouts, and like any others they're never deleted. So it can be closed, but not deleted. Two breeders who load it at the same moment get one each.

@@ -15,6 +15,8 @@ Check the count of varieties under a pasted plan too. Two names are one variety 
 
 Any other difference makes two varieties, each with verdicts of its own. So `CF-41` isn't `CF 41`, and `Élan` isn't `Elan`.
 
+In the download under Plots, a variety has a ' before it if a spreadsheet would take it for a formula or a number, or for a date that's all digits, such as `3-4`. So does one that has a digit from 0 to 9, and whose only letters are an English month's name, its first three letters or "Sept", in any case, such as `MAR-12` or `SEPT2`. No other name is marked, so a spreadsheet in another language may still take `Okt 24` for a date.
+
 ## What's proved
 A report *counts* unless it has been withdrawn, moved or set aside. A breeder *rules* on one by choosing it or setting it aside. A plot is *lost* while it's written off.
 

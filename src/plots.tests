@@ -129,7 +129,7 @@ const months =
 test "the download marks just the names that are a month and digits" (seed: u32) with test_tabs {
   set_time_limit(2m)
   var chance = random.new(seed), lines = List<Text>(), expected = List<Text>()
-  shapes: [Str] = ["#7", "7#", "12-#", "#/27", "1 # 2027", "#. 3", "#–05", "(#) 4", "#٣"]
+  shapes: [Str] = ["#7", "7#", "12-#", "#/27", "1 # 2027", "#. 3", "#–05", "(#) 4", "0_#"]
   full = months.words().list().map(month => Text(month))
   for month in Set.of(full + full.map(it => Text(it[..3])) + ["Sept"]).into_list() {
     cased = [month, month.lower_ascii(), month.upper_ascii()][chance.below(3)]
