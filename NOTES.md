@@ -1,8 +1,7 @@
 # Notes
 
 ## Open questions for the owner
-- Should a move be allowed to end a dispute? The ticket on moves offers one for every report of a person's own that counts and has no ruling. But a plot stays in dispute until a breeder chooses, so a move that would end that is refused, and has no button. So someone who moves a report into a dispute usually can't move it out again. A breeder has to choose, and the scout then enters it on the right plot by hand.
-- Should a report be moved off a lost plot? That's refused too, since a restored plot's reports have to count just as before, and taking away a visit alive could free a verdict. A breeder can restore the plot for the move, and then write it off again.
+There are none.
 
 ## Rules that must always hold
 Who may see and do what:
@@ -64,7 +63,7 @@ Comparisons:
 - A save that would change a fixed time zone is refused whole. If that's from a screen that was opened before the first report, the form then puts the zone back and keeps the rest, so a second Save goes through.
 - Until the first report, flag or write-off, a trial's forms say that the zone will be fixed then. Afterwards, Settings shows the zone and why it's fixed, and doesn't offer to change it.
 - A trial that an earlier release moved keeps the zone that it has now, and its reports keep their days. A plot with a report that's dated tomorrow counts as checked today.
-- There's no walk before scouting starts. From then on, a plot that nobody has visited is due for a first look. Moving the start doesn't affect reports that are already saved.
+- There's no walk before scouting starts. From then on, a plot that nobody has visited is due for a first look. Reports that are already saved still count if the start is put after them.
 - "Close" doesn't make a plot due sooner, but a scout can add the close plots to their walk.
 - The walk assumes that the next one is tomorrow. A scout can choose a longer break, up to the limit or a week. A trial's card in the list always counts for tomorrow.
 - "Next walk", "Add close plots" and "From the far end" are kept for each person and trial, in that browser, until the field's day ends. They outlast other screens, a reload and a sign-out, and aren't in the address. A later day starts afresh, even in a tab that was left open.
@@ -75,15 +74,19 @@ Comparisons:
 - A scout's own reports can contradict each other, and that's a dispute like any other.
 - Nobody can withdraw a report that's contradicted, that a breeder has ruled on, or that's in a closed trial. That goes for a breeder's own reports too.
 - A contradicted report can be moved if the others would still leave its plot in dispute. "Wrong plot?" isn't offered where every move would be refused: on a lost plot, in a closed trial, or on a report that a dispute depends on.
+- A report from before the first day of scouting can't be moved. It's still offered "Wrong plot?", and the move is refused.
+- Cancel doesn't recall a move that's been sent. The dialog closes, and the report may still be moved.
 - A move that contradicts a report on the right plot is asked about first. A moved report is marked only with the plot that it last came from, and counts towards its scout's 500 on both plots.
 - Choosing a report sets aside those that contradict it. A breeder can also set aside a report that nothing contradicts, or choose one that was set aside. To reject both sides of a dispute, they choose one and then set it aside. A new contradiction starts a new dispute.
 - Disputes has one card for the reports whose choice would set aside the same others. Its button chooses the one that's nearest to flowering: the last without flowers, or the first with them. A plot's page can choose any of them.
+- Scouts can read a breeder's check-in note, even once it's withdrawn. So one that names the variety gives it away.
 - The reason for a flag or a write-off is 1 to 300 characters, and not blank. Everyone can read a flag's, even if a breeder wrote it.
 - A plot can be flagged before scouting starts, or once it has flowered. A flag doesn't hold up a choice between reports that's being made at the time.
 - Writing a plot off closes its flag, and restoring the plot doesn't reopen that.
 - For one plot, the write-off form suggests the day of its open flag, or else today. If scouting has started since that flag, it suggests the first day of scouting. For several, it suggests the latest of their own days. The breeder can enter an earlier one.
 - A plot with a "Flowering" report that counts can't be written off, so neither can one in dispute. Dismissing, writing off and restoring work in a closed trial too.
 - Several plots are written off by ticking them in the table of plots, or in the list of flags. If one changes after it's ticked, the write-off is refused, with its number, until the breeder says that they've read it again.
+- A search or a filter drops the ticks that it hides, and so does a change that takes a ticked plot out of the filter.
 - In the table of plots and its download, a lost plot's "Last without flowers" is its last visit alive. The chart marks that day.
 - A variety's findings name every lost plot in the trial, since they cover every other variety. They say which lost plots are all that hold a verdict back, whichever of the two varieties is picked.
 - A field has up to 50 rows of 40 plots. Plot 203 is the third in row 2. A plan that overlaps an existing plot adds nothing.
