@@ -2,7 +2,8 @@
 
 A walking board for seed trials. Scouts get today's walk, which has the plots whose flowering spans are about to grow too wide, and check in on each with one tap. Someone who stood at the wrong plot can move their report to the right one, from the plot's page. The breeder pastes in the field plan, sets the limit, chooses between reports that contradict each other, and sees which varieties are definitely earlier. Anyone can flag a plot that has drowned or been eaten, and the breeder can write it off, alone on its page or with others by ticking them under Plots or Flags. Scouts never see the varieties. NOTES.md has the rules.
 
-    ADMIN_EMAIL=you@example.com ADMIN_PASSWORD=a-long-password stet run --watch
+    ADMIN_EMAIL=you@example.com ADMIN_PASSWORD=a-long-password \
+      SMTP=log SITE_URL=http://127.0.0.1:8081 stet run --watch
 
 Open http://127.0.0.1:8081, sign in with those, and load the sample trial. Invite the others from People. Until mail is set up, their links are printed in the log. Any admin can demote or disable another. `stet test` runs the tests, which need Chromium and Node 22.15 or later.
 

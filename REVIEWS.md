@@ -1,5 +1,7 @@
 # Reviews
 
+The owner has since settled every question below, and NOTES.md has the rules as they stand. Of the bugs, only the invitation's link under `--watch` is left in the code, and README.md's command avoids it.
+
 ## 2027-01-09, of 1a3cfd2
 
 Two bugs, both about variety names. I found none in moves, spans, the walk, disputes or write-offs.
