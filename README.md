@@ -120,7 +120,7 @@ src/season.tests plays random seasons, in which two scouts and two breeders repo
 - That a report or a move is saved once through lost replies and crashes, and that reports, withdrawals, moves, choices, flags, write-offs and changes of time zone which race each other end well.
 - That each call refuses those whom it isn't for, and that no mutation gives away a variety or the reason for a write-off.
 
-test/largest_trial.mjs gives the built server the largest field, with 2,000 varieties, 20,000 reports and 500 disputes. It checks each list's answers, tries to change its time zone, and uses the walk, varieties, disputes, flags and plot screens in Chromium, where it moves a report and writes off 1,000 flagged plots. It also makes the largest dispute that one person can, moves all of it that may be moved, and writes off a whole field at once. It prints how long each took, but only fails on time if something hangs.
+test/largest_trial.mjs gives the built server the largest field, with 2,000 varieties, 20,000 reports and 500 disputes. It checks each list's answers, tries to change its time zone, and uses the walk, varieties, disputes, flags and plot screens in Chromium, where it moves a report and writes off 1,000 flagged plots. It also makes the largest dispute that one person can, moves all of it that may be moved, enters 499 earlier visits for a checked plot, and writes off a whole field at once. It prints how long each took, but only fails on time if something hangs.
 
 ## The code
 Start at share/flowering.stet, walking.stet and comparing.stet, which are the rules as plain functions. src/state.stet has the saved data, src/access.stet says who may see and do what, and the other files in src/ export what the screens in site/src/ call.

@@ -214,7 +214,7 @@ test "Back from a plot's page returns to that place on a long walk" {
       tab.click("Save report")
     }
 
-    tab.set_network(:late_reply(2s), only: "walk/board", optional: true)
+    tab.set_network(:late_reply(8s), only: "walk/board")
     tab.back()
     wait(10s)
     expect (tab.bounding_box(stake).y - place).abs() < 1.0

@@ -3,7 +3,8 @@
 // name is as long as it can be. It reads every list back, files 20,000 reports with the longest
 // notes, and checks each list's answers. Last, it uses the trial's screens in Chromium, flags every
 // plot and writes off half of them. A second trial has the largest dispute that one person can
-// make, which is then moved to another plot, and a third is written off whole.
+// make, which is then moved to another plot, a third has a checked plot with the most earlier
+// visits, and a fourth is written off whole.
 import assert from "node:assert/strict";
 import { spawn } from "node:child_process";
 import { randomUUID } from "node:crypto";
@@ -14,7 +15,7 @@ import { chromium, withTab } from "./chromium.mjs";
 
 const url = process.env.URL;
 const admin = { email: "admin@example.com", password: "a-password" };
-const dayInMs = 86_400_000;
+const dateOf = day => new Date(day * 86_400_000).toISOString().slice(0, 10);
 
 // It's about noon in this zone, so that the field's day can't change partway through.
 const hoursPastNoon = new Date().getUTCHours() - 12;
@@ -97,7 +98,7 @@ async function fileReports(trial_id) {
   const queue = reports.values();
   await Promise.all(Array.from({ length: 32 }, async () => {
     for (const [number, daysAgo, stage] of queue) {
-      const date = new Date((today - daysAgo) * dayInMs).toISOString().slice(0, 10);
+      const date = dateOf(today - daysAgo);
       await call("reports/check_in", { trial_id, number, stage, date, note: "note ".repeat(60) });
     }
   }));
@@ -171,6 +172,25 @@ async function checkLargestMove(trial_id) {
   for (const refusal of refusals) assert.match(refusal, /got 403: .*would end a dispute/);
   const disputes = await call("disputes/list", { trial_id });
   assert.deepEqual(disputes.map(it => [it.number, it.choices.length]), [[101, 2], [102, 498]]);
+}
+
+// A plot is checked at its first look, and then gets all the earlier visits that one person can add.
+async function checkLargestBacklog() {
+  const details = { name: "Late", limit: 3, starts_on: "2020-01-01", zone };
+  const trial_id = await call("trials/add", { details });
+  await call("plots/lay_out", { trial_id, plan: "Avola", first_row: 1 });
+  const { today } = await call("trials/overview", { id: trial_id });
+  const queue = Array.from({ length: 499 }, (_, i) => dateOf(today - i - 1)).values();
+  const checkIn = date =>
+    call("reports/check_in", { trial_id, number: 101, stage: "not_yet", date, note: "" });
+  await checkIn(null);
+  await Promise.all(Array.from({ length: 8 }, async () => {
+    for (const date of queue) await checkIn(date);
+  }));
+
+  const [plot] = await timed("a walk with 499 late visits", () =>
+    call("walk/board", { trial_id, days_to_next_walk: 1 }));
+  assert.deepEqual([plot.need, plot.needs_look], ["first_look", false]);
 }
 
 const reason = "lost ".repeat(60);
@@ -256,7 +276,8 @@ async function checkScreens(tab, trial_id) {
   }
 
   await flagAll(trial_id);
-  await open("", "nav .count", "2,000");
+  await open("", "h2", "1,498 plots to check today");
+  assert.deepEqual(await tab.texts("nav .count"), ["499", "2,000"]);
   assert.equal((await tab.texts(".stop .flag")).length, 1499);
   await open("flags", "nav .count", "2,000");
   await press("Dismiss the flag on 101", "nav .count", "1,999");
@@ -298,6 +319,7 @@ try {
   await checkLists(trial_id);
   await checkSettings(trial_id);
   await checkLargestDispute();
+  await checkLargestBacklog();
   await checkLargestFlood();
   if (chromium) {
     await withTab(async tab => {
