@@ -39,8 +39,9 @@ Verdicts, for which a plot is *compared* unless it's lost or in dispute:
 
 The walk, for plots that aren't lost:
 - Until it's checked, a plot goes by its visits before today. One that has none gets a first look.
-- Any other is overdue exactly when flowers today would be too late for the limit. It's due exactly when they'd be in time today, but not at the next walk. That holds in a dispute too, and stops once flowers have been seen after the last visit without them.
-- Just those three kinds of plot need a look, and only until they're checked. Checking a plot moves it neither on nor off the walk.
+- Any other unchecked plot is overdue exactly when flowers today would be too late for the limit. It's due exactly when they'd be in time today, but not at the next walk. That holds in a dispute too, and stops once flowers have been seen after the last visit without them.
+- Just those three kinds of plot need a look, and only until they're checked.
+- Checking a plot moves it neither on nor off the walk. That leaves out one that has a report dated tomorrow, as an earlier release could leave it.
 - No visit that's entered for a checked plot, or moved to it, takes it off the walk. That holds for any break, with or without the close plots.
 - A plot that needs no look today isn't overdue at the next walk, if the break is no longer than the limit.
 - The walk lists each plot that needs a look once, and shows none of them as checked. Its count of what's left is those, and any unchecked close plots that the scout added.
@@ -132,7 +133,7 @@ The page uses Stet's look, data table, combobox, dialogs, menus, toasts, tooltip
 - widgets/combobox for the right plot's number in a move, since that's read off a stake and typed on a keypad, and a list would cover a phone's screen.
 - uploads, since a field plan is pasted, and can then be corrected before it's sent.
 
-A scout needs a connection. A tap that can't be sent within 30 seconds says so, and the plot stays unchecked.
+A scout's choices for the walk are kept in their browser's storage, so the walk is fetched just after the rest of its screen. A scout needs a connection. A tap that can't be sent within 30 seconds says so, and the plot stays unchecked.
 
 ## Putting it online
 Stet's pages are experimental, and `stet doc KNOWN.pages` lists their known bugs.

@@ -3,7 +3,7 @@
 // name is as long as it can be. It reads every list back, files 20,000 reports with the longest
 // notes, and checks each list's answers. Last, it uses the trial's screens in Chromium, flags every
 // plot and writes off half of them. A second trial has the largest dispute that one person can
-// make, which is then moved to another plot, a third has a checked plot with the most earlier
+// make, which is then moved to another plot. A third has a checked plot with the most earlier
 // visits, and a fourth is written off whole.
 import assert from "node:assert/strict";
 import { spawn } from "node:child_process";
@@ -174,7 +174,7 @@ async function checkLargestMove(trial_id) {
   assert.deepEqual(disputes.map(it => [it.number, it.choices.length]), [[101, 2], [102, 498]]);
 }
 
-// A plot is checked at its first look, and then gets all the earlier visits that one person can add.
+// A plot is checked at its first look, and then gets as many earlier visits as one person may add.
 async function checkLargestBacklog() {
   const details = { name: "Late", limit: 3, starts_on: "2020-01-01", zone };
   const trial_id = await call("trials/add", { details });
