@@ -180,10 +180,13 @@ async function checkLargestBacklog() {
   const trial_id = await call("trials/add", { details });
   await call("plots/lay_out", { trial_id, plan: "Avola", first_row: 1 });
   const { today } = await call("trials/overview", { id: trial_id });
-  const queue = Array.from({ length: 499 }, (_, i) => dateOf(today - i - 1)).values();
+  const queue = Array.from({ length: 498 }, (_, i) => dateOf(today - i - 2)).values();
   const checkIn = date =>
     call("reports/check_in", { trial_id, number: 101, stage: "not_yet", date, note: "" });
   await checkIn(null);
+
+  // If an older visit came first, the plot would stay on the walk as overdue.
+  await checkIn(dateOf(today - 1));
   await Promise.all(Array.from({ length: 8 }, async () => {
     for (const date of queue) await checkIn(date);
   }));
