@@ -176,9 +176,7 @@ fn Session.take_step(edit self, step: Step, days: Int) {
   wait(3s)
 }
 
-test "wherever a scout goes, the walk has just what they chose for that trial that day" (
-  seed: u32,
-) {
+test "wherever a scout goes, the walk has just what they chose for that trial that day" {
   set_time_limit(5m)
   with_team(plan: "Avola, Bingo", team => {
     details = Details { ..peas(), name: "Beans", zone: "Pacific/Honolulu" }
@@ -186,7 +184,7 @@ test "wherever a scout goes, the walk has just what they chose for that trial th
     var session = Session { tab: open_tab("/trials/{team.trial}") }
     sign_in_by_form(session.tab, "ann", "a-password")
 
-    var chance = random.new(seed), steps = Step.all[..] + Step.all
+    var chance = random.new(each(0..6)), steps = Step.all[..] + Step.all
     chance.shuffle(edit steps)
     for step in steps {
       choice = [Step.choose_break, :toggle_close, :toggle_far_end][chance.below(3)]
