@@ -10,7 +10,8 @@ import ./main { play }
 import ./people { invited }
 import ./plots
 import ./reports
-import ./trials { february, peas }
+import ./team { february, peas, tap_call }
+import ./trials
 import ./walk
 
 // Everyone works on the same trials, so this is about roles. It finds each export by itself, and
@@ -75,7 +76,7 @@ test "nothing that a scout reads or tries tells them why a plot was written off"
 
 // two_worlds can't make up the arguments for these. Some guess that plot 101 has Avola.
 fn try_calls_on_a_plot(scout: TestClient, trial: Str) {
-  scout.send(Server.reports.check_in(trial, 101, :close, none, ""))
+  scout.send(tap_call(trial, 101, :close))
   _ = scout.send(Server.reports.of_plot(trial, 101))
   _ = scout.send(Server.walk.board(trial, 1))
   _ = scout.post_call(Server.disputes.choose(trial, 101, 0, Seen.of(1)))
@@ -88,7 +89,7 @@ fn try_calls_on_a_plot(scout: TestClient, trial: Str) {
     Server.losses.write_off(trial, Seen<List<Version>>.of([seen.value]), february(20), "Deer")
   )
   _ = scout.post_call(Server.losses.restore(trial, seen))
-  scout.send(Server.reports.check_in(trial, 101, :close, none, ""))
+  scout.send(tap_call(trial, 101, :close))
   _ = scout.post_call(Server.reports.move(trial, 101, 1, 102))
   _ = scout.post_call(Server.plots.correct_variety(trial, 101, Edit.of("Avola", "Dido")))
   _ = scout.post_call(Server.plots.remove(trial, 101, Seen.of("Avola")))

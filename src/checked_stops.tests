@@ -1,6 +1,7 @@
 // A plot that was on the walk when it was checked stays there for the day.
 import test_tabs { BrowserTab, css }
 import server/scenarios { wait }
+import ./screens { stops }
 import ./team { Team, with_team }
 
 with scenarios, test_tabs
@@ -23,7 +24,7 @@ fn with_walk_begun(scene: fn(Team, BrowserTab)) {
 // Waits for what the others have reported.
 fn walk(tab: BrowserTab) -> Text {
   wait(4s)
-  "{tab.texts(css(".stake")).join(" ")}: {tab.texts(css("h2 + .muted")).join(" ")}"
+  "{stops(tab)}: {tab.texts(css("h2 + .muted")).join(" ")}"
 }
 
 fn check_in_from_page(tab: BrowserTab, number: Int) {

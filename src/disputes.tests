@@ -2,7 +2,7 @@ import tasks
 import test_tabs { css }
 import server/scenarios { becomes_true, wait }
 import ./account { signed_in }
-import ./team { with_team }
+import ./team { tap_call, with_team }
 
 with scenarios
 
@@ -152,7 +152,7 @@ test "a choice that races a new report never sets that report aside unseen" {
     simulate(only: [], () => {
       (choice, report) = tasks.all(
         () => team.bea.post_call(Server.disputes.choose(team.trial, 101, 1, Seen.of(3))),
-        () => team.bo.post_call(Server.reports.check_in(team.trial, 101, :close, none, "")),
+        () => team.bo.post_call(tap_call(team.trial, 101, :close)),
       )
 
       expect report.status() == 200 and (choice.status() == 200 or choice.contains(changed))

@@ -1,10 +1,8 @@
 // Lost plots, on the walk and on a plot's screen.
 import test_tabs { BrowserTab, css }
-import time
 import server/scenarios { becomes_true, move_clock, wait }
-import ./reports
-import ./team { Team, with_laggards }
-import ./trials { february }
+import ./screens { stops }
+import ./team { february, march, Team, with_laggards }
 
 with scenarios, test_tabs
 
@@ -13,7 +11,7 @@ test "a lost plot leaves the walk and its counts at once, even if it was checked
     tab = team.ann.open_tab("/trials/{team.trial}")
     if each(false, true) { tab.click("Not yet in 103") }
     team.write_off([103], february(20))
-    expect becomes_true(5s, () => tab.texts(css(".stake")) == ["104"])
+    expect becomes_true(5s, () => stops(tab) == "104")
     expect tab.is_visible("1 plot to check today") and tab.is_visible("0 of 1 checked")
     expect tab.texts(css(".field .is-lost")) == ["103"] and tab.texts(css(".ringed")) == ["104"]
     expect tab.is_visible("Plot 103: Lost")
@@ -38,7 +36,7 @@ test "a tap or an undo from a walk that was opened before the write-off says why
     wait(2s)
     tab.set_network(:ok)
     wait(6s)
-    expect tab.is_visible("Plot 103 has been written off.") and tab.texts(css(".stake")) == ["104"]
+    expect tab.is_visible("Plot 103 has been written off.") and stops(tab) == "104"
   })
 }
 
@@ -63,7 +61,7 @@ test "the form suggests the day of the open flag, or else today" {
 
 test "once scouting has started, the form suggests its first day for an earlier flag" {
   with_laggards(team => {
-    team.start_scouting(time.Date.of(2027, 3, 3) else panic("no such day"))
+    team.start_scouting(march(3))
     team.flag(team.ann, 103)
     (days_later, suggested) = each((1, "2027-03-01"), (2, "2027-03-03"), (3, "2027-03-03"))
     move_clock(days_later * 24h)
@@ -103,7 +101,7 @@ test "a write-off is stopped once by a tap that came after the plot was opened" 
     tab = open_103(team)
     is_heard = each(false, true)
     if not is_heard { tab.set_network(:offline) }
-    team.ann.send(Server.reports.check_in(team.trial, 103, :not_yet, none, ""))
+    team.tap(team.ann, 103, :not_yet)
     wait(2s)
     expect tab.is_visible("Not yet on Mar 1") == is_heard
     write_off(tab, "2027-02-20")

@@ -3,10 +3,9 @@ import server/scenarios { move_clock }
 import ../share/days { date_of }
 import ./disputes
 import ./reports
-import ./team { Team, with_laggards, with_team }
-import ./trials { february }
+import ./team { february, march, tap_call, Team, with_laggards, with_team }
+import ./trials
 import ./walk
-import ./varieties
 
 with scenarios
 
@@ -14,11 +13,6 @@ const changed = "Plot 103 has changed since you looked. Read it again before you
 
 fn to_check(team: Team) -> Int {
   team.ann.send(Server.trials.overview(team.trial)).plots_to_check
-}
-
-fn leads(team: Team) -> Text {
-  listed = team.bea.send(Server.varieties.list(team.trial))
-  listed.map(it => Text("{it.name} {it.earlier_than}")).sorted().join(", ")
 }
 
 fn steps(team: Team, number: PlotNumber) -> List<Text> {
@@ -37,7 +31,7 @@ fn kind_text(kind: StepKind) -> Text {
 test "a flag changes no walk or verdict, and stays open until a breeder dismisses it" {
   with_laggards(team => {
     team.flag(team.ann, 103)
-    expect to_check(team) == 2 and leads(team) == "Avola 0, Bingo 1, Cleo 0"
+    expect to_check(team) == 2 and team.leads() == "Avola 0, Bingo 1, Cleo 0"
     expect team.plot(103).flag?.reason == "Eaten by deer"
     expect team.flag(team.bo, 103) fails e and e.message == "Plot 103 has already been flagged."
     expect team.ann.send(Server.losses.dismiss(team.trial, team.seen(103))) fails e
@@ -110,8 +104,6 @@ test "of two scouts who flag a plot at once, just one succeeds" {
 // ## Writing off
 
 const written_off = "Plot 103 has been written off."
-
-fn march(day: Int) -> time.Date { time.Date.of(2027, 3, day) else panic("no such day") }
 
 test "only a breeder writes a plot off, which closes its flag, or restores it" {
   with_laggards(team => {
@@ -187,13 +179,12 @@ test "several plots are written off together, or none is" {
 test "a write-off is stopped by an unseen tap, and then stops everything but restoring" {
   with_laggards(team => {
     late = Server.losses.write_off(team.trial, team.all_seen([103]), february(20), "Drowned")
-    team.ann.send(Server.reports.check_in(team.trial, 103, :not_yet, none, ""))
+    team.tap(team.ann, 103, :not_yet)
     expect team.bea.send(late) fails e and e.message == changed
     team.write_off([103], february(20))
 
     if each(false, true) { team.bea.send(Server.trials.set_closed(team.trial, true)) }
-    expect team.bo.send(Server.reports.check_in(team.trial, 103, :flowering, none, "")) fails e
-      and e.message == written_off
+    expect team.tap(team.bo, 103, :flowering) fails e and e.message == written_off
     expect team.ann.send(Server.reports.withdraw(team.trial, 103, 4)) fails e
       and e.message == written_off
     expect team.bea.send(Server.disputes.set_aside(team.trial, 103, 4, Seen.of(5))) fails e
@@ -217,7 +208,7 @@ test "a plot in dispute is only written off once its flowers are set aside" {
     team.restore(103)
     expect team.plot(103).reports == before and before.size == 5
     expect team.ann.send(Server.walk.board(team.trial, 1))[2].need == :overdue
-    expect leads(team) == "Avola 0, Bingo 1, Cleo 0"
+    expect team.leads() == "Avola 0, Bingo 1, Cleo 0"
     expect steps(team, 103)
       == ["lost on 2027-02-20 by bea on 2027-03-01", "restored by bea on 2027-03-01"]
   })
@@ -240,7 +231,7 @@ test "of a write-off and a report of flowers that race, just one is taken" {
     simulate(only: [], () => {
       (writing, report) = tasks.all(
         () => team.bea.post_call(Server.losses.write_off(team.trial, seen, february(20), "Flood")),
-        () => team.bo.post_call(Server.reports.check_in(team.trial, 103, :flowering, none, "")),
+        () => team.bo.post_call(tap_call(team.trial, 103, :flowering)),
       )
 
       is_lost = writing.status() == 200
@@ -263,7 +254,7 @@ test "a write-off frees a verdict, unless the plot was seen alive too late" {
 
   with_laggards(team => {
     team.write_off([103], lost_on)
-    expect leads(team) == expected and to_check(team) == 1
+    expect team.leads() == expected and to_check(team) == 1
   })
 }
 
@@ -271,6 +262,6 @@ test "a visit that no longer counts doesn't show that a lost plot was alive" {
   with_laggards(team => {
     team.ann.send(Server.reports.withdraw(team.trial, 103, 2))
     team.write_off([103], february(23))
-    expect leads(team) == "Avola 2, Bingo 1, Cleo 0"
+    expect team.leads() == "Avola 2, Bingo 1, Cleo 0"
   })
 }

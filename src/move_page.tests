@@ -2,8 +2,9 @@
 import test_tabs { BrowserTab, css }
 import server/scenarios { TestClient, becomes_true, wait }
 import ../share/field { PlotNumber }
-import ./team { Team, with_slip }
-import ./trials { february }
+import ./screens { findings, stops }
+import ./team { february, Team, with_slip }
+import ./trials
 
 with scenarios, test_tabs
 
@@ -31,14 +32,12 @@ fn latest_report(tab: BrowserTab) -> List<Text> {
 
 fn sizes(team: Team) -> List<Int> { List.filled_by(3, i => team.plot(101 + i).reports.size) }
 
-fn findings(tab: BrowserTab) -> Text { tab.texts(css(".findings > *")).join(" ") }
-
 test "a scout moves a report and moves it back, and the spans, the walk and the verdicts follow" {
   with_slip(team => {
     walk = team.bo.open_tab("/trials/{team.trial}")
     office = team.bea.open_tab("/trials/{team.trial}/varieties?variety=Avola")
     at_first = "Can't be told apart from Bingo and Cleo"
-    expect walk.texts(css(".stake")) == ["101"] and findings(office) == at_first
+    expect stops(walk) == "101" and findings(office) == at_first
 
     tab = open_plot(team, team.ann, 102)
     move(tab, flowers, "101")
@@ -58,7 +57,7 @@ test "a scout moves a report and moves it back, and the spans, the walk and the 
 
     move(tab, flowers, "102")
     expect latest_report(tab) == [flowers, "ann: “First blooms”", "Moved from 102", "Moved to 102"]
-    expect becomes_true(5s, () => walk.texts(css(".stake")) == ["101"])
+    expect becomes_true(5s, () => stops(walk) == "101")
     expect becomes_true(5s, () => findings(office) == at_first)
     expect sizes(team) == [2, 3, 2]
   })

@@ -6,9 +6,8 @@ import ../share/field { PlotNumber }
 import ../share/flowering { Span }
 import ./disputes
 import ./reports { PlotRecord }
-import ./team { Team, with_slip }
-import ./trials { february }
-import ./varieties
+import ./team { february, Team, with_slip }
+import ./trials
 import ./walk
 import ./losses
 
@@ -26,11 +25,6 @@ fn span(last_without: Int, first_with: Int?) -> Span {
 fn to_check(team: Team) -> List<Text> {
   board = team.ann.send(Server.walk.board(team.trial, 1))
   board.filter(it => it.needs_look).map(it => "{it.number} {it.need?.name else ""}")
-}
-
-fn leads(team: Team) -> Text {
-  listed = team.bea.send(Server.varieties.list(team.trial))
-  listed.map(it => Text("{it.name} {it.earlier_than}")).sorted().join(", ")
 }
 
 // Makes a move that has to be refused and to change no plot, and returns the refusal.
@@ -51,7 +45,7 @@ test "a moved report counts on the right plot alone, and can be moved back" {
     expect (arrived.scout, arrived.note, arrived.moved_from) == ("ann", "First blooms", 102)
     expect arrived.visit == left.visit and left.standing == :moved(101) and not left.counts
     expect records(team).map(it => it.span) == [span(16, 18), span(16, none), span(27, none)]
-    expect to_check(team) == ["102 overdue"] and leads(team) == "Avola 1, Bingo 0, Cleo 0"
+    expect to_check(team) == ["102 overdue"] and team.leads() == "Avola 1, Bingo 0, Cleo 0"
 
     moved = "You've already moved that report to plot 101."
     expect refusal(team, team.ann, 102, 1, each(101, 103)) == moved
@@ -59,7 +53,7 @@ test "a moved report counts on the right plot alone, and can be moved back" {
 
     team.move(team.ann, 101, 1, 102)
     expect records(team).map(it => it.span) == [span(16, none), span(16, 18), span(27, none)]
-    expect to_check(team) == ["101 overdue"] and leads(team) == "Avola 0, Bingo 1, Cleo 0"
+    expect to_check(team) == ["101 overdue"] and team.leads() == "Avola 0, Bingo 1, Cleo 0"
     expect records(team).map(it => it.reports.size) == [2, 3, 2]
   })
 }

@@ -1,8 +1,7 @@
 // A plot's own screen.
 import test_tabs { css }
 import server/scenarios { becomes_true, wait }
-import ./team { with_team }
-import ./trials { february }
+import ./team { february, with_team }
 
 with scenarios, test_tabs
 

@@ -2,8 +2,8 @@ import csv
 import random
 import test_tabs { css }
 import server/scenarios
-import ./team { with_laggards, with_team }
-import ./trials { february, peas }
+import ./team { february, peas, with_laggards, with_team }
+import ./trials
 
 with scenarios
 

@@ -1,6 +1,6 @@
 import tasks
 import server/scenarios { anonymous, kill, start }
-import ./team { with_team }
+import ./team { march, tap_call, with_team }
 
 with scenarios
 
@@ -17,14 +17,13 @@ test "a report that's entered late narrows the span" {
 
 test "a report has to be of a real plot, on a day of the trial, by someone who's signed in" {
   with_team(team => {
-    tomorrow = Server.reports.check_in(team.trial, 101, :close, time.Date.of(2027, 3, 2), "")
+    tomorrow = Server.reports.check_in(team.trial, 101, :close, march(2), "")
     expect team.ann.send(tomorrow) fails e and e.message == "That day hasn't come yet in the field."
     expect team.report(team.ann, 101, :close, 14) fails e
       and e.message == "That's before the first day of scouting, 2027-02-15."
     expect team.report(team.ann, 104, :close, 20) fails e
       and e.message == "This trial has no plot 104."
-    expect anonymous().send(Server.reports.check_in(team.trial, 101, :close, none, "")) fails e
-      and e.kind is :signed_out
+    expect team.tap(anonymous(), 101, :close) fails e and e.kind is :signed_out
     expect team.plot(101).reports.is_empty()
   })
 }
@@ -76,7 +75,7 @@ test "two scouts who disagree at the same moment both have their reports kept" {
     simulate(only: [], () => {
       scouts = [(copy team.ann, Stage.flowering), (copy team.bo, Stage.close)]
       _ = tasks.map_index(2, i => {
-        scouts[i].0.post_call(Server.reports.check_in(team.trial, 101, scouts[i].1, none, ""))
+        scouts[i].0.post_call(tap_call(team.trial, 101, scouts[i].1))
       })
 
       expect team.plot(101).reports.map(report => report.is_contested) == [true, true]
@@ -90,7 +89,7 @@ test "a withdrawal that races a contradiction either comes first or is refused" 
     simulate(only: [], () => {
       (withdrawal, report) = tasks.all(
         () => team.ann.post_call(Server.reports.withdraw(team.trial, 101, 0)),
-        () => team.bo.post_call(Server.reports.check_in(team.trial, 101, :close, none, "")),
+        () => team.bo.post_call(tap_call(team.trial, 101, :close)),
       )
 
       expect report.status() == 200 and team.plot(101).reports.size == 2
@@ -103,7 +102,7 @@ test "a report is saved once, even if the server crashes or its disk fails" {
   set_time_limit(2m)
   with_team(team => {
     same_call = team.ann.with_header("idempotency-key", "first-report")
-    checking_in = Server.reports.check_in(team.trial, 101, :close, none, "")
+    checking_in = tap_call(team.trial, 101, :close)
     _ = simulate(() => same_call.post_call(checking_in))
     same_call.send(checking_in)
     kill()

@@ -17,8 +17,8 @@ import ./people { invited }
 import ./plain_trial { Person, plain_name, PlainPlot, PlainReport, PlainTrial, PlainZone }
 import ./plots
 import ./reports { ShownReport }
-import ./team { with_team }
-import ./trials { Details, february, peas }
+import ./team { february, peas, with_team }
+import ./trials { Details }
 import ./varieties
 import ./walk
 

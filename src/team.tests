@@ -1,5 +1,5 @@
-// The people and the trial that most scenes begin with. A scene begins on Monday, March 1, 2027.
-import calls { Edit, Seen }
+// The people and the trial that most scenes begin with, and the calls that they often make.
+import calls { Edit, ExportCall, Seen }
 import time
 import server/scenarios { TestClient }
 import ../share/field { PlotNumber }
@@ -10,7 +10,16 @@ import ./main { play }
 import ./people { invited }
 import ./plots
 import ./reports { PlotRecord }
-import ./trials { Details, february, peas }
+import ./trials { Details }
+import ./varieties
+
+// A scene begins on Monday, March 1, 2027.
+pub fn february(day: Int) -> time.Date { time.Date.of(2027, 2, day) else panic("no such day") }
+pub fn march(day: Int) -> time.Date { time.Date.of(2027, 3, day) else panic("no such day") }
+
+pub fn peas() -> Details {
+  Details { name: "Peas", limit: 3, starts_on: february(15), zone: "UTC" }
+}
 
 // Bea is the breeder, and Ann and Bo are scouts.
 pub data Team { bea: TestClient, ann: TestClient, bo: TestClient, trial: Text }
@@ -35,6 +44,16 @@ pub fn Team.report(self, scout: TestClient, number: PlotNumber, stage: Stage, da
   scout.send(Server.reports.check_in(@trial, number, stage, february(day), ""))
 }
 
+// Has `scout` check in for today, as a tap on the walk does.
+pub fn Team.tap(self, scout: TestClient, number: PlotNumber, stage: Stage) {
+  scout.send(tap_call(@trial, number, stage))
+}
+
+// The same call, for a scene that sends it in its own way or to another trial.
+pub fn tap_call(trial: Str, number: PlotNumber, stage: Stage) -> ExportCall<()> {
+  Server.reports.check_in(trial, number, stage, none, "")
+}
+
 // Gives a plot a span between two days in February.
 pub fn Team.catch_flowering(self, number: PlotNumber, last_without: Int, first_with: Int) {
   @report(@ann, number, :close, last_without)
@@ -49,6 +68,12 @@ pub fn Team.disagree_on(self, number: PlotNumber) {
 
 pub fn Team.plot(self, number: PlotNumber) -> PlotRecord {
   @bea.send(Server.reports.of_plot(@trial, number))
+}
+
+// Each variety's name, and how many others it's earlier than.
+pub fn Team.leads(self) -> Text {
+  listed = @bea.send(Server.varieties.list(@trial))
+  listed.map(it => Text("{it.name} {it.earlier_than}")).sorted().join(", ")
 }
 
 // Avola flowered before Bingo in 101, but 103 and 104 never did, and both are overdue.

@@ -5,15 +5,14 @@ import test_tabs { BrowserTab, css }
 import server/scenarios { becomes_true, move_clock, TestClient, wait }
 import ../share/days { date_of }
 import ../share/field { PlotNumber }
-import ../share/flowering { Stage }
 import ./account { signed_in }
 import ./disputes
 import ./losses
 import ./plots
 import ./reports
 import ./sample
-import ./team { Team, with_team }
-import ./trials { Details, february, peas }
+import ./team { february, peas, tap_call, Team, with_team }
+import ./trials { Details }
 
 with scenarios, test_tabs
 
@@ -34,20 +33,16 @@ fn move(team: Team, breeder: TestClient, zone: Text?) {
   _ = breeder.send(Server.trials.update(team.trial, Edit.of(saved, Details { ..saved, zone })))
 }
 
-fn tap(team: Team, number: PlotNumber, stage: Stage) {
-  team.ann.send(Server.reports.check_in(team.trial, number, stage, none, ""))
-}
-
 fn dates(team: Team, number: PlotNumber) -> Text {
   team.plot(number).reports.map(report => Text("{date_of(report.visit.day)}")).join(" ")
 }
 
 test "a move west between two taps can't make a variety look earlier" {
   at_six(team => {
-    tap(team, 102, :not_yet)
+    team.tap(team.ann, 102, :not_yet)
     expect move(team, team.bea, "Pacific/Honolulu") fails e and e.message == too_late
     move_clock(30m)
-    tap(team, 101, :flowering)
+    team.tap(team.ann, 101, :flowering)
 
     tab = team.bea.open_tab("/trials/{team.trial}/varieties")
     expect tab.texts(css(".verdict")) == ["Can't tell"]
@@ -59,10 +54,10 @@ test "a trial can be moved until its own first report" {
   at_six(team => {
     other = team.bea.send(Server.trials.add(peas()))
     team.bea.send(Server.plots.lay_out(other, "Avola", 1))
-    team.ann.send(Server.reports.check_in(other, 101, :close, none, ""))
+    team.ann.send(tap_call(other, 101, :close))
 
     move(team, team.bea, "Pacific/Honolulu")
-    tap(team, 101, :not_yet)
+    team.tap(team.ann, 101, :not_yet)
     expect dates(team, 101) == "2027-02-28"
     expect move(team, team.bea, "UTC") fails e and e.message == too_late
   })
@@ -70,7 +65,7 @@ test "a trial can be moved until its own first report" {
 
 test "a report that no longer counts fixes the zone, for an admin and in a closed trial too" {
   at_six(team => {
-    tap(team, 101, :not_yet)
+    team.tap(team.ann, 101, :not_yet)
     if each(true, false) {
       team.ann.send(Server.reports.withdraw(team.trial, 101, 0))
     } else {
@@ -126,7 +121,7 @@ test "the sample's zone is fixed from the start" {
 
 test "a save that would change the zone is refused whole" {
   at_six(team => {
-    tap(team, 101, :not_yet)
+    team.tap(team.ann, 101, :not_yet)
     zones: List<Text?> = ["Europe/Berlin", "Etc/UTC", "Mars/Olympus", none]
     wanted = Details { name: "Beans", limit: 5, starts_on: february(10), zone: each(zones) }
     expect team.bea.send(Server.trials.update(team.trial, Edit.of(peas(), wanted))) fails e
@@ -141,7 +136,7 @@ test "a move that races the first report is either refused, or dates that report
     simulate(only: [], () => {
       (moving, report) = tasks.all(
         () => team.bea.post_call(Server.trials.update(team.trial, west)),
-        () => team.ann.post_call(Server.reports.check_in(team.trial, 101, :close, none, "")),
+        () => team.ann.post_call(tap_call(team.trial, 101, :close)),
       )
 
       expect report.status() == 200 and (moving.status() == 200 or moving.contains(too_late))
@@ -178,7 +173,7 @@ test "both forms say that the first report will fix the zone" {
 
 test "Settings shows a fixed zone, and still saves the rest" {
   at_six(team => {
-    tap(team, 101, :not_yet)
+    team.tap(team.ann, 101, :not_yet)
     tab = open_settings(team)
     expect shows_fixed(tab, "UTC")
     tab.type("Name", "Spring peas")
@@ -195,7 +190,7 @@ test "a move that the first report overtakes is refused, and the rest can then b
     tab = open_settings(team)
     pick_honolulu(tab)
     tab.type("Limit, in days", "5")
-    tap(team, 101, :not_yet)
+    team.tap(team.ann, 101, :not_yet)
     has_heard = each(false, true)
     if has_heard { wait(5s) }
     expect shows_fixed(tab, "UTC") == has_heard
@@ -215,7 +210,7 @@ test "a zone that's half typed or cleared when the first report comes doesn't ho
     typed = each("honol", "")
     tab.type("Time zone", typed)
     tab.type("Limit, in days", "5")
-    tap(team, 101, :not_yet)
+    team.tap(team.ann, 101, :not_yet)
     expect becomes_true(5s, () => shows_fixed(tab, "UTC"))
     tab.click("Save")
     if typed.is_empty() {

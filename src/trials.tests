@@ -4,16 +4,9 @@ import ./account { signed_in }
 import ./main { play }
 import ./people { invited }
 import ./reports
-import ./team { with_team }
+import ./team { february, peas, with_team }
 
 with scenarios
-
-// A scene begins on Monday, March 1, 2027, so scouting has been going on for a while.
-pub fn peas() -> Details {
-  Details { name: "Peas", limit: 3, starts_on: february(15), zone: "UTC" }
-}
-
-pub fn february(day: Int) -> time.Date { time.Date.of(2027, 2, day) else panic("no such day") }
 
 test "a breeder starts a trial, and a scout sees it" with test_tabs {
   play(() => {

@@ -3,8 +3,8 @@ import test_tabs { BrowserTab, css, role }
 import server/scenarios { becomes_true }
 import ./disputes
 import ./plots
-import ./team { Team, with_laggards, with_team }
-import ./trials { february }
+import ./screens { findings }
+import ./team { february, Team, with_laggards, with_team }
 
 with scenarios, test_tabs
 
@@ -20,8 +20,6 @@ fn scout_february(team: Team) {
   team.catch_flowering(101, 23, 25)
   team.report(team.ann, 203, :close, 24)
 }
-
-fn findings(tab: BrowserTab) -> Text { tab.texts(css(".findings > *")).join(" ") }
 
 // These are sorted, since the browser's order depends on which was last changed.
 fn styles(tab: BrowserTab, target: Str) -> List<Text> {

@@ -1,6 +1,6 @@
 import test_tabs { BrowserTab, css }
 import server/scenarios { becomes_true, move_clock, wait }
-import ./reports
+import ./screens { stops }
 import ./team { Team, with_team }
 
 with scenarios, test_tabs
@@ -14,8 +14,6 @@ fn scout_february(team: Team) {
   team.report(team.ann, 201, :close, 25)
   team.catch_flowering(202, 18, 20)
 }
-
-fn stops(tab: BrowserTab) -> Text { tab.texts(css(".stake")).join(" ") }
 
 test "the walk has the plots that can't wait, in walking order, and says why" {
   with_team(team => {
@@ -39,7 +37,7 @@ test "the walk has the plots that can't wait, in walking order, and says why" {
 test "the map and the trial's card show each plot's status, and which need a look" {
   with_team(team => {
     scout_february(team)
-    team.ann.send(Server.reports.check_in(team.trial, 101, :close, none, ""))
+    team.tap(team.ann, 101, :close)
     tab = team.ann.open_tab("/")
     counts: List<Text> = ["Not visited 1", "Not yet 1", "Close 3", "Pinned down 1"]
     expect tab.is_visible("2 plots to check today") and tab.texts(css(".legend li")) == counts
@@ -99,7 +97,7 @@ test "a tap that can't be sent isn't shown as done" {
 // Earlier releases let a trial with reports move west, which has the same effect as this clock.
 test "a plot whose report is dated tomorrow isn't walked again" {
   with_team(plan: "Avola, Bingo", team => {
-    team.ann.send(Server.reports.check_in(team.trial, 101, :not_yet, none, ""))
+    team.tap(team.ann, 101, :not_yet)
     move_clock(-10h)
     tab = team.ann.open_tab("/trials/{team.trial}")
     expect tab.is_visible("Sunday, Feb 28 · limit 3 days") and tab.is_visible("1 of 2 checked")

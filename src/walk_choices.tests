@@ -4,8 +4,9 @@ import test_tabs { BrowserTab, css, open_tab }
 import server/scenarios { becomes_true, move_clock, wait }
 import ./account { sign_in_by_form }
 import ./plots
-import ./team { Team, with_team }
-import ./trials { Details, peas }
+import ./screens { stops }
+import ./team { peas, Team, with_team }
+import ./trials { Details }
 
 with scenarios, test_tabs
 
@@ -29,8 +30,6 @@ fn choices(tab: BrowserTab) -> Shown {
     from_far_end: tab.is_checked("From the far end"),
   }
 }
-
-fn stops(tab: BrowserTab) -> Text { tab.texts(css(".stake")).join(" ") }
 
 fn go_to_trials(tab: BrowserTab) { tab.click(css("a.brand")) }
 

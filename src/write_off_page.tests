@@ -3,15 +3,10 @@ import test_tabs { BrowserTab, css }
 import server/scenarios { becomes_true, move_clock, wait }
 import ../share/field { PlotNumber }
 import ./losses
-import ./reports
-import ./team { Team, with_laggards, with_team }
-import ./trials { february }
+import ./screens { findings, tick }
+import ./team { february, Team, with_laggards, with_team }
 
 with scenarios, test_tabs
-
-fn tick(tab: BrowserTab, numbers: [PlotNumber]) {
-  for number in numbers { tab.click("Select {number}") }
-}
 
 fn lost(team: Team) -> List<Int> {
   List.filled_by(4, i => 101 + i).filter(it => team.plot(it).status == :lost)
@@ -47,9 +42,7 @@ fn with_two_flags(scene: fn(Team)) {
     team.catch_flowering(101, 16, 18)
     team.flag(team.ann, 104)
     move_clock(48h)
-    for number in 102..=103 {
-      team.ann.send(Server.reports.check_in(team.trial, number, :close, none, ""))
-    }
+    for number in 102..=103 { team.tap(team.ann, number, :close) }
 
     move_clock(48h)
     team.flag(team.ann, 102)
@@ -69,7 +62,7 @@ fn write_off_and_compare(tab: BrowserTab) -> Text {
   tab.type("Reason", "Deer")
   tab.click(css("dialog .primary"))
   tab.click("Varieties")
-  tab.texts(css(".findings > *")).join(" ")
+  findings(tab)
 }
 
 test "the day that's suggested for two plots keeps the later one's visit alive" {
