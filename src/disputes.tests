@@ -6,7 +6,7 @@ import ./team { tap_call, with_team }
 
 with scenarios
 
-const changed =
+const reports_changed =
   "This plot's reports have changed since you looked. Read them again before you choose."
 
 test "a breeder sees what each choice would do, chooses, and then thinks again" with test_tabs {
@@ -84,9 +84,9 @@ test "a choice is stopped if a report has come in since the breeder looked" with
     tab = team.bea.open_tab("/trials/{team.trial}/disputes")
     team.report(team.bo, 101, :close, 25)
     expect team.bea.send(Server.disputes.choose(team.trial, 101, 1, Seen.of(3))) fails e
-      and e.message == changed
+      and e.message == reports_changed
     expect team.bea.send(Server.disputes.set_aside(team.trial, 101, 1, Seen.of(3))) fails e
-      and e.message == changed
+      and e.message == reports_changed
 
     expect becomes_true(5s, () => tab.is_visible("Close on Feb 25"))
     wait(1s)
@@ -103,9 +103,9 @@ test "no ruling is taken from a dispute that has had another report since it was
     team.report(team.ann, 101, :flowering, 21)
     for index in 0..3 {
       expect team.bea.send(Server.disputes.choose(team.trial, 101, index, seen)) fails e
-        and e.message == changed
+        and e.message == reports_changed
       expect team.bea.send(Server.disputes.set_aside(team.trial, 101, index, seen)) fails e
-        and e.message == changed
+        and e.message == reports_changed
     }
 
     expect team.plot(101).reports.map(report => report.counts) == [true, true, true]
@@ -155,7 +155,7 @@ test "a choice that races a new report never sets that report aside unseen" {
         () => team.bo.post_call(tap_call(team.trial, 101, :close)),
       )
 
-      expect report.status() == 200 and (choice.status() == 200 or choice.contains(changed))
+      expect report.status() == 200 and (choice.status() == 200 or choice.contains(reports_changed))
       expect team.plot(101).reports.map(it => it.counts)
         == [true, true, choice.status() != 200, true]
       expect team.plot(101).status == :disputed

@@ -42,7 +42,7 @@ test "a tap or an undo from a walk that was opened before the write-off says why
 
 fn open_103(team: Team) -> BrowserTab { team.bea.open_tab("/trials/{team.trial}/plots/103") }
 
-fn write_off(tab: BrowserTab, day: Str) {
+fn write_off_by_form(tab: BrowserTab, day: Str) {
   tab.type("Lost on", day)
   tab.type("Reason", "Avola drowned")
   tab.click("Write off the plot")
@@ -67,7 +67,7 @@ test "once scouting has started, the form suggests its first day for an earlier 
     move_clock(days_later * 24h)
     tab = open_103(team)
     expect tab.value("Lost on") == suggested
-    write_off(tab, suggested)
+    write_off_by_form(tab, suggested)
     expect team.plot(103).status == :lost
   })
 }
@@ -75,11 +75,11 @@ test "once scouting has started, the form suggests its first day for an earlier 
 test "a breeder writes a plot off, and a scout sees that but not why" {
   with_laggards(team => {
     tab = open_103(team)
-    write_off(tab, "2027-03-02")
+    write_off_by_form(tab, "2027-03-02")
     expect tab.is_visible("That day hasn't come yet in the field.")
-    write_off(tab, "2027-02-14")
+    write_off_by_form(tab, "2027-02-14")
     expect tab.is_visible("That's before the first day of scouting, 2027-02-15.")
-    write_off(tab, "2027-02-20")
+    write_off_by_form(tab, "2027-02-20")
     expect tab.is_visible("Lost on Feb 20, last seen alive on Feb 19")
     expect tab.texts(css(".steps :is(b, small)"))
       == ["Written off on Mar 1, as lost on Feb 20", "bea: “Avola drowned”"]
@@ -104,7 +104,7 @@ test "a write-off is stopped once by a tap that came after the plot was opened" 
     team.tap(team.ann, 103, :not_yet)
     wait(2s)
     expect tab.is_visible("Not yet on Mar 1") == is_heard
-    write_off(tab, "2027-02-20")
+    write_off_by_form(tab, "2027-02-20")
     tab.set_network(:ok)
     wait(10s)
     expect tab.has_text(css("main"), "changed since") and team.plot(103).loss is none
@@ -123,7 +123,7 @@ test "a plot in dispute is written off once it's settled, and restored with its 
     tab.click("Choose Not yet on Feb 25")
     tab.click("Choose it")
     wait(1s)
-    write_off(tab, "2027-02-20")
+    write_off_by_form(tab, "2027-02-20")
     expect not tab.is_visible("Choose Flowering on Feb 24")
 
     wait(1s)

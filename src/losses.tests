@@ -9,9 +9,9 @@ import ./walk
 
 with scenarios
 
-const changed = "Plot 103 has changed since you looked. Read it again before you decide."
+const plot_changed = "Plot 103 has changed since you looked. Read it again before you decide."
 
-fn to_check(team: Team) -> Int {
+fn count_on_card(team: Team) -> Int {
   team.ann.send(Server.trials.overview(team.trial)).plots_to_check
 }
 
@@ -31,7 +31,7 @@ fn kind_text(kind: StepKind) -> Text {
 test "a flag changes no walk or verdict, and stays open until a breeder dismisses it" {
   with_laggards(team => {
     team.flag(team.ann, 103)
-    expect to_check(team) == 2 and team.leads() == "Avola 0, Bingo 1, Cleo 0"
+    expect count_on_card(team) == 2 and team.leads() == "Avola 0, Bingo 1, Cleo 0"
     expect team.plot(103).flag?.reason == "Eaten by deer"
     expect team.flag(team.bo, 103) fails e and e.message == "Plot 103 has already been flagged."
     expect team.ann.send(Server.losses.dismiss(team.trial, team.seen(103))) fails e
@@ -76,7 +76,8 @@ test "a dismissal is stopped by a report or a flag that the breeder hasn't seen"
       team.flag(team.bo, 103)
     }
 
-    expect team.bea.send(Server.losses.dismiss(team.trial, seen)) fails e and e.message == changed
+    expect team.bea.send(Server.losses.dismiss(team.trial, seen)) fails e
+      and e.message == plot_changed
   })
 }
 
@@ -103,7 +104,7 @@ test "of two scouts who flag a plot at once, just one succeeds" {
 
 // ## Writing off
 
-const written_off = "Plot 103 has been written off."
+const lost_refusal = "Plot 103 has been written off."
 
 test "only a breeder writes a plot off, which closes its flag, or restores it" {
   with_laggards(team => {
@@ -166,7 +167,7 @@ test "several plots are written off together, or none is" {
     batches: List<List<PlotNumber>> = [[102, 103, 104], [103, 104, 102]]
     expect team.write_off(each(batches), february(20)) fails e
       and e.message == "Plot 102 has a “Flowering” report that counts, so it can't be written off."
-    expect team.write_off([104, 103, 103], february(20)) fails e and e.message == written_off
+    expect team.write_off([104, 103, 103], february(20)) fails e and e.message == lost_refusal
     for number in 102..=104 { expect steps(team, number).is_empty() }
 
     team.write_off([103, 104], february(20))
@@ -180,17 +181,17 @@ test "a write-off is stopped by an unseen tap, and then stops everything but res
   with_laggards(team => {
     late = Server.losses.write_off(team.trial, team.all_seen([103]), february(20), "Drowned")
     team.tap(team.ann, 103, :not_yet)
-    expect team.bea.send(late) fails e and e.message == changed
+    expect team.bea.send(late) fails e and e.message == plot_changed
     team.write_off([103], february(20))
 
     if each(false, true) { team.bea.send(Server.trials.set_closed(team.trial, true)) }
-    expect team.tap(team.bo, 103, :flowering) fails e and e.message == written_off
+    expect team.tap(team.bo, 103, :flowering) fails e and e.message == lost_refusal
     expect team.ann.send(Server.reports.withdraw(team.trial, 103, 4)) fails e
-      and e.message == written_off
+      and e.message == lost_refusal
     expect team.bea.send(Server.disputes.set_aside(team.trial, 103, 4, Seen.of(5))) fails e
-      and e.message == written_off
-    expect team.flag(team.ann, 103) fails e and e.message == written_off
-    expect team.bea.send(late) fails e and e.message == written_off
+      and e.message == lost_refusal
+    expect team.flag(team.ann, 103) fails e and e.message == lost_refusal
+    expect team.bea.send(late) fails e and e.message == lost_refusal
     expect not team.ann.send(Server.reports.of_plot(team.trial, 103)).reports[4].may_withdraw
   })
 }
@@ -203,7 +204,7 @@ test "a plot in dispute is only written off once its flowers are set aside" {
     before = team.plot(103).reports
     team.write_off([103], february(20))
     expect team.bea.send(Server.disputes.choose(team.trial, 103, 4, Seen.of(6))) fails e
-      and e.message == written_off
+      and e.message == lost_refusal
 
     team.restore(103)
     expect team.plot(103).reports == before and before.size == 5
@@ -221,7 +222,7 @@ test "in a closed trial, a plot is written off and restored, but not from an old
     late = Server.losses.restore(team.trial, team.seen(103))
     team.restore(103)
     team.write_off([103], february(23))
-    expect team.bea.send(late) fails e and e.message == changed
+    expect team.bea.send(late) fails e and e.message == plot_changed
   })
 }
 
@@ -235,7 +236,7 @@ test "of a write-off and a report of flowers that race, just one is taken" {
       )
 
       is_lost = writing.status() == 200
-      expect if is_lost { report.contains(written_off) } else { writing.contains(changed) }
+      expect if is_lost { report.contains(lost_refusal) } else { writing.contains(plot_changed) }
       expect team.plot(103).reports.size == if is_lost { 4 } else { 5 }
       for number in 103..=104 { expect steps(team, number).is_empty() != is_lost }
     })
@@ -254,7 +255,7 @@ test "a write-off frees a verdict, unless the plot was seen alive too late" {
 
   with_laggards(team => {
     team.write_off([103], lost_on)
-    expect team.leads() == expected and to_check(team) == 1
+    expect team.leads() == expected and count_on_card(team) == 1
   })
 }
 

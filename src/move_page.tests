@@ -14,7 +14,7 @@ fn open_plot(team: Team, person: TestClient, number: PlotNumber) -> BrowserTab {
   person.open_tab("/trials/{team.trial}/plots/{number}")
 }
 
-fn move(tab: BrowserTab, report: Str, to: Str) {
+fn move_by_dialog(tab: BrowserTab, report: Str, to: Str) {
   wait(1s)
   tab.click("Wrong plot? {report}")
   send(tab, to)
@@ -40,7 +40,7 @@ test "a scout moves a report and moves it back, and the spans, the walk and the 
     expect stops(walk) == "101" and findings(office) == at_first
 
     tab = open_plot(team, team.ann, 102)
-    move(tab, flowers, "101")
+    move_by_dialog(tab, flowers, "101")
     expect tab.is_visible("No flowers as of Feb 16") and tab.count(css("dialog")) == 0
     expect latest_report(tab) == [flowers, "ann: “First blooms”", "Moved to 101"]
     expect tab.texts(css(".reports s")) == [flowers]
@@ -55,7 +55,7 @@ test "a scout moves a report and moves it back, and the spans, the walk and the 
     expect latest_report(tab)
       == [flowers, "ann: “First blooms”", "Moved from 102", "Wrong plot?", "Withdraw"]
 
-    move(tab, flowers, "102")
+    move_by_dialog(tab, flowers, "102")
     expect latest_report(tab) == [flowers, "ann: “First blooms”", "Moved from 102", "Moved to 102"]
     expect becomes_true(5s, () => stops(walk) == "101")
     expect becomes_true(5s, () => findings(office) == at_first)
@@ -69,7 +69,7 @@ test "moving today's tap puts its plot back on the walk" {
     tab.click("Not yet in 101")
     expect tab.is_visible("Today's walk is done")
     tab.click(css(".stake"))
-    move(tab, "Not yet on Mar 1", "103")
+    move_by_dialog(tab, "Not yet on Mar 1", "103")
     tab.click("Walk")
     expect tab.is_visible("1 plot to check today") and tab.is_enabled("Not yet in 101")
     expect tab.texts(css(".stake, .why .badge")) == ["101", "Overdue"]
@@ -100,7 +100,7 @@ test "a refusal is explained, and the number can then be corrected" {
     )
 
     tab = open_plot(team, team.ann, 102)
-    move(tab, flowers, typed)
+    move_by_dialog(tab, flowers, typed)
     expect tab.has_text(css("dialog"), message) and sizes(team) == [1, 2, 2]
     send(tab, "101")
     expect team.plot(101).status == :pinned
@@ -126,7 +126,7 @@ test "a refusal that comes about while the form is open is explained too" {
 test "a scout is asked before a move contradicts a report" {
   with_slip(team => {
     tab = open_plot(team, team.ann, 102)
-    move(tab, flowers, "103")
+    move_by_dialog(tab, flowers, "103")
     expect tab.is_visible("This contradicts “Not yet on Feb 21” by ann")
     tab.click(css("[role=alertdialog] button", text: "Cancel"))
     expect sizes(team) == [1, 2, 2] and team.plot(102).status == :pinned

@@ -22,7 +22,7 @@ fn span(last_without: Int, first_with: Int?) -> Span {
   }
 }
 
-fn to_check(team: Team) -> List<Text> {
+fn looks_needed(team: Team) -> List<Text> {
   board = team.ann.send(Server.walk.board(team.trial, 1))
   board.filter(it => it.needs_look).map(it => "{it.number} {it.need?.name else ""}")
 }
@@ -45,7 +45,7 @@ test "a moved report counts on the right plot alone, and can be moved back" {
     expect (arrived.scout, arrived.note, arrived.moved_from) == ("ann", "First blooms", 102)
     expect arrived.visit == left.visit and left.standing == :moved(101) and not left.counts
     expect records(team).map(it => it.span) == [span(16, 18), span(16, none), span(27, none)]
-    expect to_check(team) == ["102 overdue"] and team.leads() == "Avola 1, Bingo 0, Cleo 0"
+    expect looks_needed(team) == ["102 overdue"] and team.leads() == "Avola 1, Bingo 0, Cleo 0"
 
     moved = "You've already moved that report to plot 101."
     expect refusal(team, team.ann, 102, 1, each(101, 103)) == moved
@@ -53,7 +53,7 @@ test "a moved report counts on the right plot alone, and can be moved back" {
 
     team.move(team.ann, 101, 1, 102)
     expect records(team).map(it => it.span) == [span(16, none), span(16, 18), span(27, none)]
-    expect to_check(team) == ["101 overdue"] and team.leads() == "Avola 0, Bingo 1, Cleo 0"
+    expect looks_needed(team) == ["101 overdue"] and team.leads() == "Avola 0, Bingo 1, Cleo 0"
     expect records(team).map(it => it.reports.size) == [2, 3, 2]
   })
 }

@@ -120,7 +120,7 @@ pub fn PlainTrial.may_be_in(self, zone: PlainZone) -> Bool {
   zone == @zone or @plots.all(plot => plot.reports.is_empty() and plot.log.is_empty())
 }
 
-pub fn PlainTrial.move_to(edit self, zone: PlainZone) {
+pub fn PlainTrial.change_zone(edit self, zone: PlainZone) {
   @today += @zone.days_behind - zone.days_behind
   @zone = zone
 }

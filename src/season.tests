@@ -72,7 +72,7 @@ pub fn play_season(seed: Int, has_losses: Bool, look: fn(Season, Bool)) {
       versions: planned_plots().map(plot => [team.plot(plot.number).version]),
     }
 
-    // Few steps come before the first report, so these are most of the moves that are accepted.
+    // Few steps come before the first report, so most accepted changes of zone are these.
     for person in Person.all { season.change_settings(person) }
 
     for _ in 0..days_in_season {
@@ -286,7 +286,7 @@ fn Season.change_settings(edit self, person: Person) {
   is_allowed = person.is_breeder() and @model.may_be_in(zone)
   if @attempt(person, Server.trials.update(@id, change), is_allowed) {
     (@model.limit, @model.first_day) = (limit, first_day)
-    @model.move_to(zone)
+    @model.change_zone(zone)
   }
 }
 

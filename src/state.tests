@@ -9,14 +9,14 @@ import ./history { Action, Forgery, report_by, seen_now, Standing, Step }
 // It's day 10, in a trial that started on day 2.
 const day_ten = Moment.epoch() + 250h
 
-fn peas() -> Trial { Trial { name: "Peas", limit: 3, first_day: 2, zone: "UTC" } }
+fn pea_trial() -> Trial { Trial { name: "Peas", limit: 3, first_day: 2, zone: "UTC" } }
 
 // Plot 101 has an undisputed report of Ann's, and then two that contradict each other. Plot 102 has
 // one of hers that was upheld, and one that she withdrew. Plot 104 has three of Bea's, and the last
 // two contradict each other.
 fn sample_state() -> State {
   var sample = State {}
-  sample.trials.insert("peas", peas())
+  sample.trials.insert("peas", pea_trial())
   sow(edit sample, ("peas", 101))
   file(edit sample, report_by("ann", not_yet(2)))
   file(edit sample, report_by("ann", in_flower(4)))
@@ -93,8 +93,8 @@ test "only a breeder can set someone else's name" {
 
 test "only a breeder sets up a trial" {
   user = each("ann", "bea")
-  expect is_allowed(user, db => db.trials.put("beans", peas())) == (user == "bea")
-  expect is_allowed(user, db => db.trials.put("peas", Trial { ..peas(), limit: 9 }))
+  expect is_allowed(user, db => db.trials.put("beans", pea_trial())) == (user == "bea")
+  expect is_allowed(user, db => db.trials.put("peas", Trial { ..pea_trial(), limit: 9 }))
     == (user == "bea")
 }
 
@@ -125,7 +125,7 @@ test "a report is its scout's own, from a day of an open trial" {
   }))
 
   expect not is_allowed("bea", db => {
-    db.trials.put("peas", Trial { ..peas(), is_closed: true })
+    db.trials.put("peas", Trial { ..pea_trial(), is_closed: true })
     file(edit db, report_by("bea", close(10)))
   })
 }
@@ -136,7 +136,7 @@ test "a made-up scout only reports in the change that creates a trial" {
 
   report = each(made_up, report_by("ann", close(3)))
   is_created = is_allowed("bea", db => {
-    db.trials.put("beans", peas())
+    db.trials.put("beans", pea_trial())
     sow(edit db, ("beans", 101), [report])
   })
 
@@ -157,7 +157,7 @@ test "a made-up scout's report follows every rule but the one about its name" {
   )
 
   expect not is_allowed("bea", db => {
-    db.trials.put("beans", peas())
+    db.trials.put("beans", pea_trial())
     sow(edit db, ("beans", 101), [report])
   })
 }
@@ -180,7 +180,7 @@ test "not even a breeder can withdraw another's report, or their own from a disp
 
 test "nobody withdraws a report from a closed trial" {
   broken = rule_broken_by("bea", db => {
-    db.trials.put("peas", Trial { ..peas(), is_closed: true })
+    db.trials.put("peas", Trial { ..pea_trial(), is_closed: true })
     _ = db.plots.update(("peas", 104), history => history.withdraw(0))
   })
 
@@ -220,30 +220,30 @@ test "every plot is in a trial, and has a variety" {
   expect not is_allowed("bea", db => db.plots.put(("peas", 103), History()))
 }
 
-fn move_west(edit db: State, id: Str) {
-  db.trials.put(id, Trial { ..peas(), zone: "Pacific/Honolulu" })
+fn put_in_honolulu(edit db: State, id: Str) {
+  db.trials.put(id, Trial { ..pea_trial(), zone: "Pacific/Honolulu" })
 }
 
 test "a trial keeps its time zone once it has a report, even one that doesn't count" {
   standing = each(Standing.filed, :withdrawn, :upheld, :set_aside, :moved(101))
   is_closed = each(false, true)
   var before = sample_state()
-  before.trials.put("beans", Trial { ..peas(), is_closed })
+  before.trials.put("beans", Trial { ..pea_trial(), is_closed })
   sow(edit before, ("beans", 101))
-  expect broken_from(before, "bea", db => move_west(edit db, "beans")) is none
+  expect broken_from(before, "bea", db => put_in_honolulu(edit db, "beans")) is none
 
   sow(edit before, ("beans", 102), [Report { ..report_by("ann", close(3)), standing }])
-  expect broken_from(before, "bea", db => move_west(edit db, "beans"))?.text()
+  expect broken_from(before, "bea", db => put_in_honolulu(edit db, "beans"))?.text()
     == "a trial with a history keeps its time zone"
 }
 
-test "a trial can't be moved in the change that files its first report" {
+test "a trial can't get a new zone in the change that files its first report" {
   var before = State {}
-  before.trials.put("peas", peas())
+  before.trials.put("peas", pea_trial())
   sow(edit before, ("peas", 101))
   broken = broken_from(before, "bea", db => {
     file(edit db, report_by("bea", close(3)))
-    move_west(edit db, "peas")
+    put_in_honolulu(edit db, "peas")
   })
 
   expect broken?.text() == "a trial with a history keeps its time zone"
@@ -258,7 +258,7 @@ test "a field's day changes at its own midnight, in summer time too" {
     ("America/Chicago", "2060-07-01T05:00:00Z", "2060-07-01"),
   )
 
-  trial = Trial { ..peas(), zone }
+  trial = Trial { ..pea_trial(), zone }
   moment = time.parse(midnight) else panic("that isn't a time")
   expect "{date_of(trial.today(moment))}" == date
   expect trial.today(moment - 1ms) == trial.today(moment) - 1
@@ -276,7 +276,7 @@ test "nobody piles up reports on a plot" {
 // ## Moves
 
 // Strikes a report out on plot `number`, and has plot `to` take what `deliver` makes of it.
-fn move(
+fn move_report(
   edit db: State,
   number: PlotNumber,
   index: Int,
@@ -291,7 +291,7 @@ fn move(
 }
 
 fn may_move(user_id: Str, number: PlotNumber, index: Int, to: PlotNumber) -> Bool {
-  is_allowed(user_id, db => move(edit db, number, index, to, report => some(copy report)))
+  is_allowed(user_id, db => move_report(edit db, number, index, to, report => some(copy report)))
 }
 
 test "only its scout moves a report, and not one that's ruled on or withdrawn" {
@@ -301,7 +301,7 @@ test "only its scout moves a report, and not one that's ruled on or withdrawn" {
 
   // Nor does it help to take the report over on the way.
   broken = rule_broken_by("bea", db => {
-    move(edit db, 101, 0, 102, report => some(Report { ..report, scout_id: "bea" }))
+    move_report(edit db, 101, 0, 102, report => some(Report { ..report, scout_id: "bea" }))
   })
 
   expect broken?.text() == "only its scout moves a report, and that ends no dispute"
@@ -321,14 +321,14 @@ test "a moved report reaches another plot as it was" {
     Report { ..moved, moved_from: none },
   )
 
-  expect rule_broken_by("ann", db => move(edit db, 101, 0, 102, _ => copy arrival))?.text()
+  expect rule_broken_by("ann", db => move_report(edit db, 101, 0, 102, _ => copy arrival))?.text()
     == "a moved report reaches another plot as it was"
   expect not may_move("ann", 101, 0, each(101, 201))
 }
 
 test "a move is final" {
   var before = sample_state()
-  move(edit before, 101, 0, 102, report => some(copy report))
+  move_report(edit before, 101, 0, 102, report => some(copy report))
   broken = broken_from(before, "bea", db => {
     _ = db.plots.update(("peas", 101), it => {
       forge(edit it, history => set_standing(edit history, 0, :upheld, "bea"))
@@ -372,7 +372,7 @@ test "a plot has one open flag at most, which only a breeder dismisses" {
 
 test "a closed trial takes no flag" {
   var before = state_after([])
-  before.trials.put("peas", Trial { ..peas(), is_closed: true })
+  before.trials.put("peas", Trial { ..pea_trial(), is_closed: true })
   expect not may_take(before, each("ann", "bea"), flagged)
 }
 
@@ -398,10 +398,10 @@ test "not even a breeder can rewrite or delete a step" {
 
 test "a flag fixes the time zone, and keeps its plot from being deleted" {
   var before = State {}
-  before.trials.put("peas", peas())
+  before.trials.put("peas", pea_trial())
   sow(edit before, ("peas", 102))
   add_step(edit before, 102, step_by("ann", flagged))
-  expect broken_from(before, "bea", db => move_west(edit db, "peas"))?.text()
+  expect broken_from(before, "bea", db => put_in_honolulu(edit db, "peas"))?.text()
     == "a trial with a history keeps its time zone"
 
   broken = broken_from(before, "bea", db => {
@@ -426,7 +426,7 @@ test "only a breeder writes off or restores a plot, each in its turn" {
 test "once scouting has started, no plot is lost from before its first day" {
   first_day = each(2, 10, 11)
   var before = state_after([])
-  before.trials.put("peas", Trial { ..peas(), first_day, is_closed: each(false, true) })
+  before.trials.put("peas", Trial { ..pea_trial(), first_day, is_closed: each(false, true) })
   expect may_take(before, "bea", written_off(1)) == (first_day == 11)
 }
 

@@ -28,7 +28,7 @@ fn at_six(scene: fn(Team)) {
 
 fn settings(team: Team) -> Details { team.bea.send(Server.trials.details(team.trial)) }
 
-fn move(team: Team, breeder: TestClient, zone: Text?) {
+fn change_zone(team: Team, breeder: TestClient, zone: Text?) {
   saved = settings(team)
   _ = breeder.send(Server.trials.update(team.trial, Edit.of(saved, Details { ..saved, zone })))
 }
@@ -37,10 +37,10 @@ fn dates(team: Team, number: PlotNumber) -> Text {
   team.plot(number).reports.map(report => Text("{date_of(report.visit.day)}")).join(" ")
 }
 
-test "a move west between two taps can't make a variety look earlier" {
+test "a change of zone between two taps can't make a variety look earlier" {
   at_six(team => {
     team.tap(team.ann, 102, :not_yet)
-    expect move(team, team.bea, "Pacific/Honolulu") fails e and e.message == too_late
+    expect change_zone(team, team.bea, "Pacific/Honolulu") fails e and e.message == too_late
     move_clock(30m)
     team.tap(team.ann, 101, :flowering)
 
@@ -50,16 +50,16 @@ test "a move west between two taps can't make a variety look earlier" {
   })
 }
 
-test "a trial can be moved until its own first report" {
+test "a trial's zone can be changed until its own first report" {
   at_six(team => {
     other = team.bea.send(Server.trials.add(peas()))
     team.bea.send(Server.plots.lay_out(other, "Avola", 1))
     team.ann.send(tap_call(other, 101, :close))
 
-    move(team, team.bea, "Pacific/Honolulu")
+    change_zone(team, team.bea, "Pacific/Honolulu")
     team.tap(team.ann, 101, :not_yet)
     expect dates(team, 101) == "2027-02-28"
-    expect move(team, team.bea, "UTC") fails e and e.message == too_late
+    expect change_zone(team, team.bea, "UTC") fails e and e.message == too_late
   })
 }
 
@@ -73,9 +73,9 @@ test "a report that no longer counts fixes the zone, for an admin and in a close
     }
 
     admin = signed_in("admin")
-    expect move(team, admin, "Europe/Berlin") fails e and e.message == too_late
+    expect change_zone(team, admin, "Europe/Berlin") fails e and e.message == too_late
     admin.send(Server.trials.set_closed(team.trial, true))
-    expect move(team, admin, "Europe/Berlin") fails e and e.message == too_late
+    expect change_zone(team, admin, "Europe/Berlin") fails e and e.message == too_late
   })
 }
 
@@ -97,7 +97,7 @@ test "so does a write-off, even once the plot is restored" {
 
 // Plot 102 has a history, but no reports.
 fn expect_kept(team: Team) {
-  expect move(team, team.bea, "Europe/Berlin") fails e
+  expect change_zone(team, team.bea, "Europe/Berlin") fails e
     and e.message == "The time zone can't be changed once a trial has flags or write-offs."
   expect team.bea.send(Server.plots.remove(team.trial, 102, Seen.of("Bingo"))) fails e
     and e.message == "Plot 102 has flags or write-offs, which are always kept."
@@ -115,7 +115,7 @@ fn expect_kept(team: Team) {
 test "the sample's zone is fixed from the start" {
   at_six(team => {
     loaded = Team { ..team, trial: team.bea.send(Server.sample.load("Europe/Berlin")) }
-    expect move(loaded, team.bea, "UTC") fails e and e.message == too_late
+    expect change_zone(loaded, team.bea, "UTC") fails e and e.message == too_late
   })
 }
 
@@ -130,18 +130,18 @@ test "a save that would change the zone is refused whole" {
   })
 }
 
-test "a move that races the first report is either refused, or dates that report" {
+test "a change of zone that races the first report is either refused, or dates that report" {
   at_six(team => {
     west = Edit.of(peas(), Details { ..peas(), zone: "Pacific/Honolulu" })
     simulate(only: [], () => {
-      (moving, report) = tasks.all(
+      (changing, report) = tasks.all(
         () => team.bea.post_call(Server.trials.update(team.trial, west)),
         () => team.ann.post_call(tap_call(team.trial, 101, :close)),
       )
 
-      expect report.status() == 200 and (moving.status() == 200 or moving.contains(too_late))
+      expect report.status() == 200 and (changing.status() == 200 or changing.contains(too_late))
       expect "{settings(team).zone else ""} {dates(team, 101)}"
-        == if moving.status() == 200 { "Pacific/Honolulu 2027-02-28" } else { "UTC 2027-03-01" }
+        == if changing.status() == 200 { "Pacific/Honolulu 2027-02-28" } else { "UTC 2027-03-01" }
     })
   })
 }
@@ -185,7 +185,7 @@ test "Settings shows a fixed zone, and still saves the rest" {
   })
 }
 
-test "a move that the first report overtakes is refused, and the rest can then be saved" {
+test "a change of zone that the first report overtakes is refused, and the rest can then be saved" {
   at_six(team => {
     tab = open_settings(team)
     pick_honolulu(tab)

@@ -64,7 +64,7 @@ test "a new limit changes the walk and which spans are too wide" with test_tabs 
   })
 }
 
-test "a breeder moves a trial to a time zone where scouting hasn't started" with test_tabs {
+test "a breeder gives a trial a time zone where scouting hasn't started" with test_tabs {
   with_team(team => {
     tab = team.bea.open_tab("/trials/{team.trial}/settings")
     tab.type("Scouting starts", "2027-03-01")

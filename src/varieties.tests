@@ -12,7 +12,7 @@ const plan = "Cosmo, Bingo, Avola\navola, Bingo, Cosmo"
 
 // Avola's spans end on the very day that Bingo's begin, and before Cosmo's do. One plot of Cosmo
 // hasn't flowered.
-fn scout_february(team: Team) {
+fn stagger_spans(team: Team) {
   team.catch_flowering(103, 17, 19)
   team.catch_flowering(201, 18, 20)
   team.catch_flowering(102, 20, 22)
@@ -29,7 +29,7 @@ fn styles(tab: BrowserTab, target: Str) -> List<Text> {
 
 test "a breeder sees which varieties are definitely earlier" {
   with_team(plan: plan, team => {
-    scout_february(team)
+    stagger_spans(team)
     tab = team.bea.open_tab("/trials/{team.trial}")
     tab.click("Varieties")
     expect tab.texts(css(".line b")) == ["Avola", "Bingo", "Cosmo"]
@@ -73,7 +73,7 @@ test "a variety isn't called earlier without its plot whose name has a second sp
 
 test "a plot in dispute is left out until the breeder chooses" {
   with_team(plan: plan, team => {
-    scout_february(team)
+    stagger_spans(team)
     team.report(team.bo, 202, :close, 26)
     tab = team.bea.open_tab("/trials/{team.trial}/varieties?variety=Bingo")
     expect findings(tab) == "Definitely earlier than Cosmo Can't be told apart from Avola"
@@ -90,7 +90,7 @@ test "a plot in dispute is left out until the breeder chooses" {
 
 test "a variety whose plots are all in dispute isn't compared" {
   with_team(plan: plan, team => {
-    scout_february(team)
+    stagger_spans(team)
     for number in [103, 201] { team.report(team.bo, number, :close, 26) }
     tab = team.bea.open_tab("/trials/{team.trial}/varieties?variety=Avola")
     expect findings(tab) == "Not compared with Bingo and Cosmo"

@@ -6,7 +6,7 @@ import ./team { Team, with_team }
 with scenarios, test_tabs
 
 // On March 1, with a limit of 3 days, that leaves 101 due, 201 overdue and 203 never visited.
-fn scout_february(team: Team) {
+fn leave_three_to_check(team: Team) {
   team.report(team.ann, 101, :not_yet, 26)
   team.report(team.ann, 101, :close, 20)
   team.report(team.ann, 102, :not_yet, 27)
@@ -17,7 +17,7 @@ fn scout_february(team: Team) {
 
 test "the walk has the plots that can't wait, in walking order, and says why" {
   with_team(team => {
-    scout_february(team)
+    leave_three_to_check(team)
     tab = team.ann.open_tab("/")
     tab.click("Peas")
     expect tab.is_visible("3 plots to check today") and stops(tab) == "101 203 201"
@@ -36,7 +36,7 @@ test "the walk has the plots that can't wait, in walking order, and says why" {
 
 test "the map and the trial's card show each plot's status, and which need a look" {
   with_team(team => {
-    scout_february(team)
+    leave_three_to_check(team)
     team.tap(team.ann, 101, :close)
     tab = team.ann.open_tab("/")
     counts: List<Text> = ["Not visited 1", "Not yet 1", "Close 3", "Pinned down 1"]
@@ -53,7 +53,7 @@ test "the map and the trial's card show each plot's status, and which need a loo
 
 test "two scouts share a walk, and each can undo only their own tap" {
   with_team(team => {
-    scout_february(team)
+    leave_three_to_check(team)
     (ann, bo) =
       (team.ann.open_tab("/trials/{team.trial}"), team.bo.open_tab("/trials/{team.trial}"))
     ann.click("Flowering in 101")
@@ -94,7 +94,8 @@ test "a tap that can't be sent isn't shown as done" {
   })
 }
 
-// Earlier releases let a trial with reports move west, which has the same effect as this clock.
+// Earlier releases let a trial with reports take a zone further west, with the same effect as this
+// clock.
 test "a plot whose report is dated tomorrow isn't walked again" {
   with_team(plan: "Avola, Bingo", team => {
     team.tap(team.ann, 101, :not_yet)
@@ -107,7 +108,7 @@ test "a plot whose report is dated tomorrow isn't walked again" {
 
 test "a page that's left open overnight has the next day's walk" {
   with_team(team => {
-    scout_february(team)
+    leave_three_to_check(team)
     tab = team.ann.open_tab("/trials/{team.trial}")
     tab.click("Not yet in 101")
     tab.hide()

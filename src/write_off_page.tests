@@ -8,7 +8,7 @@ import ./team { february, Team, with_laggards, with_team }
 
 with scenarios, test_tabs
 
-fn lost(team: Team) -> List<Int> {
+fn lost_plots(team: Team) -> List<Int> {
   List.filled_by(4, i => 101 + i).filter(it => team.plot(it).status == :lost)
 }
 
@@ -21,7 +21,8 @@ test "ticked plots are written off together, and a refusal names the one that st
     expect tab.value("Lost on") == "2027-03-01"
     tab.type("Reason", "Flood")
     tab.click(css("dialog .primary"))
-    expect tab.has_text(css("dialog"), "Plot 102 has a “Flowering” report") and lost(team) == []
+    expect tab.has_text(css("dialog"), "Plot 102 has a “Flowering” report")
+      and lost_plots(team) == []
 
     tab.click("Cancel")
     tick(tab, [102])
@@ -29,7 +30,7 @@ test "ticked plots are written off together, and a refusal names the one that st
     expect tab.texts(css(".picked b")) == ["Plot 103 · Avola", "Plot 104 · Cleo"]
     tab.type("Reason", "Flood")
     tab.click(css("dialog .primary"))
-    expect lost(team) == [103, 104] and tab.is_visible("You wrote off 2 plots.")
+    expect lost_plots(team) == [103, 104] and tab.is_visible("You wrote off 2 plots.")
     expect tab.is_disabled("Write off ticked plots") and tab.count(css("dialog")) == 0
     tab.click("Walk")
     expect tab.is_visible("No plot needs a look today")
@@ -110,13 +111,13 @@ test "a plot that changes after it's ticked stops the write-off, until it's read
     tab.type("Reason", "Flood")
     tab.click(css("dialog .primary"))
     expect tab.has_text(css("dialog"), "Plot 104 has changed since you looked.")
-      and lost(team) == []
+      and lost_plots(team) == []
     expect tab.texts(css(".picked li:has(.badge) small")) == ["No flowers as of Feb 28"]
 
     tab.click("I've read it")
     wait(1s)
     tab.click(css("dialog .primary"))
-    expect lost(team) == [103, 104]
+    expect lost_plots(team) == [103, 104]
   })
 }
 
@@ -150,7 +151,7 @@ test "a breeder's list has the open flags, which the navigation counts, and the 
     expect tab.is_visible("No plot is flagged.") and tab.count(css("nav .count")) == 0
     wait(1s)
     tab.click("Restore 104")
-    expect tab.is_visible("No plot has been written off.") and lost(team) == []
+    expect tab.is_visible("No plot has been written off.") and lost_plots(team) == []
 
     expect team.ann.open_tab("/trials/{team.trial}/flags").is_visible("That's only for breeders.")
   })
@@ -166,7 +167,7 @@ test "flagged plots are written off from the list, but not one whose flag was di
     tab.click("Write off ticked plots")
     tab.type("Reason", "Deer")
     tab.click(css("dialog .primary"))
-    expect lost(team) == [103] and tab.count(css("nav .count")) == 0
+    expect lost_plots(team) == [103] and tab.count(css("nav .count")) == 0
   })
 }
 

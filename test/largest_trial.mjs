@@ -130,7 +130,7 @@ async function checkLists(trial_id) {
 async function checkSettings(id) {
   const was = await call("trials/details", { id });
   const save = change => call("trials/update", { id, details: { was, now: { ...was, ...change } } });
-  await timed("a refused move", () =>
+  await timed("a refused change of zone", () =>
     assert.rejects(save({ zone: "Europe/Berlin" }), /got 400: .*The time zone can't be changed/));
   assert.equal((await timed("a new name", () => save({ name: "Largest" }))).name, "Largest");
 }
