@@ -1,6 +1,7 @@
 // A plot that was on the walk when it was checked stays there for the day.
 import test_tabs { BrowserTab, css }
 import server/scenarios { wait }
+import ./reports
 import ./screens { stops }
 import ./team { Team, with_team }
 
@@ -71,5 +72,18 @@ test "a second check keeps the plot on the walk when the first is undone" {
     tab.click("Undo 101")
     expect walk(tab) == "101 203 202 201: 2 of 4 checked"
     expect tab.is_visible("Not yet today, says bo") and not tab.is_visible("Undo 101")
+  })
+}
+
+test "withdrawing the earlier report that put a checked plot on the walk takes it off" {
+  with_team(plan: "Avola, Bingo", team => {
+    team.report(team.ann, 101, :not_yet, 27)
+    team.report(team.ann, 101, :close, 28)
+    tab = team.ann.open_tab("/trials/{team.trial}")
+    tab.click("Add close plots (1)")
+    tab.click("Not yet in 101")
+    expect walk(tab) == "101 102: 1 of 2 checked"
+    team.ann.send(Server.reports.withdraw(team.trial, 101, 1))
+    expect walk(tab) == "102: 0 of 1 checked"
   })
 }

@@ -1,6 +1,7 @@
 // A plot's own screen.
 import test_tabs { css }
 import server/scenarios { becomes_true, wait }
+import ./reports
 import ./team { february, with_team }
 
 with scenarios, test_tabs
@@ -87,6 +88,17 @@ test "a date in the future is explained, and a scout's own report can be withdra
     tab.click("Withdraw it")
     expect tab.is_visible("No flowers as of Feb 18") and tab.is_visible("Withdrawn")
     expect tab.count(css(".dot")) == 1
+  })
+}
+
+test "a scout reads a breeder's note, even once it's withdrawn, but isn't shown the variety" {
+  with_team(plan: "Avola, Bingo", team => {
+    team.bea.send(Server.reports.check_in(team.trial, 101, :close, february(28), "Avola has buds"))
+    team.bea.send(Server.reports.withdraw(team.trial, 101, 0))
+    tab = team.ann.open_tab("/trials/{team.trial}/plots/101")
+    expect tab.texts(css("main h2")) == ["Plot 101"]
+    expect tab.texts(css(".reports :is(s, small, .badge)"))
+      == ["Close on Feb 28", "bea: “Avola has buds”", "Withdrawn"]
   })
 }
 

@@ -121,6 +121,15 @@ test "a code with a month's name is downloaded as text, and shown as it was type
   })
 }
 
+test "the download marks a formula and an English month, but no other language's" with test_tabs {
+  with_team(plan: "Okt 24, =A1, sep.3", team => {
+    tab = team.bea.open_tab("/trials/{team.trial}/plots")
+    tab.click("Download")
+    expect csv.rows(tab.downloads()[0].text(), ',')[1..].map(row => row[1])
+      == ["Okt 24", "'=A1", "'sep.3"]
+  })
+}
+
 const months =
   "January February March April May June July August September October November December"
 

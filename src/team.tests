@@ -4,6 +4,7 @@ import time
 import server/scenarios { TestClient }
 import ../share/field { PlotNumber }
 import ../share/flowering { Stage }
+import ../share/trial_settings { Limit }
 import ./history { Version }
 import ./losses
 import ./main { play }
@@ -37,6 +38,11 @@ pub fn with_team(scene: fn(Team), plan: Str = "Avola, Bingo, Cosmo\nCosmo, Avola
 pub fn Team.start_scouting(self, starts_on: time.Date) {
   was = @bea.send(Server.trials.details(@trial))
   _ = @bea.send(Server.trials.update(@trial, Edit.of(was, Details { ..was, starts_on })))
+}
+
+pub fn Team.set_limit(self, limit: Limit) {
+  was = @bea.send(Server.trials.details(@trial))
+  _ = @bea.send(Server.trials.update(@trial, Edit.of(was, Details { ..was, limit })))
 }
 
 // Has `scout` report a visit on a day in February.

@@ -76,3 +76,15 @@ test "a space in place of a dash, or a missing accent, makes another variety" {
     expect tab.texts(css(".verdict")) == ["Earlier", "Later"]
   })
 }
+
+test "the table spells a variety as its first plot does, and Flags and a plot's page as it was typed" {
+  with_team(plan: "Avola, Bingo, AVOLA", team => {
+    team.flag(team.ann, 103)
+    tab = team.bea.open_tab("/trials/{team.trial}/plots")
+    expect tab.texts(css("tbody td:nth-child(3)")) == ["Avola", "Bingo", "Avola"]
+    tab.click(css("nav a", showing: "Flags"))
+    expect tab.texts(css(".open-flags tbody td:nth-child(3)")) == ["AVOLA"]
+    tab.click("103")
+    expect tab.texts(css("main h2")) == ["Plot 103 · AVOLA"]
+  })
+}

@@ -85,6 +85,26 @@ test "a walk isn't called done by the old break while the new one can't be fetch
   })
 }
 
+test "a break outlasts a lower limit, but no other is offered beyond the limit or a week" {
+  with_team(plan: "Avola, Bingo", team => {
+    for number in 101..=102 { team.report(team.ann, number, :not_yet, 28) }
+    tab = team.ann.open_tab("/trials/{team.trial}")
+    tab.type("Next walk", "in 3 days")
+    expect tab.is_visible("2 plots to check today")
+    expect team.ann.open_tab("/").is_visible("Nothing to check today")
+
+    team.set_limit(2)
+    expect becomes_true(5s, () => tab.is_visible("Monday, Mar 1 · limit 2 days"))
+    expect tab.value("Next walk") == "3" and tab.is_visible("2 plots to check today")
+    tab.type("Next walk", "tomorrow")
+    expect tab.is_visible("No plot needs a look today")
+    expect tab.texts(css(".options option")) == ["tomorrow", "in 2 days"]
+
+    team.set_limit(10)
+    expect becomes_true(5s, () => tab.texts(css(".options option")).last() == "in 7 days")
+  })
+}
+
 // A scene begins just after 09:00 in UTC, and the two fields' days end ten hours apart.
 table Field | name_shown: Str | first_hour: Int {
   peas      | "Peas"          | 9

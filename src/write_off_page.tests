@@ -121,6 +121,34 @@ test "a plot that changes after it's ticked stops the write-off, until it's read
   })
 }
 
+test "a new search clears every tick, even on a plot that it still lists" {
+  with_team(plan: "Avola, Bingo, Cleo", team => {
+    tab = team.bea.open_tab("/trials/{team.trial}/plots")
+    tick(tab, [101, 102])
+    tab.type(css("input[type=search]"), "Bingo")
+    wait(1s)
+    expect tab.texts(css("tbody .row-link")) == ["102"] and not tab.is_checked("Select 102")
+    expect tab.is_disabled("Write off ticked plots")
+
+    tab.type(css("input[type=search]"), "")
+    wait(1s)
+    expect not tab.is_checked("Select 101") and not tab.is_checked("Select 102")
+  })
+}
+
+test "a ticked plot that a report takes out of the filter isn't written off" {
+  with_team(plan: "Avola, Bingo, Cleo", team => {
+    for number in 101..=102 { team.report(team.ann, number, :not_yet, 26) }
+    tab = team.bea.open_tab("/trials/{team.trial}/plots?filter=status:not_yet")
+    tick(tab, [101, 102])
+    team.tap(team.ann, 101, :close)
+    wait(3s)
+    tab.click("Write off ticked plots")
+    expect tab.texts(css("dialog h2")) == ["Write off 1 plot"]
+    expect tab.texts(css(".picked b")) == ["Plot 102 · Bingo"]
+  })
+}
+
 test "a scout can't tick plots" {
   with_laggards(team => {
     tab = team.ann.open_tab("/trials/{team.trial}/plots")
