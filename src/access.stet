@@ -5,7 +5,8 @@ import server/backend { User }
 import server/private_rows
 import ../share/field { VarietyName }
 import ../share/flowering { span_of }
-import ./history { Action, History, Reason, Report }
+import ../share/reporting { Report }
+import ./history { Action, History, Reason }
 import ./roles
 import ./state { PlotKey, State, Trial }
 

@@ -7,6 +7,7 @@ import ../share/comparing { Evidence, evidence_of }
 import ../share/days { Day }
 import ../share/field { PlotNumber }
 import ../share/flowering { span_of, Status, status_of, Visit }
+import ../share/reporting { counted_visits, Report, Standing }
 import ../share/trial_settings { Limit }
 import ../share/walking {
   a_check_in_keeps_its_place, firmness, is_checked, Need, need_of, Schedule,
@@ -18,36 +19,6 @@ pub const max_reports_each = 500
 
 const changed =
   "This plot's reports have changed since you looked. Read them again before you choose."
-
-pub type Note = Text where it.char_count() <= 300, "Keep the note to 300 characters."
-
-// A report is `withdrawn` or `moved` by its scout, and `upheld` or `set_aside` by a breeder.
-pub type Standing = filed | withdrawn | upheld | set_aside | moved(to: PlotNumber)
-
-pub data Report {
-  visit: Visit,
-  scout_id: Text,
-  note: Note,
-  filed_at: Moment,
-  standing: Standing = :filed,
-  breeder_id: Text? = none,  // who last ruled on it
-  moved_from: PlotNumber? = none,
-}
-
-pub fn Report.counts(self) -> Bool {
-  claim result == (@standing is not :withdrawn | :set_aside | :moved(_))
-
-  @standing is :filed | :upheld
-}
-
-// What the right plot gets when this report is moved there.
-pub fn Report.moved_off(self, number: PlotNumber, now: Moment) -> Report {
-  // The rules and the code both call this, so their proofs wouldn't notice a mistake in it.
-  claim result.visit == @visit and result.scout_id == @scout_id and result.note == @note
-  claim result.standing == :filed and result.moved_from == number
-
-  Report { visit: @visit, scout_id: @scout_id, note: @note, filed_at: now, moved_from: number }
-}
 
 pub type Reason = Text
   where not it.is_blank() and it.char_count() <= 300, "Give a reason of up to 300 characters."
@@ -101,11 +72,7 @@ pub fn History.visits(self) -> List<Visit> {
     any report in @reports { report.counts() and report.visit == visit }
   }
 
-  visits_in(@reports)
-}
-
-fn visits_in(reports: [Report]) -> List<Visit> {
-  reports.filter(report => report.counts()).map(report => report.visit)
+  counted_visits(@reports)
 }
 
 pub fn History.status(self, limit: Limit) -> Status {
@@ -142,7 +109,7 @@ pub fn History.need(self, schedule: Schedule) -> Need? {
 
 // Goes by just the first `count` reports that were entered.
 fn History.need_after(self, count: Int, schedule: Schedule) -> Need? {
-  need_of(visits_in(@reports[..count]), schedule)
+  need_of(counted_visits(@reports[..count]), schedule)
 }
 
 // How many reports the plot had when it became checked, or all of them if it isn't checked.

@@ -4,9 +4,9 @@
 import ../share/comparing { Verdict }
 import ../share/field { PlotNumber }
 import ../share/flowering { Stage, Status }
+import ../share/reporting { Standing }
 import ../share/trial_settings { Limit }
 import ../share/walking { Need }
-import ./history { Standing }
 
 // No visit is anywhere near these, so a span that reaches one is open on that side.
 const long_ago = -40

@@ -1,6 +1,7 @@
 // How one change may alter a plot's reports. `State.rules` holds every change to these.
 import ../share/flowering { span_of }
-import ./history { History, Report }
+import ../share/reporting { Report }
+import ./history { History }
 
 // Each report is where it was, and nothing but its standing has changed.
 pub fn keeps_reports(was: History, new: History) -> Bool {

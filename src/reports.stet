@@ -5,14 +5,15 @@ import server/backend { Now, Tx, User }
 import ../share/days { date_of, Day }
 import ../share/field { PlotNumber, VarietyName }
 import ../share/flowering { Loss, loss_of, Span, span_of, Stage, Status, Visit }
+import ../share/reporting { Report }
 import ./access
 import ./account
-import ./history { History, max_reports_each, Report, Version }
+import ./history { History, max_reports_each, Version }
 import ./losses { ShownStep }
 import ./state { PlotKey, State, Trial }
 
-pub type Note = history.Note
-pub type Standing = history.Standing
+pub type Note = reporting.Note
+pub type Standing = reporting.Standing
 
 pub data ShownReport {
   key index: Int,

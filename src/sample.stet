@@ -6,9 +6,10 @@ import server/private_rows { Private }
 import ../share/days { Day }
 import ../share/field { VarietyName }
 import ../share/flowering { Stage, Visit }
+import ../share/reporting { Note, Report }
 import ../share/walking { needs_look, Schedule }
 import ./access
-import ./history { History, Note, Report }
+import ./history { History }
 import ./state { is_made_up, MadeUpScout, PlotKey, State, Trial }
 
 const days_so_far = 17

@@ -8,10 +8,11 @@ import ../share/comparing { is_held_back, Verdict, verdict_on }
 import ../share/days { date_of, Day }
 import ../share/field { VarietyName }
 import ../share/flowering { Span, Stage, Status }
+import ../share/reporting { Standing }
 import ../share/trial_settings { Limit }
 import ../share/walking { Need }
 import ./disputes
-import ./history { Standing, Version }
+import ./history { Version }
 import ./losses { ShownStep }
 import ./people { invited }
 import ./plain_trial { Person, plain_name, PlainPlot, PlainReport, PlainTrial, PlainZone }

@@ -7,8 +7,9 @@ import server/saved_state
 import server/store
 import ../share/days { Day }
 import ../share/field { PlotNumber, VarietyName }
+import ../share/reporting { Report }
 import ../share/trial_settings { Limit, TrialName }
-import ./history { History, max_reports_each, Report, Stamp }
+import ./history { History, max_reports_each, Stamp }
 import ./report_rules {
   all_changed_reports, all_new_reports, counts_revisions, has_new_report, is_own_move,
   is_own_ruling, is_own_withdrawal, keeps_reports, only_strikes_out_own,

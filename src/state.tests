@@ -4,7 +4,8 @@ import error
 import time
 import ../share/days { date_of }
 import ../share/flowering { close, in_flower, not_yet }
-import ./history { Action, Forgery, report_by, seen_now, Standing, Step }
+import ../share/reporting { Standing }
+import ./history { Action, Forgery, report_by, seen_now, Step }
 
 // It's day 10, in a trial that started on day 2.
 const day_ten = Moment.epoch() + 250h
