@@ -1,6 +1,8 @@
-// Which plots belong on today's walk.
+// Which plots belong on today's walk. `need_of` says why a plot's visits put it there, and
+// `kept_need` keeps it there once it's checked.
 import ./days { Day }
 import ./flowering { last_without_flowers, span_of, Visit }
+import ./reporting { counted_visits, Report }
 import ./trial_settings { Limit }
 
 // Why a plot is on the walk. One that's only `close` could wait, but a look may narrow its span.
@@ -20,7 +22,7 @@ pub table firmness(need: Need?) -> Int {
 
 pub data Schedule { today: Day, limit: Limit, days_to_next_walk: Limit = 1 }
 
-// This goes by the visits before today, so a plot keeps its place on the walk when it's checked.
+// This goes by the visits before today, so today's check-ins don't change it.
 pub fn need_of(visits: [Visit], schedule: Schedule) -> Need? {
   claim (result == :first_look) == (every visit in visits { visit.day >= schedule.today })
   claim if was_caught_before(visits, schedule.today) { result is none }
@@ -114,7 +116,78 @@ pub fn needs_look(visits: [Visit], schedule: Schedule) -> Bool {
   need != :close and not is_checked(visits, schedule.today)
 }
 
+// ## A checked plot keeps its place
+// The list mustn't shift under a scout's thumb. But an earlier visit can be entered or moved in
+// after a plot is checked, and `need_of` would then go by that. So a checked plot keeps the firmest
+// need that it has had since its *opening check*, the report that made it checked.
+//
+// That report may have been undone since, and left the plot checked by another. The reports alone
+// don't show that, so a plot saves its opening check's index when it's filed.
+
+// Whether a new report for `day` is an opening check. It isn't if one for that day still counts,
+// since the plot is checked already. Nor is it if there's one for a later day, since it's then an
+// earlier visit that's entered late.
+pub fn opens_check(reports: [Report], day: Day) -> Bool {
+  reports.all(it => it.visit.day < day or (it.visit.day == day and not it.counts()))
+}
+
+// Why a plot is on the walk. Its reports are in the order that they were filed.
+pub fn kept_need(reports: [Report], opening_check_index: Int?, schedule: Schedule) -> Need? {
+  spec visits = counted_visits(reports)
+  spec fewest = count_before_check(reports, opening_check_index, schedule.today)
+  claim is_checked(visits, schedule.today) or result == need_of(visits, schedule)
+  claim any count in fewest..=reports.size { result == need_by_first(reports, count, schedule) }
+  claim every count in fewest..=reports.size {
+    firmness(need_by_first(reports, count, schedule)) <= firmness(result)
+  }
+
+  var need = need_by_first(reports, reports.size, schedule)
+  before_check = count_before_check(reports, opening_check_index, schedule.today)
+  for count in reverse before_check..reports.size {
+    invariant any later in count..=reports.size { need == need_by_first(reports, later, schedule) }
+    invariant every later in count..=reports.size {
+      firmness(need_by_first(reports, later, schedule)) <= firmness(need)
+    }
+
+    earlier = need_by_first(reports, count, schedule)
+    if firmness(earlier) > firmness(need) { need = earlier }
+  }
+
+  need
+}
+
+// Goes by just the first `count` reports.
+pub fn need_by_first(reports: [Report], count: Int, schedule: Schedule) -> Need? {
+  need_of(counted_visits(reports[..count]), schedule)
+}
+
+// How many reports the plot had when it became checked, or all of them if it isn't checked.
+pub fn count_before_check(reports: [Report], opening_check_index: Int?, today: Day) -> Int {
+  claim 0 <= result <= reports.size
+  claim if is_checked(counted_visits(reports), today) {
+    result < reports.size
+      and is_check(reports, opening_check_index, result, today)
+      and every i in 0..result { not is_check(reports, opening_check_index, i, today) }
+  } else {
+    result == reports.size
+  }
+
+  if is_checked(counted_visits(reports), today) {
+    for index in 0..reports.size {
+      if is_check(reports, opening_check_index, index, today) { return index }
+    }
+  }
+
+  reports.size
+}
+
+// The opening check is one of today's checks even once it's undone.
+fn is_check(reports: [Report], opening_check_index: Int?, index: Int, today: Day) -> Bool {
+  reports[index].visit.day >= today and (reports[index].counts() or opening_check_index == index)
+}
+
 // ## What must never happen
+// src/history/walk_proofs.stet proves that a saved plot keeps its place once it's checked.
 
 // A tap doesn't move a plot on or off the walk, and nobody is then sent there a second time.
 pub proof fn a_check_in_keeps_its_place(

@@ -1,5 +1,7 @@
 // A plot's reports and the steps towards losing it, and all that can happen to them. Each is known
 // by its place in its list, which only ever grows.
+part history/walk_proofs
+
 import calls { Seen }
 import server/private_rows { Private }
 import server/store
@@ -10,7 +12,7 @@ import ../share/flowering { span_of, Status, status_of, Visit }
 import ../share/reporting { counted_visits, Report, Standing }
 import ../share/trial_settings { Limit }
 import ../share/walking {
-  a_check_in_keeps_its_place, firmness, is_checked, Need, need_of, Schedule,
+  count_before_check, firmness, kept_need, Need, need_by_first, opens_check, Schedule,
 }
 
 // For one person on one plot. A plot's cost grows with the square of its reports, and a limit for
@@ -45,16 +47,16 @@ pub type History {
   pub readonly revision: Int = 0,
   pub readonly steps: List<Step> = [],
 
-  // The place of the last report that made the plot checked on its latest day. It may since have
-  // been undone, and left the plot checked by another. The reports alone don't show that.
-  checked_by: Int? = none,
+  // Where the last report for which `opens_check` held is in `reports`. share/walking.stet says why
+  // the walk needs it.
+  opening_check_index: Int? = none,
 }
   // These two are the only ways to rule on a report, and each checks what the breeder saw.
   claim every method except [uphold, set_aside] { @has_no_ruling_since(old self) }
   // The same goes for these three, and the steps that only a breeder takes.
   claim every method except [dismiss_flag, write_off, restore] { @has_only_flags_since(old self) }
 
-pub History is store.Row
+pub History is store.Row { opening_check_index as "checked_by" }
 
 pub fn History.new() -> History { History {} }
 
@@ -83,57 +85,12 @@ pub fn History.status(self, limit: Limit) -> Status {
   if @is_lost() { :lost } else { status_of(@visits(), limit) }
 }
 
-// Why the plot is on the walk, unless it's lost or the trial has none. It keeps the firmest need
-// that it has had since it was checked, so the list doesn't move under a scout's thumb.
+// Why the plot is on the walk, unless it's lost or the trial has none.
 pub fn History.need(self, schedule: Schedule) -> Need? {
-  spec since = @checked_since(schedule.today)
-  claim is_checked(@visits(), schedule.today) or result == need_of(@visits(), schedule)
-  claim any count in since..=@reports.size { result == @need_after(count, schedule) }
-  claim every count in since..=@reports.size {
-    firmness(@need_after(count, schedule)) <= firmness(result)
-  }
+  // The board and its claim both call this, so their proofs wouldn't notice a mistake in it.
+  claim result == kept_need(@reports, @opening_check_index, schedule)
 
-  var need = @need_after(@reports.size, schedule)
-  for count in reverse @checked_since(schedule.today)..@reports.size {
-    invariant any later in count..=@reports.size { need == @need_after(later, schedule) }
-    invariant every later in count..=@reports.size {
-      firmness(@need_after(later, schedule)) <= firmness(need)
-    }
-
-    earlier = @need_after(count, schedule)
-    if firmness(earlier) > firmness(need) { need = earlier }
-  }
-
-  need
-}
-
-// Goes by just the first `count` reports that were entered.
-fn History.need_after(self, count: Int, schedule: Schedule) -> Need? {
-  need_of(counted_visits(@reports[..count]), schedule)
-}
-
-// How many reports the plot had when it became checked, or all of them if it isn't checked.
-fn History.checked_since(self, today: Day) -> Int {
-  claim 0 <= result <= @reports.size
-  claim if is_checked(@visits(), today) {
-    result < @reports.size
-      and @is_check(result, today)
-      and every i in 0..result { not @is_check(i, today) }
-  } else {
-    result == @reports.size
-  }
-
-  if is_checked(@visits(), today) {
-    for index in 0..@reports.size {
-      if @is_check(index, today) { return index }
-    }
-  }
-
-  @reports.size
-}
-
-fn History.is_check(self, index: Int, today: Day) -> Bool {
-  @reports[index].visit.day >= today and (@reports[index].counts() or @checked_by == index)
+  kept_need(@reports, @opening_check_index, schedule)
 }
 
 pub fn History.evidence(self) -> Evidence { evidence_of(@visits(), @lost_on()) }
@@ -187,11 +144,7 @@ pub fn History.file(edit self, take report: Report) {
   proved require report.standing == :filed
   claim @reports == old @reports + [report] and @revision > old @revision and @steps == old @steps
 
-  day = report.visit.day
-  if @reports.all(it => it.visit.day < day or (it.visit.day == day and not it.counts())) {
-    @checked_by = @reports.size
-  }
-
+  if opens_check(@reports, report.visit.day) { @opening_check_index = @reports.size }
   @reports.push(report)
   @revision += 1
 }
@@ -452,39 +405,4 @@ spec fn is_ruled(new: Report, was: Report, standing: Standing, breeder_id: Str) 
   new.standing == standing
     and new.breeder_id == breeder_id
     and was == Report { ..new, standing: was.standing, breeder_id: was.breeder_id }
-}
-
-// ## What must never happen
-
-// No visit that's entered or moved in takes a checked plot off the walk, whatever the scout's
-// break, and with or without the close plots. The server takes no report for a later day.
-pub proof fn a_checked_plot_stays(was: History, report: Report, schedule: Schedule) {
-  require report.standing == :filed and report.visit.day <= schedule.today
-  require is_checked(was.visits(), schedule.today)
-  claim if was.need(schedule) is some(need) {
-    with_report(was, report).need(schedule) is some(kept) and (kept != :close or need == :close)
-  }
-}
-
-// Checking a plot moves it neither on nor off the walk, whatever was checked and undone before.
-pub proof fn a_check_moves_no_plot(was: History, report: Report, schedule: Schedule) {
-  require report.standing == :filed and report.visit.day == schedule.today
-  require every other in was.reports { other.visit.day <= schedule.today }
-  claim firmness(with_report(was, report).need(schedule)) == firmness(was.need(schedule))
-
-  spec new = with_report(was, report)
-  prove new.checked_since(schedule.today) == was.checked_since(schedule.today)
-  prove every count in 0..=was.reports.size {
-    new.need_after(count, schedule) == was.need_after(count, schedule)
-  }
-
-  proof a_check_in_keeps_its_place(was.visits(), new.visits(), report.visit, schedule)
-  prove new.need_after(new.reports.size, schedule) == was.need_after(was.reports.size, schedule)
-}
-
-fn with_report(take plot: History, report: Report) -> History {
-  require report.standing == :filed
-
-  plot.file(report)
-  plot
 }

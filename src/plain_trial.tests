@@ -36,8 +36,8 @@ fn possible_days(reports: [PlainReport]) -> List<Int> {
 
 fn clash(one: PlainReport, other: PlainReport) -> Bool { possible_days([one, other]).is_empty() }
 
-// `log` has a line for each flag, dismissal, write-off and restoring. `checked_by` is the place of
-// the last report that turned the plot from unchecked to checked.
+// `log` has a line for each flag, dismissal, write-off and restoring. `opening_check_index` is the
+// place of the last report that turned the plot from unchecked to checked.
 pub data PlainPlot {
   number: PlotNumber,
   variety: Text,
@@ -45,7 +45,7 @@ pub data PlainPlot {
   is_flagged: Bool = false,
   lost_on: Int? = none,
   log: List<Text> = [],
-  checked_by: Int? = none,
+  opening_check_index: Int? = none,
 }
 
 pub fn PlainPlot.is_lost(self) -> Bool { @lost_on is not none }
@@ -158,7 +158,7 @@ pub fn PlainTrial.may_move(self, person: Person, plot: PlainPlot, index: Int) ->
 
 pub fn PlainTrial.file(edit self, at: Int, report: PlainReport) {
   if report.day == @today and not @is_checked(@plots[at]) {
-    @plots[at].checked_by = @plots[at].reports.size
+    @plots[at].opening_check_index = @plots[at].reports.size
   }
 
   @plots[at].reports.push(report)
@@ -181,7 +181,7 @@ pub fn PlainTrial.need(self, plot: PlainPlot, days_to_next_walk: Int) -> Need? {
     fresh = @need_by_last_visit(so_far, days_to_next_walk)
     is_kept = stays and (fresh is none or (fresh == :close and need is not none))
     if not is_kept { need = fresh }
-    if report.day == @today and (report.counts() or plot.checked_by == index) {
+    if report.day == @today and (report.counts() or plot.opening_check_index == index) {
       stays = @is_checked(plot)
     }
   }
