@@ -62,11 +62,6 @@ pub fn History.new() -> History { History {} }
 
 pub fn History.is_empty(self) -> Bool { @reports.is_empty() and @steps.is_empty() }
 
-// What a refusal says that these have, if they aren't all empty.
-pub fn name_for(histories: [History]) -> Str {
-  if histories.any(it => not it.reports.is_empty()) { "reports" } else { "flags or write-offs" }
-}
-
 // The visits that spans, walks and comparisons go by.
 pub fn History.visits(self) -> List<Visit> {
   claim every report in @reports { not report.counts() or result.has(report.visit) }
@@ -149,23 +144,15 @@ pub fn History.file(edit self, take report: Report) {
   @revision += 1
 }
 
-// `access.withdrawal_refusal` says who may do this, and when.
-pub fn History.withdraw(edit self, index: Int) {
+// Withdraws a report, or marks it as moved. access.stet says who may do each, and whoever moves one
+// also files it on the other plot.
+pub fn History.strike_out(edit self, index: Int, standing: Standing) {
+  proved require standing is :withdrawn | :moved(_)
   claim succeeds == (0 <= index < (old @reports).size)
-  claim if fails { self == old self } else { @strikes_out(old self, index, :withdrawn) }
+  claim if fails { self == old self } else { @strikes_out(old self, index, standing) }
 
   report = @report(index)
-  @reports[index] = Report { ..report, standing: :withdrawn }
-  @revision += 1
-}
-
-// `access.move_refusal` says who may do this, and the caller files the report on the other plot.
-pub fn History.move_out(edit self, index: Int, to: PlotNumber) {
-  claim succeeds == (0 <= index < (old @reports).size)
-  claim if fails { self == old self } else { @strikes_out(old self, index, :moved(to)) }
-
-  report = @report(index)
-  @reports[index] = Report { ..report, standing: :moved(to) }
+  @reports[index] = Report { ..report, standing }
   @revision += 1
 }
 

@@ -45,7 +45,7 @@ test "a plot stays in dispute until every contradiction has been settled" {
 
 test "a withdrawn report stays withdrawn" {
   var history = history_of([in_flower(3), not_yet(4)])
-  history.withdraw(0)
+  history.strike_out(0, :withdrawn)
   history.uphold(1, "bea", seen_now(history))
   expect history.uphold(0, "bea", seen_now(history)) fails e
     and e.message == "Its scout has withdrawn that report."

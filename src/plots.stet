@@ -105,9 +105,14 @@ export mutation remove(
   variety.check_unchanged(access.variety_to_manage(db, user, key))
   plot = access.plot(db, user, key)
   if not plot.is_empty() {
-    fail calls.invalid("Plot {number} has {history.name_for([plot])}, which are always kept.")
+    fail calls.invalid("Plot {number} has {name_of_contents([plot])}, which are always kept.")
   }
 
   db.plots.remove(key)
   db.varieties.remove(key)
+}
+
+// What a refusal says that these plots have, if their histories aren't all empty.
+pub fn name_of_contents(histories: [History]) -> Str {
+  if histories.any(it => not it.reports.is_empty()) { "reports" } else { "flags or write-offs" }
 }

@@ -229,7 +229,7 @@ export mutation withdraw(
     fail calls.forbidden(reason)
   }
 
-  plot.withdraw(index)
+  plot.strike_out(index, :withdrawn)
   db.plots.put((trial_id, number), plot)
 }
 
@@ -286,7 +286,7 @@ export mutation move(
 
   var right = access.plot(db, user, (trial_id, to))
   check_takes_report(user, trial, to, right, moved.visit.day, trial.today(now))
-  first.move_out(index, to)
+  first.strike_out(index, :moved(to))
   right.file(moved)
   db.plots.put((trial_id, number), first)
   db.plots.put((trial_id, to), right)

@@ -164,25 +164,25 @@ test "a made-up scout's report follows every rule but the one about its name" {
 }
 
 test "only a breeder chooses between reports" {
-  expect may_change("ann", 101, history => history.withdraw(0))
-  expect not may_change("bo", 101, history => history.withdraw(0))
-  expect not may_change("ann", 101, history => history.withdraw(1))
-  expect not may_change("ann", 102, history => history.withdraw(0))
+  expect may_change("ann", 101, history => history.strike_out(0, :withdrawn))
+  expect not may_change("bo", 101, history => history.strike_out(0, :withdrawn))
+  expect not may_change("ann", 101, history => history.strike_out(1, :withdrawn))
+  expect not may_change("ann", 102, history => history.strike_out(0, :withdrawn))
   expect not may_change("ann", 101, history => history.uphold(each(0, 1), "ann", seen_now(history)))
   expect may_change("bea", 101, history => history.uphold(1, "bea", seen_now(history)))
 }
 
 test "not even a breeder can withdraw another's report, or their own from a dispute" {
-  expect may_change("bea", 104, history => history.withdraw(0))
-  expect not may_change("bea", 101, history => history.withdraw(0))
-  expect not may_change("bea", 104, history => history.withdraw(1))
+  expect may_change("bea", 104, history => history.strike_out(0, :withdrawn))
+  expect not may_change("bea", 101, history => history.strike_out(0, :withdrawn))
+  expect not may_change("bea", 104, history => history.strike_out(1, :withdrawn))
   expect not may_forge("bea", 104, history => set_standing(edit history, 0, :withdrawn, "bea"))
 }
 
 test "nobody withdraws a report from a closed trial" {
   broken = rule_broken_by("bea", db => {
     db.trials.put("peas", Trial { ..pea_trial(), is_closed: true })
-    _ = db.plots.update(("peas", 104), history => history.withdraw(0))
+    _ = db.plots.update(("peas", 104), history => history.strike_out(0, :withdrawn))
   })
 
   expect broken?.text()
@@ -285,7 +285,7 @@ fn move_report(
   deliver: fn(Report) -> Report?,
 ) {
   report = db.plots.get(("peas", number))?.reports.get(index) else panic("no such report")
-  _ = db.plots.update(("peas", number), history => history.move_out(index, to))
+  _ = db.plots.update(("peas", number), history => history.strike_out(index, :moved(to)))
   if deliver(report.moved_off(number, day_ten)) is some(arrival) {
     _ = db.plots.update(("peas", to), history => history.file(arrival))
   }

@@ -8,7 +8,7 @@ import ../share/flowering { Status }
 import ../share/trial_settings { Limit, TrialName, zone_is_fixed }
 import ../share/walking { needs_look, Schedule }
 import ./access
-import ./history
+import ./plots
 import ./state { PlotKey, State, Trial }
 
 // What a trial's form holds. `zone` is none until one has been picked.
@@ -117,7 +117,7 @@ export mutation update(user: User, edit db: State, id: Text, details: Edit<Detai
   saved = access.trial_to_manage(db, user, id)
   wanted = details.over(details_of(saved))
   if wanted.zone != saved.zone and db.has_history(id) {
-    kept = history.name_for(access.plots(db, user, id).map(((_, plot)) => plot))
+    kept = plots.name_of_contents(access.plots(db, user, id).map(((_, plot)) => plot))
     fail calls.invalid("The time zone can't be changed once a trial has {kept}.")
       .with_code(zone_is_fixed)
   }
@@ -145,7 +145,7 @@ export mutation delete(user: User, edit db: State, id: Text, plot_count: Seen<In
 
     plot = access.plot(db, user, key)
     if not plot.is_empty() {
-      kept = history.name_for([plot])
+      kept = plots.name_of_contents([plot])
       fail calls.invalid("This trial has {kept}, which are always kept. You can close it instead.")
     }
 
