@@ -1,7 +1,6 @@
-part of history
-
 // What must never happen on the walk when a report is filed. The rules that these rest on are in
 // share/walking.stet.
+part of history
 
 // No visit that's entered or moved in takes a checked plot off the walk, whatever the scout's
 // break, and with or without the close plots. The server takes no report for a later day.
