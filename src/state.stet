@@ -1,21 +1,19 @@
-// What the server saves, and the rules that every change has to follow. access.stet says who may
-// see and do what.
+// What the server saves, and the rules that every change has to follow. Those on people and trials
+// are here, and each part has those on one other subject. access.stet says who may see and do what.
+part state/report_rules, state/strike_out_rules, state/ruling_rules, state/step_rules
+
 import tzdata
 import server/members
 import server/private_rows { Private }
-import server/saved_state
+import server/saved_state { Tx }
 import server/store
 import ../share/days { Day }
 import ../share/field { PlotNumber, VarietyName }
+import ../share/flowering { span_of }
 import ../share/reporting { Report }
 import ../share/trial_settings { Limit, TrialName }
-import ./history { History, max_reports_each, Stamp }
-import ./report_rules {
-  all_changed_reports, all_new_reports, counts_revisions, has_new_report, is_own_move,
-  is_own_ruling, is_own_withdrawal, keeps_reports, only_strikes_out_own,
-}
+import ./history { Action, History, max_reports_each, Stamp, Step }
 import ./roles { Role }
-import ./step_rules { all_new_steps, keeps_steps, may_follow, spares_reports }
 
 pub type UserName = Text
   where not it.is_blank() and it.char_count() <= 100, "Enter a name of up to 100 characters."
@@ -93,155 +91,28 @@ pub State is saved_state.Stored {
   keeps_jobs = true
   staff_role = Role.breeder.rank()
 
-  // These are checked after every change. Each `proved require` is proved for every mutation too.
-  fn rules(before: State, after: State, edit tx: saved_state.Tx) {
-    State { names, trials, plots, varieties } = after
+  // These are checked after every change, and each `proved require` is proved for every mutation.
+  // The parts' lines only reach those proofs because this function has such lines of its own.
+  fn rules(before: State, after: State, edit tx: Tx) {
+    // A new table has to be listed here.
+    State { names, trials: _, plots: _, varieties: _ } = after
     is_breeder = roles.is_breeder(tx.role)
 
     only_own_name = names.all_changes(before.names, (member_id, _, _) => member_id == tx.user_id)
     tx.guard_rule("only a breeder can set someone else's name", only_own_name or is_breeder)
 
-    is_same_setup = trials.all_changes(before.trials, (_, _, _) => false)
-      and varieties.all_changes(before.varieties, (_, _, _) => false)
-      and plots.all_changes(before.plots, (_, was, new) => was is not none and new is not none)
-    kept_setup = tx.keeps_rule("only a breeder sets up a trial", is_breeder or is_same_setup)
-    proved require kept_setup
+    var kept =
+      tx.keeps_rule("only a breeder sets up a trial", is_breeder or is_same_setup(before, after))
+    proved require kept
 
-    are_kept = plots.all_changes(before.plots, (_, was, new) => {
-      plot = was else return true
-      if new is some(changed) { keeps_reports(plot, changed) } else { plot.reports.is_empty() }
-    })
+    kept =
+      tx.keeps_rule("a trial with a history keeps its time zone", are_zones_kept(before, after))
+    proved require kept
 
-    kept_reports = tx.keeps_rule("no report is rewritten or deleted", are_kept)
-    proved require kept_reports
-
-    are_honest = plots.all_changes(before.plots, (key, was, new) => {
-      all_new_reports(was, new, report => {
-        is_sample = not before.trials.has(key.0) and is_made_up(report)
-        (report.scout_id == tx.user_id or is_sample)
-          and trials.get(key.0) is some(trial)
-          and may_be_filed(report, trial, tx.now)
-      })
-    })
-
-    kept_honest =
-      tx.keeps_rule("a report is its scout's own, from a day of an open trial", are_honest)
-    proved require kept_honest
-
-    are_unjudged = plots.all_changes(before.plots, (_, was, new) => {
-      only_strikes_out_own(was else return true, new else return true, tx.user_id)
-    })
-
-    kept_choices =
-      tx.keeps_rule("only a breeder chooses between reports", is_breeder or are_unjudged)
-    proved require kept_choices
-
-    // The rest bind breeders too.
-    are_own_withdrawals = all_standing_changes(before, after, (key, plot, was, new) => {
-      new.standing != :withdrawn
-        or (is_own_withdrawal(plot, was, new, tx.user_id) and trials.get(key.0)?.is_closed == false)
-    })
-
-    kept_withdrawals = tx.keeps_rule(
-      "only its scout withdraws a report, while it's undisputed and the trial is open",
-      are_own_withdrawals,
-    )
-    proved require kept_withdrawals
-
-    are_own_moves = all_standing_changes(before, after, (key, plot, was, new) => {
-      new.standing is not :moved(_)
-        or (plots.get(key) is some(left) and is_own_move(plot, left, was, new, tx.user_id))
-    })
-
-    kept_moves =
-      tx.keeps_rule("only its scout moves a report, and that ends no dispute", are_own_moves)
-    proved require kept_moves
-
-    are_delivered = all_standing_changes(before, after, (key, _, was, new) => {
-      :moved(to) = new.standing else return true
-      right = (key.0, to)
-      to != key.1
-        and has_new_report(before.plots.get(right), plots.get(right), was.moved_off(key.1, tx.now))
-    })
-
-    kept_deliveries = tx.keeps_rule("a moved report reaches another plot as it was", are_delivered)
-    proved require kept_deliveries
-
-    are_final = all_standing_changes(before, after, (_, _, was, _) => {
-      was.standing is not :withdrawn | :moved(_)
-    })
-
-    kept_final = tx.keeps_rule("a withdrawal or a move is final", are_final)
-    proved require kept_final
-
-    are_own_rulings = all_standing_changes(before, after, (_, _, _, new) => {
-      new.standing is :withdrawn | :moved(_) or is_own_ruling(new, tx.user_id)
-    })
-
-    kept_rulings = tx.keeps_rule("a ruling is in the name of whoever made it", are_own_rulings)
-    proved require kept_rulings
-
-    are_counted = plots.all_changes(before.plots, (_, was, new) => {
-      counts_revisions(was else return true, new else return true)
-    })
-
-    kept_revisions = tx.keeps_rule("a plot's revision goes up with each change", are_counted)
-    proved require kept_revisions
-
-    are_few = plots.all_changes(before.plots, (_, was, new) => {
-      (some(_), some(plot)) = (was, new) else return true
-      all_new_reports(was, new, report => plot.filed_by(report.scout_id) <= max_reports_each)
-    })
-
-    kept_few = tx.keeps_rule("nobody piles up reports on a plot", are_few)
-    proved require kept_few
-
-    are_steps_kept = plots.all_changes(before.plots, (_, was, new) => keeps_steps(was, new))
-    kept_steps = tx.keeps_rule("no flag or write-off is rewritten or deleted", are_steps_kept)
-    proved require kept_steps
-
-    are_only_flags = plots.all_changes(before.plots, (_, was, new) => {
-      all_new_steps(was, new, (_, step) => step.action is :flagged(_))
-    })
-
-    kept_decisions =
-      tx.keeps_rule("only a breeder decides whether a plot is lost", is_breeder or are_only_flags)
-    proved require kept_decisions
-
-    are_in_turn = plots.all_changes(before.plots, (key, was, new) => {
-      all_new_steps(was, new, (previous, step) => {
-        trials.get(key.0) is some(trial)
-          and step.stamp == trial.stamp(tx.user_id, tx.now)
-          and may_follow(previous, step, trial.first_day, trial.is_closed)
-      })
-    })
-
-    kept_turns = tx.keeps_rule("a step is its sender's own, from today, and in turn", are_in_turn)
-    proved require kept_turns
-
-    are_spared = plots.all_changes(before.plots, (_, was, new) => {
-      spares_reports(was else return true, new else return true)
-    })
-
-    kept_spared = tx.keeps_rule("a lost plot's reports stay as they were", are_spared)
-    proved require kept_spared
-
-    are_bare = plots.all_changes(before.plots, (_, _, new) => {
-      plot = new else return true
-      not (plot.is_lost() and plot.has_flowers())
-    })
-
-    kept_bare = tx.keeps_rule("a lost plot has no report of flowers that counts", are_bare)
-    proved require kept_bare
-
-    // Days that were counted in different zones can't be compared.
-    are_zones_kept = trials.all_changes(before.trials, (id, was, new) => {
-      trial = was else return true
-      new?.zone == trial.zone or not after.has_history(id)
-    })
-
-    kept_zones = tx.keeps_rule("a trial with a history keeps its time zone", are_zones_kept)
-    proved require kept_zones
+    keep_report_rules(before, after, edit tx)
+    keep_strike_out_rules(before, after, edit tx)
+    keep_ruling_rules(before, after, edit tx)
+    keep_step_rules(before, after, edit tx)
   }
 
   fn invariants(before: State, after: State, edit checks: saved_state.Checks) {
@@ -266,25 +137,16 @@ pub State is saved_state.Stored {
   }
 }
 
-// Tests each saved report that a change has altered. The rule is given its plot as that was before.
-fn all_standing_changes(
-  before: State,
-  after: State,
-  rule: fn(PlotKey, History, Report, Report) -> Bool,
-) -> Bool {
-  after.plots.all_changes(before.plots, (key, was, new) => {
-    plot = was else return true
-    all_changed_reports(
-      plot,
-      new else return true,
-      (report, changed) => rule(key, plot, report, changed),
-    )
-  })
+fn is_same_setup(before: State, after: State) -> Bool {
+  after.trials.all_changes(before.trials, (_, _, _) => false)
+    and after.varieties.all_changes(before.varieties, (_, _, _) => false)
+    and after.plots.all_changes(before.plots, (_, was, new) => was is not none and new is not none)
 }
 
-fn may_be_filed(report: Report, trial: Trial, now: Moment) -> Bool {
-  report.standing == :filed
-    and report.breeder_id is none
-    and not trial.is_closed
-    and trial.first_day <= report.visit.day <= trial.today(now)
+// Days that were counted in different zones can't be compared.
+fn are_zones_kept(before: State, after: State) -> Bool {
+  after.trials.all_changes(before.trials, (id, was, new) => {
+    trial = was else return true
+    new?.zone == trial.zone or not after.has_history(id)
+  })
 }

@@ -5,7 +5,7 @@ import time
 import ../share/days { date_of }
 import ../share/flowering { close, in_flower, not_yet }
 import ../share/reporting { Standing }
-import ./history { Action, Forgery, report_by, seen_now, Step }
+import ./history { Forgery, report_by, seen_now }
 
 // It's day 10, in a trial that started on day 2.
 const day_ten = Moment.epoch() + 250h
