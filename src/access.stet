@@ -3,9 +3,9 @@
 import calls
 import server/backend { User }
 import server/private_rows
-import ../share/field { VarietyName }
 import ../share/flowering { span_of }
 import ../share/reporting { Report }
+import ../share/variety_names { VarietyName }
 import ./history { Action, History, Reason }
 import ./roles
 import ./state { PlotKey, State, Trial }

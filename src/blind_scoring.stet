@@ -2,8 +2,9 @@
 // calls this code, and main.stet only imports it so that it's proved.
 import server/backend { Now, User }
 import server/private_rows { Private }
-import ../share/field { PlotNumber, VarietyName }
+import ../share/field { PlotNumber }
 import ../share/trial_settings { Limit }
+import ../share/variety_names { VarietyName }
 import ./disputes { Dispute }
 import ./losses { ListedLoss }
 import ./plots { ListedPlot }

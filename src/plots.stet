@@ -4,8 +4,10 @@ import server/backend { User }
 import server/private_rows { Private }
 import ../share/comparing { Evidence, evidence_of }
 import ../share/days { Day }
-import ../share/field { PlotNumber, read_plan, Row, row_of, VarietyName }
+import ../share/field { PlotNumber, Row, row_of }
+import ../share/field_plan { read_plan }
 import ../share/flowering { Status }
+import ../share/variety_names { VarietyName }
 import ./access
 import ./history { History, Version }
 import ./state { PlotKey, State, Trial }

@@ -3,9 +3,10 @@ import calls
 import time
 import server/backend { Now, Tx, User }
 import ../share/days { date_of, Day }
-import ../share/field { PlotNumber, VarietyName }
+import ../share/field { PlotNumber }
 import ../share/flowering { Loss, loss_of, Span, span_of, Stage, Status, Visit }
 import ../share/reporting { Report }
+import ../share/variety_names { VarietyName }
 import ./access
 import ./account
 import ./history { History, max_reports_each, Version }

@@ -4,9 +4,9 @@ import tzdata
 import server/backend { Tx, User }
 import server/private_rows { Private }
 import ../share/days { Day }
-import ../share/field { VarietyName }
 import ../share/flowering { Stage, Visit }
 import ../share/reporting { Note, Report }
+import ../share/variety_names { VarietyName }
 import ../share/walking { needs_look, Schedule }
 import ./access
 import ./history { History }

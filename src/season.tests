@@ -6,10 +6,10 @@ import random
 import server/scenarios { TestClient, kill, move_clock, start }
 import ../share/comparing { is_held_back, Verdict, verdict_on }
 import ../share/days { date_of, Day }
-import ../share/field { VarietyName }
 import ../share/flowering { Span, Stage, Status }
 import ../share/reporting { Standing }
 import ../share/trial_settings { Limit }
+import ../share/variety_names { VarietyName }
 import ../share/walking { Need }
 import ./disputes
 import ./history { Version }

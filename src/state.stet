@@ -8,10 +8,11 @@ import server/private_rows { Private }
 import server/saved_state { Tx }
 import server/store
 import ../share/days { Day }
-import ../share/field { PlotNumber, VarietyName }
+import ../share/field { PlotNumber }
 import ../share/flowering { span_of }
 import ../share/reporting { Report }
 import ../share/trial_settings { Limit, TrialName }
+import ../share/variety_names { VarietyName }
 import ./history { Action, History, max_reports_each, Stamp, Step }
 import ./roles { Role }
 

@@ -1,7 +1,7 @@
 // How a trial's varieties compare, which only a breeder may see.
 import server/backend { User }
 import ../share/comparing { Evidence, is_earlier }
-import ../share/field { variety_key }
+import ../share/variety_names { variety_key }
 import ./access
 import ./plots { ListedPlot }
 import ./state { State }

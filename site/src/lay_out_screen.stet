@@ -1,6 +1,8 @@
 // Where a breeder pastes a field plan, and checks it before its plots are added.
 import router
-import ../../share/field { position_of, read_plan, Row, row_of, Sowing, variety_key }
+import ../../share/field { position_of, Row, row_of }
+import ../../share/field_plan { read_plan, Sowing }
+import ../../share/variety_names { variety_key }
 import ../../src/plots
 import ./layout { Field }
 import ./trial_frame { TrialFrame }

@@ -8,8 +8,8 @@ import time
 import unicode
 import extra/data_table { DataTable, FilterOption, Query }
 import ../../share/days { date_of }
-import ../../share/field { variety_key }
 import ../../share/flowering { Status }
+import ../../share/variety_names { variety_key }
 import ../../src/account
 import ../../src/losses { Version }
 import ../../src/plots { ListedPlot }

@@ -4,7 +4,8 @@ import editing { Draft }
 import router
 import widgets/dialog
 import widgets/toasts
-import ../../share/field { PlotNumber, VarietyName }
+import ../../share/field { PlotNumber }
+import ../../share/variety_names { VarietyName }
 import ../../src/plots
 import ./layout { Field }
 
