@@ -5,8 +5,8 @@ import extra/data_table { DataTable }
 import ../../share/days { date_of }
 import ../../src/losses { ListedLoss, Version }
 import ../../src/trials { Overview }
+import ./date_cell { DateCell }
 import ./loss_card { DismissButton, RestoreButton }
-import ./plots_screen { DateCell }
 import ./trial_frame { TrialFrame }
 import ./write_off_form { WriteOffDialog }
 

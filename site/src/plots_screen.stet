@@ -1,11 +1,7 @@
 // Every plot of a trial, in a table.
-import browser
-import csv
 import fields
 import icons { Icon }
-import locale
 import time
-import unicode
 import extra/data_table { DataTable, FilterOption, Query }
 import ../../share/days { date_of }
 import ../../share/flowering { Status }
@@ -14,6 +10,8 @@ import ../../src/account
 import ../../src/losses { Version }
 import ../../src/plots { ListedPlot }
 import ../../src/trials
+import ./date_cell { DateCell }
+import ./plots_download { download_plots }
 import ./trial_frame { StatusLabel, TrialFrame }
 import ./write_off_form { WriteOffDialog }
 
@@ -66,30 +64,6 @@ fn columns(shows_varieties: Bool) -> List<data_table.Column> {
   all.filter(column => shows_varieties or column.field != "variety")
 }
 
-const months: List<Text> = [
-  "january", "february", "march", "april", "may", "june", "july", "august", "september", "october",
-  "november", "december",
-]
-
-// A spreadsheet would take a variety such as 3-4 or MAR-12 for a date, unless it's marked as text.
-// :words only marks the first kind, and :codes would mark CF-41 too.
-fn format_of(column: data_table.Column, variety: Str) -> csv.ColumnFormat {
-  if column.field != "variety" { return :general }
-  if spells_month(variety) { :codes } else { :words }
-}
-
-// Goes by the letters alone. An accent counts as one, even if it was typed apart from its letter.
-fn spells_month(name: Str) -> Bool {
-  var letters = ""
-  for char in name.lower_ascii().chars {
-    if unicode.is_letter(char) or unicode.mark_category(char) is not none {
-      letters.push_char(char)
-    }
-  }
-
-  letters == "sept" or months.any(month => letters == month or letters == month[..3])
-}
-
 // The table's state is in the address, so that Back from a plot returns to the same rows.
 view PlotsScreen(
   trial_id: Text,
@@ -124,14 +98,8 @@ view PlotsScreen(
 
   // Saves every row that the search and the filters leave, from all of the table's pages.
   fn download() {
-    var sheet = csv.Writer.for_people(',')
-    sheet.write_row(@table.visible_columns.map(column => column.label))
-    for row in @table.matching_rows() {
-      formats = @table.visible_columns.map(column => format_of(column, row.variety else ""))
-      sheet.write_row_with_nulls(@table.cell_texts(row, @table.visible_columns), [], formats)
-    }
-
-    Files.download(File(["\u{feff}{sheet.take_text()}"], "flowering-spans.csv"))
+    shown = @table.visible_columns
+    download_plots(shown, @table.matching_rows().map(row => @table.cell_texts(row, shown)))
   }
 
   <DataTable table={@table} label="Plots" empty="No plots have been laid out yet.">
@@ -171,6 +139,3 @@ view PlotsScreen(
   }
 }
 
-pub view DateCell(date: time.Date?) {
-  if date is some(known) { {locale.date(known)} }
-}

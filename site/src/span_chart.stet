@@ -4,7 +4,7 @@ import ../../share/days { Day }
 import ../../src/varieties { Variety }
 import ./field_map { Legend }
 import ./timeline { Axis, Band, Bar, Dates, LossMark, Track }
-import ./varieties_screen { compare }
+import ./verdicts { compare }
 import ./wording { loss_text, span_text }
 
 pub view SpanChart(all: List<Variety>, chosen: Variety, on.choose: Text) {

@@ -1,10 +1,11 @@
 // Which varieties are definitely earlier than which, and the spans that show it.
 import locale
-import ../../share/comparing { Evidence, is_clear_of, is_held_back, Verdict, verdict_on }
+import ../../share/comparing { Verdict }
 import ../../share/field { PlotNumber }
 import ../../src/varieties { Variety }
 import ./span_chart { SpanChart }
 import ./trial_frame { TrialFrame }
+import ./verdicts { compare, holding_back }
 import ./wording { plot_list, short_date }
 
 view VarietiesScreen(
@@ -23,12 +24,6 @@ view VarietiesScreen(
     <p class="empty">"Varieties are compared here once their plots have been laid out."</p>
   }
 }
-
-pub fn compare(ours: Variety, theirs: Variety) -> Verdict {
-  verdict_on(evidence_in(ours), evidence_in(theirs))
-}
-
-fn evidence_in(variety: Variety) -> List<Evidence> { variety.plots.map(plot => plot.evidence) }
 
 table heading_for(verdict: Verdict) -> Str {
   :earlier      => "Definitely earlier than"
@@ -89,12 +84,6 @@ fn holds_on(chosen: Variety, others: [Variety]) -> List<Text> {
   }
 
   held_from.map((plots, names) => hold_text(chosen, plots, names)) + theirs
-}
-
-fn holding_back(ours: Variety, theirs: Variety) -> List<PlotNumber>? {
-  against = evidence_in(theirs)
-  if not is_held_back(evidence_in(ours), against) { return none }
-  ours.plots.filter(plot => not is_clear_of(plot.evidence, against)).map(plot => plot.number)
 }
 
 fn hold_text(variety: Variety, plots: [PlotNumber], others: [Text]) -> Text {
