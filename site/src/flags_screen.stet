@@ -7,8 +7,8 @@ import ../../src/losses { ListedLoss, Version }
 import ../../src/trials { Overview }
 import ./date_cell { DateCell }
 import ./loss_card { DismissButton, RestoreButton }
+import ./ticked_plots { ticked_plots, WriteOffTickedButton, WriteOffTickedDialog }
 import ./trial_frame { TrialFrame }
-import ./write_off_form { WriteOffDialog }
 
 // `date` is the flag's day, or the day of loss.
 data LossRow {
@@ -61,7 +61,7 @@ view FlagsScreen(trial_id: Text) at "/trials/{trial_id}/flags" in TrialFrame {
 
 view OpenFlags(trial: Overview, rows: List<LossRow>) {
   live table = data_table.table(rows, row => row.plot, columns("Flagged on"), selectable: true)
-  var writing_off: List<Version>? = none
+  live ticked = ticked_plots(@table, row => row.version)
 
   <div class="stack open-flags">
     <hgroup>
@@ -80,26 +80,11 @@ view OpenFlags(trial: Overview, rows: List<LossRow>) {
         }
       }
       view buttons() {
-        <button
-          disabled={@table.selected.is_empty()}
-          on.click={@writing_off = @table.rows_when_selected().map(row => row.version)}
-        >
-          "Write off ticked plots"
-        </button>
+        <WriteOffTickedButton ticked={@ticked}/>
       }
     </DataTable>
   </div>
-  if @writing_off is some(ticked) {
-    <WriteOffDialog
-      trial={trial}
-      ticked={ticked}
-      on.done={
-        @table.clear_selection()
-        @writing_off = none
-      }
-      on.close={@writing_off = none}
-    />
-  }
+  <WriteOffTickedDialog trial={trial} ticked={@ticked}/>
 }
 
 view LostPlots(trial: Overview, rows: List<LossRow>) {

@@ -7,7 +7,6 @@ import ../../src/reports { PlotRecord }
 import ../../src/trials { Overview }
 import ./flag_dialog { FlagDialog }
 import ./step_list { StepText }
-import ./write_off_form { WriteOffFields }
 
 pub view LossCard(trial: Overview, plot: PlotRecord, is_breeder: Bool) {
   var is_flagging = false
@@ -64,29 +63,4 @@ pub view RestoreButton(trial_id: Text, version: Version) {
   >
     "Restore"
   </button>
-}
-
-pub view WriteOffCard(trial: Overview, plot: PlotRecord) {
-  live versions: List<Version> = [plot.version]
-  live decision = calls.deciding_on(@versions)
-
-  if plot.loss is not none { return }
-  if plot.reports.any(report => report.counts and report.visit.saw_flowers()) {
-    <p class="muted">"A plot with a “Flowering” report that counts can't be written off."</p>
-    return
-  }
-
-  <form
-    class="card"
-    key={plot.number}
-    on.submit={
-      await Server.losses.write_off(trial.id, @decision.seen, form)
-      form.reset()
-      toasts.show("Plot {plot.number} is written off.", kind: :success)
-    }
-  >
-    <h3>"Write off"</h3>
-    <WriteOffFields trial={trial} flagged_on={[plot.flag?.day]}/>
-    <div class="row"><button>"Write off the plot"</button></div>
-  </form>
 }

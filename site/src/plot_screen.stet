@@ -4,13 +4,14 @@ import ../../src/account
 import ../../src/reports { PlotRecord }
 import ../../src/trials
 import ./check_in_form { CheckInForm }
-import ./loss_card { LossCard, WriteOffCard }
+import ./loss_card { LossCard }
 import ./report_list { ReportList }
 import ./step_list { StepList }
 import ./timeline { AfterLoss, Axis, Bar, Dates, Key, Track, VisitDot }
 import ./trial_frame { StatusLabel, TrialFrame }
 import ./wording { loss_text, plot_title, span_text }
 import ./variety_form { VarietyForm }
+import ./write_off_form { WriteOffCard }
 
 view PlotScreen(
   trial_id: Text,

@@ -12,8 +12,8 @@ import ../../src/plots { ListedPlot }
 import ../../src/trials
 import ./date_cell { DateCell }
 import ./plots_download { download_plots }
+import ./ticked_plots { ticked_plots, WriteOffTickedButton, WriteOffTickedDialog }
 import ./trial_frame { StatusLabel, TrialFrame }
-import ./write_off_form { WriteOffDialog }
 
 data PlotRow {
   plot: Text,
@@ -94,7 +94,7 @@ view PlotsScreen(
     on.query: (@search, @filter, @sort, @page, @page_size) = value.parts(),
   )
 
-  var writing_off: List<Version>? = none
+  live ticked = ticked_plots(@table, row => row.version)
 
   // Saves every row that the search and the filters leave, from all of the table's pages.
   fn download() {
@@ -116,26 +116,11 @@ view PlotsScreen(
     view buttons() {
       <button on.click={download()}><Icon name={icons.download}/>"Download"</button>
       if @is_breeder {
-        <button
-          disabled={@table.selected.is_empty()}
-          on.click={@writing_off = @table.rows_when_selected().map(row => row.version)}
-        >
-          "Write off ticked plots"
-        </button>
+        <WriteOffTickedButton ticked={@ticked}/>
         <a class="button" href="/trials/{trial_id}/lay-out"><Icon name={icons.plus}/>"Add plots"</a>
       }
     }
   </DataTable>
-  if @writing_off is some(ticked) {
-    <WriteOffDialog
-      trial={@trial}
-      ticked={ticked}
-      on.done={
-        @table.clear_selection()
-        @writing_off = none
-      }
-      on.close={@writing_off = none}
-    />
-  }
+  <WriteOffTickedDialog trial={@trial} ticked={@ticked}/>
 }
 

@@ -5,13 +5,14 @@ import widgets/toasts
 import ../../share/days { date_of, Day }
 import ../../src/losses { Version }
 import ../../src/plots { ListedPlot }
+import ../../src/reports { PlotRecord }
 import ../../src/trials { Overview }
 import ./day_of_loss { suggested_day }
 import ./layout { Field }
 import ./wording { loss_text, plot_list, plot_title, short_date, span_text }
 
 // `flagged_on` has an entry for each plot, which is none unless it has an open flag.
-pub view WriteOffFields(trial: Overview, flagged_on: List<Day?>) {
+view WriteOffFields(trial: Overview, flagged_on: List<Day?>) {
   <Field
     label="Lost on"
     hint="A visit before this day can still stop a variety from being called earlier."
@@ -21,6 +22,32 @@ pub view WriteOffFields(trial: Overview, flagged_on: List<Day?>) {
     required
   />
   <Field label="Reason" hint="Only breeders see this." name="reason" autocomplete="off" required/>
+}
+
+// For one plot, on its own screen.
+pub view WriteOffCard(trial: Overview, plot: PlotRecord) {
+  live versions: List<Version> = [plot.version]
+  live decision = calls.deciding_on(@versions)
+
+  if plot.loss is not none { return }
+  if plot.reports.any(report => report.counts and report.visit.saw_flowers()) {
+    <p class="muted">"A plot with a “Flowering” report that counts can't be written off."</p>
+    return
+  }
+
+  <form
+    class="card"
+    key={plot.number}
+    on.submit={
+      await Server.losses.write_off(trial.id, @decision.seen, form)
+      form.reset()
+      toasts.show("Plot {plot.number} is written off.", kind: :success)
+    }
+  >
+    <h3>"Write off"</h3>
+    <WriteOffFields trial={trial} flagged_on={[plot.flag?.day]}/>
+    <div class="row"><button>"Write off the plot"</button></div>
+  </form>
 }
 
 // `ticked` has the plots as they were when the breeder ticked them in a table.
