@@ -2,7 +2,7 @@ import calls { Edit, Seen }
 import server/access_test { Customer }
 import server/scenarios { TestClient, anonymous }
 import server/two_worlds
-import ./account { joined, signed_in }
+import ./account { signed_in }
 import ./disputes
 import ./history { Version }
 import ./losses
@@ -112,7 +112,7 @@ const not_for_scouts = """
 // This is called for each of two users, on one server. If the test can't make an export work, it
 // prints a line to add here, and a release waits for that.
 fn set_up_users(name: Str) -> Customer {
-  (user, signed_out, admin) = (joined(name), joined("old-{name}"), signed_in("admin"))
+  (user, signed_out, admin) = (invited(name).0, invited("old-{name}").0, signed_in("admin"))
   expect signed_out.post("/_calls/sign_out", "").status() == 204
   ((breeder, _), (leaver, leaver_id)) =
     (invited("breeder-{name}", :breeder), invited("left-{name}", :breeder))

@@ -1,9 +1,7 @@
-// Joining, signing in, and a user's own account.
+// Signing in, and a user's own account.
 import calls
 import server/backend { Password, Session, User }
-import ../share/joining { anyone_may_join }
 import ./access
-import ./account_mail
 import ./roles { Role }
 import ./state { database, MadeUpScout, State }
 
@@ -18,12 +16,10 @@ export query my_name(user: User, db: State) -> Text { name_of(db, user.id) }
 export query is_breeder(user: User) -> Bool { access.is_breeder(user) }
 export query is_admin(user: User) -> Bool { user.role >= Role.admin.rank() }
 
-// The page calls this twice: the first call mails a code, and the second brings it. Without that, a
-// stranger could take someone's address, and be given their records by staff who go by it. The
-// function that's passed last runs in the transaction that adds the user. It can refuse them or
-// save rows.
+// A trial's results are the company's own, so a breeder has to invite each person (people.stet).
+// No screen calls this, and it only tells whoever does why they can't join.
 export mutation join(
-  edit session: Session,
+  edit _session: Session,
   name: UserName,
   email: Text,
   password: Password,
@@ -31,11 +27,9 @@ export mutation join(
 ) by anyone {
   safe to repeat
 
-  if not anyone_may_join { fail calls.forbidden("You need an invitation to join.") }
-  account_mail.check_can_send()
-  backend.sign_up_with_code(edit session, email, password, code, database, (draft, user) => {
-    draft.state.names.insert(user.id, name)
-  })
+  // A call's fields have these names, so they can't start with _.
+  _ = (name, email, password, code)
+  fail calls.forbidden("You need an invitation to join.")
 }
 
 export mutation sign_in(edit session: Session, email: Text, password: Password) by anyone {
