@@ -69,7 +69,7 @@ The walk:
 
 Reports and disputes:
 - Scouts can read a breeder's check-in note, even once it's withdrawn. So one that names the variety gives it away.
-- A saved report still counts if the start of scouting is put after it. It's offered "Wrong plot?", though the move is refused. No other report is offered that if every move of it would be refused.
+- A saved report still counts if the start of scouting is put after it. It's offered "Wrong plot?", though the move is refused. That button isn't offered on a lost plot, in a closed trial, or on a report that a dispute depends on.
 - A plot's check-in form and a move ask before they contradict a report. A tap on the walk never asks.
 - A moved report is marked only with the plot that it last came from. Cancel closes the dialog, but doesn't recall a move that's been sent.
 - Choosing a report sets aside those that contradict it. A breeder can also set aside a report that nothing contradicts, or choose one that was set aside. To reject both sides of a dispute, they choose one and then set it aside. A new contradiction starts a new dispute.
