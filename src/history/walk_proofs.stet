@@ -10,6 +10,14 @@ pub proof fn a_checked_plot_stays(was: History, report: Report, schedule: Schedu
   claim if was.need(schedule) is some(need) {
     with_report(was, report).need(schedule) is some(kept) and (kept != :close or need == :close)
   }
+
+  if was.need(schedule) is none { return }
+  spec new = with_report(was, report)
+  prove count_before_check(new.reports, new.opening_check_index, schedule.today)
+    <= count_before_check(was.reports, was.opening_check_index, schedule.today)
+  prove every count in 0..=was.reports.size {
+    need_by_first(new.reports, count, schedule) == need_by_first(was.reports, count, schedule)
+  }
 }
 
 // Checking a plot moves it neither on nor off the walk, whatever was checked and undone before.
