@@ -123,4 +123,3 @@ view PlotsScreen(
   </DataTable>
   <WriteOffTickedDialog trial={@trial} ticked={@ticked}/>
 }
-

@@ -34,6 +34,11 @@ pub view WriteOffTickedDialog<T: fields.Fields + Owned + Copy>(
   ticked: ticked_plots<T>,
 ) {
   if ticked.writing_off is some(versions) {
-    <WriteOffDialog trial={trial} ticked={versions} on.done={ticked.finish()} on.close={ticked.close()}/>
+    <WriteOffDialog
+      trial={trial}
+      ticked={versions}
+      on.done={ticked.finish()}
+      on.close={ticked.close()}
+    />
   }
 }
